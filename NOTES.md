@@ -1,0 +1,21 @@
+# Notes
+
+## Open questions
+- **What is a "definite refusal"?** Only 404 and 410 are taken as one. A 401 or 403 may be a wall
+  that visitors get past, and a refused connection or an unknown host name may be a restart or a
+  missing VPN. Those, and every other status that isn't a success or a redirect, are listed as unsure.
+- **Should links to other hosts be checked?** The spec permits two hosts, so no other is ever asked.
+  Links to them are counted in the report, and are neither passed nor failed.
+
+## Rules that must always hold
+1. No request goes to a host that I didn't permit, or to a host or path that I excluded, however the
+   link is spelled and wherever a redirect points.
+2. A link is called dead only on a definite refusal. A timeout or a busy answer is never more than
+   unsure.
+3. An anchor is called missing only if its whole page was read and doesn't have it.
+4. No failing link on a crawled page goes unreported, and the report says where the crawl stopped short.
+5. Different spellings of one address are one destination, which is asked for once, apart from
+   retries, and reported once.
+6. Each click path really leads from the home page to the referring page, and the crawl found none
+   shorter.
+7. The crawl ends, even on a site that makes up pages forever.
