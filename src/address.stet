@@ -1,0 +1,139 @@
+// Web addresses in a form that has one spelling, so that `==` says whether two links lead to the
+// same place.
+import charset
+import url
+
+pub table Scheme | default_port: u16 {
+  http           | 80
+  https          | 443
+}
+
+// The host is in lower case. The path begins with a slash and has no dot segments. The query has no
+// question mark, and is empty if there's none.
+pub type Address {
+  pub readonly scheme: Scheme,
+  pub readonly host: Text,
+  pub readonly port: u16,
+  pub readonly path: Text,
+  pub readonly query: Text,
+}
+
+// The fragment is what follows the `#`, as it was written.
+pub data Link { address: Address, fragment: Text = "" }
+
+// What an href can name. mailto: and data: are examples of another scheme.
+pub type Target = web(Link) | other_scheme | malformed
+
+const unreserved =
+  ascii_set_where(c => c is 'a'..='z' | 'A'..='Z' | '0'..='9' | '-' | '.' | '_' | '~')
+
+// A server may tell these from their escapes, as it does / from %2F, so both forms are kept.
+const reserved = ascii_set("!$&'()*+,/:;=?@[]")
+const scheme_bytes = ascii_set_where(c => c is 'a'..='z' | 'A'..='Z' | '0'..='9' | '+' | '-' | '.')
+const spaces_and_controls = ascii_set_where(c => c <= ' ')
+const tabs_and_newlines = ascii_set("\t\r\n")
+
+// Reads a whole http or https address.
+pub fn parse(written: Str) -> Address? {
+  if read_target(written, none) is :web(link) { link.address } else { none }
+}
+
+// Reads an href or a Location header as a browser would, on the page at this address.
+pub fn Address.resolve(self, written: Str) -> Target { read_target(written, self) }
+
+pub fn Address.text(self) -> Text { @origin() + @path_and_query() }
+
+pub fn Address.origin(self) -> Text { "{@scheme.name}://{@host_and_port()}" }
+
+pub fn Address.host_and_port(self) -> Text {
+  if @port == @scheme.default_port { @host } else { "{@host}:{@port}" }
+}
+
+pub fn Address.path_and_query(self) -> Text {
+  if @query.is_empty() { @path } else { "{@path}?{@query}" }
+}
+
+// The path as far as its last slash, which is where a relative link starts from.
+pub fn Address.folder(self) -> Text { "{@path.cut_last('/').0}/" }
+
+fn read_target(written: Str, base: read Address?) -> Target {
+  cleaned = written.trim_chars(spaces_and_controls).split_in(tabs_and_newlines).list().join("")
+  (before_fragment, fragment) = cleaned.cut('#')
+  (location, query) = before_fragment.cut('?')
+  (scheme_name, rest) = cut_scheme(location)
+
+  var scheme = base?.scheme
+  if scheme_name is some(name) {
+    scheme = Scheme.from_name(name.lower_ascii()) else return :other_scheme
+  }
+
+  address = locate(base, scheme else return :malformed, rest.replace("\\", "/"), query)
+    else return :malformed
+  :web(Link { address, fragment: fragment else "" })
+}
+
+fn cut_scheme(location: Str) -> (Str?, Str) {
+  (name, some(rest)) = location.cut(':') else return (none, location)
+  is_scheme = name.get(0) is some(first)
+    and first.is_letter()
+    and name.bytes.all(byte => scheme_bytes.has(byte))
+  if is_scheme { (name, rest) } else { (none, location) }
+}
+
+// `rest` is what comes between the scheme and the query.
+fn locate(base: read Address?, scheme: Scheme, rest: Str, query: Str?) -> Address? {
+  own_query = query.map(written => normalize_escapes(written))
+  if base is some(page) and page.scheme == scheme and not rest.starts_with("//") {
+    if rest.is_empty() { return Address { ..page, query: own_query else page.query } }
+
+    path = if rest.starts_with("/") { rest } else { page.folder() + rest }
+    return Address { ..page, path: normalize_path(path), query: own_query else "" }
+  }
+
+  (authority, path) = rest[rest.skip(0, "/")..].cut('/')
+  (host, port) = try parse_host(authority.cut_last('@').1 else authority)
+  Address {
+    scheme,
+    host,
+    port: port else scheme.default_port,
+    path: normalize_path("/{path else ""}"),
+    query: own_query else "",
+  }
+}
+
+// Reads HOST or HOST:PORT.
+pub fn parse_host(written: Str) -> (Text, u16?)? {
+  ascii = try charset.url_with_ascii_host("http://{written}")
+  parts = try url.parse(ascii)
+  if parts != url.Parts { ..parts, userinfo: none, path: "", query: none, fragment: none } {
+    return none
+  }
+
+  (try parts.normalized_host(), parts.port)
+}
+
+fn normalize_path(path: Str) -> Text { url.remove_dot_segments(normalize_escapes(path)) }
+
+// Escapes just the bytes that need it, in upper case (RFC 3986, section 6.2.2).
+pub fn normalize_escapes(written: Str) -> Text {
+  var normal = "", at = 0
+  while at < written.size {
+    escaped = escape_at(written, at)
+    byte = escaped else written[at]
+    if unreserved.has(byte) or (escaped is none and reserved.has(byte)) {
+      normal.push_char(Char(byte))
+    } else {
+      normal.add("%{byte.hex(2).upper_ascii()}")
+    }
+
+    at += if escaped is none { 1 } else { 3 }
+  }
+
+  normal
+}
+
+// Returns the byte that's meant if an escape such as %2F begins at this offset.
+pub fn escape_at(text: [u8], at: Int) -> u8? {
+  ['%', high, low] = try text.slice(at, at + 3) else return none
+  u8((try high.to_digit(16)) * 16 + (try low.to_digit(16)))
+}

@@ -1,0 +1,78 @@
+fn resolved(written: Str) -> Text {
+  base = parse("http://a.test/b/c/d?q") else panic("the base is an address")
+  match base.resolve(written) {
+    :web(link) if link.fragment.is_empty() => link.address.text()
+    :web(link) => "{link.address.text()}#{link.fragment}"
+    :other_scheme => "another scheme"
+    :malformed => "malformed"
+  }
+}
+
+test "relative addresses resolve as in RFC 3986" {
+  expect resolved("g") == "http://a.test/b/c/g"
+  expect resolved("./g/") == "http://a.test/b/c/g/"
+  expect resolved("/g") == "http://a.test/g"
+  expect resolved("//g.test") == "http://g.test/"
+  expect resolved("?y") == "http://a.test/b/c/d?y"
+  expect resolved("g?y/../x#s/../t") == "http://a.test/b/c/g?y/../x#s/../t"
+  expect resolved("#s") == "http://a.test/b/c/d?q#s"
+  expect resolved("") == "http://a.test/b/c/d?q"
+  expect resolved(".") == "http://a.test/b/c/"
+  expect resolved("..") == "http://a.test/b/"
+  expect resolved("../../../../g") == "http://a.test/g"
+  expect resolved("g;x=1/../y") == "http://a.test/b/c/y"
+  expect resolved("..g") == "http://a.test/b/c/..g"
+  expect resolved("g/h:i") == "http://a.test/b/c/g/h:i"
+}
+
+test "sloppy addresses are read as a browser reads them" {
+  expect resolved(" \n/a\tb\r\n ") == "http://a.test/ab"
+  expect resolved(`..\x\y?a\b`) == "http://a.test/b/x/y?a%5Cb"
+  expect resolved(each(`\\g.test\x`, "///g.test/x", `/\g.test/x`)) == "http://g.test/x"
+  expect resolved("http:g") == "http://a.test/b/c/g"
+  expect resolved("https:g.test") == "https://g.test/"
+  expect resolved("My Report.pdf") == "http://a.test/b/c/My%20Report.pdf"
+  expect resolved("/50%-off") == "http://a.test/50%25-off"
+  expect resolved("//münchen.test") == "http://xn--mnchen-3ya.test/"
+  expect resolved("http://a.test@g.test/") == "http://g.test/"
+  expect resolved("http://[::1]:81") == "http://[::1]:81/"
+}
+
+test "different spellings are one address" {
+  spelling = each(
+    "HTTP://A.Test/~caf%C3%A9",
+    "http://a.test.:80/%7Ecaf%c3%a9",
+    "http://ann:secret@a.test:/~café?",
+    "/x/%2e%2E/./~%63afé#",
+  )
+  expect resolved(spelling) == "http://a.test/~caf%C3%A9"
+}
+
+test "addresses that a server may tell apart stay apart" {
+  addresses = [
+    "/a/b", "/a/b/", "/A/b", "/a%2Fb", "/a//b", "/a/b?x&y", "/a/b?y&x", "//a.test:81/a/b",
+  ]
+  expect Set.of(addresses.map(written => resolved(written))).size == addresses.size
+}
+
+expect resolved(each("mailto:a@a.test", "JavaScript:go()", "data:,x", "ftp://a.test/"))
+  == "another scheme"
+
+expect resolved(each("http://", "//a b.test/", "http://a.test:99999/", "http://[::1/"))
+  == "malformed"
+
+expect parse(each("/a", "a.test", "//a.test/", "mailto:a@a.test")) is none
+
+type Piece = Int where 0 <= it < 18
+
+const pieces: List<Text> = [
+  "/", "//", "\\", ".", "..", "%", "%2", "e", "2F", "%25", "?", "#", ":", "@", " ", "é", "https:",
+  "a",
+]
+
+test "an address is written in a way that reads back the same" (chosen: List<Piece>, tail: Text) {
+  base = parse("http://a.test/b/c") else panic("the base is an address")
+  if base.resolve(chosen.map(piece => pieces[piece]).join("") + tail) is :web(link) {
+    expect parse(link.address.text()) == link.address
+  }
+}
