@@ -19,3 +19,10 @@
 6. Each click path really leads from the home page to the referring page, and the crawl found none
    shorter.
 7. The crawl ends, even on a site that makes up pages forever.
+
+## Other rules
+- Letter case in a path, a closing slash, index.html, the order of a query, and http or https all make
+  different addresses, since a server may tell them apart. An empty query doesn't.
+- A user name and password in a link are dropped, and never sent.
+- A path that hides a `..` from the usual rules, as `/a/..%2Fb` does, counts as excluded on any host that
+  has an exclusion, since a server might resolve it to anywhere.

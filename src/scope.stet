@@ -1,0 +1,106 @@
+// Which addresses may be requested: those on a permitted host that no exclusion covers.
+import unicode
+import ./address { Address }
+
+pub data Host { name: Text, port: u16? = none }
+
+// Covers a path and everything below it, on one host or on all. `names` are the path's parts, in
+// the form that `path_names` gives. With none, it covers the whole host.
+pub data Exclusion { host: Host?, names: List<Text> }
+
+pub data Scope { hosts: List<Host>, exclusions: List<Exclusion> }
+
+pub type Barrier = other_host | excluded
+
+// An exclusion that would match less than its author meant is refused.
+pub table BadExclusion | message: Str {
+  not_plain            | "it can't have *, ?, # or .., and it already covers all that's below its path"
+  unknown_host         | "it names neither of the permitted hosts, and a path has to begin with /"
+}
+
+pub fn Host.parse(written: Str) -> Host? {
+  (name, port) = try address.parse_host(written)
+  Host { name, port }
+}
+
+// A host without a port stands for http and https at their usual ports.
+fn Host.serves(self, target: Address) -> Bool {
+  target.host == @name and target.port == (@port else target.scheme.default_port)
+}
+
+// Reads /PATH, HOST or HOST/PATH. A scheme before the host is ignored.
+pub fn Exclusion.parse(written: Str, permitted: [Host]) -> Exclusion {
+  if written.find_in(ascii_set("*?#")) is not none { fail BadExclusion.not_plain }
+
+  lowered = written.trim().lower_ascii()
+  rest = lowered.strip_prefix("https://") else lowered.strip_prefix("http://") else lowered
+  (authority, path) = rest.cut('/')
+  names = path_names(path else "")
+  if names.has("..") { fail BadExclusion.not_plain }
+  if lowered.starts_with("/") and not lowered.starts_with("//") {
+    return Exclusion { host: none, names }
+  }
+
+  host = Host.parse(authority) else fail BadExclusion.unknown_host
+  if not permitted.any(other => host.overlaps(other)) { fail BadExclusion.unknown_host }
+
+  // Leaving out a usual port covers both schemes, which tend to serve the same pages.
+  Exclusion { host: if host.has_usual_port() { Host { name: host.name } } else { host }, names }
+}
+
+fn Host.has_usual_port(self) -> Bool { (@port else 80) is 80 | 443 }
+
+fn Host.overlaps(self, permitted: Host) -> Bool {
+  @name == permitted.name and (@has_usual_port() or @port == permitted.port)
+}
+
+// Returns why the address mustn't be requested, or none if it may be.
+pub fn Scope.barrier(self, target: Address) -> Barrier? {
+  if not @hosts.any(host => host.serves(target)) { return :other_host }
+  if @exclusions.any(exclusion => exclusion.covers(target)) { return :excluded }
+  none
+}
+
+// Servers differ in whether they drop a ;parameter before or after they decode a path, so either
+// reading is enough.
+fn Exclusion.covers(self, target: Address) -> Bool {
+  if @host is some(host) {
+    if host.name != target.host or (host.port else target.port) != target.port { return false }
+  }
+
+  @covers_names(path_names(target.path))
+    or @covers_names(path_names(without_parameters(target.path)))
+}
+
+// A .. that's still there was hidden by an escape or a parameter, and could lead anywhere.
+fn Exclusion.covers_names(self, names: [Text]) -> Bool {
+  names.has("..") or names.first_items(@names.size) == @names
+}
+
+// Splits a path as the most forgiving server would. It undoes every escape, ignores letter case,
+// takes a backslash for a slash, and drops ;parameters and empty parts.
+fn path_names(path: Str) -> List<Text> {
+  plain = unicode.lower(decode_fully(path).utf8_lossy()).replace("\\", "/")
+  var names = List<Text>()
+  for name in without_parameters(plain).split('/') {
+    if name != "" and name != "." { names.push(name) }
+  }
+
+  names
+}
+
+fn without_parameters(path: Str) -> Text { path.split('/').map(part => part.cut(';').0).join("/") }
+
+// Also decodes the escapes that decoding makes, as a proxy and the server behind it might.
+fn decode_fully(path: Str) -> List<u8> {
+  var decoded = List<u8>()
+  for byte in path.bytes {
+    decoded.push(byte)
+    while address.escape_at(decoded, decoded.size - 3) is some(meant) {
+      decoded.truncate(decoded.size - 3)
+      decoded.push(meant)
+    }
+  }
+
+  decoded
+}

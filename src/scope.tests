@@ -1,0 +1,92 @@
+const hosts: List<Host> = [Host { name: "www.test" }, Host { name: "docs.test", port: 8000 }]
+
+fn barrier(written: Str, excluding: [Str] = []) -> Barrier? {
+  scope = Scope { hosts, exclusions: excluding.map(text => Exclusion.parse(text, hosts)) }
+  scope.barrier(address.parse(written) else panic("the test's address is malformed"))
+}
+
+test "only the permitted hosts are open, by either scheme" {
+  expect barrier(each("http://www.test/a", "https://WWW.test.:443", "http://docs.test:8000"))
+    is none
+
+  other = each(
+    "http://www.test:8000/",
+    "http://docs.test/",
+    "http://www.test.evil.test/",
+    "http://a.www.test/",
+    "http://www.test@evil.test/",
+    `http://evil.test\@www.test/`,
+  )
+  expect barrier(other) == :other_host
+}
+
+test "an excluded path is closed under every spelling" {
+  exclusion = each(
+    "/admin/users",
+    "/Admin/users/",
+    "www.test/admin/users",
+    "https://www.test:443/admin/%75sers",
+  )
+  path = each(
+    "/admin/users",
+    "/admin/users/",
+    "/admin/users/7/delete?now",
+    "/ADMIN/Users",
+    "/%61dmin/users",
+    "/%2561dmin/users",
+    "//admin///users",
+    "/admin%2Fusers",
+    "/admin%5Cusers",
+    "/admin%2F.%2Fusers",
+    "/public/../admin/users",
+    "/public/%2e%2e/admin/users",
+    "/public/..%2Fadmin/users",
+    "/public/..;/admin/users",
+    "/public;x%2F..%2Fadmin/users",
+    "/admin;session=1/users;x",
+    "/admin;a%2Fb/users",
+  )
+  expect barrier("http://www.test{path}", [exclusion]) == :excluded
+}
+
+test "an exclusion closes nothing else" {
+  path = each("/", "/admin", "/admin/users2", "/help/admin/users", "/?next=/admin/users")
+  expect barrier("http://www.test{path}", ["/admin/users"]) is none
+  expect barrier("http://docs.test:8000/admin", ["www.test/admin"]) is none
+}
+
+test "a whole host can be excluded" {
+  exclusion = each("docs.test", "DOCS.test.:8000", "http://docs.test:8000/")
+  expect barrier("http://docs.test:8000/a", [exclusion]) == :excluded
+  expect barrier("http://www.test/a", [exclusion]) is none
+}
+
+expect barrier("http://www.test/CAF%C3%89/menu", ["/café"]) == :excluded
+expect barrier("http://docs.test:8000/admin", ["/blog", "/admin"]) == :excluded
+
+test "an exclusion that wouldn't do what it seems to is refused" {
+  expect Exclusion.parse(each("/admin/*", "/a?b=1", "/a#b", "/a/../b"), hosts) fails :not_plain
+  expect Exclusion.parse(
+    each("", "admin", "doc.test/a", "docs.test:81", "//www.test/a"),
+    hosts,
+  ) fails :unknown_host
+}
+
+type Disguise = plain | upper_case | escaped | escaped_twice
+
+test "no mix of escapes and letter case gets past an exclusion" (
+  disguises: [Disguise; 7],
+  tail: Text,
+) {
+  var path = "/"
+  for at, byte in "ad/min/".bytes {
+    path.add(match disguises[at] {
+      :plain => "{Char(byte)}"
+      :upper_case => "{Char(byte)}".upper_ascii()
+      :escaped => "%{byte.hex(2)}"
+      :escaped_twice => "%25{byte.hex(2)}"
+    })
+  }
+
+  expect barrier("http://www.test{path}x{tail.percent_encode()}", ["/ad/min"]) == :excluded
+}
