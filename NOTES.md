@@ -26,3 +26,6 @@
 - A user name and password in a link are dropped, and never sent.
 - A path that hides a `..` from the usual rules, as `/a/..%2Fb` does, counts as excluded on any host that
   has an exclusion, since a server might resolve it to anywhere.
+- A frame and a `<meta>` refresh each count as a click. Forms are never sent, and links inside a
+  `<template>`, a script or a style sheet aren't looked for.
+- `#` and `#top` always work, and a `:~:text=` directive is ignored.

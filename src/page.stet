@@ -1,0 +1,133 @@
+// Finds the links and the anchors in a page's HTML.
+import html
+import ./address { Address, Link }
+
+// A visitor goes to a link that's clicked. The page only loads one that's embedded, such as a
+// picture.
+pub type Use = clicked | embedded
+
+pub data Reference { link: Link, use: Use }
+
+// `malformed` has the links that aren't addresses, as they were written. Neither list has repeats.
+// `is_whole` is false if the page's end may have been lost on the way.
+pub data Page {
+  references: List<Reference> = [],
+  malformed: List<Text> = [],
+  anchors: Set<Text> = Set(),
+  is_whole: Bool = true,
+}
+
+// What a page's tags say, before its links are resolved. A <base> applies to earlier links too.
+type Markup {
+  base: Text? = none,
+  links: Set<(Text, Use)> = Set(),
+  anchors: Set<Text> = Set(),
+  has_end_tag: Bool = false,
+}
+
+const spaces = ascii_set(" \t\n\r\u{c}")
+const spaces_and_commas = ascii_set(" \t\n\r\u{c},")
+
+// `has_known_size` says whether the server marked where the page ends.
+pub fn read(location: Address, source: Str, has_known_size: Bool = true) -> Page {
+  markup = read_markup(source)
+  base = if location.resolve(markup.base else "") is :web(link) { link.address } else { location }
+
+  var references = Set<Reference>(), malformed = Set<Text>()
+  for (written, use) in markup.links {
+    match base.resolve(written) {
+      :web(link) => _ = references.add(Reference { link, use })
+      :malformed => _ = malformed.add(written)
+      :other_scheme => {}
+    }
+  }
+
+  Page {
+    references: references.keys(),
+    malformed: malformed.keys(),
+    anchors: markup.anchors,
+    is_whole: has_known_size or markup.has_end_tag,
+  }
+}
+
+// Whether a browser finds a place to scroll to. It tries a fragment as it's written and decoded.
+pub fn Page.has_anchor(self, fragment: Str) -> Bool {
+  name = anchor_name(fragment)
+  @anchors.has(fragment) or @anchors.has(name) or name == "" or name.equals_no_case_ascii("top")
+}
+
+// Decodes a fragment, and drops any :~:text= directive, which names words and not an anchor.
+pub fn anchor_name(fragment: Str) -> Text {
+  escaped = address.normalize_escapes(fragment.cut_text(":~:").0)
+  (escaped.bytes.percent_decode() else panic("every % begins an escape")).utf8_lossy()
+}
+
+fn read_markup(source: Str) -> Markup {
+  var markup = Markup {}, open_templates = 0
+  for token in html.tokenizer(source) {
+    match token {
+      // What's inside a template isn't part of the page until a script fills it in.
+      :start(tag) => {
+        if open_templates == 0 { markup.add_tag(tag) }
+        if tag.name == "template" { open_templates += 1 }
+      }
+      :end("template") if open_templates > 0 => open_templates -= 1
+      :end("html") => markup.has_end_tag = true
+      :end(_) | :text(_) | :comment(_) => {}
+    }
+  }
+
+  markup
+}
+
+fn Markup.add_tag(edit self, tag: html.Tag) {
+  for (attribute, value) in tag.attributes {
+    match (tag.name[..], attribute[..]) {
+      (_, "id") | ("a", "name") => _ = @anchors.add(value)
+      ("base", "href") if @base is none => @base = value
+      ("a" | "area", "href") | ("iframe" | "frame", "src") => @add_link(value, :clicked)
+      ("link", "href") if not is_connection_hint(tag) => @add_link(value, :embedded)
+      ("img" | "script" | "source" | "video" | "audio" | "track" | "embed", "src")
+        | ("video", "poster")
+        | ("object", "data") => @add_link(value, :embedded)
+      ("img" | "source", "srcset") => for written in srcset_links(value) {
+        @add_link(written, :embedded)
+      }
+      ("meta", "content") if (tag.get("http-equiv") else "").equals_no_case_ascii("refresh") => {
+        if refresh_link(value) is some(written) { @add_link(written, :clicked) }
+      }
+      else => {}
+    }
+  }
+}
+
+fn Markup.add_link(edit self, written: Str, use: Use) { @links.add((written, use)) }
+
+// Such a <link> names a host to connect to early, and no document.
+fn is_connection_hint(tag: html.Tag) -> Bool {
+  (tag.get("rel") else "").lower_ascii().words().any(word => word is "preconnect" | "dns-prefetch")
+}
+
+// Reads a list such as "small.png 1x, large.png 2x". An address may have commas inside it.
+fn srcset_links(srcset: Str) -> List<Str> {
+  var links = List<Str>(), rest = srcset
+  loop {
+    rest = rest[rest.skip(0, spaces_and_commas)..]
+    if rest.is_empty() { return links }
+
+    end = rest.find_in(spaces) else rest.size
+    links.push(rest[..end].trim_chars(","))
+    rest = if rest[..end].ends_with(",") { rest[end..] } else { rest[end..].cut(',').1 else "" }
+  }
+}
+
+// Reads the address in a value such as "0; url='next.html'".
+fn refresh_link(content: Str) -> Str? {
+  separator = try content.find_in(ascii_set(";,"))
+  var rest = content[separator + 1..].trim()
+  if rest.cut('=') is (key, some(value)) and key.trim().equals_no_case_ascii("url") {
+    rest = value.trim()
+  }
+
+  rest.trim_chars(ascii_set(`'"`))
+}

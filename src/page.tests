@@ -1,0 +1,60 @@
+fn page_of(source: Str, has_known_size: Bool = true) -> Page {
+  read(address.parse("http://a.test/b/") else panic("it's an address"), source, has_known_size)
+}
+
+fn paths(source: Str, use: Use) -> List<Text> {
+  page_of(source).references.filter(it => it.use == use).map(it => it.link.address.path_and_query())
+}
+
+test "links are found however the HTML is written" {
+  source = `<A HREF=one><area href='two?a&amp;b'><iframe src="/three"></iframe><a href=./one><a>`
+  expect paths(source, :clicked) == ["/b/one", "/b/two?a&b", "/three"]
+}
+
+test "pictures, scripts and styles are embedded" {
+  source = `<link rel=stylesheet href=/a><script src=/b></script><video poster=/c src=/d></video>`
+  expect paths(source, :embedded) == ["/a", "/b", "/c", "/d"]
+  expect paths(source, :clicked) == []
+  expect paths(`<img srcset=" /a 1x,/w_1,h_2/b 2x , /c, /d">`, :embedded)
+    == ["/a", "/w_1,h_2/b", "/c", "/d"]
+}
+
+test "a refresh is a link" {
+  content = each("0; url=/next", "5;URL = '/next'", "0,/next")
+  expect paths(`<meta http-equiv=Refresh content="` + content + `">`, :clicked) == ["/next"]
+}
+
+test "what only looks like a link is left alone" {
+  source = each(
+    `<!-- <a href=/a> -->`,
+    `<script>"<a href=/a>"</script>`,
+    `<template><template></template><a href=/a></template>`,
+    `<link rel=preconnect href=/>`,
+    `<form action=/delete>`,
+    `<a href="mailto:a@a.test">`,
+    `<meta http-equiv=refresh content=30><meta name=description content="a; url=/b">`,
+  )
+  expect page_of(source) == Page {}
+}
+
+expect paths(`<a href=x><base href=/c/><base href=/d/><a href=y>`, :clicked) == ["/c/x", "/c/y"]
+expect page_of(`<a href="http://"><img src="http://">`).malformed == ["http://"]
+
+test "an anchor is an id, or the name of an <a>" {
+  page = page_of(`<h1 id=Café><a name=old></a><input name=field><p id="a%20b"><p id="5%">`)
+  expect page.has_anchor(each("Café", "Caf%c3%a9", "old", "a%20b", "5%", "old:~:text=x"))
+  expect page.has_anchor(each("", "top", "TOP", ":~:text=x"))
+  expect not page.has_anchor(each("café", "field", "ol", "%ff"))
+}
+
+test "a page of unknown size is whole only if its end arrived" {
+  expect page_of("<html><p>a</html>", has_known_size: false).is_whole
+  expect not page_of("<html><p>a", has_known_size: false).is_whole
+  expect page_of("<html><p>a").is_whole
+}
+
+test "any attribute value can be read" (value: Text) {
+  quoted = `"` + value + `"`
+  page = page_of("<img srcset={quoted}><meta http-equiv=refresh content={quoted}><a href={quoted}>")
+  _ = page.has_anchor(value)
+}
