@@ -1,0 +1,81 @@
+// What came of asking for one address.
+import web
+import ./address { Address, Link }
+import ./page { Page }
+import ./scope { Barrier }
+
+// A file is any success that isn't HTML. Nothing is asked of an address that's barred.
+pub type Answer =
+  | page(Page)
+  | file
+  | moved(Link)
+  | gone(status: u16)
+  | unsure(Doubt)
+  | barred(Barrier)
+
+// Why an answer doesn't settle whether an address works.
+pub type Doubt =
+  | busy(status: u16)
+  | unclear(status: u16)
+  | no_answer(reason: Text)
+  | cannot_ask(reason: Text)
+  | bad_redirect
+  | page_too_large
+
+// Whether asking again might go better.
+pub table may_pass(doubt: Doubt) -> Bool {
+  :busy(_) or :no_answer(_)                                         => true
+  :unclear(_) or :cannot_ask(_) or :bad_redirect or :page_too_large => false
+}
+
+// Judges a call that didn't end in a whole success.
+pub fn of_failed_call(asked: Address, call: web.SendResult) -> Answer {
+  // An address is dead just when its server says 404 or 410.
+  claim (result is :gone(_)) == (sent_status(call) is some(404 | 410))
+
+  // A timeout or a busy answer is unsure, and is worth another try.
+  claim if call is :timed_out | :lost(_) or sent_status(call) is some(408 | 429 | 500 | 502..=504) {
+    result is :unsure(doubt) and may_pass(doubt)
+  }
+
+  // A failure never passes for a working address.
+  claim result is not :page(_) and result is not :file
+
+  match call {
+    :response(response) if is_redirect(response.status) => of_redirect(asked, response)
+    :response(response) => of_status(response.status)
+    :truncated(status, _) | :too_large(status, _) if status >= 400 => of_status(status)
+    :invalid(reason) => :unsure(:cannot_ask(reason))
+    :not_sent(cause) if cause.is_lasting() => :unsure(:cannot_ask(call.describe()))
+    else => :unsure(:no_answer(call.describe()))
+  }
+}
+
+spec fn sent_status(call: web.SendResult) -> u16? {
+  match call {
+    :response(response) => response.status
+    :truncated(status, _) | :too_large(status, _) => status
+    else => none
+  }
+}
+
+fn is_redirect(status: u16) -> Bool { status is 301 | 302 | 303 | 307 | 308 }
+
+fn of_status(status: u16) -> Answer {
+  match status {
+    404 | 410 => :gone(status)
+    408 | 425 | 429 | 500..=599 => :unsure(:busy(status))
+    else => :unsure(:unclear(status))
+  }
+}
+
+fn of_redirect(asked: Address, response: web.Response) -> Answer {
+  location = (response.headers.bytes("location") else return :unsure(:bad_redirect)).utf8_lossy()
+  :web(link) = asked.resolve(location) else return :unsure(:bad_redirect)
+
+  // A server that insists on another spelling, such as %7E for ~, would look like a loop. It isn't
+  // one for a browser, which sends the spelling that it's given.
+  spelling = location.cut('#').0
+  is_respelled = spelling.ends_with("?") or address.normalize_escapes(spelling) != spelling
+  if link.address == asked and is_respelled { :unsure(:bad_redirect) } else { :moved(link) }
+}

@@ -1,0 +1,34 @@
+fn at(path: Str) -> Address {
+  address.parse("http://a.test" + path) else panic("it's an address")
+}
+
+fn judged(call: web.SendResult) -> Answer { of_failed_call(at("/a/~b"), call) }
+fn redirected(status: u16, to: Str) -> Answer { judged(web.reply(status, "", [("Location", to)])) }
+
+expect judged(web.reply(each(404, 410))) is :gone(_)
+expect judged(:truncated(404, :ended_early)) == :gone(404)
+expect judged(web.reply(each(408, 429, 500, 503, 522))) is :unsure(:busy(_))
+expect judged(web.reply(each(304, 400, 401, 403, 451, 999))) is :unsure(:unclear(_))
+expect judged(:not_sent(:tls_mismatch)) is :unsure(:cannot_ask(_))
+
+test "a call that got no whole answer is unsure" {
+  call: web.SendResult = each(
+    :timed_out,
+    :lost(:no_response),
+    :truncated(200, :ended_early),
+    :not_sent(:refused(:not_listening)),
+    :not_sent(:refused(:no_such_host)),
+  )
+  expect judged(call) is :unsure(:no_answer(_))
+}
+
+test "a redirect is resolved against the address that was asked for" {
+  expect redirected(each(301, 302, 303, 307, 308), "c#d")
+    == :moved(Link { address: at("/a/c"), fragment: "d" })
+  expect redirected(302, "/a/~b") == :moved(Link { address: at("/a/~b") })
+}
+
+expect judged(web.reply(301)) == :unsure(:bad_redirect)
+
+expect redirected(301, each("http://", "mailto:a@a.test", "/a/%7Eb", "/a/~b?"))
+  == :unsure(:bad_redirect)
