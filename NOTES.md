@@ -29,3 +29,8 @@
 - A frame and a `<meta>` refresh each count as a click. Forms are never sent, and links inside a
   `<template>`, a script or a style sheet aren't looked for.
 - `#` and `#top` always work, and a `:~:text=` directive is ignored.
+- A timeout, a failed connection, a page that breaks off, 408, 425, 429 and 5xx are tried again after 2 s,
+  then 4 s, and so on up to a minute, or after Retry-After if that's longer. If the server asks for more
+  than a minute, the link is unsure at once.
+- Only what's served as HTML or XHTML is read. A page over 64 MiB is unsure.
+- A redirect is unsure if it has no usable address, or leads to another spelling of the same one.

@@ -1,0 +1,96 @@
+// Asks the servers. Every request that the program makes starts here.
+import system
+import tasks
+import web
+import extra/mime
+import ./address { Address }
+import ./answer { Answer }
+import ./page
+import ./scope { Scope }
+
+pub type Tries = Int where 1 <= it <= 10
+
+// `origins` are the permitted hosts as the HTTP client takes them, so it checks them too.
+// `timeout` limits each try. A page has to fit in memory, and a server can send one that never
+// ends.
+pub data Fetcher {
+  scope: Scope,
+  origins: List<Url>,
+  timeout: Duration,
+  tries: Tries,
+  max_page_bytes: Int = 64 << 20,
+}
+
+type Attempt { answer: Answer, retry_after: Duration? = none }
+
+const first_pause = 2s
+const longest_pause = 1m
+const headers: [(Str, Str)] = [("user-agent", "linkcheck"), ("accept", "text/html,*/*;q=0.8")]
+
+// Asks for an address, and asks again while its trouble may pass. It follows no redirect.
+pub fn Fetcher.fetch(self, target: Address) -> Answer {
+  if @scope.barrier(target) is some(barrier) { return :barred(barrier) }
+
+  var pause = first_pause
+  for _ in 1..@tries {
+    attempt = @try_once(target)
+    if not (attempt.answer is :unsure(doubt) and answer.may_pass(doubt)) { return attempt.answer }
+
+    // If the server wants a longer rest than we can give, don't come back early.
+    wait = max(pause, attempt.retry_after else 0s)
+    if wait > longest_pause or tasks.sleep(wait) is not :woke { return attempt.answer }
+    pause = min(pause * 2, longest_pause)
+  }
+
+  @try_once(target).answer
+}
+
+fn Fetcher.try_once(self, target: Address) -> Attempt {
+  found = @download(target) catch call {
+    retry_after = if call is :response(response) { response.retry_after(Clock.now()) } else { none }
+    return Attempt { answer: answer.of_failed_call(target, call), retry_after }
+  }
+
+  Attempt { answer: found }
+}
+
+// Uses GET even for a file, since many servers answer HEAD wrongly, but hangs up without reading
+// it.
+fn Fetcher.download(self, target: Address) -> Answer fails web.SendResult {
+  request = web.Request {
+    headers,
+    timeout: @timeout,
+    max_body: system.no_limit,
+    truncate_body: true,
+    allow_close_delimited: true,
+    decompress: true,
+  }
+
+  var call = web.open(request, @timeout, opening => @send(target, opening))
+
+  content_type = copy call.response.header("content-type") else ""
+  if not is_html(content_type) { return :file }
+
+  var body = List<u8>(), piece = List<u8>()
+  while call.next(edit piece) {
+    if body.size + piece.size > @max_page_bytes { return :unsure(:page_too_large) }
+    body.extend(piece)
+  }
+
+  source = mime.decode_web_page_lossy(body, content_type)
+  :page(page.read(target, source, has_known_size: not call.response.maybe_truncated))
+}
+
+// The client mustn't follow a redirect by itself, since it doesn't know what's excluded.
+fn Fetcher.send(self, target: Address, request: web.Request) -> web.SendResult {
+  web.send_listed(@origins, web.full_url(target.text()), web.Request {
+    ..request,
+    max_redirects: 0,
+  }) catch refusal {
+    :invalid("{refusal}")
+  }
+}
+
+fn is_html(content_type: Str) -> Bool {
+  content_type.cut(';').0.trim().lower_ascii()[..] is "text/html" | "application/xhtml+xml"
+}

@@ -1,0 +1,61 @@
+import ./scope { Exclusion, Host }
+
+const html_type: [(Str, Str)] = [("content-type", "Text/HTML; charset=utf-8")]
+
+fn fetch(written: Str) -> Answer {
+  hosts: List<Host> = [Host { name: "a.test" }]
+  fetcher = Fetcher {
+    scope: Scope { hosts, exclusions: [Exclusion.parse("/admin", hosts)] },
+    origins: ["http://a.test"],
+    timeout: 5s,
+    tries: 3,
+    max_page_bytes: 100,
+  }
+
+  fetcher.fetch(address.parse(written) else panic("it's an address"))
+}
+
+// Returns the answer, how many requests it took, and how many seconds.
+fn fetch_with(replies: [web.SendResult], written: Str = "http://a.test/") -> (Answer, Int, Int) {
+  var http = web.FakeHttp { replies }
+  start = Clock.monotonic()
+  found = with web.Http = edit http { fetch(written) }
+  (found, http.sent.size, (Clock.monotonic() - start).seconds())
+}
+
+test "HTML is read, and anything else is a file" {
+  expect fetch_with([web.reply(200, "<p id=a>", html_type)])
+    == (:page(page.Page { anchors: Set.of(["a"]) }), 1, 0)
+  expect fetch_with([web.reply(200, "<p id=a>", [("content-type", "text/plain")])]) == (:file, 1, 0)
+}
+
+test "a page may be as large as the limit, and a file larger" {
+  expect fetch_with([web.reply(200, "a".repeat(100), html_type)]).0 is :page(_)
+  expect fetch_with([web.reply(200, "a".repeat(101), html_type)])
+    == (:unsure(:page_too_large), 1, 0)
+  expect fetch_with([web.reply(200, "a".repeat(101))]).0 == :file
+}
+
+test "nothing is sent to an address that's barred" {
+  expect fetch_with([], "http://a.test/admin/x") == (:barred(:excluded), 0, 0)
+  expect fetch_with([], "http://b.test/") == (:barred(:other_host), 0, 0)
+}
+
+test "brief trouble is waited out" {
+  expect fetch_with([web.reply(503), :timed_out, web.reply(200)]) == (:file, 3, 6)
+  expect fetch_with([web.reply(503), web.reply(404)]) == (:gone(404), 2, 2)
+}
+
+test "lasting trouble is unsure" {
+  expect fetch_with([:timed_out, :timed_out, web.reply(503)]) == (:unsure(:busy(503)), 3, 6)
+}
+
+test "an answer that won't change is asked for once" {
+  expect fetch_with([web.reply(404)]) == (:gone(404), 1, 0)
+  expect fetch_with([web.reply(403)]) == (:unsure(:unclear(403)), 1, 0)
+}
+
+test "Retry-After is obeyed" {
+  expect fetch_with([web.reply(429, "", [("retry-after", "60")]), web.reply(200)]) == (:file, 2, 60)
+  expect fetch_with([web.reply(429, "", [("retry-after", "61")])]) == (:unsure(:busy(429)), 1, 0)
+}
