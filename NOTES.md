@@ -34,3 +34,4 @@
   than a minute, the link is unsure at once.
 - Only what's served as HTML or XHTML is read. A page over 64 MiB is unsure.
 - A redirect is unsure if it has no usable address, or leads to another spelling of the same one.
+- A chain of more than 20 redirects is listed with the loops, since browsers give up there too.

@@ -1,0 +1,23 @@
+// Helpers that describe a site by the answers that it gives.
+import ./address { Address, Link }
+import ./answer { Answer }
+import ./page
+
+pub fn link(written: Str) -> Link {
+  home = address.parse("http://a.test/") else panic("it's an address")
+  :web(found) = home.resolve(written) else panic("the test's link is malformed")
+  found
+}
+
+pub fn at(written: Str) -> Address { link(written).address }
+pub fn moved(to: Str) -> Answer { :moved(link(to)) }
+pub fn html(source: Str, location: Str = "/") -> Answer { :page(page.read(at(location), source)) }
+
+// A page with a link for each of the words.
+pub fn linking(hrefs: Str, location: Str = "/") -> Answer {
+  html(hrefs.words().map(href => `<a href="` + href + `">`).join(""), location)
+}
+
+pub fn site(answers: [(Str, Answer)]) -> Map<Address, Answer> {
+  Map.of(answers, ((path, found)) => (at(path), found))
+}
