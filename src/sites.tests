@@ -1,6 +1,7 @@
 // Helpers that describe a site by the answers that it gives.
 import ./address { Address, Link }
 import ./answer { Answer }
+import ./crawl { Crawl, Limits }
 import ./page
 
 pub fn link(written: Str) -> Link {
@@ -20,4 +21,19 @@ pub fn linking(hrefs: Str, location: Str = "/") -> Answer {
 
 pub fn site(answers: [(Str, Answer)]) -> Map<Address, Answer> {
   Map.of(answers, ((path, found)) => (at(path), found))
+}
+
+// Crawls from /, and expects that no address is asked for twice.
+pub fn crawl_with(limits: Limits, serve: fn(Address) -> Answer?) -> Crawl {
+  var asked = Set<Address>()
+  crawl.run(at("/"), limits, batch => {
+    for target in batch { expect asked.add(target) }
+    batch.map(target => serve(target))
+  })
+}
+
+// An address that isn't listed is a 404.
+pub fn crawl_of(answers: [(Str, Answer)], limits: Limits = Limits {}) -> Crawl {
+  known = site(answers)
+  crawl_with(limits, target => known.get(target) else :gone(404))
 }

@@ -1,0 +1,131 @@
+// Walks a site breadth first, so that each page is first reached by a shortest click path. It does
+// no I/O itself, and the order in which answers arrive can't change its result.
+import ./address { Address, Link }
+import ./answer { Answer }
+import ./page { Page }
+import ./redirects { Answers }
+
+pub data Limits { max_addresses: Size = 100_000 }
+
+// A page whose links are checked. `from` is the position of the visit that first linked to it.
+pub data Visit { address: Address, from: Size? }
+
+// Why some links were never asked about.
+pub type Stop = too_many_addresses | interrupted
+
+pub type Crawl {
+  pub readonly limits: Limits,
+  pub readonly answers: Answers = Map(),
+  pub readonly visits: List<Visit> = [],
+  pub readonly asked_count: Size = 0,
+  pub readonly stop: Stop? = none,
+  reached: Set<Address> = Set(),
+}
+
+// Bounds how many new pages are held before they're recorded.
+const batch_size = 500
+
+// `ask` returns an answer for each address, in order, or none for those that it was kept from.
+pub fn run(home: Address, limits: Limits, ask: fn([Address]) -> List<Answer?>) -> Crawl {
+  var crawl = Crawl { limits }
+  crawl.settle([Link { address: home }], ask)
+  crawl.click(Link { address: home }, none)
+
+  // Each round takes the pages that are one more click from home.
+  var done = 0
+  while done < crawl.visits.size {
+    end = crawl.visits.size
+    crawl.settle(crawl.unasked_links(done, end), ask)
+    for from in done..end {
+      for link in crawl.clicks_to_new_pages(from) { crawl.click(link, from) }
+    }
+
+    done = end
+  }
+
+  crawl
+}
+
+pub fn Crawl.page_of(self, visit: Visit) -> read Page {
+  some(:page(found)) = @answers.get(visit.address) else panic("only pages are visited")
+  found
+}
+
+// The pages from home to this visit's, inclusive.
+pub fn Crawl.click_path(self, visit: Size) -> List<Address> {
+  var path = List<Address>(), next: Size? = visit
+  while next is some(position) {
+    path.push(@visits[position].address)
+    next = @visits[position].from
+  }
+
+  path.reversed()
+}
+
+fn Crawl.unasked_links(self, start: Int, end: Int) -> List<Link> {
+  var links = Set<Link>()
+  for visit in @visits[start..end] {
+    for reference in @page_of(visit).references {
+      if redirects.follow(@answers, reference.link) is :unasked(_) {
+        links.add(Link { address: reference.link.address })
+      }
+    }
+  }
+
+  links.keys()
+}
+
+// Asks about these links, and then about wherever they redirect, until each has an ending.
+fn Crawl.settle(edit self, links: [Link], ask: fn([Address]) -> List<Answer?>) {
+  while @stop is none {
+    var wanted = Set<Address>()
+    for link in links {
+      if redirects.follow(@answers, link) is :unasked(next) { wanted.add(next) }
+    }
+
+    if wanted.is_empty() { return }
+    @ask_about(wanted.keys(), ask)
+  }
+}
+
+fn Crawl.ask_about(edit self, wanted: [Address], ask: fn([Address]) -> List<Answer?>) {
+  var rest = wanted
+  while @stop is none and not rest.is_empty() {
+    room = @limits.max_addresses - @asked_count
+    if room == 0 {
+      @stop = :too_many_addresses
+      return
+    }
+
+    batch = rest.first_items(min(room, batch_size))
+    rest = rest[batch.size..]
+    answers = ask(batch)
+    for position, found in take answers {
+      if found is some(given) { @record(batch[position], given) } else { @stop = :interrupted }
+    }
+  }
+}
+
+fn Crawl.record(edit self, asked: Address, take found: Answer) {
+  if found is not :barred(_) { @asked_count += 1 }
+  @answers[asked] = found
+}
+
+fn Crawl.clicks_to_new_pages(self, from: Int) -> List<Link> {
+  var links = List<Link>()
+  for reference in @page_of(@visits[from]).references {
+    if reference.use is :clicked and not @reached.has(reference.link.address) {
+      links.push(reference.link)
+    }
+  }
+
+  links
+}
+
+// Visits the page that a link leads to, if it's new. A redirect costs no click.
+fn Crawl.click(edit self, link: Link, from: Size?) {
+  :arrives(end) = redirects.follow(@answers, link) else return
+  if @answers.get(end.address) is some(:page(_)) and @reached.add(end.address) {
+    @visits.push(Visit { address: end.address, from })
+  }
+}
