@@ -35,3 +35,6 @@
 - Only what's served as HTML or XHTML is read. A page over 64 MiB is unsure.
 - A redirect is unsure if it has no usable address, or leads to another spelling of the same one.
 - A chain of more than 20 redirects is listed with the loops, since browsers give up there too.
+- A page continues a series if its click path has a page whose address differs only in its query or in
+  parts with digits, if it has the same links into subfolders as the page before it though it's in
+  another folder, or if it's over 1,000 clicks from home. The first path to a page decides.

@@ -4,21 +4,26 @@ import ./address { Address, Link }
 import ./answer { Answer }
 import ./page { Page }
 import ./redirects { Answers }
+import ./traps { Look, Series }
 
-pub data Limits { max_addresses: Size = 100_000 }
+// `max_series` is how many pages may continue one series. `max_addresses` ends any other trap.
+pub data Limits { max_series: Size = 100, max_addresses: Size = 100_000 }
 
 // A page whose links are checked. `from` is the position of the visit that first linked to it.
-pub data Visit { address: Address, from: Size? }
+pub data Visit { address: Address, from: Size?, look: Look }
 
 // Why some links were never asked about.
 pub type Stop = too_many_addresses | interrupted
 
+// `held_back` counts the pages of each series that were fetched but not visited.
 pub type Crawl {
   pub readonly limits: Limits,
   pub readonly answers: Answers = Map(),
   pub readonly visits: List<Visit> = [],
   pub readonly asked_count: Size = 0,
   pub readonly stop: Stop? = none,
+  pub readonly held_back: Map<Series, Int> = Map(),
+  series_sizes: Map<Series, Int> = Map(),
   reached: Set<Address> = Set(),
 }
 
@@ -46,16 +51,16 @@ pub fn run(home: Address, limits: Limits, ask: fn([Address]) -> List<Answer?>) -
   crawl
 }
 
-pub fn Crawl.page_of(self, visit: Visit) -> read Page {
-  some(:page(found)) = @answers.get(visit.address) else panic("only pages are visited")
+pub fn Crawl.page_at(self, location: Address) -> read Page {
+  some(:page(found)) = @answers.get(location) else panic("only pages are visited")
   found
 }
 
-// The pages from home to this visit's, inclusive.
-pub fn Crawl.click_path(self, visit: Size) -> List<Address> {
-  var path = List<Address>(), next: Size? = visit
+// The positions of the visits from home to this one, inclusive.
+pub fn Crawl.click_path(self, visit: Size) -> List<Size> {
+  var path = List<Size>(), next: Size? = visit
   while next is some(position) {
-    path.push(@visits[position].address)
+    path.push(position)
     next = @visits[position].from
   }
 
@@ -65,7 +70,7 @@ pub fn Crawl.click_path(self, visit: Size) -> List<Address> {
 fn Crawl.unasked_links(self, start: Int, end: Int) -> List<Link> {
   var links = Set<Link>()
   for visit in @visits[start..end] {
-    for reference in @page_of(visit).references {
+    for reference in @page_at(visit.address).references {
       if redirects.follow(@answers, reference.link) is :unasked(_) {
         links.add(Link { address: reference.link.address })
       }
@@ -113,7 +118,7 @@ fn Crawl.record(edit self, asked: Address, take found: Answer) {
 
 fn Crawl.clicks_to_new_pages(self, from: Int) -> List<Link> {
   var links = List<Link>()
-  for reference in @page_of(@visits[from]).references {
+  for reference in @page_at(@visits[from].address).references {
     if reference.use is :clicked and not @reached.has(reference.link.address) {
       links.push(reference.link)
     }
@@ -125,7 +130,20 @@ fn Crawl.clicks_to_new_pages(self, from: Int) -> List<Link> {
 // Visits the page that a link leads to, if it's new. A redirect costs no click.
 fn Crawl.click(edit self, link: Link, from: Size?) {
   :arrives(end) = redirects.follow(@answers, link) else return
-  if @answers.get(end.address) is some(:page(_)) and @reached.add(end.address) {
-    @visits.push(Visit { address: end.address, from })
+  if @answers.get(end.address) is not some(:page(_)) or not @reached.add(end.address) { return }
+
+  look = Look(end.address, @page_at(end.address))
+  if from is some(parent) and @series_of(look, parent) is some(series) {
+    edit size = @series_sizes.get_or_insert(series, 0)
+    if size == @limits.max_series { return @held_back.increment(series) }
+    size += 1
   }
+
+  @visits.push(Visit { address: end.address, from, look })
+}
+
+fn Crawl.series_of(self, look: Look, parent: Size) -> Series? {
+  var path = List<read Look>()
+  for position in @click_path(parent) { path.push(@visits[position].look) }
+  look.series(path)
 }

@@ -1,7 +1,10 @@
 import ./sites { at, crawl_of, crawl_with, html, linking, moved }
 
 fn Crawl.paths(self) -> List<Text> {
-  List.filled_by(@visits.size, visit => @click_path(visit).map(step => step.path).join(" "))
+  List.filled_by(
+    @visits.size,
+    visit => @click_path(visit).map(step => @visits[step].address.path).join(" "),
+  )
 }
 
 test "each page gets its shortest click path, and a redirect costs no click" {

@@ -1,0 +1,71 @@
+import ./crawl { Crawl, Limits }
+import ./sites { at, crawl_with, linking }
+
+expect pattern(at("/cal/2027/week-3/?view=day")) == "http://a.test/cal/*/*/?*"
+expect pattern(at("/α/b")) == "http://a.test/%CE%B1/b"
+
+// Home links to `first`, and every other page links to what `hrefs` says.
+fn crawl_endless(first: Str, hrefs: fn(Address) -> Text) -> Crawl {
+  crawl_with(Limits { max_series: 10, max_addresses: 2000 }, target => {
+    linking(if target == at("/") { first } else { hrefs(target) }, target.text())
+  })
+}
+
+fn number_in(text: Str) -> Int { text.cut_last('/').1?.to_int() else 0 }
+
+test "a calendar is cut off, and its days with it" {
+  crawl = crawl_endless("/month/0", target => {
+    n = number_in(target.path)
+    if target.path.starts_with("/day") { "/day/{n + 1}" } else { "{n - 1} {n + 1} /day/{n * 30}" }
+  })
+
+  expect crawl.stop is none
+  expect crawl.held_back.keys() == [:alike("http://a.test/day/*"), :alike("http://a.test/month/*")]
+}
+
+test "a series is followed as far as the limit, and its next page is still checked" {
+  crawl = crawl_endless("/month/0", target => "{number_in(target.path) + 1}")
+  expect crawl.visits.last()?.address == at("/month/10")
+  expect crawl.held_back == Map.of_pairs([(Series.alike("http://a.test/month/*"), 1)])
+  expect crawl.answers.has(at("/month/11")) and not crawl.answers.has(at("/month/12"))
+}
+
+test "a calendar that goes by way of other pages is cut off" {
+  crawl = crawl_endless("/may/0", target => {
+    n = number_in(target.path)
+    if target.path.starts_with("/may") { "/june/{n}" } else { "/may/{n + 1}" }
+  })
+
+  expect crawl.stop is none and crawl.visits.size == 23
+}
+
+test "filters that combine forever are cut off" {
+  crawl = crawl_endless("/shop", target => "?{target.query}&red ?{target.query}&large")
+  expect crawl.stop is none and crawl.held_back.keys() == [:alike("http://a.test/shop?*")]
+}
+
+test "folders that nest forever are cut off" {
+  crawl = crawl_endless("/docs/", _ => "/ guide/ api/index.html faq/")
+  expect crawl.stop is none and crawl.held_back.keys() == [:nested("http://a.test")]
+}
+
+test "many alike pages under a listing are all visited, though they link to each other" {
+  products = List.filled_by(500, n => "/product/{n}").join(" ")
+  crawl = crawl_endless(products, target => "/ {(number_in(target.path) + 1) % 500}")
+  expect crawl.visits.size == 501 and crawl.held_back.is_empty()
+}
+
+test "a long chain of pages with names of their own is followed to its end" {
+  crawl = crawl_endless("/a", target => if target.path.size < 50 { target.path + "a" } else { "" })
+  expect crawl.visits.size == 50 and crawl.held_back.is_empty()
+}
+
+test "a chain that never ends is cut off when it's far from home" {
+  crawl = crawl_endless("/a", target => target.path + "a")
+  expect crawl.visits.size == 1 + far_clicks + 10 and crawl.held_back.keys() == [:far]
+}
+
+test "a trap that isn't recognized ends at the limit on addresses" {
+  crawl = crawl_endless("/a", target => "{target.path}a {target.path}b")
+  expect crawl.stop == :too_many_addresses and crawl.asked_count == 2000
+}
