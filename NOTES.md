@@ -38,3 +38,7 @@
 - A page continues a series if its click path has a page whose address differs only in its query or in
   parts with digits, if it has the same links into subfolders as the page before it though it's in
   another folder, or if it's over 1,000 clicks from home. The first path to a page decides.
+- A fragment isn't checked if it begins with `/` or `!`, as a script's routes do, or is on a file that
+  isn't HTML.
+- If a server doesn't mark where a page ends, and the page has no `</html>`, it may have been cut short.
+  Its links are followed, but links to it are unsure.

@@ -1,0 +1,65 @@
+// Says whether one link works.
+import ./address { Address, Link }
+import ./answer { Answer, Doubt }
+import ./page
+import ./redirects { Answers }
+import ./scope { Barrier }
+
+// A destination and what's wrong with it. Links that fail in the same place have equal Failures.
+pub type Failure =
+  | dead(Address, status: u16)
+  | missing_anchor(Address, name: Text)
+  | redirect_loop(List<Address>)
+  | too_many_redirects(Address)
+  | unsure(Address, Doubt)
+  | maybe_cut_short(Address)
+  | malformed(written: Text)
+
+pub type Verdict = works | failed(Failure) | barred(Address, Barrier) | unasked(Address)
+
+pub fn of_link(answers: Answers, link: Link) -> Verdict {
+  // Whatever the redirects, nothing is blamed that its own answer doesn't show.
+  claim if result is :failed(:dead(target, status)) {
+    answers.get(target) is some(:gone(sent)) and sent == status
+  }
+
+  claim if result is :failed(:missing_anchor(target, name)) {
+    answers.get(target) is some(:page(found)) and found.is_whole and not found.anchors.has(name)
+  }
+
+  // A link is judged by the answer that its redirects come to.
+  claim if redirects.follow(answers, link) is :arrives(end)
+      and answers.get(end.address) is some(last) {
+    (result is :failed(:dead(_, _))) == (last is :gone(_))
+      and (result is :failed(:unsure(_, _))) == (last is :unsure(_))
+  }
+
+  match redirects.follow(answers, link) {
+    :arrives(end) => of_answer(end, answers.get(end.address) else panic("it arrived at an answer"))
+    :loops(cycle) => :failed(:redirect_loop(from_least(cycle)))
+    :too_long => :failed(:too_many_redirects(link.address))
+    :unasked(next) => :unasked(next)
+  }
+}
+
+fn of_answer(end: Link, last: Answer) -> Verdict {
+  match last {
+    :page(found) if not found.is_whole => :failed(:maybe_cut_short(end.address))
+    :page(found) if found.has_anchor(end.fragment) or is_script_route(end.fragment) => :works
+    :page(_) => :failed(:missing_anchor(end.address, page.anchor_name(end.fragment)))
+    :file => :works
+    :gone(status) => :failed(:dead(end.address, status))
+    :unsure(doubt) => :failed(:unsure(end.address, doubt))
+    :barred(barrier) => :barred(end.address, barrier)
+    :moved(_) => panic("a link doesn't end at a redirect")
+  }
+}
+
+// #/inbox and #!inbox are read by a page's script, and name no anchor.
+fn is_script_route(fragment: Str) -> Bool { fragment.starts_with("/") or fragment.starts_with("!") }
+
+// Starts a loop at the same address, wherever a link enters it.
+fn from_least(cycle: [Address]) -> List<Address> {
+  first = cycle.find_min_by(step => step.text()) else panic("a loop has an address")
+  cycle[first..] + cycle[..first]
+}

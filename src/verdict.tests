@@ -1,0 +1,33 @@
+import ./sites { at, html, link, moved, site }
+
+fn judged(written: Str) -> Verdict {
+  answers = site([
+    ("/page", html("<p id=here>")),
+    ("/cut", :page(page.Page { is_whole: false })),
+    ("/book.pdf", :file),
+    ("/gone", :gone(410)),
+    ("/busy", :unsure(:busy(503))),
+    ("/admin", :barred(:excluded)),
+    ("/to-page", moved("/page")),
+    ("/to-gone", moved("/gone")),
+    ("/to-busy", moved("/busy")),
+    ("/to-admin", moved("/admin")),
+    ("/to-loop", moved("/y")),
+    ("/x", moved("/y")),
+    ("/y", moved("/x")),
+  ])
+  of_link(answers, link(written))
+}
+
+expect judged(each("/page", "/to-page#here", "/page#/inbox", "/page#!", "/book.pdf#page=2"))
+  == :works
+
+expect judged(each("/gone", "/gone#x", "/to-gone")) == :failed(:dead(at("/gone"), 410))
+expect judged(each("/busy#x", "/to-busy")) == :failed(:unsure(at("/busy"), :busy(503)))
+expect judged(each("/cut", "/cut#x")) == :failed(:maybe_cut_short(at("/cut")))
+expect judged(each("/admin", "/to-admin")) == :barred(at("/admin"), :excluded)
+expect judged(each("/x", "/y#a", "/to-loop")) == :failed(:redirect_loop([at("/x"), at("/y")]))
+expect judged("/new") == :unasked(at("/new"))
+
+expect judged(each("/page#é", "/page#%c3%a9", "/to-page#%C3%A9"))
+  == :failed(:missing_anchor(at("/page"), "é"))
