@@ -17,6 +17,7 @@ pub type Stop = too_many_addresses | interrupted
 
 // `held_back` counts the pages of each series that were fetched but not visited.
 pub type Crawl {
+  pub readonly home: Address,
   pub readonly limits: Limits,
   pub readonly answers: Answers = Map(),
   pub readonly visits: List<Visit> = [],
@@ -32,7 +33,7 @@ const batch_size = 500
 
 // `ask` returns an answer for each address, in order, or none for those that it was kept from.
 pub fn run(home: Address, limits: Limits, ask: fn([Address]) -> List<Answer?>) -> Crawl {
-  var crawl = Crawl { limits }
+  var crawl = Crawl { home, limits }
   crawl.settle([Link { address: home }], ask)
   crawl.click(Link { address: home }, none)
 
