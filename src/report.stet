@@ -1,0 +1,184 @@
+// Words the findings for a person.
+import printf
+import ./address { Address }
+import ./answer { Doubt }
+import ./crawl { Crawl }
+import ./findings { Findings, Referrers }
+import ./redirects
+import ./traps { Series }
+import ./verdict { Failure }
+
+// The sections are printed in this order.
+table Section     | title: Str        | one: Str         | many: Str         | is_definite: Bool {
+  dead            | "DEAD LINKS"      | "dead link"      | "dead links"      | true
+  missing_anchors | "MISSING ANCHORS" | "missing anchor" | "missing anchors" | true
+  redirect_loops  | "REDIRECT LOOPS"  | "redirect loop"  | "redirect loops"  | true
+  unsure          | "UNSURE"          | "unsure"         | "unsure"          | false
+}
+
+table section_of(failure: Failure) -> Section {
+  :dead(_, _)                                 => :dead
+  :missing_anchor(_, _)                       => :missing_anchors
+  :redirect_loop(_) or :too_many_redirects(_) => :redirect_loops
+  :unsure(_, _) or :maybe_cut_short(_) or :malformed(_) => :unsure
+}
+
+pub table Outcome | exit_code: u8 {
+  all_work        | 0
+  some_broken     | 1
+  unsettled       | 3
+}
+
+pub fn outcome(found: Findings) -> Outcome {
+  // A site passes just when every link was asked about, and none failed or was in doubt.
+  claim (result == :all_work) == (found.failures.is_empty() and found.unasked.is_empty())
+
+  // Doubt alone never counts as a broken site, and never hides one.
+  claim (result == :some_broken) == any failure, _ in found.failures {
+    failure is :dead(_, _) | :missing_anchor(_, _) | :redirect_loop(_) | :too_many_redirects(_)
+  }
+
+  if found.failures.any((failure, _) => section_of(failure).is_definite) { return :some_broken }
+  if found.failures.is_empty() and found.unasked.is_empty() { :all_work } else { :unsettled }
+}
+
+// Passes the report to `print`, a line at a time.
+pub fn write(crawled: Crawl, found: Findings, print: fn(Str)) {
+  var totals = List<Text>()
+  for section in Section.all {
+    failures = found.failures.keys().filter(failure => section_of(failure) == section)
+    totals.push(failures.size.with_noun(section.one, section.many))
+    if not failures.is_empty() { print("{section.title} ({failures.size})\n") }
+
+    for failure in failures.sorted_by(failure => heading(failure)) {
+      write_failure(crawled, failure, found.failures.get(failure) else panic("it's a key"), print)
+    }
+  }
+
+  gaps = gap_lines(crawled, found)
+  if not gaps.is_empty() { print("NOT CHECKED\n\n{gaps.join("\n")}\n") }
+
+  pages = crawled.visits.size.with_noun("page", "pages")
+  print("Crawled {pages} and checked {addresses_text(crawled.asked_count)}: {totals.join(", ")}.")
+}
+
+fn write_failure(crawled: Crawl, failure: Failure, referrers: Referrers, print: fn(Str)) {
+  // An anchor's name and a malformed link are the site's own text, which mustn't drive a terminal.
+  print(printf.replace_control_chars(heading(failure)))
+  print("  {printf.replace_control_chars(explanation(failure))}")
+  if referrers.is_empty() { print("  It's the home page.") }
+
+  for visit, used in referrers {
+    path = crawled.click_path(visit).map(step => crawled.visits[step].address)
+    print("  on {crawled.visits[visit].address.text()}")
+    print("    {path_line(path)}")
+    for start in used {
+      if destination(failure) != start { print("    redirected from {start.text()}") }
+    }
+  }
+
+  print("")
+}
+
+fn destination(failure: Failure) -> Address? {
+  match failure {
+    :dead(target, _)
+      | :missing_anchor(target, _)
+      | :too_many_redirects(target)
+      | :unsure(target, _)
+      | :maybe_cut_short(target) => target
+    :redirect_loop(cycle) => cycle[0]
+    :malformed(_) => none
+  }
+}
+
+fn heading(failure: Failure) -> Text {
+  location = destination(failure)?.text() else ""
+  match failure {
+    :missing_anchor(_, name) => "{location}#{name}"
+    :malformed(written) => "\"{written}\""
+    else => location
+  }
+}
+
+fn explanation(failure: Failure) -> Text {
+  match failure {
+    :dead(_, status) => "The server answered {status}."
+    :missing_anchor(_, _) => "The page loads, but has no such anchor."
+    :redirect_loop(cycle) => "It redirects in a circle: {trail(cycle + [cycle[0]])}"
+    :too_many_redirects(_) => "It redirects more than {redirects.max_redirects} times."
+    :unsure(_, doubt) => doubt_text(doubt)
+    :maybe_cut_short(_) =>
+      "The page has no stated size and no </html>, so it may have been cut short."
+    :malformed(_) => "It can't be read as an address, so nothing was asked."
+  }
+}
+
+fn doubt_text(doubt: Doubt) -> Text {
+  match doubt {
+    :busy(status) => "The server answered {status}, so it may only be busy."
+    :unclear(status) => "The server answered {status}, which doesn't say that the address is gone."
+    :no_answer(reason) => "There was no whole answer: {reason}."
+    :cannot_ask(reason) => "It couldn't be asked for: {reason}."
+    :bad_redirect => "It redirects to no address that can be followed."
+    :page_too_large => "The page is too large to read."
+  }
+}
+
+fn path_line(path: [Address]) -> Text {
+  if path.size == 1 {
+    "the home page"
+  } else {
+    "{(path.size - 1).with_noun("click", "clicks")}: {trail(path)}"
+  }
+}
+
+// Names a step's host only where it changes.
+fn trail(steps: [Address]) -> Text {
+  List
+    .filled_by(steps.size, at => {
+      is_same_origin = at > 0 and steps[at].origin() == steps[at - 1].origin()
+      if is_same_origin { steps[at].path_and_query() } else { steps[at].text() }
+    })
+    .join(" > ")
+}
+
+fn gap_lines(crawled: Crawl, found: Findings) -> List<Text> {
+  var lines = List<Text>()
+  if crawled.stop is some(stop) {
+    cause = match stop {
+      :too_many_addresses => "the crawl reached --max-addresses"
+      :interrupted => "the crawl was interrupted"
+    }
+
+    lines.push("{addresses_text(found.unasked.size)} and all beyond, because {cause}")
+  }
+
+  for series, count in crawled.held_back {
+    lines.push(
+      "the links on {count.with_noun("page", "pages")} {series_text(series)}, which may go on forever (see --max-series)"
+    )
+  }
+
+  if not found.excluded.is_empty() {
+    lines.push("{addresses_text(found.excluded.size)} that you excluded")
+  }
+
+  var hosts = Map<Text, Int>()
+  for target in found.on_other_hosts { hosts.increment(target.host_and_port()) }
+  for entry in hosts.entry_list().sorted_by(entry => (-entry.value, entry.key[..])) {
+    lines.push("{addresses_text(entry.value)} at {entry.key}, which isn't a permitted host")
+  }
+
+  lines
+}
+
+fn addresses_text(count: Int) -> Text { count.with_noun("address", "addresses") }
+
+fn series_text(series: Series) -> Text {
+  match series {
+    :alike(pattern) => "like {pattern}"
+    :nested(origin) => "in ever deeper folders at {origin}"
+    :far => "over {traps.far_clicks.with_commas()} clicks from home"
+  }
+}

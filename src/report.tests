@@ -1,0 +1,94 @@
+import ./crawl { Limits }
+import ./sites { crawl_of, crawl_with, html, linking, moved }
+
+fn report_of(crawled: Crawl) -> Text {
+  var lines = List<Text>()
+  write(crawled, findings.gather(crawled), line => lines.push(line))
+  lines.join("\n")
+}
+
+fn outcome_of(crawled: Crawl) -> Outcome { outcome(findings.gather(crawled)) }
+
+test "each kind of failure has its section" {
+  crawled = crawl_of([
+    ("/", linking("/gone /about /busy /admin //b.test/x //b.test/y")),
+    ("/about", linking("/old //docs.test/")),
+    ("/old", moved("/gone")),
+    ("//docs.test/", linking("/api#close /x", "//docs.test/")),
+    ("//docs.test/api", html("<p id=open>")),
+    ("//docs.test/x", moved("//docs.test/y")),
+    ("//docs.test/y", moved("//docs.test/x")),
+    ("/busy", :unsure(:busy(503))),
+    ("/admin", :barred(:excluded)),
+    ("//b.test/x", :barred(:other_host)),
+    ("//b.test/y", :barred(:other_host)),
+  ])
+  expect outcome_of(crawled) == :some_broken
+  expect report_of(crawled) == """
+    DEAD LINKS (1)
+
+    http://a.test/gone
+      The server answered 404.
+      on http://a.test/
+        the home page
+      on http://a.test/about
+        1 click: http://a.test/ > /about
+        redirected from http://a.test/old
+
+    MISSING ANCHORS (1)
+
+    http://docs.test/api#close
+      The page loads, but has no such anchor.
+      on http://docs.test/
+        2 clicks: http://a.test/ > /about > http://docs.test/
+
+    REDIRECT LOOPS (1)
+
+    http://docs.test/x
+      It redirects in a circle: http://docs.test/x > /y > /x
+      on http://docs.test/
+        2 clicks: http://a.test/ > /about > http://docs.test/
+
+    UNSURE (1)
+
+    http://a.test/busy
+      The server answered 503, so it may only be busy.
+      on http://a.test/
+        the home page
+
+    NOT CHECKED
+
+    1 address that you excluded
+    2 addresses at b.test, which isn't a permitted host
+
+    Crawled 4 pages and checked 9 addresses: 1 dead link, 1 missing anchor, 1 redirect loop, 1 unsure.
+    """
+}
+
+test "a sound site gets one line" {
+  crawled = crawl_of([("/", linking("/"))])
+  expect outcome_of(crawled) == :all_work
+  expect report_of(crawled)
+    == "Crawled 1 page and checked 1 address: 0 dead links, 0 missing anchors, 0 redirect loops, 0 unsure."
+}
+
+test "the report says where the crawl stopped short" {
+  cut = crawl_with(Limits { max_series: 2 }, target => linking("?{target.query}x"))
+  expect report_of(cut)
+    .contains("\nthe links on 1 page like http://a.test/?*, which may go on forever")
+  expect outcome_of(cut) == :all_work
+
+  stopped = crawl_of([("/", linking("/a /b"))], Limits { max_addresses: 1 })
+  expect report_of(stopped)
+    .contains("\n2 addresses and all beyond, because the crawl reached --max-addresses")
+  expect outcome_of(stopped) == :unsettled
+}
+
+expect report_of(crawl_of([])).contains("404.\n  It's the home page.\n")
+expect outcome_of(crawl_of([("/", linking("http://"))])) == :unsettled
+
+test "a page can't put control characters or lines of its own in the report" {
+  text =
+    report_of(crawl_of([("/", html("<a href=#%1B[2J%0Aforged><a href='http://\u{1b}\nforged'>"))]))
+  expect not text.contains("\u{1b}") and not text.contains("\nforged")
+}
