@@ -6,8 +6,10 @@ import ./page { Page }
 import ./redirects { Answers }
 import ./traps { Look, Series }
 
+pub type Positive = Int where 1 <= it
+
 // `max_series` is how many pages may continue one series. `max_addresses` ends any other trap.
-pub data Limits { max_series: Size = 100, max_addresses: Size = 100_000 }
+pub data Limits { max_series: Size = 100, max_addresses: Positive = 100_000 }
 
 // A page whose links are checked. `from` is the position of the visit that first linked to it.
 pub data Visit { address: Address, from: Size?, look: Look }

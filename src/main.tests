@@ -1,0 +1,188 @@
+// These tests run the real main against fake hosts, on a simulated network and clock.
+import server/scenarios {
+  Behavior, CommandResult, FakeResponse, PeerRequest, Peers, peer_address, run_command, set_peer,
+  set_peer_behavior,
+}
+
+with scenarios
+
+// `asked` counts the requests, by host and path.
+shared type Hosts { asked: Map<Text, Int> = Map() }
+
+Hosts is Peers {
+  fn respond(edit self, request: PeerRequest) -> FakeResponse {
+    path = "/" + request.route[1..].join("/")
+    expect request.route[0] == "GET"
+    expect request.peer != "other" and not path.lower_ascii().contains("admin")
+
+    @asked.increment(request.peer + path)
+    match (request.peer[..], path[..]) {
+      ("www", "/") => links_to(["/about", "/%61bout#team", "/gone", "/waking", "/sound"])
+      ("www", "/about") => links_to([
+        "/old",
+        "/admin",
+        "/ADMIN/x",
+        "/a/..%2Fadmin",
+        "/to-staff",
+        "/to-other",
+        peer_address("other"),
+      ])
+      ("www", "/old") => redirect_to(peer_address("docs") + "/guide")
+      ("www", "/to-staff") => redirect_to("/admin/")
+      ("www", "/to-other") => redirect_to(peer_address("other") + "/x")
+      ("www", "/waking") if @asked.get("www/waking") == 1 => FakeResponse { status: 503 }
+      ("www", "/waking") => FakeResponse {}
+      ("www", "/sound") => links_to(["#team", "/waking"])
+      ("docs", "/guide") => links_to(["#nowhere", "loop", peer_address("www") + "/gone"])
+      ("docs", "/loop") => redirect_to("/loop")
+      else => FakeResponse { status: 404 }
+    }
+  }
+}
+
+with Peers = Hosts {}
+
+fn links_to(hrefs: [Text]) -> FakeResponse {
+  body = hrefs.map(href => "<a href='{href}'>").join("") + "<p id=team>"
+  FakeResponse { headers: [("content-type", "text/html")], body }
+}
+
+fn redirect_to(location: Str) -> FakeResponse {
+  FakeResponse { status: 302, headers: [("location", location)] }
+}
+
+fn host(name: Str) -> Text { peer_address(name).trim_prefix("http://") }
+
+fn with_hosts(scene: fn()) {
+  for name in ["www", "docs", "other"] { _ = peer_address(name) }
+  scenarios.run(main, autostart: false, scene)
+}
+
+// The output has each host's name in place of its address.
+fn check_site(more: Str = "") -> CommandResult {
+  var run = run_command("--site {host("www")} --http --docs {host("docs")} --exclude /admin {more}")
+  for name in ["www", "docs", "other"] {
+    run.stdout = run.stdout.replace(host(name), name)
+    run.stderr = run.stderr.replace(host(name), name)
+  }
+
+  run
+}
+
+const whole_report = """
+  DEAD LINKS (1)
+
+  http://www/gone
+    The server answered 404.
+    on http://www/
+      the home page
+    on http://docs/guide
+      2 clicks: http://www/ > /about > http://docs/guide
+
+  MISSING ANCHORS (1)
+
+  http://docs/guide#nowhere
+    The page loads, but has no such anchor.
+    on http://docs/guide
+      2 clicks: http://www/ > /about > http://docs/guide
+
+  REDIRECT LOOPS (1)
+
+  http://docs/loop
+    It redirects in a circle: http://docs/loop > /loop
+    on http://docs/guide
+      2 clicks: http://www/ > /about > http://docs/guide
+
+  NOT CHECKED
+
+  4 addresses that you excluded
+  2 addresses at other, which isn't a permitted host
+
+  Crawled 4 pages and checked 10 addresses: 1 dead link, 1 missing anchor, 1 redirect loop, 0 unsure.
+
+  """
+
+test "it crawls both hosts, and asks for each address once unless it's busy" {
+  with_hosts(() => {
+    expect check_site("--jobs {each(1, 8)}") == CommandResult { exit_code: 1, stdout: whole_report }
+    expect Peers.asked.all((path, count) => count == if path == "www/waking" { 2 } else { 1 })
+  })
+}
+
+test "a page that's briefly unavailable passes, or is unsure if it's asked just once" {
+  with_hosts(() => {
+    tries = each(1, 2)
+    run = check_site("--home /sound --tries {tries}")
+    expect run.exit_code == if tries == 1 { 3 } else { 0 }
+    expect run.stdout.starts_with("UNSURE (1)\n\nhttp://www/waking\n") == (tries == 1)
+  })
+}
+
+test "a host that's down, slow or busy is unsure" {
+  with_hosts(() => {
+    set_peer("docs", each(:down, :stall, :drop, :slow(16s), :status(429), :status(500)))
+    run = check_site("--home /about")
+    expect run.exit_code == 3 and run.stdout.starts_with("UNSURE (1)\n\nhttp://docs/guide\n")
+  })
+}
+
+test "a page that trickles in past the timeout is unsure" {
+  with_hosts(() => {
+    set_peer_behavior("docs", Behavior { send_duration: 1m })
+    run = check_site("--home /about")
+    expect run.exit_code == 3 and run.stdout.starts_with("UNSURE (1)\n\nhttp://docs/guide\n")
+  })
+}
+
+test "an excluded host gets no request" {
+  with_hosts(() => {
+    expect check_site("--exclude {host("docs")}").stdout.contains("5 addresses that you excluded")
+    expect not Peers.asked.any((path, _) => path.starts_with("docs"))
+  })
+}
+
+test "whatever the network does, only what's really broken is blamed" {
+  with_hosts(() => {
+    run = simulate(only: [], () => {
+      set_peer("www", :flaky(40))
+      set_peer("docs", :flaky(40), optional: true)  // A run may not get that far.
+      check_site()
+    })
+
+    expect run.exit_code is 1 | 3
+
+    definite = run.stdout.cut_text("UNSURE").0.lines().filter(line => line.starts_with("http"))
+    expect definite.all(
+      line => line is "http://www/gone" | "http://docs/guide#nowhere" | "http://docs/loop"
+    )
+    expect definite.size == 3 or run.stdout.contains("UNSURE")
+  })
+}
+
+test "a home page that gives nothing to crawl is an error" {
+  with_hosts(() => {
+    (home, message) = each(
+      ("/to-other", "http://other/x, which isn't on a permitted host"),
+      ("/admin", "http://www/admin, which is excluded"),
+      ("/waking", "http://www/waking, which isn't HTML"),
+    )
+    expect check_site("--home {home}")
+      == CommandResult { exit_code: 2, stderr: "linkcheck: the home page is {message}\n" }
+  })
+}
+
+test "a wrong command line sends nothing" {
+  with_hosts(() => {
+    expect run_command(
+      each("", "--site https://a.test/", "--site a.test,b.test", "--site a.test --docs b.test/docs")
+    ).exit_code == 2
+    for wrong in [
+      "--exclude admin", "--exclude '/a/*'", "--home about", "--jobs 0", "--tries 0",
+      "--timeout 0s",
+    ] {
+      expect check_site(wrong).exit_code == 2
+    }
+
+    expect Peers.asked.is_empty()
+  })
+}
