@@ -3,10 +3,12 @@ import cli
 import client
 import io
 import settings
+import sockets
 import system
 import tasks
 import web
 import ./address { Address, Link }
+import ./answer { Answer }
 import ./crawl { Crawl, Limits, Positive }
 import ./fetch { Fetcher, Tries }
 import ./findings
@@ -39,6 +41,14 @@ type CannotStart { message: Text }
 
 fn main() -> u8 {
   options = cli.read<Options>("linkcheck") catch e { return cli.report(e) }
+
+  // A signal stops the requests, and what was found by then is still reported.
+  (exit_code, received) = sockets.until_signal([:int, :term], 1m, () => check_and_report(options))
+  if received is some(signal) { Signals.exit_with_signal(signal) }
+  exit_code
+}
+
+fn check_and_report(options: Options) -> u8 {
   crawled = crawl_site(options) catch e {
     return io.report(2, "linkcheck: {system.unquoted_line(e.message)}")
   }
@@ -55,15 +65,19 @@ fn crawl_site(options: Options) -> Crawl {
 
   // The report says why a call failed, so the client needn't log it.
   crawled = with web.Http = client.new_pool(quiet: true) {
-    crawl.run(
-      home,
-      limits,
-      batch => tasks.map(batch, max_tasks: options.jobs, target => some(fetcher.fetch(target))),
-    )
+    crawl.run(home, limits, batch => fetch_all(fetcher, batch, options.jobs))
   }
 
   refuse_empty_crawl(crawled)
   crawled
+}
+
+// A request that was interrupted says nothing about its server, so it has no answer.
+fn fetch_all(fetcher: Fetcher, targets: [Address], jobs: Int) -> List<Answer?> {
+  tasks.map(targets, max_tasks: jobs, target => {
+    found = fetcher.fetch(target)
+    if tasks.is_canceled() and found is :unsure(_) { none } else { some(found) }
+  })
 }
 
 fn fetcher_for(options: Options) -> Fetcher {

@@ -1,7 +1,7 @@
 // These tests run the real main against fake hosts, on a simulated network and clock.
 import server/scenarios {
   Behavior, CommandResult, FakeResponse, PeerRequest, Peers, peer_address, run_command, set_peer,
-  set_peer_behavior,
+  set_peer_behavior, start_command, wait,
 }
 
 with scenarios
@@ -184,5 +184,18 @@ test "a wrong command line sends nothing" {
     }
 
     expect Peers.asked.is_empty()
+  })
+}
+
+test "Ctrl-C prints what was found so far" {
+  with_hosts(() => {
+    set_peer("docs", :stall)
+    process = start_command("--site {host("www")} --http --docs {host("docs")} --exclude /admin")
+    wait(10s)
+    process.signal(:int)
+    expect process.wait_for_exit(1s) == 130
+    expect process.stdout().starts_with("DEAD LINKS (1)")
+    expect process.stdout().contains("1 address and all beyond, because the crawl was interrupted")
+    expect not process.stdout().contains("UNSURE")
   })
 }
