@@ -32,7 +32,8 @@
 - A timeout, a failed connection, a page that breaks off, 408, 425, 429 and 5xx are tried again after 2 s,
   then 4 s, and so on up to a minute, or after Retry-After if that's longer. If the server asks for more
   than a minute, the link is unsure at once.
-- Only what's served as HTML or XHTML is read. A page over 64 MiB is unsure.
+- Only what's served as HTML or XHTML is read, or what has no content type and begins with `<`. A page
+  is unsure if it's over 64 MiB, or compressed by anything but gzip.
 - A redirect is unsure if it has no usable address, or leads to another spelling of the same one.
 - A chain of more than 20 redirects is listed with the loops, since browsers give up there too.
 - A page continues a series if its click path has a page whose address differs only in its query or in

@@ -69,13 +69,21 @@ fn Fetcher.download(self, target: Address) -> Answer fails web.SendResult {
   var call = web.open(request, @timeout, opening => @send(target, opening))
 
   content_type = copy call.response.header("content-type") else ""
-  if not is_html(content_type) { return :file }
+  is_untyped = content_type.is_blank()
+  if not is_untyped and not is_html(content_type) { return :file }
+
+  // The client only undoes gzip, and passes on any other encoding as it came.
+  encoding = (call.response.header("content-encoding") else "").lower_ascii()
+  if encoding[..] is not "" | "identity" | "gzip" | "x-gzip" { return :unsure(:unknown_encoding) }
 
   var body = List<u8>(), piece = List<u8>()
   while call.next(edit piece) {
-    if body.size + piece.size > @max_page_bytes { return :unsure(:page_too_large) }
     body.extend(piece)
+    if is_untyped and not may_be_html(body) { return :file }
+    if body.size > @max_page_bytes { return :unsure(:page_too_large) }
   }
+
+  if is_untyped and body.is_empty() { return :file }
 
   source = mime.decode_web_page_lossy(body, content_type)
   :page(page.read(target, source, has_known_size: not call.response.maybe_truncated))
@@ -93,4 +101,11 @@ fn Fetcher.send(self, target: Address, request: web.Request) -> web.SendResult {
 
 fn is_html(content_type: Str) -> Bool {
   content_type.cut(';').0.trim().lower_ascii()[..] is "text/html" | "application/xhtml+xml"
+}
+
+// With no content type, a browser goes by how the body begins.
+fn may_be_html(body: [u8]) -> Bool {
+  start = body.first_items(1024)
+  first = (start.strip_prefix("\u{feff}") else start).trim_start().first()
+  first is none | some('<')
 }

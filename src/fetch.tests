@@ -29,6 +29,16 @@ test "HTML is read, and anything else is a file" {
   expect fetch_with([web.reply(200, "<p id=a>", [("content-type", "text/plain")])]) == (:file, 1, 0)
 }
 
+test "with no content type, the body decides" {
+  expect fetch_with([web.reply(200, each("<p>", "\u{feff}\n<p>"))]).0 is :page(_)
+  expect fetch_with([web.reply(200, "%PDF <p>")]).0 == :file
+}
+
+test "a page in an unknown encoding is unsure" {
+  reply = web.reply(200, "?", [("content-type", "text/html"), ("content-encoding", "br")])
+  expect fetch_with([reply]) == (:unsure(:unknown_encoding), 1, 0)
+}
+
 test "a page may be as large as the limit, and a file larger" {
   expect fetch_with([web.reply(200, "a".repeat(100), html_type)]).0 is :page(_)
   expect fetch_with([web.reply(200, "a".repeat(101), html_type)])

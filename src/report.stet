@@ -122,6 +122,7 @@ fn doubt_text(doubt: Doubt) -> Text {
     :cannot_ask(reason) => "It couldn't be asked for: {reason}."
     :bad_redirect => "It redirects to no address that can be followed."
     :page_too_large => "The page is too large to read."
+    :unknown_encoding => "The page is compressed in a way that wasn't asked for, and can't be read."
   }
 }
 
