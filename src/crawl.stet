@@ -2,7 +2,7 @@
 // no I/O itself, and the order in which answers arrive can't change its result.
 import ./address { Address, Link }
 import ./answer { Answer }
-import ./page { Page }
+import ./page { Page, SharedReferences }
 import ./redirects { Answers }
 import ./traps { Look, Series }
 
@@ -28,6 +28,7 @@ pub type Crawl {
   pub readonly held_back: Map<Series, Int> = Map(),
   series_sizes: Map<Series, Int> = Map(),
   reached: Set<Address> = Set(),
+  references: SharedReferences = SharedReferences(),
 }
 
 // Bounds how many new pages are held before they're recorded.
@@ -116,6 +117,7 @@ fn Crawl.ask_about(edit self, wanted: [Address], ask: fn([Address]) -> List<Answ
 
 fn Crawl.record(edit self, asked: Address, take found: Answer) {
   if found is not :barred(_) { @asked_count += 1 }
+  if edit found is :page(new_page) { new_page.share_references(edit @references) }
   @answers[asked] = found
 }
 

@@ -11,7 +11,7 @@ pub data Reference { link: Link, use: Use }
 // `malformed` has the links that aren't addresses, as they were written. Neither list has repeats.
 // `is_whole` is false if the page's end may have been lost on the way.
 pub data Page {
-  references: List<Reference> = [],
+  references: List<Frozen<Reference>> = [],
   malformed: List<Text> = [],
   anchors: Set<Text> = Set(),
   is_whole: Bool = true,
@@ -43,10 +43,22 @@ pub fn read(location: Address, source: Str, has_known_size: Bool = true) -> Page
   }
 
   Page {
-    references: references.keys(),
+    references: references.map(reference => Frozen.of(reference)),
     malformed: malformed.keys(),
     anchors: markup.anchors,
     is_whole: has_known_size or markup.has_end_tag,
+  }
+}
+
+// Most of a page's links are the menus that every page has, so a crawl keeps one copy of each.
+pub type SharedReferences { known: Map<Reference, Frozen<Reference>> = Map() }
+
+pub fn SharedReferences.new() -> SharedReferences { SharedReferences {} }
+
+pub fn Page.share_references(edit self, edit shared: SharedReferences) {
+  for edit reference in @references {
+    own = copy reference
+    reference = copy shared.known.get_or_insert(own.value, copy own)
   }
 }
 
