@@ -52,7 +52,7 @@ pub fn of_failed_call(asked: Address, call: web.SendResult) -> Answer {
   }
 }
 
-spec fn sent_status(call: web.SendResult) -> u16? {
+pub spec fn sent_status(call: web.SendResult) -> u16? {
   match call {
     :response(response) => response.status
     :truncated(status, _) | :too_large(status, _) => status

@@ -29,6 +29,20 @@ const headers: [(Str, Str)] = [("user-agent", "linkcheck"), ("accept", "text/htm
 
 // Asks for an address, and asks again while its trouble may pass. It follows no redirect.
 pub fn Fetcher.fetch(self, target: Address) -> Answer {
+  // Each request is for this address, which the scope allows, and the client may not leave it.
+  claim before web.send_listed(_, to, request, _, _) {
+    @scope.allows(target) and to == web.full_url(target.text()) and request.max_redirects == 0
+  }
+
+  claim (result is :barred(_)) == not @scope.allows(target)
+
+  // An address is only dead if a call for it was refused for good.
+  claim if result is :gone(_) {
+    any answer.of_failed_call(asked, call) returned _ {
+      asked == target and answer.sent_status(call) is some(404 | 410)
+    }
+  }
+
   if @scope.barrier(target) is some(barrier) { return :barred(barrier) }
 
   var pause = first_pause

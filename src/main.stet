@@ -36,6 +36,9 @@ Options is cli.Cli {
 
 type Timeout = Duration where it > 0s, "has to be more than 0s"
 
+// No request is made but through the function that checks the scope.
+claim never uses network except [Fetcher.fetch]
+
 // Why no crawl could be made.
 type CannotStart { message: Text }
 

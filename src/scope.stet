@@ -56,20 +56,49 @@ fn Host.overlaps(self, permitted: Host) -> Bool {
 
 // Returns why the address mustn't be requested, or none if it may be.
 pub fn Scope.barrier(self, target: Address) -> Barrier? {
+  // An address is open just when it's on a permitted host, and no exclusion covers it.
+  claim (result is none) == @allows(target)
+
   if not @hosts.any(host => host.serves(target)) { return :other_host }
   if @exclusions.any(exclusion => exclusion.covers(target)) { return :excluded }
   none
 }
 
+pub spec fn Scope.allows(self, target: Address) -> Bool {
+  (any host in @hosts {
+    host.name == target.host and target.port == (host.port else target.scheme.default_port)
+  }) and every exclusion in @exclusions { not exclusion.covers(target) }
+}
+
 // Servers differ in whether they drop a ;parameter before or after they decode a path, so either
 // reading is enough.
 fn Exclusion.covers(self, target: Address) -> Bool {
+  // Excluding a host leaves none of its paths open.
+  claim if @host is some(host)
+      and host.name == target.host
+      and host.port is none
+      and @names.is_empty() {
+    result
+  }
+
+  // Nothing at or below an excluded path is left open, on any host that the exclusion is for.
+  claim if is_for(@host, target) and is_at_or_below(path_names(target.path), @names) { result }
+
   if @host is some(host) {
     if host.name != target.host or (host.port else target.port) != target.port { return false }
   }
 
   @covers_names(path_names(target.path))
     or @covers_names(path_names(without_parameters(target.path)))
+}
+
+spec fn is_for(host: Host?, target: Address) -> Bool {
+  named = host else return true
+  named.name == target.host and (named.port is none or named.port == target.port)
+}
+
+spec fn is_at_or_below(names: [Text], top: [Text]) -> Bool {
+  top.size <= names.size and every at in 0..top.size { names[at] == top[at] }
 }
 
 // A .. that's still there was hidden by an escape or a parameter, and could lead anywhere.
