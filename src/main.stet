@@ -43,7 +43,7 @@ claim never uses network except [Fetcher.fetch]
 type CannotStart { message: Text }
 
 fn main() -> u8 {
-  options = cli.read<Options>("linkcheck") catch e { return cli.report(e) }
+  options = cli.read<Options>("linkcheck", reject_repeats: true) catch e { return cli.report(e) }
 
   // A signal stops the requests, and what was found by then is still reported.
   (exit_code, received) = sockets.until_signal([:int, :term], 1m, () => check_and_report(options))

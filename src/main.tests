@@ -178,7 +178,7 @@ test "a wrong command line sends nothing" {
     ).exit_code == 2
     for wrong in [
       "--exclude admin", "--exclude '/a/*'", "--home about", "--jobs 0", "--tries 0",
-      "--timeout 0s",
+      "--timeout 0s", "--docs third.test",
     ] {
       expect check_site(wrong).exit_code == 2
     }
