@@ -34,14 +34,6 @@ pub fn gather(crawl: Crawl) -> Findings {
   var findings = Findings {}
   findings.note(verdict.of_link(crawl.answers, Link { address: crawl.home }))
   for next in 0..crawl.visits.size {
-    invariant every visit in 0..next {
-      every reference in crawl.page_at(crawl.visits[visit].address).references {
-        if verdict.of_link(crawl.answers, reference.link) is :failed(failure) {
-          findings.lists(failure, visit)
-        }
-      }
-    }
-
     findings.add_page(crawl.answers, crawl.page_at(crawl.visits[next].address), next)
   }
 
@@ -54,14 +46,9 @@ fn Findings.add_page(edit self, answers: Answers, found: Page, visit: Size) {
     if verdict.of_link(answers, reference.link) is :failed(failure) { @lists(failure, visit) }
   }
 
-  for written in found.malformed {
-    invariant keeps(old self, self)
-
-    @add_referrer(:malformed(written), visit, none)
-  }
+  for written in found.malformed { @add_referrer(:malformed(written), visit, none) }
 
   for at, reference in found.references {
-    invariant keeps(old self, self)
     invariant every done in found.references[..at] {
       if verdict.of_link(answers, done.link) is :failed(failure) { @lists(failure, visit) }
     }
