@@ -46,8 +46,6 @@ fn Findings.add_page(edit self, answers: Answers, found: Page, visit: Size) {
     if verdict.of_link(answers, reference.link) is :failed(failure) { @lists(failure, visit) }
   }
 
-  for written in found.malformed { @add_referrer(:malformed(written), visit, none) }
-
   for at, reference in found.references {
     invariant every done in found.references[..at] {
       if verdict.of_link(answers, done.link) is :failed(failure) { @lists(failure, visit) }
@@ -60,6 +58,8 @@ fn Findings.add_page(edit self, answers: Answers, found: Page, visit: Size) {
       @note(judged)
     }
   }
+
+  for written in found.malformed { @add_referrer(:malformed(written), visit, none) }
 }
 
 // Records a verdict, but not where its link is.
