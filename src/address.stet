@@ -1,6 +1,5 @@
 // Web addresses in a form that has one spelling, so that `==` says whether two links lead to the
 // same place.
-import charset
 import url
 
 pub table Scheme | default_port: u16 {
@@ -103,8 +102,14 @@ fn locate(base: read Address?, scheme: Scheme, rest: Str, query: Str?) -> Addres
 
 // Reads HOST or HOST:PORT.
 pub fn parse_host(written: Str) -> (Text, u16?)? {
-  ascii = try charset.url_with_ascii_host("http://{written}")
-  parts = try url.parse(ascii)
+  // A name such as münchen.de is kept as it is. It's a sound link, though never to a permitted
+  // host.
+  if Url.split_host_port(written) is some((name, port)) and Url.host_kind(name) is some(:unicode) {
+    return (name.lower_ascii(), port.map(number => u16(number)))
+  }
+
+  whole = "http://{written}"
+  parts = try url.parse(whole)
   if parts != url.Parts { ..parts, userinfo: none, path: "", query: none, fragment: none } {
     return none
   }

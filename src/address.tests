@@ -33,7 +33,7 @@ test "sloppy addresses are read as a browser reads them" {
   expect resolved("https:g.test") == "https://g.test/"
   expect resolved("My Report.pdf") == "http://a.test/b/c/My%20Report.pdf"
   expect resolved("/50%-off") == "http://a.test/50%25-off"
-  expect resolved("//münchen.test") == "http://xn--mnchen-3ya.test/"
+  expect resolved("//München.test:81") == "http://münchen.test:81/"
   expect resolved("http://a.test@g.test/") == "http://g.test/"
   expect resolved("http://[::1]:81") == "http://[::1]:81/"
 }
@@ -58,8 +58,9 @@ test "addresses that a server may tell apart stay apart" {
 expect resolved(each("mailto:a@a.test", "JavaScript:go()", "data:,x", "ftp://a.test/"))
   == "another scheme"
 
-expect resolved(each("http://", "//a b.test/", "http://a.test:99999/", "http://[::1/"))
-  == "malformed"
+expect resolved(
+  each("http://", "//a b.test/", "http://a.test:99999/", "http://é.test:99999/", "http://[::1/")
+) == "malformed"
 
 expect parse(each("/a", "a.test", "//a.test/", "mailto:a@a.test")) is none
 

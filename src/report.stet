@@ -166,7 +166,10 @@ fn gap_lines(crawled: Crawl, found: Findings) -> List<Text> {
   }
 
   var hosts = Map<Text, Int>()
-  for target in found.on_other_hosts { hosts.increment(target.host_and_port()) }
+  for target in found.on_other_hosts {
+    hosts.increment(printf.replace_control_chars(target.host_and_port()))
+  }
+
   for entry in hosts.entry_list().sorted_by(entry => (-entry.value, entry.key[..])) {
     lines.push("{addresses_text(entry.value)} at {entry.key}, which isn't a permitted host")
   }
