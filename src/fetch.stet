@@ -88,7 +88,7 @@ fn Fetcher.download(self, target: Address) -> Answer fails web.SendResult {
 
   // The client only undoes gzip, and passes on any other encoding as it came.
   encoding = (call.response.header("content-encoding") else "").lower_ascii()
-  if encoding[..] is not "" | "identity" | "gzip" | "x-gzip" { return :unsure(:unknown_encoding) }
+  if encoding[..] is not "" | "identity" | "gzip" { return :unsure(:unknown_encoding) }
 
   var body = List<u8>(), piece = List<u8>()
   while call.next(edit piece) {
