@@ -34,6 +34,7 @@ pub fn Fetcher.fetch(self, target: Address) -> Answer {
     @scope.allows(target) and to == web.full_url(target.text()) and request.max_redirects == 0
   }
 
+  claim never uses web.Http.send except [web.send_listed]
   claim (result is :barred(_)) == not @scope.allows(target)
 
   // An address is only dead if a call for it was refused for good.
