@@ -59,6 +59,6 @@ Only tested:
   are compared with a plain model.
 - Spellings are merged, traps end, and retries obey Retry-After.
 - The whole command works against fake hosts that fail at random, and over real sockets on an awkward
-  site and on one of 99,000 pages. That one took about 30 s and 270 MB. https was only tried by hand.
+  site, by https and on one of 99,000 pages. That one took about 30 s and 270 MB.
 
 At run time, the HTTP client and the limits in package.stet also refuse any host but the two.

@@ -7,8 +7,9 @@ fn redirected(status: u16, to: Str) -> Answer { judged(web.reply(status, "", [("
 
 expect judged(web.reply(each(404, 410))) is :gone(_)
 expect judged(:truncated(404, :ended_early)) == :gone(404)
-expect judged(web.reply(each(408, 429, 500, 503, 522))) is :unsure(:busy(_))
+expect judged(web.reply(each(408, 425, 429, 500, 503, 522, 599))) is :unsure(:busy(_))
 expect judged(web.reply(each(304, 400, 401, 403, 451, 999))) is :unsure(:unclear(_))
+expect judged(:invalid("too long")) == :unsure(:cannot_ask("too long"))
 expect judged(:not_sent(:tls_mismatch)) is :unsure(:cannot_ask(_))
 
 test "a call that got no whole answer is unsure" {

@@ -2,13 +2,13 @@ import ./scope { Exclusion, Host }
 
 const html_type: [(Str, Str)] = [("content-type", "Text/HTML; charset=utf-8")]
 
-fn fetch(written: Str) -> Answer {
+fn fetch(written: Str, tries: Tries) -> Answer {
   hosts: List<Host> = [Host { name: "a.test" }]
   fetcher = Fetcher {
     scope: Scope { hosts, exclusions: [Exclusion.parse("/admin", hosts)] },
     origins: ["http://a.test"],
     timeout: 5s,
-    tries: 3,
+    tries,
     max_page_bytes: 100,
   }
 
@@ -16,10 +16,14 @@ fn fetch(written: Str) -> Answer {
 }
 
 // Returns the answer, how many requests it took, and how many seconds.
-fn fetch_with(replies: [web.SendResult], written: Str = "http://a.test/") -> (Answer, Int, Int) {
+fn fetch_with(
+  replies: [web.SendResult],
+  written: Str = "http://a.test/",
+  tries: Tries = 3,
+) -> (Answer, Int, Int) {
   var http = web.FakeHttp { replies }
   start = Clock.monotonic()
-  found = with web.Http = edit http { fetch(written) }
+  found = with web.Http = edit http { fetch(written, tries) }
   (found, http.sent.size, (Clock.monotonic() - start).seconds())
 }
 
@@ -29,9 +33,23 @@ test "HTML is read, and anything else is a file" {
   expect fetch_with([web.reply(200, "<p id=a>", [("content-type", "text/plain")])]) == (:file, 1, 0)
 }
 
+test "the content type alone says what's a page" {
+  (content_type, is_page) = each(
+    ("text/html", true),
+    ("application/xhtml+xml", true),
+    ("Application/XHTML+XML ; charset=utf-8", true),
+    ("application/xml", false),
+    ("image/svg+xml", false),
+    ("text/html-sandboxed", false),
+    ("text/plain; was=text/html", false),
+  )
+  found = fetch_with([web.reply(200, "<p id=a>", [("content-type", content_type)])]).0
+  expect found == if is_page { :page(page.Page { anchors: Set.of(["a"]) }) } else { :file }
+}
+
 test "with no content type, the body decides" {
   expect fetch_with([web.reply(200, each("<p>", "\u{feff}\n<p>"))]).0 is :page(_)
-  expect fetch_with([web.reply(200, "%PDF <p>")]).0 == :file
+  expect fetch_with([web.reply(200, each("%PDF <p>", ""))]).0 == :file
 }
 
 test "a page in an unknown encoding is unsure" {
@@ -58,6 +76,11 @@ test "brief trouble is waited out" {
 
 test "lasting trouble is unsure" {
   expect fetch_with([:timed_out, :timed_out, web.reply(503)]) == (:unsure(:busy(503)), 3, 6)
+}
+
+test "the pause doubles, up to a minute" {
+  replies = List.filled_by(8, _ => web.reply(503))
+  expect fetch_with(replies, tries: 8) == (:unsure(:busy(503)), 8, 2 + 4 + 8 + 16 + 32 + 60 + 60)
 }
 
 test "an answer that won't change is asked for once" {

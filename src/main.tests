@@ -6,8 +6,9 @@ import server/scenarios {
 
 with scenarios
 
-// `asked` counts the requests, by host and path.
-shared type Hosts { asked: Map<Text, Int> = Map() }
+// `asked` counts the requests, by host and path. `slow_starts` has the time of each for a slow
+// file.
+shared type Hosts { asked: Map<Text, Int> = Map(), slow_starts: List<Moment> = [] }
 
 Hosts is Peers {
   fn respond(edit self, request: PeerRequest) -> FakeResponse {
@@ -33,6 +34,12 @@ Hosts is Peers {
       ("www", "/waking") if @asked.get("www/waking") == 1 => FakeResponse { status: 503 }
       ("www", "/waking") => FakeResponse {}
       ("www", "/sound") => links_to(["#team", "/waking"])
+      ("www", "/gallery") => links_to(List.filled_by(20, n => "/slow?{n}"))
+      ("www", "/slow") => {
+        @slow_starts.push(request.at)
+        FakeResponse { delay_ms: 5000 }
+      }
+      ("www", "/calendar") => links_to(["?month={request.query.get("month") else ""}1"])
       ("docs", "/guide") => links_to(["#nowhere", "loop", peer_address("www") + "/gone"])
       ("docs", "/loop") => redirect_to("/loop")
       else => FakeResponse { status: 404 }
@@ -106,6 +113,36 @@ test "it crawls both hosts, and asks for each address once unless it's busy" {
   with_hosts(() => {
     expect check_site("--jobs {each(1, 8)}") == CommandResult { exit_code: 1, stdout: whole_report }
     expect Peers.asked.all((path, count) => count == if path == "www/waking" { 2 } else { 1 })
+  })
+}
+
+test "it makes as many requests at once as --jobs allows, and no more" {
+  with_hosts(() => {
+    (option, jobs) = each(("--jobs 1", 1), ("--jobs 3", 3), ("", 8), ("--jobs 50", 20))
+    expect check_site("--home /gallery {option}").exit_code == 0
+
+    starts = Peers.slow_starts
+    at_once = starts.map(start => starts.count(other => other <= start < other + 5s))
+    expect starts.size == 20 and at_once.max() == jobs
+  })
+}
+
+test "--timeout says how long a request may take" {
+  with_hosts(() => {
+    (timeout, exit_code) = each(("4s", 3), ("6s", 0))
+    expect check_site("--home /gallery --timeout {timeout}").exit_code == exit_code
+  })
+}
+
+test "--max-series and --max-addresses each end a calendar" {
+  with_hosts(() => {
+    (option, exit_code, requests, gap) = each(
+      ("--max-series 3", 0, 6, "the links on 1 page like http://www/calendar?*"),
+      ("--max-addresses 4", 3, 4, "1 address and all beyond, because the crawl reached"),
+    )
+    run = check_site("--home /calendar {option}")
+    expect run.exit_code == exit_code and run.stdout.starts_with("NOT CHECKED\n\n{gap}")
+    expect Peers.asked.get("www/calendar") == requests
   })
 }
 

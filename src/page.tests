@@ -11,6 +11,28 @@ test "links are found however the HTML is written" {
   expect paths(source, :clicked) == ["/b/one", "/b/two?a&b", "/three"]
 }
 
+test "each tag that names an address is followed" {
+  (start, use) = each(
+    ("a href", Use.clicked),
+    ("area href", :clicked),
+    ("iframe src", :clicked),
+    ("frame src", :clicked),
+    ("link href", :embedded),
+    ("img src", :embedded),
+    ("img srcset", :embedded),
+    ("script src", :embedded),
+    ("source src", :embedded),
+    ("source srcset", :embedded),
+    ("video src", :embedded),
+    ("video poster", :embedded),
+    ("audio src", :embedded),
+    ("track src", :embedded),
+    ("embed src", :embedded),
+    ("object data", :embedded),
+  )
+  expect page_of("<{start}=/x>").references.size == 1 and paths("<{start}=/x>", use) == ["/x"]
+}
+
 test "pictures, scripts and styles are embedded" {
   source = `<link rel=stylesheet href=/a><script src=/b></script><video poster=/c src=/d></video>`
   expect paths(source, :embedded) == ["/a", "/b", "/c", "/d"]
@@ -30,6 +52,7 @@ test "what only looks like a link is left alone" {
     `<script>"<a href=/a>"</script>`,
     `<template><template></template><a href=/a></template>`,
     `<link rel=preconnect href=/>`,
+    `<link rel="DNS-Prefetch other" href=/>`,
     `<form action=/delete>`,
     `<a href="mailto:a@a.test">`,
     `<meta http-equiv=refresh content=30><meta name=description content="a; url=/b">`,
@@ -38,6 +61,7 @@ test "what only looks like a link is left alone" {
 }
 
 expect paths(`<a href=x><base href=/c/><base href=/d/><a href=y>`, :clicked) == ["/c/x", "/c/y"]
+expect paths(`<base href="http://"><a href=x>`, :clicked) == ["/b/x"]
 expect page_of(`<a href="http://"><img src="http://">`).malformed == ["http://"]
 
 test "an anchor is an id, or the name of an <a>" {
