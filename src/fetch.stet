@@ -85,7 +85,7 @@ fn Fetcher.download(self, target: Address) -> Answer fails web.SendResult {
 
   content_type = copy call.response.header("content-type") else ""
   is_untyped = content_type.is_blank()
-  if not is_untyped and not is_html(content_type) { return :file }
+  syntax = syntax_of(content_type) else return :file
 
   // The client only undoes gzip, and passes on any other encoding as it came.
   encoding = (call.response.header("content-encoding") else "").lower_ascii()
@@ -101,7 +101,9 @@ fn Fetcher.download(self, target: Address) -> Answer fails web.SendResult {
   if is_untyped and body.is_empty() { return :file }
 
   source = mime.decode_web_page_lossy(body, content_type)
-  :page(page.read(target, source, has_known_size: not call.response.maybe_truncated))
+  :page(
+    page.read(target, source, has_known_size: not call.response.maybe_truncated, syntax: syntax)
+  )
 }
 
 // The client mustn't follow a redirect by itself, since it doesn't know what's excluded.
@@ -114,8 +116,15 @@ fn Fetcher.send(self, target: Address, request: web.Request) -> web.SendResult {
   }
 }
 
-fn is_html(content_type: Str) -> Bool {
-  content_type.cut(';').0.trim().lower_ascii()[..] is "text/html" | "application/xhtml+xml"
+// Returns none for what isn't a page. With no content type, it may be HTML.
+fn syntax_of(content_type: Str) -> page.Syntax? {
+  if content_type.is_blank() { return :html }
+
+  match content_type.cut(';').0.trim().lower_ascii()[..] {
+    "text/html" => :html
+    "application/xhtml+xml" => :xhtml
+    else => none
+  }
 }
 
 // With no content type, a browser goes by how the body begins.

@@ -47,6 +47,14 @@ test "the content type alone says what's a page" {
   expect found == if is_page { :page(page.Page { anchors: Set.of(["a"]) }) } else { :file }
 }
 
+test "what follows a tag that closes itself is read in XHTML, but not in HTML" {
+  tag = each("script", "style", "title", "textarea", "iframe", "template")
+  (content_type, anchors) = each(("application/xhtml+xml", 2), ("text/html", 0))
+  source = "<{tag}/><p id='a'/><{tag} />é<p id='b'/>"
+  found = fetch_with([web.reply(200, source, [("content-type", content_type)])]).0
+  expect found is :page(got) and got.anchors.size == anchors
+}
+
 test "with no content type, the body decides" {
   expect fetch_with([web.reply(200, each("<p>", "\u{feff}\n<p>"))]).0 is :page(_)
   expect fetch_with([web.reply(200, each("%PDF <p>", ""))]).0 == :file

@@ -6,6 +6,9 @@ import ./address { Address, Link }
 // picture.
 pub type Use = clicked | embedded
 
+// In XHTML, any tag may close itself, as <script/> does. In HTML, that would leave the script open.
+pub type Syntax = html | xhtml
+
 pub data Reference { link: Link, use: Use }
 
 // `malformed` has the links that aren't addresses, as they were written. Neither list has repeats.
@@ -29,8 +32,13 @@ const spaces = ascii_set(" \t\n\r\u{c}")
 const spaces_and_commas = ascii_set(" \t\n\r\u{c},")
 
 // `has_known_size` says whether the server marked where the page ends.
-pub fn read(location: Address, source: Str, has_known_size: Bool = true) -> Page {
-  markup = read_markup(source)
+pub fn read(
+  location: Address,
+  source: Str,
+  has_known_size: Bool = true,
+  syntax: Syntax = :html,
+) -> Page {
+  markup = read_markup(source, syntax)
   base = if location.resolve(markup.base else "") is :web(link) { link.address } else { location }
 
   var references = Set<Reference>(), malformed = Set<Text>()
@@ -74,14 +82,21 @@ pub fn anchor_name(fragment: Str) -> Text {
   (escaped.bytes.percent_decode() else panic("every % begins an escape")).utf8_lossy()
 }
 
-fn read_markup(source: Str) -> Markup {
-  var markup = Markup {}, open_templates = 0
-  for token in html.tokenizer(source) {
+fn read_markup(source: Str, syntax: Syntax) -> Markup {
+  var markup = Markup {}, open_templates = 0, rest = source, tokens = html.tokenizer(source)
+  while tokens.next() is some(token) {
     match token {
       // What's inside a template isn't part of the page until a script fills it in.
       :start(tag) => {
         if open_templates == 0 { markup.add_tag(tag) }
-        if tag.name == "template" { open_templates += 1 }
+
+        if tag.is_self_closing and syntax == :xhtml and not tag.foreign {
+          // The tokenizer only knows HTML, and would take all that follows for the tag's contents.
+          rest = rest[tokens.position..]
+          tokens = html.tokenizer(rest)
+        } else if tag.name == "template" and not (tag.is_self_closing and tag.foreign) {
+          open_templates += 1
+        }
       }
       :end("template") if open_templates > 0 => open_templates -= 1
       :end("html") => markup.has_end_tag = true

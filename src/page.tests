@@ -71,6 +71,8 @@ test "an anchor is an id, or the name of an <a>" {
   expect not page.has_anchor(each("café", "field", "ol", "%ff"))
 }
 
+expect page_of("<svg><template/><title/></svg><p id=a>").has_anchor("a")
+
 test "a page of unknown size is whole only if its end arrived" {
   expect page_of("<html><p>a</html>", has_known_size: false).is_whole
   expect not page_of("<html><p>a", has_known_size: false).is_whole
