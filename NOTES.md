@@ -36,7 +36,7 @@
   then 4 s, and so on up to a minute, or after Retry-After if that's longer. If the server asks for more
   than a minute, the link is unsure at once.
 - Only what's served as HTML or XHTML is read, or what has no content type and begins with `<`. A page
-  is unsure if it's over 64 MiB, or compressed by anything but gzip.
+  is unsure if it's over 64 MiB, compressed by anything but gzip, or sent in part (206).
 - A redirect is unsure if it has no usable address, or leads to another spelling of the same one.
 - A chain of more than 20 redirects is listed with the loops, since browsers give up there too.
 - A page continues a series if its click path has a page whose address differs only in its query or in
@@ -44,5 +44,5 @@
   another folder, or if it's over 1,000 clicks from home. The first path to a page decides.
 - A fragment isn't checked if it begins with `/` or `!`, as a script's routes do, or is on a file that
   isn't HTML.
-- If a server doesn't mark where a page ends, and the page has no `</html>`, it may have been cut short.
-  Its links are followed, but links to it are unsure.
+- If a server doesn't mark where a page ends, and the page doesn't end with `</html>`, it may have been
+  cut short. Its links are followed, but links to it are unsure.

@@ -21,12 +21,14 @@ pub type Doubt =
   | cannot_ask(reason: Text)
   | bad_redirect
   | page_too_large
+  | partial_page
   | unknown_encoding
 
 // Whether asking again might go better.
 pub table may_pass(doubt: Doubt) -> Bool {
-  :busy(_) or :no_answer(_) => true
-  :unclear(_) or :cannot_ask(_) or :bad_redirect or :page_too_large or :unknown_encoding => false
+  :busy(_) or :no_answer(_)                             => true
+  :unclear(_) or :cannot_ask(_) or :bad_redirect        => false
+  :page_too_large or :partial_page or :unknown_encoding => false
 }
 
 // Judges a call that didn't end in a whole success.

@@ -100,6 +100,9 @@ fn Fetcher.download(self, target: Address) -> Answer fails web.SendResult {
 
   if is_untyped and body.is_empty() { return :file }
 
+  // No range was asked for, but a faulty cache may pass on one that it holds.
+  if call.response.status == 206 { return :unsure(:partial_page) }
+
   source = mime.decode_web_page_lossy(body, content_type)
   :page(
     page.read(target, source, has_known_size: not call.response.maybe_truncated, syntax: syntax)

@@ -65,6 +65,11 @@ test "a page in an unknown encoding is unsure" {
   expect fetch_with([reply]) == (:unsure(:unknown_encoding), 1, 0)
 }
 
+test "a part of a page is unsure, but a part of a file will do" {
+  expect fetch_with([web.reply(206, "<p></html>", html_type)]) == (:unsure(:partial_page), 1, 0)
+  expect fetch_with([web.reply(206, "?", [("content-type", "video/mp4")])]).0 == :file
+}
+
 test "a page may be as large as the limit, and a file larger" {
   expect fetch_with([web.reply(200, "a".repeat(100), html_type)]).0 is :page(_)
   expect fetch_with([web.reply(200, "a".repeat(101), html_type)])

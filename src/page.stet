@@ -25,7 +25,7 @@ type Markup {
   base: Text? = none,
   links: Set<(Text, Use)> = Set(),
   anchors: Set<Text> = Set(),
-  has_end_tag: Bool = false,
+  is_at_end_tag: Bool = false,
 }
 
 const spaces = ascii_set(" \t\n\r\u{c}")
@@ -54,7 +54,7 @@ pub fn read(
     references: references.map(reference => Frozen.of(reference)),
     malformed: malformed.keys(),
     anchors: markup.anchors,
-    is_whole: has_known_size or markup.has_end_tag,
+    is_whole: has_known_size or markup.is_at_end_tag,
   }
 }
 
@@ -85,6 +85,11 @@ pub fn anchor_name(fragment: Str) -> Text {
 fn read_markup(source: Str, syntax: Syntax) -> Markup {
   var markup = Markup {}, open_templates = 0, rest = source, tokens = html.tokenizer(source)
   while tokens.next() is some(token) {
+    // A page may have another pasted into it, so </html> only marks its end if nothing follows.
+    if not is_filler(token) {
+      markup.is_at_end_tag = token is :end("html") and open_templates == 0
+    }
+
     match token {
       // What's inside a template isn't part of the page until a script fills it in.
       :start(tag) => {
@@ -99,12 +104,17 @@ fn read_markup(source: Str, syntax: Syntax) -> Markup {
         }
       }
       :end("template") if open_templates > 0 => open_templates -= 1
-      :end("html") => markup.has_end_tag = true
       :end(_) | :text(_) | :comment(_) => {}
     }
   }
 
   markup
+}
+
+table is_filler(token: html.Token) -> Bool {
+  :comment(_)          => true
+  :text(text)          => text.is_blank()
+  :start(_) or :end(_) => false
 }
 
 fn Markup.add_tag(edit self, tag: html.Tag) {

@@ -74,8 +74,11 @@ test "an anchor is an id, or the name of an <a>" {
 expect page_of("<svg><template/><title/></svg><p id=a>").has_anchor("a")
 
 test "a page of unknown size is whole only if its end arrived" {
-  expect page_of("<html><p>a</html>", has_known_size: false).is_whole
-  expect not page_of("<html><p>a", has_known_size: false).is_whole
+  filler = each("", "\n<!-- cached -->\n")
+  expect page_of("<html><p>a</html>{filler}", has_known_size: false).is_whole
+
+  cut = each("", "</html><p>", "</html>b", "</html></div>", "<template></html>", "<script></html>")
+  expect not page_of("<html><p>a{cut}{filler}", has_known_size: false).is_whole
   expect page_of("<html><p>a").is_whole
 }
 

@@ -109,7 +109,7 @@ fn explanation(failure: Failure) -> Text {
     :too_many_redirects(_) => "It redirects more than {redirects.max_redirects} times."
     :unsure(_, doubt) => doubt_text(doubt)
     :maybe_cut_short(_) =>
-      "The page has no stated size and no </html>, so it may have been cut short."
+      "The page has no stated size and doesn't end with </html>, so it may have been cut short."
     :malformed(_) => "It can't be read as an address, so nothing was asked."
   }
 }
@@ -122,6 +122,7 @@ fn doubt_text(doubt: Doubt) -> Text {
     :cannot_ask(reason) => "It couldn't be asked for: {reason}."
     :bad_redirect => "It redirects to no address that can be followed."
     :page_too_large => "The page is too large to read."
+    :partial_page => "The server sent only a part of the page."
     :unknown_encoding => "The page is compressed in a way that wasn't asked for, and can't be read."
   }
 }

@@ -7,6 +7,7 @@ import subprocess
 import threading
 
 HTML = {"Content-Type": "text/html"}
+HALF_ZIPPED = gzip.compress(b"</html>" * 100 + b"<p id=x>", compresslevel=0)[:365]
 asked = []
 
 
@@ -25,6 +26,7 @@ class Site(http.server.BaseHTTPRequestHandler):
                 "/zipped#in", "/latin#café", "/unsized#x", "/unsized-whole#x", "/broken-off", "/video",
                 "/endless", "/bomb", "/brotli#x", "/untyped#x", "/big-404", "/calendar/0", "/My File",
                 "/My%20File", "/to-utf8", "/private/a", "/%70rivate", "/a/..;/private", "/to-private",
+                "/broken-chunks#x", "/broken-zip#x", "/unsized-zip#x",
                 f"http://localhost:{port}/elsewhere",
             ))
         elif path == "/zipped":
@@ -37,6 +39,12 @@ class Site(http.server.BaseHTTPRequestHandler):
             self.stream(HTML, [b"<html><p></html>"])
         elif path == "/broken-off":
             self.stream({**HTML, "Content-Length": "1000"}, [b"<html>"])
+        elif path == "/broken-chunks":
+            self.stream({**HTML, "Transfer-Encoding": "chunked"}, [b"7\r\n</html>\r\n"])
+        elif path == "/broken-zip":
+            self.reply(200, {**HTML, "Content-Encoding": "gzip"}, HALF_ZIPPED)
+        elif path == "/unsized-zip":
+            self.stream({**HTML, "Content-Encoding": "gzip"}, [HALF_ZIPPED])
         elif path == "/video":
             self.stream({"Content-Type": "video/mp4", "Content-Length": str(1 << 40)}, iter(lambda: bytes(65536), None))
         elif path == "/endless":
@@ -98,7 +106,8 @@ headings = [line for line in report.splitlines() if line.startswith("/") or line
 assert headings == [
     "DEAD LINKS (2)", "/big-404", "/gone",
     "MISSING ANCHORS (2)", "/unsized-whole#x", "/untyped#x",
-    "UNSURE (5)", "/bomb", "/broken-off", "/brotli", "/endless", "/unsized",
+    "UNSURE (8)", "/bomb", "/broken-chunks", "/broken-off", "/broken-zip", "/brotli", "/endless", "/unsized",
+    "/unsized-zip",
     "NOT CHECKED",
 ], headings
 assert "the links on 1 page like /calendar/*" in report
