@@ -73,7 +73,8 @@ fn of_status(status: u16) -> Answer {
 }
 
 fn of_redirect(asked: Address, response: web.Response) -> Answer {
-  location = (response.headers.bytes("location") else return :unsure(:bad_redirect)).utf8_lossy()
+  sent = response.headers.bytes("location") else return :unsure(:bad_redirect)
+  location = copy sent.utf8() else escape_high_bytes(sent)
   :web(link) = asked.resolve(location) else return :unsure(:bad_redirect)
 
   // A server that insists on another spelling, such as %7E for ~, would look like a loop. It isn't
@@ -81,4 +82,9 @@ fn of_redirect(asked: Address, response: web.Response) -> Answer {
   spelling = location.cut('#').0
   is_respelled = spelling.ends_with("?") or address.normalize_escapes(spelling) != spelling
   if link.address == asked and is_respelled { :unsure(:bad_redirect) } else { :moved(link) }
+}
+
+// A browser sends such bytes back as they came. To replace them would ask for another address.
+fn escape_high_bytes(bytes: [u8]) -> Text {
+  bytes.map(byte => if byte < 0x80 { "{Char(byte)}" } else { "%{byte.hex(2)}" }).join("")
 }

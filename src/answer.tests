@@ -29,6 +29,12 @@ test "a redirect is resolved against the address that was asked for" {
   expect redirected(302, "/a/~b") == :moved(Link { address: at("/a/~b") })
 }
 
+test "a redirect that isn't UTF-8 leads to the bytes that it names" {
+  headers = web.Headers { head: concat(["location: /caf", [0xE9], "?a=b\r\n"]) }
+  expect judged(:response(web.Response { status: 301, headers }))
+    == :moved(Link { address: at("/caf%E9?a=b") })
+}
+
 expect judged(web.reply(301)) == :unsure(:bad_redirect)
 
 expect redirected(301, each("http://", "mailto:a@a.test", "/a/%7Eb", "/a/~b?"))
