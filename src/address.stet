@@ -1,5 +1,6 @@
 // Web addresses in a form that has one spelling, so that `==` says whether two links lead to the
 // same place.
+import addr { Addr }
 import url
 
 pub table Scheme | default_port: u16 {
@@ -114,7 +115,9 @@ pub fn parse_host(written: Str) -> (Text, u16?)? {
     return none
   }
 
-  (try parts.normalized_host(), parts.port)
+  name = try parts.normalized_host()
+  if Url.host_kind(name) is some(:v6(high, low)) { return ("[{Addr.v6(high, low)}]", parts.port) }
+  (name, parts.port)
 }
 
 fn normalize_path(path: Str) -> Text { url.remove_dot_segments(normalize_escapes(path)) }

@@ -48,6 +48,8 @@ test "different spellings are one address" {
   expect resolved(spelling) == "http://a.test/~caf%C3%A9"
 }
 
+expect resolved(each("//[a::1]", "//[A:0::1]", "//[000a:0:0:0:0:0:0:0001]:80")) == "http://[a::1]/"
+
 test "addresses that a server may tell apart stay apart" {
   addresses = [
     "/a/b", "/a/b/", "/A/b", "/a%2Fb", "/a//b", "/a/b?x&y", "/a/b?y&x", "//a.test:81/a/b",
