@@ -12,7 +12,48 @@ pub const max_redirects = 20
 // - `unasked`: the address whose answer is needed to go on.
 pub type Ending = arrives(Link) | loops(List<Address>) | too_long | unasked(Address)
 
+// Where a browser is after this many redirects, or sooner if they end.
+pub spec fn position(answers: Answers, start: Address, redirects: Int) -> Address {
+  if redirects <= 0 { return start }
+
+  before = position(answers, start, redirects - 1)
+  if answers.get(before) is some(:moved(next)) { next.address } else { before }
+}
+
+// Where a browser stops, or gives up.
+pub spec fn landing(answers: Answers, start: Address) -> Address {
+  position(answers, start, max_redirects)
+}
+
+// The last fragment that the link or one of its first redirects has.
+pub spec fn fragment_after(answers: Answers, start: Link, redirects: Int) -> Str {
+  if redirects <= 0 { return start.fragment }
+
+  before = position(answers, start.address, redirects - 1)
+  if answers.get(before) is some(:moved(next)) and next.fragment != "" { return next.fragment }
+  fragment_after(answers, start, redirects - 1)
+}
+
 pub fn follow(answers: Answers, start: Link) -> Ending {
+  claim terminates
+
+  // A link ends where a browser would, and is a loop or too long just if that's another redirect.
+  spec end = landing(answers, start.address)
+  claim match result {
+    :arrives(link) =>
+      link.address == end and link.fragment == fragment_after(answers, start, max_redirects)
+    :unasked(next) => next == end
+    :loops(cycle) => cycle.has(end) and answers.get(end) is some(:moved(_))
+    :too_long => answers.get(end) is some(:moved(_))
+  }
+
+  // Each address in a loop redirects to the next, and the last to the first.
+  claim if result is :loops(cycle) {
+    cycle.size > 0 and every at in 0..cycle.size {
+      moves_to(answers, cycle[at], cycle[if at + 1 < cycle.size { at + 1 } else { 0 }])
+    }
+  }
+
   claim if result is :arrives(link) {
     answers.get(link.address) is some(last) and last is not :moved(_)
   }
@@ -26,15 +67,60 @@ pub fn follow(answers: Answers, start: Link) -> Ending {
 
   var link = start, passed = List<Address>()
   loop {
+    decreases max_redirects - passed.size
+    invariant passed.size <= max_redirects
+    invariant link.address == position(answers, start.address, passed.size)
+    invariant link.fragment == fragment_after(answers, start, passed.size)
+    invariant every at in 0..passed.size {
+      moves_to(
+        answers,
+        passed[at],
+        if at + 1 < passed.size { passed[at + 1] } else { link.address },
+      )
+    }
+
+    proof stays_at_end(answers, start, passed.size, max_redirects)
+
     found = answers.get(link.address) else return :unasked(link.address)
     :moved(next) = found else return :arrives(link)
 
     passed.push(link.address)
-    if passed.find(next.address) is some(first) { return :loops(copy passed[first..]) }
+    if passed.find(next.address) is some(first) {
+      proof stays_in_loop(answers, start.address, passed[first..], passed.size - 1, max_redirects)
+      return :loops(copy passed[first..])
+    }
+
     if passed.size > max_redirects { return :too_long }
 
     // A fragment is kept through a redirect, unless that has one of its own.
     fragment = if next.fragment.is_empty() { link.fragment } else { next.fragment }
     link = Link { address: next.address, fragment }
   }
+}
+
+spec fn moves_to(answers: Answers, from: Address, to: Address) -> Bool {
+  answers.get(from) is some(:moved(next)) and next.address == to
+}
+
+proof fn stays_at_end(answers: Answers, start: Link, sooner: Int, later: Int) {
+  require 0 <= sooner <= later
+  claim if answers.get(position(answers, start.address, sooner)) is not some(:moved(_)) {
+    position(answers, start.address, later) == position(answers, start.address, sooner)
+      and fragment_after(answers, start, later) == fragment_after(answers, start, sooner)
+  }
+}
+
+proof fn stays_in_loop(
+  answers: Answers,
+  start: Address,
+  passed: [Address],
+  sooner: Int,
+  later: Int,
+) {
+  require 0 <= sooner <= later, passed.has(position(answers, start, sooner))
+  require every step in passed {
+    answers.get(step) is some(:moved(next)) and passed.has(next.address)
+  }
+
+  claim passed.has(position(answers, start, later))
 }

@@ -34,6 +34,28 @@ pub fn of_link(answers: Answers, link: Link) -> Verdict {
       and (result is :failed(:unsure(_, _))) == (last is :unsure(_))
   }
 
+  // Every kind of answer gets its verdict, which names the address where a browser would end.
+  spec landing = redirects.landing(answers, link.address)
+  claim match answers.get(landing) {
+    none => result == :unasked(landing)
+    some(:barred(barrier)) => result == :barred(landing, barrier)
+    some(:gone(status)) => result == :failed(:dead(landing, status))
+    some(:unsure(doubt)) => result == :failed(:unsure(landing, doubt))
+    some(:moved(_)) => result is :failed(:redirect_loop(_) | :too_many_redirects(_))
+    some(:file) => result == :works
+    some(:page(found)) => found.is_whole or result == :failed(:maybe_cut_short(landing))
+  }
+
+  // On a whole page, an anchor that isn't there is always reported, and one that is never is.
+  claim if answers.get(landing) is some(:page(found)) and found.is_whole {
+    fragment = redirects.fragment_after(answers, link, redirects.max_redirects)
+    name = page.anchor_name(fragment)
+    is_there = found.anchors.has(fragment) or found.anchors.has(name)
+    needs_none =
+      name == "" or name.equals_no_case_ascii("top") or fragment.get(0) is some('/' | '!')
+    result == if is_there or needs_none { :works } else { :failed(:missing_anchor(landing, name)) }
+  }
+
   match redirects.follow(answers, link) {
     :arrives(end) => of_answer(end, answers.get(end.address) else panic("it arrived at an answer"))
     :loops(cycle) => :failed(:redirect_loop(from_least(cycle)))
