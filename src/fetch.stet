@@ -44,6 +44,19 @@ pub fn Fetcher.fetch(self, target: Address) -> Answer {
     }
   }
 
+  // An answer is what came of downloading this very address.
+  claim match result {
+    :page(_) | :file => any Fetcher.download(_, asked) returned found {
+      asked == target and identical(found, result)
+    }
+    :gone(status) => any Fetcher.download(_, asked) failed call {
+      asked == target and answer.sent_status(call) == status
+    }
+    else => true
+  }
+
+  claim Fetcher.download.calls.size <= @tries
+
   if @scope.barrier(target) is some(barrier) { return :barred(barrier) }
 
   var pause = first_pause
@@ -72,6 +85,20 @@ fn Fetcher.try_once(self, target: Address) -> Attempt {
 // Uses GET even for a file, since many servers answer HEAD wrongly, but hangs up without reading
 // it.
 fn Fetcher.download(self, target: Address) -> Answer fails web.SendResult {
+  // A page is only read once its body has ended. It has a known size just if the server marked that
+  // end.
+  claim before page.read(_, _, has_known_size, _) {
+    last web.Call.next(ended, _) returned false
+      and ended.response.status != 206
+      and has_known_size == not ended.response.maybe_truncated
+  }
+
+  claim if succeeds and result is :page(found) {
+    web.Call.next never failed and any page.read(location, _, _, _) returned got {
+      location == target and identical(got, found)
+    }
+  }
+
   request = web.Request {
     headers,
     timeout: @timeout,

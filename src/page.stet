@@ -38,6 +38,10 @@ pub fn read(
   has_known_size: Bool = true,
   syntax: Syntax = :html,
 ) -> Page {
+  // A page is whole just if its size was known, or it ends with </html>.
+  claim result.is_whole == (has_known_size or read_markup(source, syntax).is_at_end_tag)
+  claim identical(result.anchors, read_markup(source, syntax).anchors)
+
   markup = read_markup(source, syntax)
   base = if location.resolve(markup.base else "") is :web(link) { link.address } else { location }
 
@@ -60,10 +64,13 @@ pub fn read(
 
 // Most of a page's links are the menus that every page has, so a crawl keeps one copy of each.
 pub type SharedReferences { known: Map<Reference, Frozen<Reference>> = Map() }
+  claim every reference, kept in @known { kept.value == reference }
 
 pub fn SharedReferences.new() -> SharedReferences { SharedReferences {} }
 
 pub fn Page.share_references(edit self, edit shared: SharedReferences) {
+  claim identical(self, old self)
+
   for edit reference in @references {
     own = copy reference
     reference = copy shared.known.get_or_insert(own.value, copy own)

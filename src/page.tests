@@ -82,6 +82,15 @@ test "a page of unknown size is whole only if its end arrived" {
   expect page_of("<html><p>a").is_whole
 }
 
+test "a page that's cut at any byte is only whole if it has lost nothing" {
+  source = `<html><!-- </html> --><p id=a title="</html>"><script>"</html>"</script><a href=b id=c></html> `
+  for size in 0..=source.size {
+    cut = page_of(source[..size], has_known_size: false)
+    expect cut.is_whole == (size >= source.size - 1)
+    if cut.is_whole { expect cut == page_of(source) }
+  }
+}
+
 test "any attribute value can be read" (value: Text) {
   quoted = `"` + value + `"`
   page = page_of("<img srcset={quoted}><meta http-equiv=refresh content={quoted}><a href={quoted}>")
