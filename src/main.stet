@@ -62,6 +62,9 @@ fn check_and_report(options: Options) -> u8 {
 }
 
 fn crawl_site(options: Options) -> Crawl {
+  // Each answer is recorded for the address that gave it.
+  claim before Crawl.record(_, asked, found) { was_fetched(asked, found) }
+
   fetcher = fetcher_for(options)
   limits = Limits { max_series: options.max_series, max_addresses: options.max_addresses }
   home = home_address(options)
@@ -77,10 +80,20 @@ fn crawl_site(options: Options) -> Crawl {
 
 // A request that was interrupted says nothing about its server, so it has no answer.
 fn fetch_all(fetcher: Fetcher, targets: [Address], jobs: Int) -> List<Answer?> {
+  claim result.size == targets.size, Fetcher.fetch.calls.size <= targets.size
+  claim before Fetcher.fetch(_, target) { targets.has(target) }
+  claim every at in 0..targets.size {
+    if result[at] is some(found) { was_fetched(targets[at], found) }
+  }
+
   tasks.map(targets, max_tasks: jobs, target => {
     found = fetcher.fetch(target)
     if tasks.is_canceled() and found is :unsure(_) { none } else { some(found) }
   })
+}
+
+spec fn was_fetched(asked: Address, found: Answer) -> Bool {
+  any Fetcher.fetch(_, target) returned given { target == asked and identical(given, found) }
 }
 
 fn fetcher_for(options: Options) -> Fetcher {

@@ -34,6 +34,11 @@ pub spec fn fragment_after(answers: Answers, start: Link, redirects: Int) -> Str
   fragment_after(answers, start, redirects - 1)
 }
 
+// No answer has been changed or lost.
+pub spec fn keeps(before: Answers, after: Answers) -> Bool {
+  every asked, found in before { after.get(asked) is some(kept) and identical(kept, found) }
+}
+
 pub fn follow(answers: Answers, start: Link) -> Ending {
   claim terminates
 
