@@ -2,9 +2,11 @@
 // no I/O itself, and the order in which answers arrive can't change its result.
 import ./address { Address, Link }
 import ./answer { Answer }
-import ./page { Page, SharedReferences }
-import ./redirects { Answers }
+import ./page { Page, Reference, SharedReferences }
+import ./redirects { Answers, is_settled }
 import ./traps { Look, Series }
+
+part proofs/crawl
 
 pub type Positive = Int where 1 <= it
 
@@ -29,22 +31,37 @@ pub type Crawl {
   series_sizes: Map<Series, Int> = Map(),
   reached: Set<Address> = Set(),
   references: SharedReferences = SharedReferences(),
+  asked: ProofOnly<List<Address>> = proof_only([]),
 }
+  // No address is asked for twice, in one batch or in two.
+  claim @asked.all_distinct(target => target)
+  claim @stop is not none or every target in @asked { @answers.has(target) }
   // No more addresses are asked for than the limit allows. One that's barred costs no request.
   claim @asked_count == @answers.values().count(found => found is not :barred(_))
   claim @asked_count <= @limits.max_addresses
+  // Only pages are visited, and none twice.
+  claim every visit in @visits {
+    @answers.get(visit.address) is some(:page(_)) and @reached.has(visit.address)
+  }
+  claim @visits.all_distinct(visit => visit.address)
+  claim every at, visit in @visits {
+    if visit.from is some(parent) { parent < at }
+  }
 
 // Bounds how many new pages are held before they're recorded.
 const batch_size = 500
 
 // `ask` returns an answer for each address, in order, or none for those that it was kept from.
 pub fn run(home: Address, limits: Limits, ask: fn([Address]) -> List<Answer?>) -> Crawl {
-  // No address is asked for twice, in one batch or in two.
-  claim before ask_batch(batch, _) { is_first_time(batch) }
-
   // The crawl has no answer but those that it recorded.
   claim every asked, found in result.answers { was_recorded(asked, found) }
   claim result.home == home and result.limits == limits
+
+  // Unless it says why it stopped, it has followed every link on each visited page to its end.
+  claim result.stop is not none or is_settled(result.answers, home)
+  claim result.stop is not none or are_settled(result.answers, result.visits, result.visits.size)
+
+  claim result.visits.size <= limits.max_addresses
 
   var crawl = Crawl { home, limits }
   crawl.settle([Link { address: home }], ask)
@@ -53,14 +70,25 @@ pub fn run(home: Address, limits: Limits, ask: fn([Address]) -> List<Answer?>) -
   // Each round takes the pages that are one more click from home.
   var done = 0
   while done < crawl.visits.size {
-    invariant crawl.stop is not none or has_all_asked(crawl.answers)
     invariant every asked, found in crawl.answers { was_recorded(asked, found) }
 
+    invariant crawl.stop is not none or is_settled(crawl.answers, home)
+    invariant crawl.stop is not none or are_settled(crawl.answers, crawl.visits, done)
+    invariant done <= crawl.visits.size <= limits.max_addresses
+    decreases limits.max_addresses - done
+
     end = crawl.visits.size
+    spec before = crawl.answers
     crawl.settle(crawl.unasked_links(done, end), ask)
+    proof redirects.landing_is_kept(before, crawl.answers)
     for from in done..end {
-      for link in crawl.clicks_to_new_pages(from) { crawl.click(link, from) }
+      invariant end <= crawl.visits.size
+      invariant crawl.stop is not none or are_settled(crawl.answers, crawl.visits, end)
+
+      crawl.click_all(from)
     }
+
+    proof visits_are_counted(crawl)
 
     done = end
   }
@@ -75,8 +103,12 @@ pub fn Crawl.page_at(self, location: Address) -> read Page {
 
 // The positions of the visits from home to this one, inclusive.
 pub fn Crawl.click_path(self, visit: Size) -> List<Size> {
+  claim terminates
+
   var path = List<Size>(), next: Size? = visit
   while next is some(position) {
+    decreases if next is some(at) { at + 1 } else { 0 }
+
     path.push(position)
     next = @visits[position].from
   }
@@ -85,9 +117,30 @@ pub fn Crawl.click_path(self, visit: Size) -> List<Size> {
 }
 
 fn Crawl.unasked_links(self, start: Int, end: Int) -> List<Link> {
+  claim every at in start..end {
+    every reference in references_at(@answers, @visits[at].address) {
+      is_settled(@answers, reference.link.address)
+        or result.has(Link { address: reference.link.address })
+    }
+  }
+
   var links = Set<Link>()
-  for visit in @visits[start..end] {
-    for reference in @page_at(visit.address).references {
+  for visit in start..end {
+    invariant every at in start..visit {
+      every reference in references_at(@answers, @visits[at].address) {
+        is_settled(@answers, reference.link.address)
+          or links.has(Link { address: reference.link.address })
+      }
+    }
+
+    spec earlier = links
+    references = @page_at(@visits[visit].address).references
+    for at, reference in references {
+      invariant every link in earlier { links.has(link) }
+      invariant every done in references[..at] {
+        is_settled(@answers, done.link.address) or links.has(Link { address: done.link.address })
+      }
+
       if redirects.follow(@answers, reference.link) is :unasked(_) {
         links.add(Link { address: reference.link.address })
       }
@@ -100,50 +153,63 @@ fn Crawl.unasked_links(self, start: Int, end: Int) -> List<Link> {
 // Asks about these links, and then about wherever they redirect, until each has an ending.
 fn Crawl.settle(edit self, links: [Link], ask: fn([Address]) -> List<Answer?>) {
   claim redirects.keeps(old @answers, @answers)
-  claim every asked, found in @answers { (old @answers).has(asked) or was_recorded(asked, found) }
-  claim @stop is not none or has_all_asked(@answers)
+  claim are_old_or_recorded(old @answers, @answers)
   claim if old @stop is not none { identical(self, old self) }
-  claim before ask_batch(batch, _) {
-    is_first_time(batch) and old @stop is none and are_new(old @answers, batch)
-  }
 
-  while @stop is none {
-    invariant redirects.keeps(old @answers, @answers)
-    invariant every asked, found in @answers {
-      (old @answers).has(asked) or was_recorded(asked, found)
+  claim @stop is not none or every link in links { is_settled(@answers, link.address) }
+
+  // Each round takes every link one redirect further, until a browser would give up.
+  for round in 0..redirects.max_redirects + 1 {
+    invariant @stop is not none or round == 0 or every link in links {
+      @answers.has(redirects.position(@answers, link.address, round - 1))
     }
 
-    invariant @stop is not none or has_all_asked(@answers)
+    invariant redirects.keeps(old @answers, @answers)
+    invariant are_old_or_recorded(old @answers, @answers)
+
     invariant if old @stop is not none { identical(self, old self) }
 
+    if @stop is not none { return }
+
     var wanted = Set<Address>()
-    for link in links {
+    for at, link in links {
+      invariant every done in links[..at] {
+        is_settled(@answers, done.address) or wanted.has(redirects.landing(@answers, done.address))
+      }
+
       invariant every target in wanted { not @answers.has(target) }
 
       if redirects.follow(@answers, link) is :unasked(next) { wanted.add(next) }
     }
 
     if wanted.is_empty() { return }
+    spec before = @answers
     @ask_about(wanted.keys(), ask)
+    prove every link in links {
+      if @stop is none {
+        @answers.has(redirects.position(@answers, link.address, round))
+      }
+    } by {
+      redirects.goes_further(before, @answers, link.address, round)
+    }
   }
 }
 
 fn Crawl.ask_about(edit self, wanted: [Address], ask: fn([Address]) -> List<Answer?>) {
   proved require are_new(@answers, wanted)
   claim redirects.keeps(old @answers, @answers)
-  claim every asked, found in @answers { (old @answers).has(asked) or was_recorded(asked, found) }
-  claim @stop is not none or has_all_asked(@answers)
-  claim before ask_batch(batch, _) { is_first_time(batch) and are_new(old @answers, batch) }
+  claim are_old_or_recorded(old @answers, @answers)
+
+  claim @stop is not none or every target in wanted { @answers.has(target) }
 
   var rest = wanted
   while @stop is none and not rest.is_empty() {
+    decreases rest.size
     invariant are_new(@answers, rest)
+    invariant @stop is not none
+      or every target in wanted { @answers.has(target) or rest.has(target) }
     invariant redirects.keeps(old @answers, @answers)
-    invariant every asked, found in @answers {
-      (old @answers).has(asked) or was_recorded(asked, found)
-    }
-
-    invariant @stop is not none or has_all_asked(@answers)
+    invariant are_old_or_recorded(old @answers, @answers)
 
     room = @limits.max_addresses - @asked_count
     if room == 0 {
@@ -153,19 +219,13 @@ fn Crawl.ask_about(edit self, wanted: [Address], ask: fn([Address]) -> List<Answ
 
     batch = rest.first_items(min(room, batch_size))
     rest = rest[batch.size..]
-    @record_batch(batch, ask_batch(batch, ask))
+    @ask_batch(batch, ask)
   }
 }
 
-// Claims can't name the calls of a closure, so they all go through here.
-fn ask_batch(batch: [Address], ask: fn([Address]) -> List<Answer?>) -> List<Answer?> {
-  answers = ask(batch)
-  if answers.size != batch.size { panic("`ask` returns one item for each address") }
-  answers
-}
-
-fn Crawl.record_batch(edit self, batch: [Address], take answers: List<Answer?>) {
-  proved require are_new(@answers, batch) and answers.size == batch.size
+// This is the only caller of `ask`, so that `asked` has all that it's given.
+fn Crawl.ask_batch(edit self, batch: [Address], ask: fn([Address]) -> List<Answer?>) {
+  proved require are_new(@answers, batch) and @stop is none
   proved require @asked_count + batch.size <= @limits.max_addresses
   claim redirects.keeps(old @answers, @answers)
   claim every asked, found in @answers {
@@ -174,7 +234,11 @@ fn Crawl.record_batch(edit self, batch: [Address], take answers: List<Answer?>) 
 
   claim @stop is not none or every target in batch { @answers.has(target) }
 
+  answers = ask(batch)
+  if answers.size != batch.size { panic("`ask` returns one item for each address") }
+
   for position, found in take answers {
+    invariant every later in position..batch.size { not @answers.has(batch[later]) }
     invariant @asked_count <= old @asked_count + position
     invariant redirects.keeps(old @answers, @answers)
     invariant every asked, kept in @answers {
@@ -183,9 +247,11 @@ fn Crawl.record_batch(edit self, batch: [Address], take answers: List<Answer?>) 
 
     invariant @stop is not none or every target in batch[..position] { @answers.has(target) }
 
-    prove not batch[..position].has(batch[position])
+    prove every later in position + 1..batch.size { batch[later] != batch[position] }
     if found is some(given) { @record(batch[position], given) } else { @stop = :interrupted }
   }
+
+  @asked = proof_only(@asked + batch)
 }
 
 fn Crawl.record(edit self, asked: Address, take found: Answer) {
@@ -204,6 +270,17 @@ fn Crawl.record(edit self, asked: Address, take found: Answer) {
   @answers[asked] = found
 }
 
+fn Crawl.click_all(edit self, from: Size) {
+  proved require from < @visits.size
+  claim (old @visits).is_prefix_of(@visits)
+
+  for link in @clicks_to_new_pages(from) {
+    invariant (old @visits).is_prefix_of(@visits)
+
+    @click(link, from)
+  }
+}
+
 fn Crawl.clicks_to_new_pages(self, from: Int) -> List<Link> {
   var links = List<Link>()
   for reference in @page_at(@visits[from].address).references {
@@ -217,6 +294,9 @@ fn Crawl.clicks_to_new_pages(self, from: Int) -> List<Link> {
 
 // Visits the page that a link leads to, if it's new. A redirect costs no click.
 fn Crawl.click(edit self, link: Link, from: Size?) {
+  proved require if from is some(parent) { parent < @visits.size }
+  claim (old @visits).is_prefix_of(@visits)
+
   :arrives(end) = redirects.follow(@answers, link) else return
   if @answers.get(end.address) is not some(:page(_)) or not @reached.add(end.address) { return }
 
@@ -234,24 +314,4 @@ fn Crawl.series_of(self, look: Look, parent: Size) -> Series? {
   var path = List<read Look>()
   for position in @click_path(parent) { path.push(@visits[position].look) }
   look.series(path)
-}
-
-spec fn are_new(answers: Answers, wanted: [Address]) -> Bool {
-  wanted.all_distinct(target => target) and every target in wanted { not answers.has(target) }
-}
-
-spec fn has_all_asked(answers: Answers) -> Bool {
-  every ask_batch(batch, _) returned _ {
-    every target in batch { answers.has(target) }
-  }
-}
-
-spec fn was_recorded(asked: Address, found: Answer) -> Bool {
-  any Crawl.record(_, target, given) returned _ { target == asked and identical(given, found) }
-}
-
-spec fn is_first_time(batch: [Address]) -> Bool {
-  batch.all_distinct(target => target) and every ask_batch(earlier, _) returned _ {
-    every target in batch { not earlier.has(target) }
-  }
 }

@@ -25,6 +25,11 @@ pub spec fn landing(answers: Answers, start: Address) -> Address {
   position(answers, start, max_redirects)
 }
 
+// There's nothing more to ask about a link to this address.
+pub spec fn is_settled(answers: Answers, start: Address) -> Bool {
+  answers.has(landing(answers, start))
+}
+
 // The last fragment that the link or one of its first redirects has.
 pub spec fn fragment_after(answers: Answers, start: Link, redirects: Int) -> Str {
   if redirects <= 0 { return start.fragment }
@@ -36,6 +41,7 @@ pub spec fn fragment_after(answers: Answers, start: Link, redirects: Int) -> Str
 
 // No answer has been changed or lost.
 pub spec fn keeps(before: Answers, after: Answers) -> Bool {
+  opaque
   every asked, found in before { after.get(asked) is some(kept) and identical(kept, found) }
 }
 
@@ -128,4 +134,36 @@ proof fn stays_in_loop(
   }
 
   claim passed.has(position(answers, start, later))
+}
+
+// Later answers don't change the part of the way that was known.
+pub proof fn position_is_kept(before: Answers, after: Answers, start: Address, redirects: Int) {
+  require keeps(before, after)
+  claim if redirects <= 0 or before.has(position(before, start, redirects - 1)) {
+    position(after, start, redirects) == position(before, start, redirects)
+  }
+
+  if redirects > 0 { position_is_kept(before, after, start, redirects - 1) }
+}
+
+pub proof fn landing_is_kept(before: Answers, after: Answers) {
+  require keeps(before, after)
+  claim every start: Address {
+    if is_settled(before, start) {
+      is_settled(after, start) and landing(after, start) == landing(before, start)
+    }
+  } by {
+    position_is_kept(before, after, start, max_redirects)
+  }
+}
+
+// Asking about where a link has come to takes it one redirect further.
+pub proof fn goes_further(before: Answers, after: Answers, start: Address, redirects: Int) {
+  require keeps(before, after), 0 <= redirects <= max_redirects
+  require redirects == 0 or before.has(position(before, start, redirects - 1))
+  require after.has(landing(before, start))
+  claim after.has(position(after, start, redirects))
+
+  position_is_kept(before, after, start, redirects)
+  stays_at_end(before, Link { address: start }, redirects, max_redirects)
 }
