@@ -3,7 +3,7 @@
 import ./address { Address, Link }
 import ./answer { Answer }
 import ./page { Page, Reference, SharedReferences }
-import ./redirects { Answers, is_settled }
+import ./redirects { Answers, is_settled, landing }
 import ./traps { Look, Series }
 
 part proofs/crawl
@@ -45,8 +45,11 @@ pub type Crawl {
   }
   claim @visits.all_distinct(visit => visit.address)
   claim every at, visit in @visits {
-    if visit.from is some(parent) { parent < at }
+    if visit.from is some(parent) { parent < at } else { at == 0 }
   }
+  // Each page that a click has led to is either visited or counted as held back.
+  claim every location in @reached { @answers.get(location) is some(:page(_)) }
+  claim @reached.size == @visits.size + @held_back.values().sum()
 
 // Bounds how many new pages are held before they're recorded.
 const batch_size = 500
@@ -61,6 +64,13 @@ pub fn run(home: Address, limits: Limits, ask: fn([Address]) -> List<Answer?>) -
   claim result.stop is not none or is_settled(result.answers, home)
   claim result.stop is not none or are_settled(result.answers, result.visits, result.visits.size)
 
+  // It reaches the home page, and each page that's a click from a visited one.
+  claim if is_page(result.answers, landing(result.answers, home)) { result.visits.size > 0 }
+  claim result.has_explored(result.visits.size)
+
+  // Each visit's click path is real, and there's no shorter one through the visited pages.
+  claim every visit in 0..result.visits.size { result.has_shortest_path(visit) }
+
   claim result.visits.size <= limits.max_addresses
 
   var crawl = Crawl { home, limits }
@@ -71,28 +81,32 @@ pub fn run(home: Address, limits: Limits, ask: fn([Address]) -> List<Answer?>) -
   var done = 0
   while done < crawl.visits.size {
     invariant every asked, found in crawl.answers { was_recorded(asked, found) }
-
     invariant crawl.stop is not none or is_settled(crawl.answers, home)
     invariant crawl.stop is not none or are_settled(crawl.answers, crawl.visits, done)
+    invariant if is_page(crawl.answers, landing(crawl.answers, home)) { crawl.visits.size > 0 }
+    invariant crawl.is_breadth_first(done)
     invariant done <= crawl.visits.size <= limits.max_addresses
     decreases limits.max_addresses - done
 
     end = crawl.visits.size
-    spec before = crawl.answers
+    spec before = crawl
     crawl.settle(crawl.unasked_links(done, end), ask)
-    proof redirects.landing_is_kept(before, crawl.answers)
+    proof redirects.landing_is_kept(before.answers, crawl.answers)
+    proof answers_keep_the_order(before, crawl, done)
+
     for from in done..end {
       invariant end <= crawl.visits.size
       invariant crawl.stop is not none or are_settled(crawl.answers, crawl.visits, end)
+      invariant crawl.is_breadth_first(from)
 
       crawl.click_all(from)
     }
 
     proof visits_are_counted(crawl)
-
     done = end
   }
 
+  proof paths_are_shortest(crawl)
   crawl
 }
 
@@ -104,9 +118,32 @@ pub fn Crawl.page_at(self, location: Address) -> read Page {
 // The positions of the visits from home to this one, inclusive.
 pub fn Crawl.click_path(self, visit: Size) -> List<Size> {
   claim terminates
+  claim result.size > 0 and result[0] == 0 and result[result.size - 1] == visit
+  claim every step in 1..result.size {
+    result[step] < @visits.size and @visits[result[step]].from == result[step - 1]
+  }
+
+  claim result.size == clicks(@visits, visit) + 1
+
+  // For a crawl that `run` made, a visitor can click along this path, and along no shorter one.
+  claim if every at in 0..@visits.size { @has_shortest_path(at) } {
+    @is_walk(result) and every other: List<Size> {
+      if @is_walk(other) and other.last() == visit { result.size <= other.size }
+    }
+  }
 
   var path = List<Size>(), next: Size? = visit
   while next is some(position) {
+    invariant path.size + (if next is some(at) { clicks(@visits, at) } else { -1 })
+      == clicks(@visits, visit)
+    invariant if path.is_empty() {
+      next == visit
+    } else {
+      path[0] == visit and @visits[path[path.size - 1]].from == next
+    }
+
+    invariant every step in path { step < @visits.size }
+    invariant every step in 1..path.size { @visits[path[step - 1]].from == path[step] }
     decreases if next is some(at) { at + 1 } else { 0 }
 
     path.push(position)
@@ -174,7 +211,7 @@ fn Crawl.settle(edit self, links: [Link], ask: fn([Address]) -> List<Answer?>) {
     var wanted = Set<Address>()
     for at, link in links {
       invariant every done in links[..at] {
-        is_settled(@answers, done.address) or wanted.has(redirects.landing(@answers, done.address))
+        is_settled(@answers, done.address) or wanted.has(landing(@answers, done.address))
       }
 
       invariant every target in wanted { not @answers.has(target) }
@@ -271,19 +308,35 @@ fn Crawl.record(edit self, asked: Address, take found: Answer) {
 }
 
 fn Crawl.click_all(edit self, from: Size) {
-  proved require from < @visits.size
-  claim (old @visits).is_prefix_of(@visits)
+  proved require from < @visits.size and @is_breadth_first(from)
+  claim (old @visits).is_prefix_of(@visits), @is_breadth_first(from + 1)
 
-  for link in @clicks_to_new_pages(from) {
-    invariant (old @visits).is_prefix_of(@visits)
+  links = @clicks_to_new_pages(from)
+  for at, link in links {
+    invariant (old @visits).is_prefix_of(@visits) and @is_breadth_first(from)
+    invariant every location in old @reached { @reached.has(location) }
+    invariant every done in links[..at] { @has_reached_end_of(done) }
 
     @click(link, from)
   }
 }
 
 fn Crawl.clicks_to_new_pages(self, from: Int) -> List<Link> {
+  claim every link in result { is_clicked_on(@answers, @visits[from].address, link) }
+  claim every link: Link {
+    if is_clicked_on(@answers, @visits[from].address, link) {
+      result.has(link) or @has_reached_end_of(link)
+    }
+  }
+
   var links = List<Link>()
-  for reference in @page_at(@visits[from].address).references {
+  references = @page_at(@visits[from].address).references
+  for at, reference in references {
+    invariant every link in links { is_clicked_on(@answers, @visits[from].address, link) }
+    invariant every done in references[..at] {
+      if done.use is :clicked { links.has(done.link) or @has_reached_end_of(done.link) }
+    }
+
     if reference.use is :clicked and not @reached.has(reference.link.address) {
       links.push(reference.link)
     }
@@ -294,20 +347,35 @@ fn Crawl.clicks_to_new_pages(self, from: Int) -> List<Link> {
 
 // Visits the page that a link leads to, if it's new. A redirect costs no click.
 fn Crawl.click(edit self, link: Link, from: Size?) {
-  proved require if from is some(parent) { parent < @visits.size }
-  claim (old @visits).is_prefix_of(@visits)
+  proved require match from {
+    some(parent) => parent < @visits.size and is_clicked_on(@answers, @visits[parent].address, link)
+    none => @reached.is_empty() and @visits.is_empty() and link.address == @home
+  }
+
+  proved require @is_breadth_first(from else 0)
+  claim (old @visits).is_prefix_of(@visits), @is_breadth_first(from else 0)
+  claim every location in old @reached { @reached.has(location) }
+  claim @has_reached_end_of(link)
+  claim if from is none and is_page(@answers, landing(@answers, link.address)) { @visits.size > 0 }
 
   :arrives(end) = redirects.follow(@answers, link) else return
-  if @answers.get(end.address) is not some(:page(_)) or not @reached.add(end.address) { return }
+  if @answers.get(end.address) is not some(:page(_)) or @reached.has(end.address) { return }
 
   look = Look(end.address, @page_at(end.address))
-  if from is some(parent) and @series_of(look, parent) is some(series) {
-    edit size = @series_sizes.get_or_insert(series, 0)
-    if size == @limits.max_series { return @held_back.increment(series) }
+  series = if from is some(parent) { @series_of(look, parent) } else { none }
+  @reached.add(end.address)
+  if series is some(continued) {
+    edit size = @series_sizes.get_or_insert(continued, 0)
+    if size == @limits.max_series {
+      @held_back.get_or_insert(continued, 0) += 1
+      return
+    }
+
     size += 1
   }
 
   @visits.push(Visit { address: end.address, from, look })
+  proof a_visit_keeps_the_order(old self, self, from else 0)
 }
 
 fn Crawl.series_of(self, look: Look, parent: Size) -> Series? {
