@@ -5,6 +5,8 @@ import ./page { Page }
 import ./redirects { Answers }
 import ./verdict { Failure, Verdict }
 
+part proofs/findings
+
 // The visits that link to one destination, nearest to home first. Each has the addresses that it
 // uses.
 pub type Referrers = Map<Size, List<Address>>
@@ -17,10 +19,6 @@ pub data Findings {
   unasked: Set<Address> = Set(),
 }
 
-spec fn Findings.lists(self, failure: Failure, visit: Size) -> Bool {
-  @failures.get(failure) is some(referrers) and referrers.has(visit)
-}
-
 pub fn gather(crawl: Crawl) -> Findings {
   // Each link that fails is listed, with the page that it's on.
   claim every visit in 0..crawl.visits.size {
@@ -30,6 +28,30 @@ pub fn gather(crawl: Crawl) -> Findings {
       }
     }
   }
+
+  // So is each that isn't an address. One that wasn't checked is counted, and so is the home page.
+  claim every visit in 0..crawl.visits.size {
+    found = crawl.page_at(crawl.visits[visit].address)
+    (every written in found.malformed { result.lists(:malformed(written), visit) })
+      and every reference in found.references {
+        result.has(verdict.of_link(crawl.answers, reference.link))
+      }
+  }
+
+  claim result.has(verdict.of_link(crawl.answers, Link { address: crawl.home }))
+
+  // A page is only listed for a failure that one of its own links has.
+  claim every failure: Failure {
+    every visit: Size {
+      if result.lists(failure, visit) {
+        visit < crawl.visits.size
+          and is_on(crawl.answers, crawl.page_at(crawl.visits[visit].address), failure)
+      }
+    }
+  }
+
+  // Nothing is listed as dead or missing unless its own answer shows that.
+  claim result.is_fair(crawl.answers)
 
   var findings = Findings {}
   findings.note(verdict.of_link(crawl.answers, Link { address: crawl.home }))
@@ -46,7 +68,15 @@ fn Findings.add_page(edit self, answers: Answers, found: Page, visit: Size) {
     if verdict.of_link(answers, reference.link) is :failed(failure) { @lists(failure, visit) }
   }
 
+  claim every reference in found.references { @has(verdict.of_link(answers, reference.link)) }
+  claim every written in found.malformed { @lists(:malformed(written), visit) }
+  claim adds_only_from(old self, self, answers, found, visit)
+  claim if (old self).is_fair(answers) { @is_fair(answers) }
+
   for at, reference in found.references {
+    invariant keeps(old self, self) and adds_only_from(old self, self, answers, found, visit)
+    invariant if (old self).is_fair(answers) { @is_fair(answers) }
+    invariant every done in found.references[..at] { @has(verdict.of_link(answers, done.link)) }
     invariant every done in found.references[..at] {
       if verdict.of_link(answers, done.link) is :failed(failure) { @lists(failure, visit) }
     }
@@ -59,12 +89,26 @@ fn Findings.add_page(edit self, answers: Answers, found: Page, visit: Size) {
     }
   }
 
-  for written in found.malformed { @add_referrer(:malformed(written), visit, none) }
+  spec judged_all = self
+  for at, written in found.malformed {
+    invariant keeps(judged_all, self) and adds_only_from(old self, self, answers, found, visit)
+    invariant if (old self).is_fair(answers) { @is_fair(answers) }
+    invariant every done in found.malformed[..at] { @lists(:malformed(done), visit) }
+
+    @add_referrer(:malformed(written), visit, none)
+  }
 }
 
 // Records a verdict, but not where its link is.
 fn Findings.note(edit self, judged: Verdict) {
-  claim keeps(old self, self)
+  claim keeps(old self, self), @has(judged)
+  claim every other: Failure {
+    if @failures.has(other) { (old @failures).has(other) or judged == :failed(other) }
+  }
+
+  claim every other: Failure {
+    every visit: Size { @lists(other, visit) == (old self).lists(other, visit) }
+  }
 
   match judged {
     :works => {}
@@ -77,15 +121,18 @@ fn Findings.note(edit self, judged: Verdict) {
 
 fn Findings.add_referrer(edit self, failure: Failure, visit: Size, used: read Address?) {
   claim keeps(old self, self), @lists(failure, visit)
+  claim every other: Failure {
+    if @failures.has(other) { (old @failures).has(other) or other == failure }
+  }
+
+  claim every other: Failure {
+    every at: Size {
+      if @lists(other, at) {
+        (old self).lists(other, at) or (other == failure and at == visit)
+      }
+    }
+  }
 
   edit addresses = @failures.get_or_insert(failure, Map()).get_or_insert(visit, [])
   if used is some(start) { addresses.push_unique(start) }
-}
-
-spec fn keeps(before: Findings, after: Findings) -> Bool {
-  every failure: Failure {
-    every visit: Size {
-      if before.lists(failure, visit) { after.lists(failure, visit) }
-    }
-  }
 }
