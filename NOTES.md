@@ -38,6 +38,8 @@
 - Only what's served as HTML or XHTML is read, or what has no content type and begins with `<`. A page
   is unsure if it's over 64 MiB, compressed by anything but gzip, or sent in part (206).
 - A redirect is unsure if it has no usable address, or leads to another spelling of the same one.
+- Once `--max-addresses` is used up, any address that's left counts as not checked and the site doesn't
+  pass, even if that address would have turned out to be excluded or on another host.
 - A chain of more than 20 redirects is listed with the loops, since browsers give up there too.
 - A page continues a series if its click path has a page whose address differs only in its query or in
   parts with digits, if it has the same links into subfolders as the page before it though it's in

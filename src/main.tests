@@ -3,6 +3,7 @@ import server/scenarios {
   Behavior, CommandResult, FakeResponse, PeerRequest, Peers, peer_address, run_command, set_peer,
   set_peer_behavior, start_command, wait,
 }
+import ./model { Site }
 
 with scenarios
 
@@ -235,4 +236,64 @@ test "Ctrl-C prints what was found so far" {
     expect process.stdout().contains("1 address and all beyond, because the crawl was interrupted")
     expect not process.stdout().contains("UNSURE")
   })
+}
+
+// ## Random sites
+
+shared type RandomHosts { site: Site = Site(0), asked: Set<Int> = Set() }
+
+RandomHosts is Peers {
+  fn respond(edit self, request: PeerRequest) -> FakeResponse {
+    place = model.open_place(request.peer, "/" + request.route[1..].join("/"))
+      else panic("{request.peer} was asked for {request.route}, which is out of bounds")
+    expect @asked.add(place)
+    expect request.header("authorization") is none
+    @site.response(place)
+  }
+}
+
+// Returns the report.
+fn check_random_site(seed: u64) -> Text {
+  site = Site(seed)
+  var hosts = RandomHosts { site }
+  limits = "--tries 1 --max-series {site.max_series} --max-addresses {site.max_addresses}"
+  var run = CommandResult {}
+  with Peers = edit hosts {
+    with_hosts(
+      () => run =
+        run_command("--site {host("www")} --http --docs {host("docs")} --exclude /admin {limits}")
+    )
+  }
+
+  asked = hosts.asked
+  expected = site.expected(asked)
+  expect expected.needed.has_all(asked)
+    and asked.size == min(expected.needed.size, site.max_addresses)
+  expect model.failures_in(run.stdout).sorted() == expected.failures.keys().sorted()
+  expect model.held_back_in(run.stdout) == expected.held_back
+  expect run.stdout.contains(
+    "Crawled {expected.visited.with_noun("page", "pages")} and checked {asked.size} "
+  )
+
+  // At its limit, the crawl doesn't look at what's left, even if that's all out of bounds.
+  is_cut_short = run.stdout.contains("reached --max-addresses")
+  if is_cut_short != (asked.size < expected.needed.size) {
+    expect is_cut_short and asked.size == site.max_addresses and expected.leads_out_of_bounds
+  }
+
+  is_broken = expected.failures.any(failure => not failure.starts_with("UNSURE"))
+  is_unsettled = is_cut_short or not expected.failures.is_empty()
+  expect run.exit_code == if is_broken { 1 } else if is_unsettled { 3 } else { 0 }
+  run.stdout
+}
+
+test "the command agrees with a model on any small site" (seed: u64) { _ = check_random_site(seed) }
+
+test "those sites reach both limits, and each kind of failure" {
+  reports = List.filled_by(60, seed => check_random_site(u64(seed))).join("")
+  for sign in [
+    "DEAD", "MISSING", "LOOPS", "UNSURE", "--max-series", "--max-addresses", "4 clicks",
+  ] {
+    expect reports.contains(sign)
+  }
 }

@@ -1,0 +1,225 @@
+// Random sites on two hosts, and a plain model of what the whole command should say about one. The
+// model uses none of the program's code.
+import random
+import server/scenarios { FakeResponse, peer_address }
+
+// Each place is a host and a path. The first is the home page, and the last two are out of bounds.
+const places: List<(Text, Text)> = [
+  ("www", "/"),
+  ("www", "/a"),
+  ("www", "/n/1"),
+  ("www", "/n/2"),
+  ("www", "/n/3"),
+  ("www", "/n/4"),
+  ("docs", "/"),
+  ("docs", "/a"),
+  ("docs", "/n/1"),
+  ("docs", "/n/2"),
+  ("docs", "/n/3"),
+  ("docs", "/admin/a"),
+  ("other", "/a"),
+]
+
+const open_count = places.size - 2
+
+type Spelling =
+  | plain
+  | no_scheme
+  | relative
+  | upper_case
+  | with_user
+  | dotted
+  | escaped
+  | empty_query
+
+data Href { to: Int, spelling: Spelling, has_fragment: Bool, is_picture: Bool }
+type Served = document(List<Href>, has_anchor: Bool) | redirect(Href) | file | status(Int)
+
+pub type Site {
+  served: List<Served>,
+  pub readonly max_series: Int,
+  pub readonly max_addresses: Int,
+}
+
+pub fn Site.new(seed: u64) -> Site {
+  var rng = random.new(seed)
+  served = List.filled_by(open_count, place => match if place == 0 { 0 } else { rng.below(14) } {
+    0..=7 =>
+      Served.document(List.filled_by(rng.between(2, 4), _ => draw_href(edit rng)), rng.chance(0.5))
+    8..=9 => :redirect(draw_href(edit rng))
+    10 => :file
+    11 => :status(404)
+    12 => :status(410)
+    else => :status(503)
+  })
+
+  Site { served, max_series: rng.below(3), max_addresses: rng.between(1, 2 * open_count) }
+}
+
+fn draw_href(edit rng: random.Rng) -> Href {
+  Href {
+    to: rng.below(places.size),
+    spelling: Spelling.all[rng.below(Spelling.all.size)],
+    has_fragment: rng.chance(0.3),
+    is_picture: rng.chance(0.15),
+  }
+}
+
+// ## Serving it
+
+// Returns none for a place that must never be asked for.
+pub fn open_place(host: Str, path: Str) -> Int? {
+  places[..open_count].find_where(place => place.0 == host and place.1 == path)
+}
+
+pub fn Site.response(self, place: Int) -> FakeResponse {
+  match @served[place] {
+    :document(hrefs, has_anchor) => {
+      tags = hrefs.map(
+        href => "<{if href.is_picture { "img src" } else { "a href" }}='{href.spelled(place)}'>"
+      )
+      body = tags.join("") + if has_anchor { "<p id=spot>" } else { "" }
+      FakeResponse { headers: [("content-type", "text/html")], body }
+    }
+    :redirect(href) => FakeResponse { status: 301, headers: [("location", href.spelled(place))] }
+    :file => FakeResponse {}
+    :status(status) => FakeResponse { status }
+  }
+}
+
+fn Href.spelled(self, from: Int) -> Text {
+  (host, path) = places[@to]
+  origin = peer_address(host)
+  location = match @spelling {
+    :relative if host == places[from].0 => "..{path}"
+    :plain | :relative => origin + path
+    :no_scheme => origin.trim_prefix("http:") + path
+    :upper_case => origin.upper_ascii() + path
+    :with_user => origin.replace("//", "//ann@") + path
+    :dotted => "{origin}/x/./..{path}"
+    :escaped => "{origin}/%2e" + path.replace("a", "%61").replace("n", "%6e")
+    :empty_query => "{origin}{path}?"
+  }
+
+  location
+    + if not @has_fragment { "" } else if @spelling == :escaped { "#%73pot" } else { "#spot" }
+}
+
+// ## What's expected of it
+
+// `failures` has a line for each failure and each page that links to it.
+pub data Expected {
+  needed: Set<Int> = Set(),
+  failures: Set<Text> = Set(),
+  visited: Int = 0,
+  held_back: Int = 0,
+  leads_out_of_bounds: Bool = false,
+}
+
+fn address_of(place: Int) -> Text { peer_address(places[place].0) + places[place].1 }
+
+fn Site.next(self, place: Int) -> Href? {
+  some(:redirect(href)) = @served.get(place) else return none
+  if href.to == place and href.spelling is :escaped | :empty_query { none } else { href }
+}
+
+// The places that a link goes through, which repeat if it loops, and whether it then has a
+// fragment.
+fn Site.way(self, start: Href, asked: Set<Int>) -> (List<Int>, Bool) {
+  var way: List<Int> = [start.to], has_fragment = start.has_fragment, place = start.to
+  while way.size < 2 * places.size and asked.has(place) {
+    href = @next(place) else break
+    place = href.to
+    way.push(place)
+    has_fragment = has_fragment or href.has_fragment
+  }
+
+  (way, has_fragment)
+}
+
+fn Site.failure(self, way: [Int], has_fragment: Bool) -> Text? {
+  end = way[way.size - 1]
+  match @served[end] {
+    :document(_, false) if has_fragment => "MISSING {address_of(end)}#spot"
+    :document(_, _) | :file => none
+    :status(404 | 410) => "DEAD {address_of(end)}"
+    :redirect(_) if @next(end) is not none =>
+      "REDIRECT {way[places.size..].map(place => address_of(place)).sorted()[0]}"
+    :status(_) | :redirect(_) => "UNSURE {address_of(end)}"
+  }
+}
+
+// `asked` has the places that the command asked for, since any may be left once it's at its limit.
+pub fn Site.expected(self, asked: Set<Int>) -> Expected {
+  var expected = Expected { needed: Set.of([0]) }, paths: List<List<Int>> = [[0]]
+  var seen = Set.of([0]), series_sizes = Map<Text, Int>()
+  while expected.visited < paths.size {
+    path = paths[expected.visited]
+    expected.visited += 1
+    :document(hrefs, _) = @served[path[path.size - 1]] else panic("a path ends at a page")
+    for href in hrefs {
+      (way, has_fragment) = @way(href, asked)
+      expected.needed.extend(way.filter(place => place < open_count))
+      end = way[way.size - 1]
+      if end >= open_count { expected.leads_out_of_bounds = true }
+      if not asked.has(end) { continue }
+
+      if @failure(way, has_fragment) is some(failure) {
+        expected.failures.add("{failure} {path_text(path)}")
+      }
+
+      if href.is_picture or @served[end] is not :document(_, _) or not seen.add(end) { continue }
+
+      if path.any(earlier => are_alike(earlier, end)) {
+        series_sizes.increment(places[end].0)
+        if (series_sizes.get(places[end].0) else 0) > @max_series {
+          expected.held_back += 1
+          continue
+        }
+      }
+
+      paths.push(path + [end])
+    }
+  }
+
+  expected
+}
+
+fn are_alike(a: Int, b: Int) -> Bool {
+  places[a].0 == places[b].0 and places[a].1.starts_with("/n/") and places[b].1.starts_with("/n/")
+}
+
+fn path_text(path: [Int]) -> Text {
+  if path.size == 1 { return "on {address_of(0)} the home page" }
+
+  var text = "on {address_of(path[path.size - 1])} {(path.size - 1).with_noun("click", "clicks")}: {address_of(0)}"
+  for step in 1..path.size {
+    (host, local) = places[path[step]]
+    text.add(" > {if host == places[path[step - 1]].0 { local } else { address_of(path[step]) }}")
+  }
+
+  text
+}
+
+// Reads a report's failures, in the form that `Expected` has. No destination may be there twice.
+pub fn failures_in(report: Str) -> List<Text> {
+  var failures = List<Text>(), headings = Set<Str>(), section: Str = "", heading: Str = ""
+  lines = report.lines()
+  for at, line in lines {
+    if line.starts_with("http") {
+      heading = line
+      expect headings.add(line)
+    } else if line.starts_with("  on ") {
+      failures.push("{section} {heading} {line.trim()} {lines[at + 1].trim()}")
+    } else if line.ends_with(")") {
+      section = line.cut(' ').0
+    }
+  }
+
+  failures
+}
+
+// Adds up the pages whose links a report says it didn't follow.
+pub fn held_back_in(report: Str) -> Int {
+  report.lines().filter_map(line => line.strip_prefix("the links on ")?.cut(' ').0.to_int()).sum()
+}
