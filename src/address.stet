@@ -3,6 +3,8 @@
 import addr { Addr }
 import url
 
+part proofs/address
+
 pub table Scheme | default_port: u16 {
   http           | 80
   https          | 443
@@ -124,8 +126,17 @@ fn normalize_path(path: Str) -> Text { url.remove_dot_segments(normalize_escapes
 
 // Escapes just the bytes that need it, in upper case (RFC 3986, section 6.2.2).
 pub fn normalize_escapes(written: Str) -> Text {
+  // The result depends only on what's meant, and not on how that was escaped.
+  claim result.bytes == spelling_of(meaning(written))
+
   var normal = "", at = 0
   while at < written.size {
+    invariant 0 <= at <= written.size
+    invariant normal.bytes + spelling_of(meaning(written.bytes[at..]))
+      == spelling_of(meaning(written))
+
+    spec before = normal
+    spec unit = first_unit(written.bytes[at..])
     escaped = escape_at(written, at)
     byte = escaped else written[at]
     if unreserved.has(byte) or (escaped is none and reserved.has(byte)) {
@@ -134,6 +145,7 @@ pub fn normalize_escapes(written: Str) -> Text {
       normal.add("%{byte.hex(2).upper_ascii()}")
     }
 
+    prove normal.bytes == before.bytes + spelled(unit)
     at += if escaped is none { 1 } else { 3 }
   }
 

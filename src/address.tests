@@ -79,3 +79,36 @@ test "an address is written in a way that reads back the same" (chosen: List<Pie
     expect parse(link.address.text()) == link.address
   }
 }
+
+type Disguise = plain | escaped | escaped_in_upper_case | after_tab
+type Detour = direct | here | down_and_up | escaped_down_and_up
+
+fn disguised(text: Str, disguises: [Disguise; 4]) -> Text {
+  var written = ""
+  for at, byte in text.bytes {
+    written.add(match disguises[at % 4] {
+      :plain => "{Char(byte)}"
+      :escaped => "%{byte.hex(2)}"
+      :escaped_in_upper_case => "%{byte.hex(2).upper_ascii()}"
+      :after_tab => "\t{Char(byte)}"
+    })
+  }
+
+  written
+}
+
+test "any mix of spellings is one address" (disguises: [Disguise; 4], detours: [Detour; 2]) {
+  var written: Text = each("", "../..", "//A.test", "HTTP://ann@a.TEST.:080", `http:\\a.test:`)
+  for at, name in ["n~1", "A-b.c"] {
+    written.add(match detours[at] {
+      :direct => "/"
+      :here => "/./"
+      :down_and_up => `\x\..\`
+      :escaped_down_and_up => "/x/.%2E/"
+    })
+
+    written.add(disguised(name, disguises))
+  }
+
+  expect resolved("{written}?{disguised("q 1|", disguises)}") == "http://a.test/n~1/A-b.c?q%201%7C"
+}
