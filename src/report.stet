@@ -44,13 +44,35 @@ pub fn outcome(found: Findings) -> Outcome {
 
 // Passes the report to `print`, a line at a time.
 pub fn write(crawled: Crawl, found: Findings, print: fn(Str)) {
+  // Each failure is written, with its own referrers.
+  claim every failure, _ in found.failures { is_written(failure) }
+
+  claim before write_failure(_, failure, referrers, _) {
+    found.failures.get(failure) is some(own) and identical(own, referrers)
+  }
+
   var totals = List<Text>()
-  for section in Section.all {
+  for done, section in Section.all {
+    invariant every failure, _ in found.failures {
+      Int(section_of(failure)) >= done or is_written(failure)
+    }
+
     failures = found.failures.keys().filter(failure => section_of(failure) == section)
     totals.push(failures.size.with_noun(section.one, section.many))
     if not failures.is_empty() { print("{section.title} ({failures.size})\n") }
 
-    for failure in failures.sorted_by(failure => heading(failure)) {
+    in_order = failures.sorted_by(failure => heading(failure))
+    prove every failure, _ in found.failures {
+      section_of(failure) != section or in_order.has(failure)
+    }
+
+    for at, failure in in_order {
+      invariant every earlier, _ in found.failures {
+        Int(section_of(earlier)) >= done or is_written(earlier)
+      }
+
+      invariant every earlier in in_order[..at] { is_written(earlier) }
+
       write_failure(crawled, failure, found.failures.get(failure) else panic("it's a key"), print)
     }
   }
@@ -60,6 +82,10 @@ pub fn write(crawled: Crawl, found: Findings, print: fn(Str)) {
 
   pages = crawled.visits.size.with_noun("page", "pages")
   print("Crawled {pages} and checked {addresses_text(crawled.asked_count)}: {totals.join(", ")}.")
+}
+
+spec fn is_written(failure: Failure) -> Bool {
+  any write_failure(_, written, _, _) returned _ { written == failure }
 }
 
 fn write_failure(crawled: Crawl, failure: Failure, referrers: Referrers, print: fn(Str)) {
@@ -146,6 +172,9 @@ fn trail(steps: [Address]) -> Text {
 }
 
 fn gap_lines(crawled: Crawl, found: Findings) -> List<Text> {
+  // There's a line for a crawl that stopped, and for each series that was cut off.
+  claim result.size >= Int(crawled.stop is not none) + crawled.held_back.size
+
   var lines = List<Text>()
   if crawled.stop is some(stop) {
     cause = match stop {

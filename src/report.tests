@@ -1,4 +1,6 @@
+import ./answer { Answer }
 import ./crawl { Limits }
+import ./page
 import ./sites { crawl_of, crawl_with, html, linking, moved }
 
 fn report_of(crawled: Crawl) -> Text {
@@ -63,6 +65,39 @@ test "each kind of failure has its section" {
 
     Crawled 4 pages and checked 9 addresses: 1 dead link, 1 missing anchor, 1 redirect loop, 1 unsure.
     """
+}
+
+test "each other failure has its section and its reason" {
+  (served, section, reason) = each(
+    (Answer.unsure(:unclear(403)), "UNSURE", "answered 403, which doesn't say"),
+    (:unsure(:no_answer("it timed out")), "UNSURE", "no whole answer: it timed out."),
+    (:unsure(:cannot_ask("it's too long")), "UNSURE", "couldn't be asked for: it's too long."),
+    (:unsure(:bad_redirect), "UNSURE", "no address that can be followed"),
+    (:unsure(:page_too_large), "UNSURE", "too large"),
+    (:unsure(:partial_page), "UNSURE", "only a part"),
+    (:unsure(:unknown_encoding), "UNSURE", "compressed"),
+    (:page(page.Page { is_whole: false }), "UNSURE", "cut short"),
+    (moved("/ax"), "REDIRECT LOOPS", "more than 20 times"),
+  )
+  crawled = crawl_with(Limits {}, target => match target.path[..] {
+    "/" => linking("/a")
+    "/a" => served
+    else => moved(target.path + "x")
+  })
+
+  lines = report_of(crawled).lines().map(line => "{line}")
+  expect lines[0] == "{section} (1)" and lines[2] == "http://a.test/a" and lines[3].contains(reason)
+  expect lines[4] == "  on http://a.test/"
+  expect outcome_of(crawled) == if section == "UNSURE" { :unsettled } else { :some_broken }
+}
+
+test "the report names each kind of trap" {
+  nested = crawl_with(Limits { max_series: 1 }, target => linking("more/", target.text()))
+  expect report_of(nested)
+    .contains("\nthe links on 1 page in ever deeper folders at http://a.test,")
+
+  far = crawl_with(Limits { max_series: 1 }, target => linking(target.path + "a"))
+  expect report_of(far).contains("\nthe links on 1 page over 1,000 clicks from home,")
 }
 
 test "a sound site gets one line" {
