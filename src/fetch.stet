@@ -160,6 +160,8 @@ fn syntax_of(content_type: Str) -> page.Syntax? {
 // With no content type, a browser goes by how the body begins.
 fn may_be_html(body: [u8]) -> Bool {
   start = body.first_items(1024)
+  if "\u{feff}".bytes.starts_with(start) { return true }  // The rest of the mark may be on its way.
+
   first = (start.strip_prefix("\u{feff}") else start).trim_start().first()
   first is none | some('<')
 }

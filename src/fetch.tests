@@ -60,6 +60,11 @@ test "with no content type, the body decides" {
   expect fetch_with([web.reply(200, each("%PDF <p>", ""))]).0 == :file
 }
 
+test "a page with no content type may arrive in pieces of any size" {
+  body = "\u{feff}\n<p>".bytes
+  expect may_be_html(body[..each(0..=body.size)])
+}
+
 test "a page in an unknown encoding is unsure" {
   reply = web.reply(200, "?", [("content-type", "text/html"), ("content-encoding", "br")])
   expect fetch_with([reply]) == (:unsure(:unknown_encoding), 1, 0)
