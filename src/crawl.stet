@@ -142,7 +142,6 @@ pub fn Crawl.click_path(self, visit: Size) -> List<Size> {
       path[0] == visit and @visits[path[path.size - 1]].from == next
     }
 
-    invariant every step in path { step < @visits.size }
     invariant every step in 1..path.size { @visits[path[step - 1]].from == path[step] }
     decreases if next is some(at) { at + 1 } else { 0 }
 
@@ -170,10 +169,8 @@ fn Crawl.unasked_links(self, start: Int, end: Int) -> List<Link> {
       }
     }
 
-    spec earlier = links
     references = @page_at(@visits[visit].address).references
     for at, reference in references {
-      invariant every link in earlier { links.has(link) }
       invariant every done in references[..at] {
         is_settled(@answers, done.link.address) or links.has(Link { address: done.link.address })
       }

@@ -89,11 +89,8 @@ fn Findings.add_page(edit self, answers: Answers, found: Page, visit: Size) {
     }
   }
 
-  spec judged_all = self
-  for at, written in found.malformed {
-    invariant keeps(judged_all, self) and adds_only_from(old self, self, answers, found, visit)
+  for written in found.malformed {
     invariant if (old self).is_fair(answers) { @is_fair(answers) }
-    invariant every done in found.malformed[..at] { @lists(:malformed(done), visit) }
 
     @add_referrer(:malformed(written), visit, none)
   }

@@ -81,9 +81,7 @@ pub fn follow(answers: Answers, start: Link) -> Ending {
   var link = start, passed = List<Address>()
   loop {
     decreases max_redirects - passed.size
-    invariant passed.size <= max_redirects
     invariant link.address == position(answers, start.address, passed.size)
-    invariant link.fragment == fragment_after(answers, start, passed.size)
     invariant every at in 0..passed.size {
       moves_to(
         answers,

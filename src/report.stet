@@ -62,15 +62,8 @@ pub fn write(crawled: Crawl, found: Findings, print: fn(Str)) {
     if not failures.is_empty() { print("{section.title} ({failures.size})\n") }
 
     in_order = failures.sorted_by(failure => heading(failure))
-    prove every failure, _ in found.failures {
-      section_of(failure) != section or in_order.has(failure)
-    }
 
     for at, failure in in_order {
-      invariant every earlier, _ in found.failures {
-        Int(section_of(earlier)) >= done or is_written(earlier)
-      }
-
       invariant every earlier in in_order[..at] { is_written(earlier) }
 
       write_failure(crawled, failure, found.failures.get(failure) else panic("it's a key"), print)

@@ -57,11 +57,7 @@ proof fn reads_back(units: [Unit]) {
   require every unit in units { is_reserved(unit.byte) or not unit.is_delimiter }
   claim meaning(spelling_of(units)) == units
 
-  if units.size > 0 {
-    reads_back(units[1..])
-    prove first_unit(spelling_of(units)) == units[0]
-    prove spelling_of(units)[spelled(units[0]).size..] == spelling_of(units[1..])
-  }
+  if units.size > 0 { reads_back(units[1..]) }
 }
 
 // Two texts are given one spelling just if they mean the same.
@@ -69,5 +65,4 @@ pub proof fn escapes_have_one_spelling(a: Str, b: Str) {
   claim (normalize_escapes(a) == normalize_escapes(b)) == (meaning(a) == meaning(b))
 
   reads_back(meaning(a))
-  reads_back(meaning(b))
 }

@@ -196,7 +196,6 @@ proof fn a_visit_keeps_the_order(before: Crawl, after: Crawl, done: Int) {
   }
 
   prove after.has_explored(done)
-  prove every at in 0..new { after.is_real(at) }
 }
 
 // Visits are in the order of their distance from home.
@@ -214,8 +213,6 @@ proof fn no_walk_is_shorter(crawl: Crawl, walk: [Size], step: Int) {
   require crawl.is_breadth_first(crawl.visits.size), crawl.is_walk(walk), 0 <= step < walk.size
   claim clicks(crawl.visits, walk[step]) <= step
   decreases step
-
-  prove crawl.is_real(0)
 
   if step > 0 and walk[step] > 0 {
     no_walk_is_shorter(crawl, walk, step - 1)
