@@ -39,6 +39,7 @@ pub type Crawl {
   // No more addresses are asked for than the limit allows. One that's barred costs no request.
   claim @asked_count == @answers.values().count(found => found is not :barred(_))
   claim @asked_count <= @limits.max_addresses
+  claim if @stop == :too_many_addresses { @asked_count == @limits.max_addresses }
   // Only pages are visited, and none twice.
   claim every visit in @visits {
     @answers.get(visit.address) is some(:page(_)) and @reached.has(visit.address)
