@@ -34,7 +34,7 @@ test "sloppy addresses are read as a browser reads them" {
   expect resolved("My Report.pdf") == "http://a.test/b/c/My%20Report.pdf"
   expect resolved("/50%-off") == "http://a.test/50%25-off"
   expect resolved("//München.test:81") == "http://münchen.test:81/"
-  expect resolved("http://a.test@g.test/") == "http://g.test/"
+  expect resolved(each("http://a.test@g.test/", "http://ann@a.test@g.test/")) == "http://g.test/"
   expect resolved("http://[::1]:81") == "http://[::1]:81/"
 }
 

@@ -8,7 +8,7 @@ fn redirected(status: u16, to: Str) -> Answer { judged(web.reply(status, "", [("
 expect judged(web.reply(each(404, 410))) is :gone(_)
 expect judged(:truncated(404, :ended_early)) == :gone(404)
 expect judged(web.reply(each(408, 425, 429, 500, 503, 522, 599))) is :unsure(:busy(_))
-expect judged(web.reply(each(304, 400, 401, 403, 451, 999))) is :unsure(:unclear(_))
+expect judged(web.reply(each(300, 304, 400, 401, 403, 451, 999))) is :unsure(:unclear(_))
 expect judged(:invalid("too long")) == :unsure(:cannot_ask("too long"))
 expect judged(:not_sent(:tls_mismatch)) is :unsure(:cannot_ask(_))
 
@@ -27,6 +27,7 @@ test "a redirect is resolved against the address that was asked for" {
   expect redirected(each(301, 302, 303, 307, 308), "c#d")
     == :moved(Link { address: at("/a/c"), fragment: "d" })
   expect redirected(302, "/a/~b") == :moved(Link { address: at("/a/~b") })
+  expect redirected(302, "/a/~b#c") == :moved(Link { address: at("/a/~b"), fragment: "c" })
 }
 
 test "a redirect that isn't UTF-8 leads to the bytes that it names" {

@@ -65,6 +65,15 @@ test "a page with no content type may arrive in pieces of any size" {
   expect may_be_html(body[..each(0..=body.size)])
 }
 
+test "a page is read in the charset that its server names" {
+  head = web.Headers.of([
+    ("content-type", "text/html; charset=koi8-r"),
+    ("content-encoding", each("Identity", "")),
+  ])
+  reply = web.Response { status: 200, headers: head, body: concat(["<p id=", [0xC4, 0xC1], ">"]) }
+  expect fetch_with([:response(reply)]).0 == :page(page.Page { anchors: Set.of(["да"]) })
+}
+
 test "a page in an unknown encoding is unsure" {
   reply = web.reply(200, "?", [("content-type", "text/html"), ("content-encoding", "br")])
   expect fetch_with([reply]) == (:unsure(:unknown_encoding), 1, 0)

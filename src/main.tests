@@ -225,13 +225,14 @@ test "a wrong command line sends nothing" {
   })
 }
 
-test "Ctrl-C prints what was found so far" {
+test "Ctrl-C or SIGTERM prints what was found so far" {
   with_hosts(() => {
     set_peer("docs", :stall)
     process = start_command("--site {host("www")} --http --docs {host("docs")} --exclude /admin")
     wait(10s)
-    process.signal(:int)
-    expect process.wait_for_exit(1s) == 130
+    is_term = each(false, true)
+    process.signal(if is_term { :term } else { :int })
+    expect process.wait_for_exit(1s) == if is_term { 143 } else { 130 }
     expect process.stdout().starts_with("DEAD LINKS (1)")
     expect process.stdout().contains("1 address and all beyond, because the crawl was interrupted")
     expect not process.stdout().contains("UNSURE")

@@ -71,6 +71,11 @@ test "an anchor is an id, or the name of an <a>" {
   expect not page.has_anchor(each("café", "field", "ol", "%ff"))
 }
 
+test "a template hides only what's inside it" {
+  source = "</template><p id=a><template id=b><p id=hidden></template><p id=c>"
+  expect page_of(source).anchors == Set.of(["a", "b", "c"])
+}
+
 expect page_of("<svg><template/><title/></svg><p id=a>").has_anchor("a")
 
 test "a page of unknown size is whole only if its end arrived" {

@@ -127,3 +127,28 @@ test "a page can't put control characters or lines of its own in the report" {
     report_of(crawl_of([("/", html("<a href=#%1B[2J%0Aforged><a href='http://\u{1b}\nforged'>"))]))
   expect not text.contains("\u{1b}") and not text.contains("\nforged")
 }
+
+test "nor can a host's name, or the reason that a call failed" {
+  text = report_of(crawl_of([
+    ("/", linking("/a //é\u{9b}.test/")),
+    ("/a", :unsure(:no_answer("\u{1b}[2J\nforged"))),
+    ("//é\u{9b}.test/", :barred(:other_host)),
+  ]))
+  expect not text.contains("\u{1b}")
+    and not text.contains("\u{9b}")
+    and not text.contains("\nforged")
+}
+
+test "destinations are sorted, and the other host with most links is first" {
+  crawled = crawl_with(Limits {}, target => {
+    if target.host != "a.test" { return :barred(:other_host) }
+    if target.path == "/" { linking("/z /y //b.test/ //c.test/ //c.test/x") } else { :gone(404) }
+  })
+
+  lines = report_of(crawled)
+    .lines()
+    .filter(line => line.starts_with("http") or line.contains(" at "))
+    .map(line => "{line.cut(',').0}")
+  expect lines
+    == ["http://a.test/y", "http://a.test/z", "2 addresses at c.test", "1 address at b.test"]
+}

@@ -24,6 +24,7 @@ test "an excluded path is closed under every spelling" {
   exclusion = each(
     "/admin/users",
     "/Admin/users/",
+    " /admin/users ",
     "www.test/admin/users",
     "https://www.test:443/admin/%75sers",
   )
@@ -53,6 +54,14 @@ test "an exclusion closes nothing else" {
   path = each("/", "/admin", "/admin/users2", "/help/admin/users", "/?next=/admin/users")
   expect barrier("http://www.test{path}", ["/admin/users"]) is none
   expect barrier("http://docs.test:8000/admin", ["www.test/admin"]) is none
+}
+
+test "an exclusion at one port leaves the host's other port open" {
+  both: List<Host> = [Host { name: "a.test", port: 8000 }, Host { name: "a.test", port: 8001 }]
+  scope = Scope { hosts: both, exclusions: [Exclusion.parse("a.test:8000", both)] }
+  port = each(8000, 8001)
+  target = address.parse("http://a.test:{port}/") else panic("it's an address")
+  expect scope.barrier(target) == if port == 8000 { some(Barrier.excluded) } else { none }
 }
 
 test "a whole host can be excluded" {

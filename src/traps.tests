@@ -1,5 +1,5 @@
 import ./crawl { Crawl, Limits }
-import ./sites { at, crawl_with, linking }
+import ./sites { at, crawl_with, html, linking }
 
 expect pattern(at("/cal/2027/week-3/?view=day")) == "http://a.test/cal/*/*/?*"
 expect pattern(at("/α/b")) == "http://a.test/%CE%B1/b"
@@ -47,6 +47,22 @@ test "filters that combine forever are cut off" {
 test "folders that nest forever are cut off" {
   crawl = crawl_endless("/docs/", _ => "/ guide/ api/index.html faq/")
   expect crawl.stop is none and crawl.held_back.keys() == [:nested("http://a.test")]
+}
+
+test "folders that only share their files, pictures or links elsewhere aren't a series" {
+  common = each("<a href=faq>", "<img src=images/logo>", "<a href='//b.testFOLDERmore/'>")
+  crawl = crawl_with(Limits { max_series: 0 }, target => {
+    if target.host != "a.test" { return :barred(:other_host) }
+    next = match target.path[..] {
+      "/" => "/one/"
+      "/one/" => "/two/"
+      else => "/"
+    }
+
+    html(common.replace("FOLDER", target.folder()) + "<a href={next}>", target.text())
+  })
+
+  expect crawl.held_back.is_empty() and crawl.visits.any(visit => visit.address == at("/two/"))
 }
 
 test "many alike pages under a listing are all visited, though they link to each other" {

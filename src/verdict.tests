@@ -31,3 +31,10 @@ expect judged("/new") == :unasked(at("/new"))
 
 expect judged(each("/page#é", "/page#%c3%a9", "/to-page#%C3%A9"))
   == :failed(:missing_anchor(at("/page"), "é"))
+
+test "a loop is one failure, in its own order, wherever a link enters it" {
+  answers =
+    site([("/a", moved("/c")), ("/c", moved("/b")), ("/b", moved("/d")), ("/d", moved("/a"))])
+  expect of_link(answers, link(each("/a", "/b", "/c", "/d")))
+    == :failed(:redirect_loop([at("/a"), at("/c"), at("/b"), at("/d")]))
+}

@@ -26,7 +26,7 @@ class Site(http.server.BaseHTTPRequestHandler):
                 "/zipped#in", "/latin#café", "/unsized#x", "/unsized-whole#x", "/broken-off", "/video",
                 "/endless", "/bomb", "/brotli#x", "/untyped#x", "/big-404", "/calendar/0", "/My File",
                 "/My%20File", "/to-utf8", "/private/a", "/%70rivate", "/a/..;/private", "/to-private",
-                "/broken-chunks#x", "/broken-zip#x", "/unsized-zip#x",
+                "/broken-chunks#x", "/broken-zip#x", "/unsized-zip#x", "/largest#first", "/largest#last",
                 f"http://localhost:{port}/elsewhere",
             ))
         elif path == "/zipped":
@@ -49,6 +49,8 @@ class Site(http.server.BaseHTTPRequestHandler):
             self.stream({"Content-Type": "video/mp4", "Content-Length": str(1 << 40)}, iter(lambda: bytes(65536), None))
         elif path == "/endless":
             self.stream(HTML, iter(lambda: b" " * 65536, None))
+        elif path == "/largest":
+            self.reply(200, HTML, b"<p id=first>" + b"<p id=last>".rjust((64 << 20) - 12))
         elif path == "/bomb":
             self.reply(200, {**HTML, "Content-Encoding": "gzip"}, gzip.compress(bytes(100 << 20)))
         elif path == "/brotli":
