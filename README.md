@@ -42,23 +42,50 @@ read robots.txt. So an anchor that a script adds is called missing, and a redire
 is called a loop. NOTES.md has the finer rules.
 
 ## What's proved, and what's tested
-Proved:
-- Every request is for an address on a permitted host that no exclusion covers, and the HTTP client is
-  never left to follow a redirect by itself. An exclusion covers all that's at or below its path. Reading
-  the options and the addresses, and seeing through escapes and letter case, are only tested.
-- An address is only judged dead after a 404 or a 410. A call that times out, is lost, or gets a 408, 429,
-  500, 502, 503 or 504 is judged unsure. Filing each answer under its address is only tested.
-- An anchor is only called missing if its page was taken as whole, and it isn't among that page's anchors.
-  Finding the anchors, and noticing that a page was cut short, are only tested.
-- Each link on a crawled page that's judged to fail is among the findings, with that page. A site passes
-  just when there's no failure, doubt or link left waiting, and doubt alone never makes it broken. Finding
-  the links, and printing the report and the exit code, are only tested.
+The numbers are those of the rules in NOTES.md. The proofs take the HTTP client's word for what a server
+sent.
 
-Only tested:
-- Click paths are real and shortest, each address is asked for once, and loops are found. Generated sites
-  are compared with a plain model.
-- Spellings are merged, traps end, and retries obey Retry-After.
-- The whole command works against fake hosts that fail at random, and over real sockets on an awkward
-  site, by https and on one of 99,000 pages. That one took about 30 s and 270 MB.
+1. **Scope.** It's proved that every request is for an address on a permitted host that no exclusion
+   covers, that an exclusion covers all that's at or below its path, and that the HTTP client is never
+   left to follow a redirect by itself. Reading the options and the addresses, and splitting a path so as
+   to see through escapes and letter case, are only tested.
+2. **Dead links.** It's proved that an address is only listed as dead if a request for it got a 404 or a
+   410, and that each answer is filed under the address that gave it and never changed. A call that times
+   out, is lost, or gets a 408, 429, 500, 502, 503 or 504 is judged unsure. The pauses between tries, and
+   reading a redirect's address, are only tested.
+3. **Anchors.** It's proved that a page is only taken as whole if its body was read to the end without a
+   failure, it wasn't a 206, and either its server marked that end or it was seen to end with `</html>`.
+   On such a page, an anchor is called missing just when it isn't among those that were found, apart from
+   the fragments that NOTES.md lets off. Joining and decoding the body, finding the anchors and the
+   `</html>`, and decoding a fragment are only tested.
+4. **Nothing left out.** It's proved that:
+   - each link is judged by the answer that up to 20 redirects come to, and a loop that's named is real
+   - unless the crawl records that it stopped, each link on a visited page is followed to its end
+   - each page that's a click from a visited one is visited, or counted as held back in a series
+   - each failing link is among the findings with its page, no page is listed for a failure that it
+     doesn't have, and the report makes an entry for each finding
+   - a site passes just when there's no failure, doubt or link left waiting, and doubt alone never makes
+     it broken.
 
-At run time, the HTTP client and the limits in package.stet also refuse any host but the two.
+   Telling pages from files, finding the links, telling a loop from a chain that's too long, the report's
+   text and the exit code are only tested.
+5. **One destination.** It's proved that the crawl never asks for an address twice, that a fetch makes at
+   most `--tries` tries, and that two texts have their escapes spelled alike just if they mean the same.
+   The first rests on `Crawl.ask_batch` being the only place that asks, and noting all that it asks, which
+   is only tested. So are the other spellings (hosts, ports, dots and relative links), and that each
+   destination is reported once.
+6. **Click paths.** It's proved that each can be clicked from the home page, and that there's no shorter
+   one through the visited pages. Printing them is only tested.
+7. **Ending.** It's proved that the crawl ends on any site if each batch of requests does, and that it
+   gets answers from no more than `--max-addresses` addresses. That a request ends within `--timeout` is
+   only tested, and so is which pages count as a series.
+
+The tests run the whole command:
+- against a plain model, on random sites with two hosts and eight ways to spell a link, which reach
+  `--max-series` and `--max-addresses`
+- against fake hosts that are slow or fail at random, which also show that `--jobs` is obeyed
+- over real sockets, on an awkward site, by https with good and bad certificates, and on a site of 99,000
+  pages, which takes about 20 s and 270 MB. The https script is skipped if there's no `openssl`.
+
+At run time, the HTTP client and the limits in package.stet also refuse any host but the two, and the
+crawl checks that each batch comes back with one item for each address.
