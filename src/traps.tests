@@ -85,3 +85,17 @@ test "a trap that isn't recognized ends at the limit on addresses" {
   crawl = crawl_endless("/a", target => "{target.path}a {target.path}b")
   expect crawl.stop == :too_many_addresses and crawl.asked_count == 2000
 }
+
+test "folders side by side aren't a series, though they have the same subfolders" {
+  crawl = crawl_endless("/shop/a/", target => {
+    name = target.path.split('/').get(2) else ""
+    if target.path.ends_with("/reviews/") or name.size == 50 { "" } else { "reviews/ ../{name}a/" }
+  })
+
+  expect crawl.held_back.is_empty()
+}
+
+test "folders that nest forever by way of .. are cut off" {
+  crawl = crawl_endless("/docs/", _ => "../guide/install/ ../api/intro/")
+  expect crawl.stop is none and crawl.held_back.keys() == [:nested("http://a.test")]
+}
