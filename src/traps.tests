@@ -99,3 +99,34 @@ test "folders that nest forever by way of .. are cut off" {
   crawl = crawl_endless("/docs/", _ => "../guide/install/ ../api/intro/")
   expect crawl.stop is none and crawl.held_back.keys() == [:nested("http://a.test")]
 }
+
+type Steps = Int where 0 <= it <= 3
+type Name = red | blue
+data RelativeLink { ups: Steps, downs: Steps, names: [Name; 3], is_to_file: Bool }
+
+fn RelativeLink.text(self) -> Text {
+  below = @names[..@downs].map(name => "{name.name}/").join("")
+  "./" + "../".repeat(@ups) + below + if @is_to_file { "index.html" } else { "" }
+}
+
+test "one page that's served at every path never uses up the addresses" (links: [RelativeLink; 3]) {
+  hrefs = links.map(link => link.text()).join(" ") + " / /menu/at/some/depth/"
+  expect crawl_endless("/docs/", _ => hrefs).stop is none
+}
+
+type Folder = Int where 0 <= it < 9
+
+const folders: List<Text> = [
+  "/a/", "/b/", "/c/", "/a/b/", "/a/c/", "/b/a/", "/a/b/c/", "/b/a/c/", "/c/b/a/",
+]
+
+test "no page is held back on a site that repeats no name, however it's linked" (
+  links: [[Folder; 2]; 9],
+) {
+  crawl = crawl_with(Limits { max_series: 0 }, target => {
+    here = folders.find(target.path) else return linking("/a/")
+    linking("reviews/ {links[here].map(to => folders[to]).join(" ")}", target.text())
+  })
+
+  expect crawl.held_back.is_empty()
+}
