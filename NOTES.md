@@ -42,8 +42,9 @@
   pass, even if that address would have turned out to be excluded or on another host.
 - A chain of more than 20 redirects is listed with the loops, since browsers give up there too.
 - A page continues a series if its click path has a page whose address differs only in its query or in
-  parts with digits, if it has the same links into subfolders as the page before it though it's in
-  another folder, or if it's over 1,000 clicks from home. The first path to a page decides.
+  parts with digits, or if it's over 1,000 clicks from home. So does one that was reached by a step into a
+  deeper folder and offers the same step again, as `/a/b/` does by a link to `/a/b/b/`, if a page on its
+  click path did that too. The first path to a page decides.
 - A fragment isn't checked if it begins with `/` or `!`, as a script's routes do, or is on a file that
   isn't HTML.
 - If a server doesn't mark where a page ends, and the page doesn't end with `</html>`, it may have been

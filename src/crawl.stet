@@ -359,7 +359,7 @@ fn Crawl.click(edit self, link: Link, from: Size?) {
   :arrives(end) = redirects.follow(@answers, link) else return
   if @answers.get(end.address) is not some(:page(_)) or @reached.has(end.address) { return }
 
-  look = Look(end.address, @page_at(end.address))
+  look = Look(end.address, @page_at(end.address), from.map(parent => @visits[parent].address))
   series = if from is some(parent) { @series_of(look, parent) } else { none }
   @reached.add(end.address)
   if series is some(continued) {

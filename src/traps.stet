@@ -13,25 +13,26 @@ pub type Series = alike(pattern: Text) | nested(origin: Text) | far
 
 pub const far_clicks = 1000
 
-// What's compared between pages.
-pub type Look { origin: Text, folder: Text, pattern: Text, links_below: List<Text> }
+// A step down is only recognized in a link that has no more ../ than this.
+const max_ups = 8
 
-pub fn Look.new(location: Address, found: Page) -> Look {
+// What's compared between pages.
+pub type Look { origin: Text, pattern: Text, repeats_step_down: Bool }
+
+// `from` is the page that linked to this one.
+pub fn Look.new(location: Address, found: Page, from: read Address?) -> Look {
   Look {
     origin: location.origin(),
-    folder: location.folder(),
     pattern: pattern(location),
-    links_below: links_below(location, found),
+    repeats_step_down: from is some(parent) and repeats_step_down(parent, location, found),
   }
 }
 
 // Returns the series that this page continues, if any. `path` has the pages that lead to it, home
 // first.
 pub fn Look.series(self, path: [read Look]) -> Series? {
-  parent = try path.last()
-  if @folder != parent.folder
-      and not @links_below.is_empty()
-      and @links_below == parent.links_below {
+  // Once proves little, since a project's folder often holds another of the same name.
+  if @repeats_step_down and path.any(earlier => earlier.repeats_step_down) {
     return :nested(@origin)
   }
 
@@ -53,18 +54,37 @@ fn has_digit(part: Str) -> Bool {
   )
 }
 
-// The page's links into the folders below its own, as they'd be written from there.
-fn links_below(location: Address, found: Page) -> List<Text> {
-  folder = location.folder()
-  var below = List<Text>()
-  for reference in found.references {
-    if reference.use is :clicked
-        and reference.link.address.host == location.host
-        and reference.link.address.path.strip_prefix(folder) is some(rest)
-        and rest.has('/') {
-      below.push(rest)
-    }
+// Whether the page is in a deeper folder than its parent, and links on down by the same step.
+fn repeats_step_down(parent: Address, location: Address, found: Page) -> Bool {
+  from = parent.folder()
+  to = location.folder()
+  if to.count("/") <= from.count("/") { return false }
+
+  next = same_step_again(from, to)
+  found.references.any(reference => {
+    target = reference.link.address
+    reference.use is :clicked
+      and target.host == location.host
+      and next.any(folder => leads_into(target.path, folder))
+  })
+}
+
+// Where each relative link that leads from one folder to the other would lead from there. From
+// /a/ to /a/b/, those are b/ and ../a/b/, which lead on to /a/b/b/ and /a/a/b/.
+fn same_step_again(from: Str, to: Str) -> List<Text> {
+  var next = List<Text>(), above_from = from, above_to = to
+  for _ in 0..=max_ups {
+    if to.strip_prefix(above_from) is some(down) { next.push(above_to + down) }
+    above_from = folder_above(above_from) else break
+    above_to = folder_above(above_to) else break
   }
 
-  below
+  next
+}
+
+fn folder_above(folder: Str) -> Str? { folder[..(try folder.trim_suffix("/").find_last('/')) + 1] }
+
+// A server tends to redirect a folder's name to the folder.
+fn leads_into(path: Str, folder: Str) -> Bool {
+  path == folder.trim_suffix("/") or (path.strip_prefix(folder) is some(name) and not name.has('/'))
 }

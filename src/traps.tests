@@ -1,5 +1,5 @@
 import ./crawl { Crawl, Limits }
-import ./sites { at, crawl_with, html, linking }
+import ./sites { at, crawl_with, html, linking, moved }
 
 expect pattern(at("/cal/2027/week-3/?view=day")) == "http://a.test/cal/*/*/?*"
 expect pattern(at("/α/b")) == "http://a.test/%CE%B1/b"
@@ -98,6 +98,30 @@ test "folders side by side aren't a series, though they have the same subfolders
 test "folders that nest forever by way of .. are cut off" {
   crawl = crawl_endless("/docs/", _ => "../guide/install/ ../api/intro/")
   expect crawl.stop is none and crawl.held_back.keys() == [:nested("http://a.test")]
+}
+
+test "folders that nest forever by way of redirects are cut off" {
+  added = each("/", "/index.html")
+  crawl = crawl_with(Limits { max_series: 10, max_addresses: 2000 }, target => {
+    if target.path == "/" or target.path.ends_with(added) {
+      linking("guide api", target.text())
+    } else {
+      moved(target.path + added)
+    }
+  })
+
+  expect crawl.stop is none and crawl.held_back.keys() == [:nested("http://a.test")]
+}
+
+test "folders that each hold one of their own name aren't a series" {
+  projects = List.filled_by(50, n => "/{"a".repeat(n + 1)}/").join(" ")
+  crawl = crawl_endless(projects, target => if target.path.count("/") == 2 {
+    ".{target.path}"
+  } else {
+    ""
+  })
+
+  expect crawl.visits.size == 101 and crawl.held_back.is_empty()
 }
 
 type Steps = Int where 0 <= it <= 3
