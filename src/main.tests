@@ -225,6 +225,13 @@ test "a wrong command line sends nothing" {
   })
 }
 
+test "a list in one --exclude is refused, and not taken for a single path" {
+  with_hosts(() => {
+    expect check_site("--exclude '/about{each(",", " ")}/sound'").exit_code == 2
+    expect Peers.asked.is_empty()
+  })
+}
+
 test "Ctrl-C or SIGTERM prints what was found so far" {
   with_hosts(() => {
     set_peer("docs", :stall)
