@@ -81,6 +81,24 @@ test "an exclusion that wouldn't do what it seems to is refused" {
   ) fails :unknown_host
 }
 
+// Returns none if the exclusion is refused.
+fn closes(exclusion: Str, path: Str) -> Bool? {
+  _ = Exclusion.parse(exclusion, hosts) catch _ { return none }
+  barrier("http://www.test{path}", [exclusion]) == :excluded
+}
+
+test "no sign of a list or a pattern is quietly read as part of a name" {
+  sign = Char(u8(each(1..128)))
+  is_usual_in_names =
+    `-._~%/@:+=&!'()`.has(u8(Int(sign))) or sign is 'a'..='z' | 'A'..='Z' | '0'..='9'
+  expect closes("/a{sign}b", "/a{sign}b") == if is_usual_in_names { some(true) } else { none }
+}
+
+test "a name with any sign at all can be excluded by escaping it" {
+  name = "/a%{u8(each(1..128)).hex(2)}b"
+  expect closes(name, name) == true
+}
+
 type Disguise = plain | upper_case | escaped | escaped_twice
 
 test "no mix of escapes and letter case gets past an exclusion" (
