@@ -28,7 +28,8 @@ that was found to each:
   unless you pass `--http` or `--home /PATH`, and reaches the documentation by its links. For a local
   preview, run `out/linkcheck --site localhost:8000 --http`.
 - **Exclusions.** `--exclude` takes `/PATH` for both hosts, `HOST/PATH` or `HOST`, and can be repeated.
-  `/admin` covers `/admin/users` and `/ADMIN`, but not `/administrator`. There are no wildcards.
+  `/admin` covers `/admin/users` and `/ADMIN`, but not `/administrator`. There are no wildcards or lists,
+  so a space, a comma or another odd sign in a name has to be escaped, as in `/My%20Files`.
 - **Dead or unsure.** Only 404 and 410 are dead. `--timeout`, `--tries` and `--jobs` set how patient and
   how gentle it is, and `--help` has their defaults.
 - **Traps.** When alike pages lead to one another, as a calendar's months do, it follows 100 of them.

@@ -14,7 +14,7 @@ pub type Barrier = other_host | excluded
 
 // An exclusion that would match less than its author meant is refused.
 pub table BadExclusion | message: Str {
-  not_plain            | "it can't have *, ?, # or .., and it already covers all that's below its path"
+  not_plain            | "it has to be one plain path, with no list, pattern, query or .. in it. Repeat --exclude for more, and escape a sign that's part of a name, as in %2C or %20"
   unknown_host         | "it names neither of the permitted hosts, and a path has to begin with /"
 }
 
@@ -30,13 +30,11 @@ fn Host.serves(self, target: Address) -> Bool {
 
 // Reads /PATH, HOST or HOST/PATH. A scheme before the host is ignored.
 pub fn Exclusion.parse(written: Str, permitted: [Host]) -> Exclusion {
-  if written.find_in(ascii_set("*?#")) is not none { fail BadExclusion.not_plain }
-
   lowered = written.trim().lower_ascii()
   rest = lowered.strip_prefix("https://") else lowered.strip_prefix("http://") else lowered
   (authority, path) = rest.cut('/')
   names = path_names(path else "")
-  if names.has("..") { fail BadExclusion.not_plain }
+  if names.has("..") or not is_plain(path else "") { fail BadExclusion.not_plain }
   if lowered.starts_with("/") and not lowered.starts_with("//") {
     return Exclusion { host: none, names }
   }
@@ -46,6 +44,16 @@ pub fn Exclusion.parse(written: Str, permitted: [Host]) -> Exclusion {
 
   // Leaving out a usual port covers both schemes, which tend to serve the same pages.
   Exclusion { host: if host.has_usual_port() { Host { name: host.name } } else { host }, names }
+}
+
+const usual_signs = ascii_set("-._~%/@:+=&!'()")
+
+// Any other sign is likelier to mark a list or a pattern, and so is the colon in /a:/b.
+fn is_plain(path: Str) -> Bool {
+  not path.contains(":/")
+    and path.bytes.all(
+      byte => byte >= 0x80 or byte.is_letter() or byte.is_digit() or usual_signs.has(byte)
+    )
 }
 
 fn Host.has_usual_port(self) -> Bool { (@port else 80) is 80 | 443 }

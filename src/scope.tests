@@ -74,9 +74,21 @@ expect barrier("http://www.test/CAF%C3%89/menu", ["/café"]) == :excluded
 expect barrier("http://docs.test:8000/admin", ["/blog", "/admin"]) == :excluded
 
 test "an exclusion that wouldn't do what it seems to is refused" {
-  expect Exclusion.parse(each("/admin/*", "/a?b=1", "/a#b", "/a/../b"), hosts) fails :not_plain
   expect Exclusion.parse(
-    each("", "admin", "doc.test/a", "docs.test:81", "//www.test/a"),
+    each("/admin/*", "/a?b=1", "/a#b", "/a/../b", "/a:/b"),
+    hosts,
+  ) fails :not_plain
+  expect Exclusion.parse(
+    each(
+      "",
+      "admin",
+      "doc.test/a",
+      "docs.test:81",
+      "//www.test/a",
+      "*.test",
+      "www.test?a",
+      "www.test,docs.test",
+    ),
     hosts,
   ) fails :unknown_host
 }
