@@ -101,3 +101,8 @@ test "any attribute value can be read" (value: Text) {
   page = page_of("<img srcset={quoted}><meta http-equiv=refresh content={quoted}><a href={quoted}>")
   _ = page.has_anchor(value)
 }
+
+test "a diagram's links, an icon's file and a picture button are checked" {
+  source = `<svg><a xlink:href=/a></a><use href="/b#icon"/></svg><input type=image src=/c>`
+  expect paths(source, :clicked) == ["/a"] and paths(source, :embedded) == ["/b", "/c"]
+}
