@@ -11,15 +11,20 @@ test "links are found however the HTML is written" {
   expect paths(source, :clicked) == ["/b/one", "/b/two?a&b", "/three"]
 }
 
-test "each tag that names an address is followed" {
+// The lists are from the standards and not from the code: HTML's index of attributes, its obsolete
+// features that browsers still load, and the SVG elements that may name another file.
+test "each attribute that names an address is followed, if a browser would follow it" {
   (start, use) = each(
-    ("a href", Use.clicked),
+    ("a href", some(Use.clicked)),
     ("area href", :clicked),
     ("iframe src", :clicked),
     ("frame src", :clicked),
     ("link href", :embedded),
+    ("link imagesrcset", :embedded),
     ("img src", :embedded),
     ("img srcset", :embedded),
+    ("image src", :embedded),
+    ("input type=IMAGE src", :embedded),
     ("script src", :embedded),
     ("source src", :embedded),
     ("source srcset", :embedded),
@@ -29,8 +34,19 @@ test "each tag that names an address is followed" {
     ("track src", :embedded),
     ("embed src", :embedded),
     ("object data", :embedded),
+    ("{each("body", "table", "thead", "tbody", "tfoot", "tr", "td", "th")} background", :embedded),
+    ("svg><a {each("href", "xlink:href")}", :clicked),
+    ("svg><{each("image", "feImage", "use", "script")} {each("href", "xlink:href")}", :embedded),
+    ("{each("blockquote", "del", "ins", "q")} cite", none),
+    ("{each("button", "input")} formaction", none),
+    ("form action", none),
+    ("input src", none),
+    ("a ping", none),
+    ("div itemid", none),
+    ("img longdesc", none),
   )
-  expect page_of("<{start}=/x>").references.size == 1 and paths("<{start}=/x>", use) == ["/x"]
+  found = page_of("<{start}=/x>").references.map(it => (it.link.address.path, some(it.use)))
+  expect found == if use is none { [] } else { [("/x", use)] }
 }
 
 test "pictures, scripts and styles are embedded" {
@@ -106,3 +122,6 @@ test "a diagram's links, an icon's file and a picture button are checked" {
   source = `<svg><a xlink:href=/a></a><use href="/b#icon"/></svg><input type=image src=/c>`
   expect paths(source, :clicked) == ["/a"] and paths(source, :embedded) == ["/b", "/c"]
 }
+
+// Scripts often add the icons, so they mustn't be called missing anchors.
+expect page_of(`<svg><use href="#icon"/></svg>`).references.all(it => it.link.fragment == "")
