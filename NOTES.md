@@ -30,7 +30,8 @@
 - A path that hides a `..` from the usual rules, as `/a/..%2Fb` does, counts as excluded on any host that
   has an exclusion, since a server might resolve it to anywhere.
 - A frame and a `<meta>` refresh each count as a click. Forms are never sent, and links inside a
-  `<template>`, a script or a style sheet aren't looked for.
+  `<template>`, a script, a style sheet, a `srcdoc`, an SVG file or a header aren't looked for. Nor is an
+  icon that `<use href="#…">` takes from its own page.
 - `#` and `#top` always work, and a `:~:text=` directive is ignored.
 - A timeout, a failed connection, a page that breaks off, 408, 425, 429 and 5xx are tried again after 2 s,
   then 4 s, and so on up to a minute, or after Retry-After if that's longer. If the server asks for more

@@ -129,15 +129,22 @@ fn Markup.add_tag(edit self, tag: html.Tag) {
     match (tag.name[..], attribute[..]) {
       (_, "id") | ("a", "name") => _ = @anchors.add(value)
       ("base", "href") if @base is none => @base = value
-      ("a" | "area", "href") | ("iframe" | "frame", "src") => @add_link(value, :clicked)
+      ("a" | "area", "href") | ("a", "xlink:href") | ("iframe" | "frame", "src") =>
+        @add_link(value, :clicked)
       ("link", "href") if not is_connection_hint(tag) => @add_link(value, :embedded)
-      ("img" | "script" | "source" | "video" | "audio" | "track" | "embed", "src")
+      ("img" | "image" | "script" | "source" | "video" | "audio" | "track" | "embed", "src")
+        | ("image" | "feimage" | "script", "href" | "xlink:href")
+        | ("body" | "table" | "thead" | "tbody" | "tfoot" | "tr" | "td" | "th", "background")
         | ("video", "poster")
         | ("object", "data") => @add_link(value, :embedded)
-      ("img" | "source", "srcset") => for written in srcset_links(value) {
+      ("input", "src") if has_value(tag, "type", "image") => @add_link(value, :embedded)
+      // The page's own icons are often added by a script.
+      ("use", "href" | "xlink:href") if not value.trim().starts_with("#") =>
+        @add_link(value, :embedded)
+      ("img" | "source", "srcset") | ("link", "imagesrcset") => for written in srcset_links(value) {
         @add_link(written, :embedded)
       }
-      ("meta", "content") if (tag.get("http-equiv") else "").equals_no_case_ascii("refresh") => {
+      ("meta", "content") if has_value(tag, "http-equiv", "refresh") => {
         if refresh_link(value) is some(written) { @add_link(written, :clicked) }
       }
       else => {}
@@ -146,6 +153,10 @@ fn Markup.add_tag(edit self, tag: html.Tag) {
 }
 
 fn Markup.add_link(edit self, written: Str, use: Use) { @links.add((written, use)) }
+
+fn has_value(tag: html.Tag, attribute: Str, value: Str) -> Bool {
+  (tag.get(attribute) else "").equals_no_case_ascii(value)
+}
 
 // Such a <link> names a host to connect to early, and no document.
 fn is_connection_hint(tag: html.Tag) -> Bool {
