@@ -62,6 +62,11 @@ test "a refresh is a link" {
   expect paths(`<meta http-equiv=Refresh content="` + content + `">`, :clicked) == ["/next"]
 }
 
+test "a refresh needs only a space before its address, and ends at the closing quote" {
+  content = each("0 url=/next", "0; url='/next';")
+  expect paths(`<meta http-equiv=refresh content="` + content + `">`, :clicked) == ["/next"]
+}
+
 test "what only looks like a link is left alone" {
   source = each(
     `<!-- <a href=/a> -->`,
