@@ -67,6 +67,24 @@ test "a refresh needs only a space before its address, and ends at the closing q
   expect paths(`<meta http-equiv=refresh content="` + content + `">`, :clicked) == ["/next"]
 }
 
+// This follows the grammar of the HTML standard's "shared declarative refresh steps".
+test "a refresh leads where a browser would go, however it's put together" {
+  delay = each("0", " 1.5", ".5", "", "soon")
+  separator = each(";", " , ", " ", "\t;\n")
+  label = each("", "url=", "URL = ")
+  (written, path) = each(
+    ("/a,b;c=d", "/a,b;c=d"),
+    ("/it's'", "/it's'"),
+    ("'/a'; b", "/a"),
+    ("&quot;/it's&quot;", "/it's"),
+    ("'/a", "/a"),
+    ("urls", "/b/urls"),
+  )
+  content = delay + separator + label + written
+  expect paths(`<meta http-equiv=refresh content="` + content + `">`, :clicked)
+    == if delay is "" | "soon" { [] } else { [copy path] }
+}
+
 test "what only looks like a link is left alone" {
   source = each(
     `<!-- <a href=/a> -->`,
@@ -76,6 +94,7 @@ test "what only looks like a link is left alone" {
     `<link rel="DNS-Prefetch other" href=/>`,
     `<form action=/delete>`,
     `<a href="mailto:a@a.test">`,
+    `<meta http-equiv=refresh content="5; "><meta http-equiv=refresh content=5/a>`,
     `<meta http-equiv=refresh content=30><meta name=description content="a; url=/b">`,
   )
   expect page_of(source) == Page {}
