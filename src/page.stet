@@ -30,6 +30,8 @@ type Markup {
 
 const spaces = ascii_set(" \t\n\r\u{c}")
 const spaces_and_commas = ascii_set(" \t\n\r\u{c},")
+const delay_enders = ascii_set(" \t\n\r\u{c},;")
+const digits_and_dots = ascii_set("0123456789.")
 
 // `has_known_size` says whether the server marked where the page ends.
 pub fn read(
@@ -178,11 +180,18 @@ fn srcset_links(srcset: Str) -> List<Str> {
 
 // Reads the address in a value such as "0; url='next.html'".
 fn refresh_link(content: Str) -> Str? {
-  separator = try content.find_in(ascii_set(";,"))
-  var rest = content[separator + 1..].trim()
+  trimmed = content.trim()
+  after_delay = trimmed[trimmed.skip(0, digits_and_dots)..]
+  if after_delay.size == trimmed.size or after_delay.find_in(delay_enders) != 0 { return none }
+
+  var rest = after_delay.trim()
+  rest = (rest.strip_prefix(";") else rest.strip_prefix(",") else rest).trim()
+  if rest.is_empty() { return none }
   if rest.cut('=') is (key, some(value)) and key.trim().equals_no_case_ascii("url") {
     rest = value.trim()
   }
 
-  rest.trim_chars(ascii_set(`'"`))
+  if rest.strip_prefix("'") is some(quoted) { return quoted.cut('\'').0 }
+  if rest.strip_prefix(`"`) is some(quoted) { return quoted.cut('"').0 }
+  rest
 }
