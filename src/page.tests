@@ -158,3 +158,28 @@ test "a code sample in CDATA isn't markup" {
   expect xhtml_of(`<pre><![CDATA[<p><a href="/x"><script>]]></pre><p id="a"/>`)
     == Page { anchors: Set.of(["a"]) }
 }
+
+const sample_pieces: List<Text> = [
+  ">",
+  "]",
+  "é",
+  "<!--",
+  "<![CDATA[",
+  `<a href="/x" id="x">`,
+  "<script>",
+  "</script>",
+  "<template>",
+  "</template>",
+  "</html>",
+  "</svg>",
+]
+
+type SamplePiece = Int where 0 <= it < 12
+
+test "in XHTML, text means the same in CDATA as it does escaped" (chosen: List<SamplePiece>) {
+  text = chosen.map(piece => sample_pieces[piece]).join("").replace("]]>", "]] >")
+  tag = each("pre", "script", "textarea", "template", "svg")
+  (before, after) = (`<p id="a"/><` + tag + each(">", ">//"), "</{tag}>" + `<a id="b" href="/c"/>`)
+  escaped = xhtml_of(before + text.replace("<", "&lt;") + after)
+  expect xhtml_of("{before}<![CDATA[{text}]]>{after}") == escaped and escaped.anchors.size == 2
+}
