@@ -104,20 +104,28 @@ fn read_markup(source: Str, syntax: Syntax) -> Markup {
       :start(tag) => {
         if open_templates == 0 { markup.add_tag(tag) }
 
-        if tag.is_self_closing and syntax == :xhtml and not tag.foreign {
-          // The tokenizer only knows HTML, and would take all that follows for the tag's contents.
-          rest = rest[tokens.position..]
-          tokens = html.tokenizer(rest)
-        } else if tag.name == "template" and not (tag.is_self_closing and tag.foreign) {
-          open_templates += 1
-        }
+        is_closed = tag.is_self_closing and (tag.foreign or syntax == :xhtml)
+        if tag.name == "template" and not is_closed { open_templates += 1 }
       }
       :end("template") if open_templates > 0 => open_templates -= 1
       :end(_) | :text(_) | :comment(_) => {}
     }
+
+    // The tokenizer only knows HTML, which has no CDATA, and where a tag such as <script/> makes
+    // text of all that follows. So in XHTML it begins afresh after each token.
+    if syntax == :xhtml {
+      rest = skip_cdata(rest[tokens.position..])
+      tokens = html.tokenizer(rest)
+    }
   }
 
   markup
+}
+
+fn skip_cdata(source: Str) -> Str {
+  var rest = source
+  while rest.starts_with("<![CDATA[") { rest = rest.cut_text("]]>").1 else "" }
+  rest
 }
 
 table is_filler(token: html.Token) -> Bool {

@@ -183,3 +183,5 @@ test "in XHTML, text means the same in CDATA as it does escaped" (chosen: List<S
   escaped = xhtml_of(before + text.replace("<", "&lt;") + after)
   expect xhtml_of("{before}<![CDATA[{text}]]>{after}") == escaped and escaped.anchors.size == 2
 }
+
+expect xhtml_of(`<svg><path/><title><tspan id="a"/></title></svg>`).has_anchor("a")
