@@ -40,3 +40,9 @@ expect judged(web.reply(301)) == :unsure(:bad_redirect)
 
 expect redirected(301, each("http://", "mailto:a@a.test", "/a/%7Eb", "/a/~b?"))
   == :unsure(:bad_redirect)
+
+test "a redirect that names no address, or two, is unsure" {
+  expect redirected(302, "") == :unsure(:bad_redirect)
+  expect judged(web.reply(302, "", [("location", "/a"), ("location", "/b")]))
+    == :unsure(:bad_redirect)
+}

@@ -79,6 +79,17 @@ test "a page in an unknown encoding is unsure" {
   expect fetch_with([reply]) == (:unsure(:unknown_encoding), 1, 0)
 }
 
+test "a page is read though a proxy has repeated or added to its content type" {
+  first = each("text/html, text/html", "text/plain")
+  reply = web.reply(200, "<p id=a>", [("content-type", first), ("content-type", "text/html")])
+  expect fetch_with([reply]).0 == :page(page.Page { anchors: Set.of(["a"]) })
+}
+
+test "an encoding counts though it isn't the first" {
+  head = html_type + [("content-encoding", "identity"), ("content-encoding", "br")]
+  expect fetch_with([web.reply(200, "?", head)]).0 == :unsure(:unknown_encoding)
+}
+
 test "a part of a page is unsure, but a part of a file will do" {
   expect fetch_with([web.reply(206, "<p></html>", html_type)]) == (:unsure(:partial_page), 1, 0)
   expect fetch_with([web.reply(206, "?", [("content-type", "video/mp4")])]).0 == :file
