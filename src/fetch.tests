@@ -90,6 +90,50 @@ test "an encoding counts though it isn't the first" {
   expect fetch_with([web.reply(200, "?", head)]).0 == :unsure(:unknown_encoding)
 }
 
+// A list of values may be sent on one line or on several, and means the same (RFC 9110, 5.3).
+fn fetch_listing(name: Str, values: [[u8]], other_lines: Str, body: [u8]) -> Answer {
+  separator = each(", ", "\r\n{name}: ")
+  head = concat([other_lines, "{name}: ", values.join(separator.bytes), "\r\n"])
+  fetch_with([:response(web.Response { status: 200, headers: web.Headers { head }, body })]).0
+}
+
+type SentType = html | picture | empty | any | unknown | garbled
+
+table SentType.bytes(self) -> Str {
+  :html    => "text/html"
+  :picture => "image/png"
+  :empty   => ""
+  :any     => "*/*"
+  :unknown => "unknown/unknown"
+  :garbled => "; charset=utf-8"
+}
+
+test "the last content type that says anything decides, or else the body" (sent: [SentType; 3]) {
+  body = each("<p>", "words")
+  is_page = match sent.last_where(it => it is :html | :picture) {
+    some(last) => last == :html
+    none => body == "<p>"
+  }
+
+  found = fetch_listing("content-type", sent.map(it => it.bytes().bytes), "", body)
+  expect found == if is_page { :page(page.Page {}) } else { :file }
+}
+
+test "a charset is kept, whichever content type names it" {
+  (plain, named) = ("text/html".bytes, "text/html; charset=koi8-r".bytes)
+  values = each([plain, named], [named, plain])
+  expect fetch_listing("content-type", values, "", concat(["<p id=", [0xC4, 0xC1], ">"]))
+    == :page(page.Page { anchors: Set.of(["да"]) })
+}
+
+test "a page is unsure if any of its encodings is one that the client leaves" {
+  odd = each(copy "br".bytes, copy "gzip".bytes, concat(["b", [0xE9]]))
+  usual = each("identity", "gzip").bytes
+  values = each([usual, odd[..]], [odd[..], usual])
+  expect fetch_listing("content-encoding", values, "content-type: text/html\r\n", "?")
+    == :unsure(:unknown_encoding)
+}
+
 test "a part of a page is unsure, but a part of a file will do" {
   expect fetch_with([web.reply(206, "<p></html>", html_type)]) == (:unsure(:partial_page), 1, 0)
   expect fetch_with([web.reply(206, "?", [("content-type", "video/mp4")])]).0 == :file
