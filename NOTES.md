@@ -36,9 +36,9 @@
 - A timeout, a failed connection, a page that breaks off, 408, 425, 429 and 5xx are tried again after 2 s,
   then 4 s, and so on up to a minute, or after Retry-After if that's longer. If the server asks for more
   than a minute, the link is unsure at once.
-- Only what's served as HTML or XHTML is read, or what has no content type and begins with `<`. A page
-  is unsure if it's over 64 MiB, compressed by anything but gzip, or sent in part (206).
-- A redirect is unsure if it has no usable address, or leads to another spelling of the same one.
+- Only what's served as HTML or XHTML is read, or what has no usable content type and begins with `<`. Of
+  several content types, the last counts. A page is unsure if it's over 64 MiB, compressed by anything but gzip, or sent in part (206).
+- A redirect is unsure if it has no usable address, has two, or leads to another spelling of the same one.
 - Once `--max-addresses` is used up, any address that's left counts as not checked and the site doesn't
   pass, even if that address would have turned out to be excluded or on another host.
 - A chain of more than 20 redirects is listed with the loops, since browsers give up there too.

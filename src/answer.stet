@@ -74,6 +74,10 @@ fn of_status(status: u16) -> Answer {
 
 fn of_redirect(asked: Address, response: web.Response) -> Answer {
   sent = response.headers.bytes("location") else return :unsure(:bad_redirect)
+  is_disputed =
+    response.headers.raw().any(line => line.0.equals_no_case_ascii("location") and line.1 != sent)
+  if sent.is_empty() or is_disputed { return :unsure(:bad_redirect) }
+
   location = copy sent.utf8() else escape_high_bytes(sent)
   :web(link) = asked.resolve(location) else return :unsure(:bad_redirect)
 

@@ -46,3 +46,5 @@ test "a redirect that names no address, or two, is unsure" {
   expect judged(web.reply(302, "", [("location", "/a"), ("location", "/b")]))
     == :unsure(:bad_redirect)
 }
+
+expect judged(web.reply(302, "", [("location", "/a"), ("Location", "/a")])) is :moved(_)

@@ -110,12 +110,12 @@ fn Fetcher.download(self, target: Address) -> Answer fails web.SendResult {
 
   var call = web.open(request, @timeout, opening => @send(target, opening))
 
-  content_type = copy call.response.header("content-type") else ""
-  is_untyped = content_type.is_blank()
+  content_type = content_type_of(call.response)
+  is_untyped = content_type.is_empty()
   syntax = syntax_of(content_type) else return :file
 
   // The client only undoes gzip, and passes on any other encoding as it came.
-  encoding = (call.response.header("content-encoding") else "").lower_ascii()
+  encoding = whole_header(call.response, "content-encoding").lower_ascii()
   if encoding[..] is not "" | "identity" | "gzip" { return :unsure(:unknown_encoding) }
 
   var body = List<u8>(), piece = List<u8>()
@@ -146,12 +146,37 @@ fn Fetcher.send(self, target: Address, request: web.Request) -> web.SendResult {
   }
 }
 
+// A header that's sent on several lines means the same as one that lists their values.
+fn whole_header(response: web.Response, name: Str) -> Text {
+  lines = response.headers.raw().filter(line => line.0.equals_no_case_ascii(name))
+  lines.map(line => line.1.utf8_lossy()).join(", ")
+}
+
+// As in a browser, the last that names a type counts, and keeps a charset from an earlier one of
+// that type. It's empty if none does.
+fn content_type_of(response: web.Response) -> Text {
+  var chosen = ""
+  for value in whole_header(response, "content-type").split(',') {
+    name = type_name(value)
+    is_news = name != type_name(chosen) or value.lower_ascii().contains("charset")
+    if names_a_type(name) and is_news { chosen = value.trim() }
+  }
+
+  chosen
+}
+
+fn type_name(content_type: Str) -> Text { content_type.cut(';').0.trim().lower_ascii() }
+
+fn names_a_type(name: Str) -> Bool {
+  name.count("/") == 1
+    and name.find_in(ascii_set(` "*`)) is none
+    and name is not "unknown/unknown" | "application/unknown"
+}
+
 // Returns none for what isn't a page. With no content type, it may be HTML.
 fn syntax_of(content_type: Str) -> page.Syntax? {
-  if content_type.is_blank() { return :html }
-
-  match content_type.cut(';').0.trim().lower_ascii()[..] {
-    "text/html" => :html
+  match type_name(content_type)[..] {
+    "" | "text/html" => :html
     "application/xhtml+xml" => :xhtml
     else => none
   }
