@@ -156,6 +156,12 @@ test "brief trouble is waited out" {
   expect fetch_with([web.reply(503), web.reply(404)]) == (:gone(404), 2, 2)
 }
 
+test "a page that isn't ready yet is asked for again" {
+  waiting = web.reply(202, "<p>Please wait", html_type + [("retry-after", "5")])
+  expect fetch_with([waiting, web.reply(200, "<p id=a>", html_type)])
+    == (:page(page.Page { anchors: Set.of(["a"]) }), 2, 5)
+}
+
 test "lasting trouble is unsure" {
   expect fetch_with([:timed_out, :timed_out, web.reply(503)]) == (:unsure(:busy(503)), 3, 6)
 }
