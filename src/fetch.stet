@@ -89,7 +89,7 @@ fn Fetcher.download(self, target: Address) -> Answer fails web.SendResult {
   // end.
   claim before page.read(_, _, has_known_size, _) {
     last web.Call.next(ended, _) returned false
-      and ended.response.status != 206
+      and ended.response.status is not 202 | 206
       and has_known_size == not ended.response.maybe_truncated
   }
 

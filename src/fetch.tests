@@ -162,6 +162,19 @@ test "a page that isn't ready yet is asked for again" {
     == (:page(page.Page { anchors: Set.of(["a"]) }), 2, 5)
 }
 
+test "every status is judged by what it says of the page" {
+  status = u16(each(200..600))
+  found = fetch_with([web.reply(status, "", html_type + [("location", "/b")])], tries: 1).0
+  expect match status {
+    202 | 408 | 425 | 429 | 500..=599 => found == :unsure(:busy(status))
+    206 => found == :unsure(:partial_page)
+    200..=299 => found is :page(_)
+    301..=303 | 307 | 308 => found is :moved(_)
+    404 | 410 => found == :gone(status)
+    else => found == :unsure(:unclear(status))
+  }
+}
+
 test "lasting trouble is unsure" {
   expect fetch_with([:timed_out, :timed_out, web.reply(503)]) == (:unsure(:busy(503)), 3, 6)
 }
