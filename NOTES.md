@@ -33,7 +33,7 @@
   `<template>`, a script, a style sheet, a `srcdoc`, an SVG file or a header aren't looked for. Nor is an
   icon that `<use href="#…">` takes from its own page.
 - `#` and `#top` always work, and a `:~:text=` directive is ignored.
-- A timeout, a failed connection, a page that breaks off, 408, 425, 429 and 5xx are tried again after 2 s,
+- A timeout, a failed connection, a page that breaks off, 202, 408, 425, 429 and 5xx are tried again after 2 s,
   then 4 s, and so on up to a minute, or after Retry-After if that's longer. If the server asks for more
   than a minute, the link is unsure at once.
 - Only what's served as HTML or XHTML is read, or what has no usable content type and begins with `<`. Of

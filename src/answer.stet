@@ -67,7 +67,7 @@ fn is_redirect(status: u16) -> Bool { status is 301 | 302 | 303 | 307 | 308 }
 fn of_status(status: u16) -> Answer {
   match status {
     404 | 410 => :gone(status)
-    408 | 425 | 429 | 500..=599 => :unsure(:busy(status))
+    202 | 408 | 425 | 429 | 500..=599 => :unsure(:busy(status))
     else => :unsure(:unclear(status))
   }
 }

@@ -110,6 +110,9 @@ fn Fetcher.download(self, target: Address) -> Answer fails web.SendResult {
 
   var call = web.open(request, @timeout, opening => @send(target, opening))
 
+  // The server hasn't finished, and has sent a note in place of what was asked for.
+  if call.response.status == 202 { fail web.SendResult.response(copy call.response) }
+
   content_type = content_type_of(call.response)
   is_untyped = content_type.is_empty()
   syntax = syntax_of(content_type) else return :file
