@@ -111,6 +111,10 @@ test "an anchor is an id, or the name of an <a>" {
   expect not page.has_anchor(each("café", "field", "ol", "%ff"))
 }
 
+test "an id that's escaped is found, as a browser escapes the fragment" {
+  expect page_of(`<h1 id="caf%C3%A9">`).has_anchor(each("café", "caf%C3%A9:~:text=x"))
+}
+
 test "a template hides only what's inside it" {
   source = "</template><p id=a><template id=b><p id=hidden></template><p id=c>"
   expect page_of(source).anchors == Set.of(["a", "b", "c"])
