@@ -115,6 +115,30 @@ test "an id that's escaped is found, as a browser escapes the fragment" {
   expect page_of(`<h1 id="caf%C3%A9">`).has_anchor(each("café", "caf%C3%A9:~:text=x"))
 }
 
+// Each has a piece of a link's fragment, what the URL standard makes of it, and that decoded.
+const fragment_pieces: List<(Text, Text, Text)> = [
+  ("x", "x", "x"),
+  ("é", "%C3%A9", "é"),
+  ("%c3%a9", "%c3%a9", "é"),
+  (" ", "%20", " "),
+  (`"<>`, "%22%3C%3E", `"<>`),
+  ("`\u{1}\u{7f}", "%60%01%7F", "`\u{1}\u{7f}"),
+  ("|^#?", "|^#?", "|^#?"),
+  ("%x", "%x", "%x"),
+  ("%41", "%41", "A"),
+]
+
+type FragmentPiece = Int where 0 <= it < 9
+
+test "an anchor is found just if a browser would find it" (chosen: [FragmentPiece; 3]) {
+  written = chosen.map(piece => fragment_pieces[piece].0).join("")
+  parsed = chosen.map(piece => fragment_pieces[piece].1).join("")
+  decoded = chosen.map(piece => fragment_pieces[piece].2).join("")
+  id = each(written, parsed, decoded, "{decoded}x")
+  expect Page { anchors: Set.of([id]) }.has_anchor(written + each("", ":~:text=x"))
+    == (id == parsed or id == decoded)
+}
+
 test "a template hides only what's inside it" {
   source = "</template><p id=a><template id=b><p id=hidden></template><p id=c>"
   expect page_of(source).anchors == Set.of(["a", "b", "c"])
