@@ -152,6 +152,20 @@ pub fn normalize_escapes(written: Str) -> Text {
   normal
 }
 
+// `needs_escape` has to choose every byte that isn't ASCII.
+pub fn escape_bytes(bytes: [u8], needs_escape: fn(u8) -> Bool) -> Text {
+  var escaped = ""
+  for byte in bytes {
+    if needs_escape(byte) {
+      escaped.add("%{byte.hex(2).upper_ascii()}")
+    } else {
+      escaped.push_char(Char(byte))
+    }
+  }
+
+  escaped
+}
+
 // Returns the byte that's meant if an escape such as %2F begins at this offset.
 pub fn escape_at(text: [u8], at: Int) -> u8? {
   ['%', high, low] = try text.slice(at, at + 3) else return none

@@ -78,7 +78,8 @@ fn of_redirect(asked: Address, response: web.Response) -> Answer {
     response.headers.raw().any(line => line.0.equals_no_case_ascii("location") and line.1 != sent)
   if sent.is_empty() or is_disputed { return :unsure(:bad_redirect) }
 
-  location = copy sent.utf8() else escape_high_bytes(sent)
+  // A browser sends other bytes back as they came. To replace them would ask for another address.
+  location = copy sent.utf8() else address.escape_bytes(sent, byte => byte >= 0x80)
   :web(link) = asked.resolve(location) else return :unsure(:bad_redirect)
 
   // A server that insists on another spelling, such as %7E for ~, would look like a loop. It isn't
@@ -86,9 +87,4 @@ fn of_redirect(asked: Address, response: web.Response) -> Answer {
   spelling = location.cut('#').0
   is_respelled = spelling.ends_with("?") or address.normalize_escapes(spelling) != spelling
   if link.address == asked and is_respelled { :unsure(:bad_redirect) } else { :moved(link) }
-}
-
-// A browser sends such bytes back as they came. To replace them would ask for another address.
-fn escape_high_bytes(bytes: [u8]) -> Text {
-  bytes.map(byte => if byte < 0x80 { "{Char(byte)}" } else { "%{byte.hex(2)}" }).join("")
 }

@@ -79,17 +79,31 @@ pub fn Page.share_references(edit self, edit shared: SharedReferences) {
   }
 }
 
-// Whether a browser finds a place to scroll to. It tries a fragment as it's written and decoded.
+// Whether a browser finds a place to scroll to. It tries a fragment escaped and decoded.
 pub fn Page.has_anchor(self, fragment: Str) -> Bool {
   name = anchor_name(fragment)
-  @anchors.has(fragment) or @anchors.has(name) or name == "" or name.equals_no_case_ascii("top")
+  @anchors.has(escaped_anchor_name(fragment))
+    or @anchors.has(name)
+    or name == ""
+    or name.equals_no_case_ascii("top")
 }
 
-// Decodes a fragment, and drops any :~:text= directive, which names words and not an anchor.
+// Escapes just what a browser does in a fragment, and leaves the escapes that it has as they are.
+pub fn escaped_anchor_name(fragment: Str) -> Text {
+  address.escape_bytes(
+    without_directive(fragment),
+    byte => byte <= ' ' or byte > '~' or byte is '"' | '<' | '>' | '`',
+  )
+}
+
+// Decodes a fragment.
 pub fn anchor_name(fragment: Str) -> Text {
-  escaped = address.normalize_escapes(fragment.cut_text(":~:").0)
+  escaped = address.normalize_escapes(without_directive(fragment))
   (escaped.bytes.percent_decode() else panic("every % begins an escape")).utf8_lossy()
 }
+
+// A :~:text= directive names words, and not an anchor.
+fn without_directive(fragment: Str) -> Str { fragment.cut_text(":~:").0 }
 
 fn read_markup(source: Str, syntax: Syntax) -> Markup {
   var markup = Markup {}, open_templates = 0, rest = source, tokens = html.tokenizer(source)

@@ -50,7 +50,7 @@ pub fn of_link(answers: Answers, link: Link) -> Verdict {
   claim if answers.get(landing) is some(:page(found)) and found.is_whole {
     fragment = redirects.fragment_after(answers, link, redirects.max_redirects)
     name = page.anchor_name(fragment)
-    is_there = found.anchors.has(fragment) or found.anchors.has(name)
+    is_there = found.anchors.has(page.escaped_anchor_name(fragment)) or found.anchors.has(name)
     needs_none =
       name == "" or name.equals_no_case_ascii("top") or fragment.get(0) is some('/' | '!')
     result == if is_there or needs_none { :works } else { :failed(:missing_anchor(landing, name)) }
