@@ -38,3 +38,8 @@ test "a loop is one failure, in its own order, wherever a link enters it" {
   expect of_link(answers, link(each("/a", "/b", "/c", "/d")))
     == :failed(:redirect_loop([at("/a"), at("/c"), at("/b"), at("/d")]))
 }
+
+test "a redirect that ends in # drops the link's fragment" {
+  answers = site([("/old", moved("/new#")), ("/new", html("<p>"))])
+  expect of_link(answers, link("/old#part")) == :works
+}
