@@ -20,3 +20,18 @@ test "twenty redirects are followed, and no more" {
   expect follow(answers, link("/20")) == :arrives(link("/0"))
   expect follow(answers, link("/21")) == :too_long
 }
+
+type Suffix = nothing | empty | named
+
+test "the last # on the way decides, even an empty one" (suffixes: [Suffix; 4]) {
+  written = List.filled_by(4, step => match suffixes[step] {
+    :nothing => ""
+    :empty => "#"
+    :named => "#{step}"
+  })
+
+  var answers = site([("/3", :file)])
+  for step in 1..4 { answers[at("/{step - 1}")] = moved("/{step}{written[step]}") }
+  last = written.last_where(suffix => suffix != "") else ""
+  expect follow(answers, link("/0{written[0]}")) == :arrives(link("/3{last}"))
+}
