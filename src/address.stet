@@ -20,8 +20,8 @@ pub type Address {
   pub readonly query: Text,
 }
 
-// The fragment is what follows the `#`, as it was written.
-pub data Link { address: Address, fragment: Text = "" }
+// The fragment is what follows the `#`, as it was written. It's none if there's no `#`.
+pub data Link { address: Address, fragment: Text? = none }
 
 // What an href can name. mailto: and data: are examples of another scheme.
 pub type Target = web(Link) | other_scheme | malformed
@@ -71,7 +71,7 @@ fn read_target(written: Str, base: read Address?) -> Target {
 
   address = locate(base, scheme else return :malformed, rest.replace("\\", "/"), query)
     else return :malformed
-  :web(Link { address, fragment: fragment else "" })
+  :web(Link { address, fragment })
 }
 
 fn cut_scheme(location: Str) -> (Str?, Str) {

@@ -1,8 +1,8 @@
 fn resolved(written: Str) -> Text {
   base = parse("http://a.test/b/c/d?q") else panic("the base is an address")
   match base.resolve(written) {
-    :web(link) if link.fragment.is_empty() => link.address.text()
-    :web(link) => "{link.address.text()}#{link.fragment}"
+    :web(link) if link.fragment is some(name) and name != "" => "{link.address.text()}#{name}"
+    :web(link) => link.address.text()
     :other_scheme => "another scheme"
     :malformed => "malformed"
   }

@@ -176,7 +176,7 @@ test "a diagram's links, an icon's file and a picture button are checked" {
 }
 
 // Scripts often add the icons, so they mustn't be called missing anchors.
-expect page_of(`<svg><use href="#icon"/></svg>`).references.all(it => it.link.fragment == "")
+expect page_of(`<svg><use href="#icon"/></svg>`).references.all(it => it.link.fragment is none)
 
 fn xhtml_of(source: Str) -> Page {
   read(address.parse("http://a.test/") else panic("it's an address"), source, syntax: :xhtml)

@@ -33,11 +33,14 @@ pub spec fn is_settled(answers: Answers, start: Address) -> Bool {
 }
 
 // The last fragment that the link or one of its first redirects has.
-pub spec fn fragment_after(answers: Answers, start: Link, redirects: Int) -> Str {
+pub spec fn fragment_after(answers: Answers, start: Link, redirects: Int) -> Text? {
   if redirects <= 0 { return start.fragment }
 
   before = position(answers, start.address, redirects - 1)
-  if answers.get(before) is some(:moved(next)) and next.fragment != "" { return next.fragment }
+  if answers.get(before) is some(:moved(next)) and next.fragment is not none {
+    return next.fragment
+  }
+
   fragment_after(answers, start, redirects - 1)
 }
 
@@ -103,8 +106,8 @@ pub fn follow(answers: Answers, start: Link) -> Ending {
 
     if passed.size > max_redirects { return :too_long }
 
-    // A fragment is kept through a redirect, unless that has one of its own.
-    fragment = if next.fragment.is_empty() { link.fragment } else { next.fragment }
+    // A fragment is kept through a redirect, unless that has one of its own, even an empty one.
+    fragment = next.fragment else link.fragment
     link = Link { address: next.address, fragment }
   }
 }

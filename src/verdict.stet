@@ -48,7 +48,7 @@ pub fn of_link(answers: Answers, link: Link) -> Verdict {
 
   // On a whole page, an anchor that isn't there is always reported, and one that is never is.
   claim if answers.get(landing) is some(:page(found)) and found.is_whole {
-    fragment = redirects.fragment_after(answers, link, redirects.max_redirects)
+    fragment = redirects.fragment_after(answers, link, redirects.max_redirects) else ""
     name = page.anchor_name(fragment)
     is_there = found.anchors.has(page.escaped_anchor_name(fragment)) or found.anchors.has(name)
     needs_none =
@@ -65,10 +65,11 @@ pub fn of_link(answers: Answers, link: Link) -> Verdict {
 }
 
 fn of_answer(end: Link, last: Answer) -> Verdict {
+  fragment = end.fragment else ""
   match last {
     :page(found) if not found.is_whole => :failed(:maybe_cut_short(end.address))
-    :page(found) if found.has_anchor(end.fragment) or is_script_route(end.fragment) => :works
-    :page(_) => :failed(:missing_anchor(end.address, page.anchor_name(end.fragment)))
+    :page(found) if found.has_anchor(fragment) or is_script_route(fragment) => :works
+    :page(_) => :failed(:missing_anchor(end.address, page.anchor_name(fragment)))
     :file => :works
     :gone(status) => :failed(:dead(end.address, status))
     :unsure(doubt) => :failed(:unsure(end.address, doubt))
