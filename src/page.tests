@@ -213,3 +213,8 @@ test "in XHTML, text means the same in CDATA as it does escaped" (chosen: List<S
 }
 
 expect xhtml_of(`<svg><path/><title><tspan id="a"/></title></svg>`).has_anchor("a")
+
+test "a link under a base that isn't on the web isn't looked for on this site" {
+  page = page_of(`<base href="ftp://files.test/"><a href=a.zip>`)
+  expect page == Page { malformed: ["a.zip"] }
+}
