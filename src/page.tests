@@ -218,3 +218,12 @@ test "a link under a base that isn't on the web isn't looked for on this site" {
   page = page_of(`<base href="ftp://files.test/"><a href=a.zip>`)
   expect page == Page { malformed: ["a.zip"] }
 }
+
+test "under any base that's an address, no link depends on where the page is" {
+  base = each("http://b.test/x/", "https://b.test", "ftp://b.test/", "file:///C:/", "localhost:80/")
+  href = each("a", "/a", "../a", "?a", "#a", "", "//c.test/a", "http://c.test/a", "mailto:a@a.test")
+  source = "<base href='{base}'><a href='{href}'>"
+  elsewhere = address.parse("https://z.test/y/z") else panic("it's an address")
+  expect page_of(source) == read(elsewhere, source)
+  if href.starts_with("http") { expect paths(source, :clicked) == ["/a"] }
+}
