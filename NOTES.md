@@ -25,7 +25,8 @@
   different addresses, since a server may tell them apart. An empty query doesn't.
 - A permitted host has to be given in ASCII (`xn--…`). A link that spells a host with other letters counts
   as one to another host.
-- A link that can't be read as an address is unsure. Links by other schemes, such as mailto:, are ignored.
+- A link that can't be read as an address is unsure, and so is a relative one under a `<base>` that isn't
+  http or https. Links by other schemes, such as mailto:, are ignored.
 - A user name and password in a link are dropped, and never sent.
 - A path that hides a `..` from the usual rules, as `/a/..%2Fb` does, counts as excluded on any host that
   has an exclusion, since a server might resolve it to anywhere.

@@ -58,7 +58,8 @@ pub fn Address.path_and_query(self) -> Text {
 // The path as far as its last slash, which is where a relative link starts from.
 pub fn Address.folder(self) -> Text { "{@path.cut_last('/').0}/" }
 
-fn read_target(written: Str, base: read Address?) -> Target {
+// With no base, only a whole address can be read.
+pub fn read_target(written: Str, base: read Address?) -> Target {
   cleaned = written.trim_chars(spaces_and_controls).split_in(tabs_and_newlines).list().join("")
   (before_fragment, fragment) = cleaned.cut('#')
   (location, query) = before_fragment.cut('?')

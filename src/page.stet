@@ -45,11 +45,15 @@ pub fn read(
   claim identical(result.anchors, read_markup(source, syntax).anchors)
 
   markup = read_markup(source, syntax)
-  base = if location.resolve(markup.base else "") is :web(link) { link.address } else { location }
+  base: Address? = match location.resolve(markup.base else "") {
+    :web(link) => link.address
+    :malformed => location
+    :other_scheme => none
+  }
 
   var references = Set<Reference>(), malformed = Set<Text>()
   for (written, use) in markup.links {
-    match base.resolve(written) {
+    match address.read_target(written, base) {
       :web(link) => _ = references.add(Reference { link, use })
       :malformed => _ = malformed.add(written)
       :other_scheme => {}
