@@ -1,5 +1,6 @@
 import ./answer { Answer }
-import ./sites { at, crawl_of, crawl_with, html, linking, moved }
+import ./page
+import ./sites { at, crawl_of, crawl_with, html, link, linking, moved, site }
 
 test "a destination is listed once, with each of its referrers once" {
   findings = gather(crawl_of([
@@ -141,4 +142,17 @@ test "any small site agrees with the model" (nodes: [Served; 6]) { check_against
 
 test "so does one that's mostly pages" (pages: [[Href; 3]; 4], others: [Served; 2]) {
   check_against_model(pages.map(hrefs => Served.document(copy hrefs[..], false)) + others)
+}
+
+test "an index may have as many links to one failure as a crawl has addresses" {
+  var answers = site([("/login", :gone(404))]), index = Page {}
+  for n in 0..99_000 {
+    start = link("/articles/{n}")
+    answers[start.address] = moved("/login")
+    index.references.push(Frozen.of(page.Reference { link: start, use: :clicked }))
+  }
+
+  var findings = Findings {}
+  findings.add_page(answers, index, 0)
+  expect findings.failures.get(:dead(at("/login"), 404))?.get(0)?.size == 99_000
 }
