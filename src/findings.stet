@@ -9,7 +9,7 @@ part proofs/findings
 
 // The visits that link to one destination, nearest to home first. Each has the addresses that it
 // uses.
-pub type Referrers = Map<Size, List<Address>>
+pub type Referrers = Map<Size, Set<Address>>
 
 // A failure has no referrers only if it's the home page's. The sets have what wasn't checked.
 pub data Findings {
@@ -130,6 +130,6 @@ fn Findings.add_referrer(edit self, failure: Failure, visit: Size, used: read Ad
     }
   }
 
-  edit addresses = @failures.get_or_insert(failure, Map()).get_or_insert(visit, [])
-  if used is some(start) { addresses.push_unique(start) }
+  edit addresses = @failures.get_or_insert(failure, Map()).get_or_insert(visit, Set())
+  if used is some(start) { addresses.add(start) }
 }

@@ -10,7 +10,8 @@ test "a destination is listed once, with each of its referrers once" {
   ]))
   expect findings.failures.keys() == [:dead(at("/gone"), 404), :malformed("http://")]
   expect findings.failures.values().map(referrers => referrers.keys()) == [[0, 1], [0, 1]]
-  expect findings.failures.values()[0].values() == [[at("/gone")], [at("/old"), at("/gone")]]
+  expect findings.failures.values()[0].values().map(used => used.keys())
+    == [[at("/gone")], [at("/old"), at("/gone")]]
 }
 
 test "a home page that fails is a finding" {
