@@ -39,6 +39,9 @@ type Timeout = Duration where it > 0s, "has to be more than 0s"
 // No request is made but through the function that checks the scope.
 claim never uses network except [Fetcher.fetch]
 
+// Nothing is fetched but by the function that notes what has been asked for.
+claim before Fetcher.fetch(_, _) inside Crawl.ask_batch { true }
+
 // Why no crawl could be made.
 type CannotStart { message: Text }
 
