@@ -41,6 +41,9 @@ pub fn of_failed_call(asked: Address, call: web.SendResult) -> Answer {
     result is :unsure(doubt) and may_pass(doubt)
   }
 
+  // Only a redirect can be part of a loop.
+  claim if result is :moved(_) { sent_status(call) is some(301..=303 | 307 | 308) }
+
   // A failure never passes for a working address.
   claim result is not :page(_) and result is not :file
 

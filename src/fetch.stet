@@ -52,7 +52,10 @@ pub fn Fetcher.fetch(self, target: Address) -> Answer {
     :gone(status) => any Fetcher.download(_, asked) failed call {
       asked == target and answer.sent_status(call) == status
     }
-    else => true
+    :moved(_) => any Fetcher.download(_, asked) failed call {
+      asked == target and answer.sent_status(call) is some(301..=303 | 307 | 308)
+    }
+    :unsure(_) | :barred(_) => true
   }
 
   claim Fetcher.download.calls.size <= @tries
@@ -89,7 +92,7 @@ fn Fetcher.download(self, target: Address) -> Answer fails web.SendResult {
   // end.
   claim before page.read(_, _, has_known_size, _) {
     last web.Call.next(ended, _) returned false
-      and ended.response.status is not 202 | 206
+      and ended.response.status != 206
       and has_known_size == not ended.response.maybe_truncated
   }
 
@@ -97,6 +100,11 @@ fn Fetcher.download(self, target: Address) -> Answer fails web.SendResult {
     web.Call.next never failed and any page.read(location, _, _, _) returned got {
       location == target and identical(got, found)
     }
+  }
+
+  // A 202 is taken for neither a page nor a file.
+  claim if succeeds {
+    every web.open(_, _, _) returned opened { opened.response.status != 202 }
   }
 
   request = web.Request {
