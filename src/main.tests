@@ -246,6 +246,19 @@ test "Ctrl-C or SIGTERM prints what was found so far" {
   })
 }
 
+test "Ctrl-C ends a pause between tries, and nothing more is asked or blamed" {
+  with_hosts(() => {
+    process = start_command("--site {host("www")} --http --exclude /admin --jobs 1")
+    wait(1s)  // /waking has been busy once, and /sound is waiting its turn.
+    process.signal(:int)
+    expect process.wait_for_exit(100ms) == 130
+    expect Peers.asked.keys() == ["www/", "www/about", "www/gone", "www/waking"]
+    expect Peers.asked.all((_, count) => count == 1)
+    expect process.stdout().starts_with("DEAD LINKS (1)")
+    expect process.stdout().ends_with("0 unsure.\n")
+  })
+}
+
 // ## Random sites
 
 shared type RandomHosts { site: Site = Site(0), asked: Set<Int> = Set() }

@@ -27,7 +27,7 @@ class Site(http.server.BaseHTTPRequestHandler):
                 "/endless", "/bomb", "/brotli#x", "/untyped#x", "/big-404", "/calendar/0", "/My File",
                 "/My%20File", "/to-utf8", "/private/a", "/%70rivate", "/a/..;/private", "/to-private",
                 "/broken-chunks#x", "/broken-zip#x", "/unsized-zip#x", "/largest#first", "/largest#last",
-                f"http://localhost:{port}/elsewhere",
+                "/broken-busy", f"http://localhost:{port}/elsewhere",
             ))
         elif path == "/zipped":
             self.reply(200, {**HTML, "Content-Encoding": "gzip"}, gzip.compress(b"<p id=in>" + links("/gone")))
@@ -39,6 +39,8 @@ class Site(http.server.BaseHTTPRequestHandler):
             self.stream(HTML, [b"<html><p></html>"])
         elif path == "/broken-off":
             self.stream({**HTML, "Content-Length": "1000"}, [b"<html>"])
+        elif path == "/broken-busy":
+            self.send(503, {"Retry-After": "3600", "Content-Length": "1000", "Connection": "close"}, [b"<html>"])
         elif path == "/broken-chunks":
             self.stream({**HTML, "Transfer-Encoding": "chunked"}, [b"7\r\n</html>\r\n"])
         elif path == "/broken-zip":
@@ -108,11 +110,16 @@ headings = [line for line in report.splitlines() if line.startswith("/") or line
 assert headings == [
     "DEAD LINKS (2)", "/big-404", "/gone",
     "MISSING ANCHORS (2)", "/unsized-whole#x", "/untyped#x",
-    "UNSURE (8)", "/bomb", "/broken-chunks", "/broken-off", "/broken-zip", "/brotli", "/endless", "/unsized",
-    "/unsized-zip",
+    "UNSURE (9)", "/bomb", "/broken-busy", "/broken-chunks", "/broken-off", "/broken-zip", "/brotli", "/endless",
+    "/unsized", "/unsized-zip",
     "NOT CHECKED",
 ], headings
 assert "the links on 1 page like /calendar/*" in report
 assert run.returncode == 1 and run.stderr == ""
 assert len(asked) == len(set(asked)), asked
 assert [path for path in asked if "rivate" in path or path == "/elsewhere"] == ["/to-private"], asked
+
+# Retry-After counts even if the body that came with it broke off.
+asked.clear()
+run = subprocess.run(command[:4] + ["--home", "/broken-busy"], capture_output=True, timeout=120)
+assert run.returncode == 3 and asked == ["/broken-busy"], asked
