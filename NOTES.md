@@ -1,11 +1,28 @@
 # Notes
 
 ## Open questions
+- **Should a site pass if a series was cut off?** It does, with a line under NOT CHECKED, or no site with
+  a calendar could pass. But a wiki whose pages are all `/index.php?title=…` looks just like a calendar,
+  so most of its links go unchecked and the exit code is still 0. The alternative is exit code 3.
+- **Is `--max-addresses` enough for other traps?** Filters that pile up in the path, as in
+  `/shop/red/large/cheap`, aren't all recognized, and have to be excluded or they use it up. Once it's used
+  up, every address that's left counts as not checked and the site doesn't pass, even if those are all
+  excluded or on other hosts. Sorting those out first would only pass a site that fits the limit exactly.
 - **What is a "definite refusal"?** Only 404 and 410 are taken as one. A 401 or 403 may be a wall
   that visitors get past, and a refused connection or an unknown host name may be a restart or a
   missing VPN. Those, and every other status that isn't a success or a redirect, are listed as unsure.
 - **Should links to other hosts be checked?** The spec permits two hosts, so no other is ever asked.
   Links to them are counted in the report, and are neither passed nor failed.
+- **Is a redirect that sets a cookie, or has Retry-After, part of a loop?** It is if it comes back round,
+  though a visitor might get through. Calling it unsure would hide real loops on a site that always sets one.
+- **Which spelling should be asked for?** The usual one: `~` for `%7E`, no empty `?`, and UTF-8 in a query
+  even if the page is in another charset, where a browser would use that. A server that insists on another
+  gets a sound link called dead, or a loop if it redirects by way of a second address. The alternative is
+  to ask again as the link was written, which gives up asking once.
+- **Should excluding `/admin` cover `/admin.php`, `/admin.` or `/admin%20`?** It doesn't, though some servers
+  give the same page for those.
+- **Should a host that's down or busy be given up on?** Each address gets its own tries and its own
+  Retry-After, so 1,000 links to a host that never answers take nearly two hours.
 
 ## Rules that must always hold
 1. No request goes to a host that I didn't permit, or to a host or path that I excluded, however the
@@ -34,14 +51,14 @@
   `<template>`, a script, a style sheet, a `srcdoc`, an SVG file or a header aren't looked for. Nor is an
   icon that `<use href="#…">` takes from its own page.
 - `#` and `#top` always work, and a `:~:text=` directive is ignored.
-- A timeout, a failed connection, a page that breaks off, 202, 408, 425, 429 and 5xx are tried again after 2 s,
-  then 4 s, and so on up to a minute, or after Retry-After if that's longer. If the server asks for more
-  than a minute, the link is unsure at once.
+- A timeout, a failed connection, a page that breaks off, 202, 408, 425, 429 and 5xx are tried again after
+  2 s, then 4 s, and so on up to a minute, or after Retry-After if that's longer. If the server asks for
+  more than a minute, the link is unsure at once.
 - Only what's served as HTML or XHTML is read, or what has no usable content type and begins with `<`. Of
-  several content types, the last counts. A page is unsure if it's over 64 MiB, compressed by anything but gzip, or sent in part (206).
-- A redirect is unsure if it has no usable address, has two, or leads to another spelling of the same one.
-- Once `--max-addresses` is used up, any address that's left counts as not checked and the site doesn't
-  pass, even if that address would have turned out to be excluded or on another host.
+  several content types, the last counts. A page is unsure if it's over 64 MiB, compressed by anything but
+  gzip, or sent in part (206).
+- A redirect is unsure if it has no usable address, has two, leads to another spelling of the same one,
+  or has a body that breaks off.
 - A chain of more than 20 redirects is listed with the loops, since browsers give up there too.
 - A page continues a series if its click path has a page whose address differs only in its query or in
   parts with digits, or if it's over 1,000 clicks from home. So does one that was reached by a step into a

@@ -22,6 +22,7 @@ that was found to each:
 | 1 | There's a dead link, a missing anchor or a redirect loop |
 | 2 | The command line is wrong, or the home page is excluded, on another host or not HTML |
 | 3 | Nothing is surely broken, but a link is unsure or `--max-addresses` was reached |
+| 101 | The report couldn't be written, where the code would have been 0 |
 
 ## Using it
 - **Hosts.** Only `--site` and `--docs` are asked, by http or https. The crawl starts at `https://SITE/`,
@@ -48,17 +49,17 @@ sent.
 
 1. **Scope.** It's proved that every request is for an address on a permitted host that no exclusion
    covers, that an exclusion covers all that's at or below its path, and that the HTTP client is never
-   left to follow a redirect by itself. Reading the options and the addresses, and splitting a path so as
-   to see through escapes and letter case, are only tested.
+   left to follow a redirect by itself. Reading the options and the addresses, splitting a path so as
+   to see through escapes and letter case, and that an exclusion covers nothing more, are only tested.
 2. **Dead links.** It's proved that an address is only listed as dead if a request for it got a 404 or a
    410, and that each answer is filed under the address that gave it and never changed. A call that times
-   out, is lost, or gets a 408, 429, 500, 502, 503 or 504 is judged unsure. The pauses between tries, and
-   reading a redirect's address, are only tested.
+   out, is lost, or gets a 408, 429, 500, 502, 503 or 504 is judged unsure, and only a 301, 302, 303, 307
+   or 308 counts as a redirect. The pauses between tries, and reading a redirect's address, are only tested.
 3. **Anchors.** It's proved that a page is only taken as whole if its body was read to the end without a
-   failure, it wasn't a 206, and either its server marked that end or it was seen to end with `</html>`.
-   On such a page, an anchor is called missing just when it isn't among those that were found, apart from
-   the fragments that NOTES.md lets off. Joining and decoding the body, finding the anchors and the
-   `</html>`, and decoding a fragment are only tested.
+   failure, it wasn't a 202 or a 206, and either its server marked that end or it was seen to end with
+   `</html>`. On such a page, an anchor is called missing just when it isn't among those that were found,
+   apart from the fragments that NOTES.md lets off. Joining and decoding the body, finding the anchors and
+   the `</html>`, and escaping and decoding a fragment are only tested.
 4. **Nothing left out.** It's proved that:
    - each link is judged by the answer that up to 20 redirects come to, and a loop that's named is real
    - unless the crawl records that it stopped, each link on a visited page is followed to its end
@@ -72,9 +73,9 @@ sent.
    text and the exit code are only tested.
 5. **One destination.** It's proved that the crawl never asks for an address twice, that a fetch makes at
    most `--tries` tries, and that two texts have their escapes spelled alike just if they mean the same.
-   The first rests on `Crawl.ask_batch` being the only place that asks, and noting all that it asks, which
-   is only tested. So are the other spellings (hosts, ports, dots and relative links), and that each
-   destination is reported once.
+   The first rests on `Crawl.ask_batch`, which is proved to be the only place that asks. That it asks once
+   and notes all that it asks is only tested. So are the other spellings (hosts, ports, dots and relative
+   links), and that each destination is reported once.
 6. **Click paths.** It's proved that each can be clicked from the home page, and that there's no shorter
    one through the visited pages. Printing them is only tested.
 7. **Ending.** It's proved that the crawl ends on any site if each batch of requests does, and that it
@@ -86,7 +87,7 @@ The tests run the whole command:
   `--max-series` and `--max-addresses`
 - against fake hosts that are slow or fail at random, which also show that `--jobs` is obeyed
 - over real sockets, on an awkward site, by https with good and bad certificates, and on a site of 99,000
-  pages, which takes about 20 s and 270 MB. The https script is skipped if there's no `openssl`.
+  pages, which takes 20 to 40 s and 260 MB. The https script is skipped if there's no `openssl`.
 
 At run time, the HTTP client and the limits in package.stet also refuse any host but the two, and the
 crawl checks that each batch comes back with one item for each address.
