@@ -41,6 +41,8 @@ Hosts is Peers {
         FakeResponse { delay_ms: 5000 }
       }
       ("www", "/calendar") => links_to(["?month={request.query.get("month") else ""}1"])
+      ("www", "/wiki") => links_to(["/index.php?page=0"])
+      ("www", "/index.php") => wiki_page(request.query.get("page")?.to_int() else panic("no page"))
       ("docs", "/guide") => links_to(["#nowhere", "loop", peer_address("www") + "/gone"])
       ("docs", "/loop") => redirect_to("/loop")
       else => FakeResponse { status: 404 }
@@ -53,6 +55,14 @@ with Peers = Hosts {}
 fn links_to(hrefs: [Text]) -> FakeResponse {
   body = hrefs.map(href => "<a href='{href}'>").join("") + "<p id=team>"
   FakeResponse { headers: [("content-type", "text/html")], body }
+}
+
+// The wiki has 500 pages, and one dead link.
+fn wiki_page(number: Int) -> FakeResponse {
+  below = List.filled_by(10, n => 10 * number + n + 1).filter(next => next < 500)
+  var hrefs = below.map(next => "/index.php?page={next}")
+  if number == 400 { hrefs.push("/gone") }
+  links_to(hrefs)
 }
 
 fn redirect_to(location: Str) -> FakeResponse {
@@ -144,6 +154,17 @@ test "--max-series and --max-addresses each end a calendar" {
     run = check_site("--home /calendar {option}")
     expect run.exit_code == exit_code and run.stdout.starts_with("NOT CHECKED\n\n{gap}")
     expect Peers.asked.get("www/calendar") == requests
+  })
+}
+
+test "a wiki that's cut off as a series doesn't pass" {
+  with_hosts(() => {
+    run = check_site("--home /wiki")
+    expect run.stdout.starts_with(
+      "NOT CHECKED\n\nthe links on 399 pages like http://www/index.php?*"
+    )
+    expect Peers.asked.values().sum() == 501
+    expect run.exit_code == 3
   })
 }
 
