@@ -61,7 +61,7 @@ fn check_and_report(options: Options) -> u8 {
 
   found = findings.gather(crawled)
   report.write(crawled, found, line => Console.print(line))
-  report.outcome(found).exit_code
+  report.outcome(crawled, found).exit_code
 }
 
 fn crawl_site(options: Options) -> Crawl {

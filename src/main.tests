@@ -147,12 +147,12 @@ test "--timeout says how long a request may take" {
 
 test "--max-series and --max-addresses each end a calendar" {
   with_hosts(() => {
-    (option, exit_code, requests, gap) = each(
-      ("--max-series 3", 0, 6, "the links on 1 page like http://www/calendar?*"),
-      ("--max-addresses 4", 3, 4, "1 address and all beyond, because the crawl reached"),
+    (option, requests, gap) = each(
+      ("--max-series 3", 6, "the links on 1 page like http://www/calendar?*"),
+      ("--max-addresses 4", 4, "1 address and all beyond, because the crawl reached"),
     )
     run = check_site("--home /calendar {option}")
-    expect run.exit_code == exit_code and run.stdout.starts_with("NOT CHECKED\n\n{gap}")
+    expect run.exit_code == 3 and run.stdout.starts_with("NOT CHECKED\n\n{gap}")
     expect Peers.asked.get("www/calendar") == requests
   })
 }
@@ -324,7 +324,7 @@ fn check_random_site(seed: u64) -> Text {
   }
 
   is_broken = expected.failures.any(failure => not failure.starts_with("UNSURE"))
-  is_unsettled = is_cut_short or not expected.failures.is_empty()
+  is_unsettled = is_cut_short or expected.held_back > 0 or not expected.failures.is_empty()
   expect run.exit_code == if is_broken { 1 } else if is_unsettled { 3 } else { 0 }
   run.stdout
 }

@@ -29,9 +29,11 @@ pub table Outcome | exit_code: u8 {
   unsettled       | 3
 }
 
-pub fn outcome(found: Findings) -> Outcome {
-  // A site passes just when every link was asked about, and none failed or was in doubt.
-  claim (result == :all_work) == (found.failures.is_empty() and found.unasked.is_empty())
+pub fn outcome(crawled: Crawl, found: Findings) -> Outcome {
+  // A site passes just when no page's links were skipped, every link was asked about, and none
+  // failed or was in doubt.
+  claim (result == :all_work)
+    == (crawled.held_back.is_empty() and found.failures.is_empty() and found.unasked.is_empty())
 
   // Doubt alone never counts as a broken site, and never hides one.
   claim (result == :some_broken) == any failure, _ in found.failures {

@@ -9,7 +9,7 @@ fn report_of(crawled: Crawl) -> Text {
   lines.join("\n")
 }
 
-fn outcome_of(crawled: Crawl) -> Outcome { outcome(findings.gather(crawled)) }
+fn outcome_of(crawled: Crawl) -> Outcome { outcome(crawled, findings.gather(crawled)) }
 
 test "each kind of failure has its section" {
   crawled = crawl_of([
@@ -91,13 +91,14 @@ test "each other failure has its section and its reason" {
   expect outcome_of(crawled) == if section == "UNSURE" { :unsettled } else { :some_broken }
 }
 
-test "the report names each kind of trap" {
+test "the report names each kind of trap, and none passes" {
   nested = crawl_with(Limits { max_series: 1 }, target => linking("more/", target.text()))
   expect report_of(nested)
     .contains("\nthe links on 1 page in ever deeper folders at http://a.test,")
 
   far = crawl_with(Limits { max_series: 1 }, target => linking(target.path + "a"))
   expect report_of(far).contains("\nthe links on 1 page over 1,000 clicks from home,")
+  expect outcome_of(nested) == :unsettled and outcome_of(far) == :unsettled
 }
 
 test "a sound site gets one line" {
@@ -111,7 +112,7 @@ test "the report says where the crawl stopped short" {
   cut = crawl_with(Limits { max_series: 2 }, target => linking("?{target.query}x"))
   expect report_of(cut)
     .contains("\nthe links on 1 page like http://a.test/?*, which may go on forever")
-  expect outcome_of(cut) == :all_work
+  expect outcome_of(cut) == :unsettled
 
   stopped = crawl_of([("/", linking("/a /b"))], Limits { max_addresses: 1 })
   expect report_of(stopped)
