@@ -1,9 +1,6 @@
 # Notes
 
 ## Open questions
-- **Should a site pass if a series was cut off?** It does, with a line under NOT CHECKED, or no site with
-  a calendar could pass. But a wiki whose pages are all `/index.php?title=…` looks just like a calendar,
-  so most of its links go unchecked and the exit code is still 0. The alternative is exit code 3.
 - **Is `--max-addresses` enough for other traps?** Filters that pile up in the path, as in
   `/shop/red/large/cheap`, aren't all recognized, and have to be excluded or they use it up. Once it's used
   up, every address that's left counts as not checked and the site doesn't pass, even if those are all
@@ -36,6 +33,7 @@
 6. Each click path really leads from the home page to the referring page, and the crawl found none
    shorter.
 7. The crawl ends, even on a site that makes up pages forever.
+8. A site never passes if a page's links were skipped.
 
 ## Other rules
 - Letter case in a path, a closing slash, index.html, the order of a query, and http or https all make

@@ -21,7 +21,7 @@ that was found to each:
 | 0 | Every link that was checked works |
 | 1 | There's a dead link, a missing anchor or a redirect loop |
 | 2 | The command line is wrong, or the home page is excluded, on another host or not HTML |
-| 3 | Nothing is surely broken, but a link is unsure or `--max-addresses` was reached |
+| 3 | Nothing is surely broken, but a link is unsure, a series was cut off or `--max-addresses` was reached |
 | 101 | The report couldn't be written, where the code would have been 0 |
 
 ## Using it
@@ -36,8 +36,8 @@ that was found to each:
 - **Traps.** When alike pages lead to one another, as a calendar's months do, it follows 100 of them.
   Later ones are checked, but their links aren't. If that cuts off real pages, such as a long archive,
   raise `--max-series`. `--max-addresses` (100,000) ends any other trap.
-- **What's left out.** The report's NOT CHECKED section counts other hosts, exclusions and traps, none of
-  which change the exit code. Ctrl-C prints the report so far.
+- **What's left out.** The report's NOT CHECKED section counts other hosts, exclusions and traps. Other
+  hosts and exclusions don't change the exit code. Ctrl-C prints the report so far.
 
 It checks links, pictures, scripts, styles and frames. It runs no scripts, keeps no cookies and doesn't
 read robots.txt. So an anchor that a script adds is called missing, and a redirect that waits for a cookie

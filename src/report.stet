@@ -41,7 +41,9 @@ pub fn outcome(crawled: Crawl, found: Findings) -> Outcome {
   }
 
   if found.failures.any((failure, _) => section_of(failure).is_definite) { return :some_broken }
-  if found.failures.is_empty() and found.unasked.is_empty() { :all_work } else { :unsettled }
+
+  is_all_checked = crawled.held_back.is_empty() and found.unasked.is_empty()
+  if is_all_checked and found.failures.is_empty() { :all_work } else { :unsettled }
 }
 
 // Passes the report to `print`, a line at a time.
