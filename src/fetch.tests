@@ -1,11 +1,11 @@
-import ./scope { Exclusion, Host }
+import ./scope { Host, Place }
 
 const html_type: [(Str, Str)] = [("content-type", "Text/HTML; charset=utf-8")]
 
 fn fetch(written: Str, tries: Tries) -> Answer {
   hosts: List<Host> = [Host { name: "a.test" }]
   fetcher = Fetcher {
-    scope: Scope { hosts, exclusions: [Exclusion.parse("/admin", hosts)] },
+    scope: Scope { hosts, exclusions: [Place.parse("/admin", hosts)] },
     origins: ["http://a.test"],
     timeout: 5s,
     tries,

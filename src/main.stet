@@ -14,7 +14,7 @@ import ./fetch { Fetcher, Tries }
 import ./findings
 import ./redirects
 import ./report
-import ./scope { Exclusion, Host, Scope }
+import ./scope { Host, Place, Scope }
 
 // Crawls a site and its documentation host, and reports the links that don't work.
 data Options {
@@ -108,7 +108,7 @@ fn fetcher_for(options: Options) -> Fetcher {
     origins.append(settings.parse_hosts(docs.setting()) else fail not_a_host(docs.text()))
   }
 
-  exclusions = options.exclude.map(written => Exclusion.parse(written, hosts) catch e {
+  exclusions = options.exclude.map(written => Place.parse(written, hosts) catch e {
     fail CannotStart { message: "can't exclude \"{written}\": {e.message}" }
   })
 

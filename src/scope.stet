@@ -4,18 +4,18 @@ import ./address { Address }
 
 pub data Host { name: Text, port: u16? = none }
 
-// Covers a path and everything below it, on one host or on all. `names` are the path's parts, in
-// the form that `path_names` gives. With none, it covers the whole host.
-pub data Exclusion { host: Host?, names: List<Text> }
+// A path and everything below it, on one host or on all. `names` are the path's parts, in the form
+// that `path_names` gives. With none, it's the whole host.
+pub data Place { host: Host?, names: List<Text> }
 
-pub data Scope { hosts: List<Host>, exclusions: List<Exclusion> }
+pub data Scope { hosts: List<Host>, exclusions: List<Place> }
 
 pub type Barrier = other_host | excluded
 
-// An exclusion that would match less than its author meant is refused.
-pub table BadExclusion | message: Str {
-  not_plain            | "it has to be one plain path, with no list, pattern, query or .. in it. Repeat --exclude for more, and escape a sign that's part of a name, as in %2C or %20"
-  unknown_host         | "it names neither of the permitted hosts, and a path has to begin with /"
+// A place that would match less than its author meant is refused.
+pub table BadPlace | message: Str {
+  not_plain        | "it has to be one plain path, with no list, pattern, query or .. in it. Repeat --exclude for more, and escape a sign that's part of a name, as in %2C or %20"
+  unknown_host     | "it names neither of the permitted hosts, and a path has to begin with /"
 }
 
 pub fn Host.parse(written: Str) -> Host? {
@@ -29,21 +29,21 @@ fn Host.serves(self, target: Address) -> Bool {
 }
 
 // Reads /PATH, HOST or HOST/PATH. A scheme before the host is ignored.
-pub fn Exclusion.parse(written: Str, permitted: [Host]) -> Exclusion {
+pub fn Place.parse(written: Str, permitted: [Host]) -> Place {
   lowered = written.trim().lower_ascii()
   rest = lowered.strip_prefix("https://") else lowered.strip_prefix("http://") else lowered
   (authority, path) = rest.cut('/')
   names = path_names(path else "")
-  if names.has("..") or not is_plain(path else "") { fail BadExclusion.not_plain }
+  if names.has("..") or not is_plain(path else "") { fail BadPlace.not_plain }
   if lowered.starts_with("/") and not lowered.starts_with("//") {
-    return Exclusion { host: none, names }
+    return Place { host: none, names }
   }
 
-  host = Host.parse(authority) else fail BadExclusion.unknown_host
-  if not permitted.any(other => host.overlaps(other)) { fail BadExclusion.unknown_host }
+  host = Host.parse(authority) else fail BadPlace.unknown_host
+  if not permitted.any(other => host.overlaps(other)) { fail BadPlace.unknown_host }
 
   // Leaving out a usual port covers both schemes, which tend to serve the same pages.
-  Exclusion { host: if host.has_usual_port() { Host { name: host.name } } else { host }, names }
+  Place { host: if host.has_usual_port() { Host { name: host.name } } else { host }, names }
 }
 
 const usual_signs = ascii_set("-._~%/@:+=&!'()")
@@ -80,7 +80,7 @@ pub spec fn Scope.allows(self, target: Address) -> Bool {
 
 // Servers differ in whether they drop a ;parameter before or after they decode a path, so either
 // reading is enough.
-fn Exclusion.covers(self, target: Address) -> Bool {
+fn Place.covers(self, target: Address) -> Bool {
   // Excluding a host leaves none of its paths open.
   claim if @host is some(host)
       and host.name == target.host
@@ -110,7 +110,7 @@ spec fn is_at_or_below(names: [Text], top: [Text]) -> Bool {
 }
 
 // A .. that's still there was hidden by an escape or a parameter, and could lead anywhere.
-fn Exclusion.covers_names(self, names: [Text]) -> Bool {
+fn Place.covers_names(self, names: [Text]) -> Bool {
   names.has("..") or names.first_items(@names.size) == @names
 }
 

@@ -1,7 +1,7 @@
 const hosts: List<Host> = [Host { name: "www.test" }, Host { name: "docs.test", port: 8000 }]
 
 fn barrier(written: Str, excluding: [Str] = []) -> Barrier? {
-  scope = Scope { hosts, exclusions: excluding.map(text => Exclusion.parse(text, hosts)) }
+  scope = Scope { hosts, exclusions: excluding.map(text => Place.parse(text, hosts)) }
   scope.barrier(address.parse(written) else panic("the test's address is malformed"))
 }
 
@@ -58,7 +58,7 @@ test "an exclusion closes nothing else" {
 
 test "an exclusion at one port leaves the host's other port open" {
   both: List<Host> = [Host { name: "a.test", port: 8000 }, Host { name: "a.test", port: 8001 }]
-  scope = Scope { hosts: both, exclusions: [Exclusion.parse("a.test:8000", both)] }
+  scope = Scope { hosts: both, exclusions: [Place.parse("a.test:8000", both)] }
   port = each(8000, 8001)
   target = address.parse("http://a.test:{port}/") else panic("it's an address")
   expect scope.barrier(target) == if port == 8000 { some(Barrier.excluded) } else { none }
@@ -74,11 +74,8 @@ expect barrier("http://www.test/CAF%C3%89/menu", ["/café"]) == :excluded
 expect barrier("http://docs.test:8000/admin", ["/blog", "/admin"]) == :excluded
 
 test "an exclusion that wouldn't do what it seems to is refused" {
-  expect Exclusion.parse(
-    each("/admin/*", "/a?b=1", "/a#b", "/a/../b", "/a:/b"),
-    hosts,
-  ) fails :not_plain
-  expect Exclusion.parse(
+  expect Place.parse(each("/admin/*", "/a?b=1", "/a#b", "/a/../b", "/a:/b"), hosts) fails :not_plain
+  expect Place.parse(
     each(
       "",
       "admin",
@@ -95,7 +92,7 @@ test "an exclusion that wouldn't do what it seems to is refused" {
 
 // Returns none if the exclusion is refused.
 fn closes(exclusion: Str, path: Str) -> Bool? {
-  _ = Exclusion.parse(exclusion, hosts) catch _ { return none }
+  _ = Place.parse(exclusion, hosts) catch _ { return none }
   barrier("http://www.test{path}", [exclusion]) == :excluded
 }
 
