@@ -19,7 +19,7 @@ pub data Visit { address: Address, from: Size?, look: Look }
 // Why some links were never asked about.
 pub type Stop = too_many_addresses | interrupted
 
-// `held_back` counts the pages of each series that were fetched but not visited.
+// `held_back` has each page that was fetched but not visited, and the series that it continues.
 pub type Crawl {
   pub readonly home: Address,
   pub readonly limits: Limits,
@@ -27,7 +27,7 @@ pub type Crawl {
   pub readonly visits: List<Visit> = [],
   pub readonly asked_count: Size = 0,
   pub readonly stop: Stop? = none,
-  pub readonly held_back: Map<Series, Int> = Map(),
+  pub readonly held_back: Map<Address, Series> = Map(),
   series_sizes: Map<Series, Int> = Map(),
   reached: Set<Address> = Set(),
   references: SharedReferences = SharedReferences(),
@@ -48,9 +48,13 @@ pub type Crawl {
   claim every at, visit in @visits {
     if visit.from is some(parent) { parent < at } else { at == 0 }
   }
-  // Each page that a click has led to is either visited or counted as held back.
+  // Each page that a click has led to is either visited or held back.
   claim every location in @reached { @answers.get(location) is some(:page(_)) }
-  claim @reached.size == @visits.size + @held_back.values().sum()
+  claim @reached.size == @visits.size + @held_back.size
+  claim every location, _ in @held_back { @reached.has(location) }
+  claim every location in @reached {
+    @held_back.has(location) != any visit in @visits { visit.address == location }
+  }
 
 // Bounds how many new pages are held before they're recorded.
 const batch_size = 500
@@ -365,7 +369,7 @@ fn Crawl.click(edit self, link: Link, from: Size?) {
   if series is some(continued) {
     edit size = @series_sizes.get_or_insert(continued, 0)
     if size == @limits.max_series {
-      @held_back.get_or_insert(continued, 0) += 1
+      @held_back[end.address] = continued
       return
     }
 

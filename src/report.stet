@@ -170,7 +170,7 @@ fn trail(steps: [Address]) -> Text {
 
 fn gap_lines(crawled: Crawl, found: Findings) -> List<Text> {
   // There's a line for a crawl that stopped, and for each series that was cut off.
-  claim result.size >= Int(crawled.stop is not none) + crawled.held_back.size
+  claim result.size >= Int(crawled.stop is not none) + count_skipped(crawled).size
 
   var lines = List<Text>()
   if crawled.stop is some(stop) {
@@ -182,7 +182,7 @@ fn gap_lines(crawled: Crawl, found: Findings) -> List<Text> {
     lines.push("{addresses_text(found.unasked.size)} and all beyond, because {cause}")
   }
 
-  for series, count in crawled.held_back {
+  for series, count in count_skipped(crawled) {
     lines.push(
       "the links on {count.with_noun("page", "pages")} {series_text(series)}, which may go on forever (see --max-series)"
     )
@@ -202,6 +202,15 @@ fn gap_lines(crawled: Crawl, found: Findings) -> List<Text> {
   }
 
   lines
+}
+
+fn count_skipped(crawled: Crawl) -> Map<Series, Int> {
+  claim every _, series in crawled.held_back { result.has(series) }
+  claim result.values().sum() == crawled.held_back.size
+
+  var counts = Map<Series, Int>()
+  for _, series in crawled.held_back { counts.increment(series) }
+  counts
 }
 
 fn addresses_text(count: Int) -> Text { count.with_noun("address", "addresses") }

@@ -11,6 +11,8 @@ fn crawl_endless(first: Str, hrefs: fn(Address) -> Text) -> Crawl {
   })
 }
 
+fn Crawl.cut_series(self) -> List<Series> { Set.of(@held_back.values()).keys() }
+
 fn number_in(text: Str) -> Int { text.cut_last('/').1?.to_int() else 0 }
 
 test "a calendar is cut off, and its days with it" {
@@ -20,13 +22,13 @@ test "a calendar is cut off, and its days with it" {
   })
 
   expect crawl.stop is none
-  expect crawl.held_back.keys() == [:alike("http://a.test/day/*"), :alike("http://a.test/month/*")]
+  expect crawl.cut_series() == [:alike("http://a.test/day/*"), :alike("http://a.test/month/*")]
 }
 
 test "a series is followed as far as the limit, and its next page is still checked" {
   crawl = crawl_endless("/month/0", target => "{number_in(target.path) + 1}")
   expect crawl.visits.last()?.address == at("/month/10")
-  expect crawl.held_back == Map.of_pairs([(Series.alike("http://a.test/month/*"), 1)])
+  expect crawl.held_back == Map.of_pairs([(at("/month/11"), Series.alike("http://a.test/month/*"))])
   expect crawl.answers.has(at("/month/11")) and not crawl.answers.has(at("/month/12"))
 }
 
@@ -41,12 +43,12 @@ test "a calendar that goes by way of other pages is cut off" {
 
 test "filters that combine forever are cut off" {
   crawl = crawl_endless("/shop", target => "?{target.query}&red ?{target.query}&large")
-  expect crawl.stop is none and crawl.held_back.keys() == [:alike("http://a.test/shop?*")]
+  expect crawl.stop is none and crawl.cut_series() == [:alike("http://a.test/shop?*")]
 }
 
 test "folders that nest forever are cut off" {
   crawl = crawl_endless("/docs/", _ => "/ guide/ api/index.html faq/")
-  expect crawl.stop is none and crawl.held_back.keys() == [:nested("http://a.test")]
+  expect crawl.stop is none and crawl.cut_series() == [:nested("http://a.test")]
 }
 
 test "folders that only share their files, pictures or links elsewhere aren't a series" {
@@ -78,7 +80,7 @@ test "a long chain of pages with names of their own is followed to its end" {
 
 test "a chain that never ends is cut off when it's far from home" {
   crawl = crawl_endless("/a", target => target.path + "a")
-  expect crawl.visits.size == 1 + far_clicks + 10 and crawl.held_back.keys() == [:far]
+  expect crawl.visits.size == 1 + far_clicks + 10 and crawl.cut_series() == [:far]
 }
 
 test "a trap that isn't recognized ends at the limit on addresses" {
@@ -97,7 +99,7 @@ test "folders side by side aren't a series, though they have the same subfolders
 
 test "folders that nest forever by way of .. are cut off" {
   crawl = crawl_endless("/docs/", _ => "../guide/install/ ../api/intro/")
-  expect crawl.stop is none and crawl.held_back.keys() == [:nested("http://a.test")]
+  expect crawl.stop is none and crawl.cut_series() == [:nested("http://a.test")]
 }
 
 test "folders that nest forever by way of redirects are cut off" {
@@ -110,7 +112,7 @@ test "folders that nest forever by way of redirects are cut off" {
     }
   })
 
-  expect crawl.stop is none and crawl.held_back.keys() == [:nested("http://a.test")]
+  expect crawl.stop is none and crawl.cut_series() == [:nested("http://a.test")]
 }
 
 test "folders that each hold one of their own name aren't a series" {
