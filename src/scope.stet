@@ -1,4 +1,5 @@
-// Which addresses may be requested: those on a permitted host that no exclusion covers.
+// The places that a user names, and which addresses may be requested: those on a permitted host
+// that no exclusion covers.
 import unicode
 import ./address { Address }
 
@@ -98,6 +99,22 @@ fn Place.covers(self, target: Address) -> Bool {
 
   @covers_names(path_names(target.path))
     or @covers_names(path_names(without_parameters(target.path)))
+}
+
+// An exclusion covers a path that might lead into its place, but one that hides a .. might as well
+// lead out of it. So that's only sure to be in a place that's a whole host.
+pub fn Place.surely_holds(self, target: Address) -> Bool {
+  claim result
+    == (is_for(@host, target)
+      and (is_at_or_below(path_names(target.path), @names)
+        or is_at_or_below(path_names(without_parameters(target.path)), @names))
+      and (@names.is_empty() or not hides_dots(target.path)))
+
+  @covers(target) and (@names.is_empty() or not hides_dots(target.path))
+}
+
+fn hides_dots(path: Str) -> Bool {
+  path_names(path).has("..") or path_names(without_parameters(path)).has("..")
 }
 
 spec fn is_for(host: Host?, target: Address) -> Bool {

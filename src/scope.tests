@@ -126,3 +126,26 @@ test "no mix of escapes and letter case gets past an exclusion" (
 
   expect barrier("http://www.test{path}x{tail.percent_encode()}", ["/ad/min"]) == :excluded
 }
+
+fn holds(place: Str, written: Str) -> Bool {
+  Place.parse(place, hosts).surely_holds(address.parse(written) else panic("it's an address"))
+}
+
+test "a place holds what's at or below it, however that's spelled" {
+  place =
+    each("/events", "/Events/", "www.test/events", "https://www.test/%65vents", "www.test", "/")
+  path = each("/events", "/events?month=1", "/EVENTS/1", "/%2565vents/1", "/events;id=1/2")
+  expect holds(place, "http://www.test{path}")
+}
+
+test "a place holds nothing else" {
+  expect not holds("/events", "http://www.test{each("/", "/events2", "/events.php", "/a/events")}")
+  expect not holds(each("www.test", "www.test/events"), "http://docs.test:8000/events")
+}
+
+test "a path that hides a .. is only sure to be on its host" {
+  path = each("/wiki/..%2F1", "/events/..%2Fwiki", "/events/..;/wiki", "/events;x%2F..%2Fwiki")
+  expect not holds("/events", "http://www.test{path}")
+  expect holds("www.test", "http://www.test{path}")
+  expect not holds("docs.test", "http://www.test{path}")
+}
