@@ -33,7 +33,8 @@
 6. Each click path really leads from the home page to the referring page, and the crawl found none
    shorter.
 7. The crawl ends, even on a site that makes up pages forever.
-8. A site never passes if a page's links were skipped.
+8. A site never passes if a page's links were skipped, unless I named its place as endless.
+9. `--endless` never changes which requests are made or which failures are listed.
 
 ## Other rules
 - Letter case in a path, a closing slash, index.html, the order of a query, and http or https all make
@@ -44,7 +45,9 @@
   http or https. Links by other schemes, such as mailto:, are ignored.
 - A user name and password in a link are dropped, and never sent.
 - A path that hides a `..` from the usual rules, as `/a/..%2Fb` does, counts as excluded on any host that
-  has an exclusion, since a server might resolve it to anywhere.
+  has an exclusion, since a server might resolve it to anywhere. For the same reason, it's only at
+  an endless place if that's its whole host.
+- A page that's cut off as part of a series counts as skipped even if it has no links.
 - A frame and a `<meta>` refresh each count as a click. Forms are never sent, and links inside a
   `<template>`, a script, a style sheet, a `srcdoc`, an SVG file or a header aren't looked for. Nor is an
   icon that `<use href="#…">` takes from its own page.

@@ -21,7 +21,7 @@ that was found to each:
 | 0 | Every link that was checked works |
 | 1 | There's a dead link, a missing anchor or a redirect loop |
 | 2 | The command line is wrong, or the home page is excluded, on another host or not HTML |
-| 3 | Nothing is surely broken, but a link is unsure, a series was cut off or `--max-addresses` was reached |
+| 3 | Nothing is surely broken, but a link is unsure, a series was cut off outside the `--endless` places, or `--max-addresses` was reached |
 | 101 | The report couldn't be written, where the code would have been 0 |
 
 ## Using it
@@ -34,8 +34,13 @@ that was found to each:
 - **Dead or unsure.** Only 404 and 410 are dead. `--timeout`, `--tries` and `--jobs` set how patient and
   how gentle it is, and `--help` has their defaults.
 - **Traps.** When alike pages lead to one another, as a calendar's months do, it follows 100 of them.
-  Later ones are checked, but their links aren't. If that cuts off real pages, such as a long archive,
-  raise `--max-series`. `--max-addresses` (100,000) ends any other trap.
+  Later ones are checked, but their links are skipped, which keeps the site from passing. If they're real
+  pages, such as a wiki or a long archive, raise `--max-series`. `--max-addresses` (100,000) ends any other
+  trap.
+- **Endless places.** If a series really goes on forever, name its place, as in `--endless /events`. It's
+  written and matched as for `--exclude`, and can be repeated. A skipped page at or below it, going by the
+  page's address after any redirects, doesn't affect the exit code. Nothing else changes: the same requests
+  are made, failures there count, and reaching `--max-addresses` isn't excused.
 - **What's left out.** The report's NOT CHECKED section counts other hosts, exclusions and traps. Other
   hosts and exclusions don't change the exit code. Ctrl-C prints the report so far.
 

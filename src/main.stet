@@ -27,11 +27,16 @@ data Options {
   tries: Tries = 3,  // how often to ask before a link is unsure
   jobs: Positive = 8,  // how many requests to make at once
   max_series: Size = 100,  // how many pages to follow in a calendar or the like
+  endless: List<Text>,  // let the site pass though a series is cut off at or below this place
   max_addresses: Positive = 100_000,  // how many addresses to ask for in all
 }
 
 Options is cli.Cli {
-  site as "--site HOST", docs as "--docs HOST", home as "--home PATH", exclude as "--exclude PLACE"
+  site as "--site HOST",
+  docs as "--docs HOST",
+  home as "--home PATH",
+  exclude as "--exclude PLACE",
+  endless as "--endless PLACE"
 }
 
 type Timeout = Duration where it > 0s, "has to be more than 0s"
@@ -49,26 +54,31 @@ fn main() -> u8 {
   options = cli.read<Options>("linkcheck", reject_repeats: true) catch e { return cli.report(e) }
 
   // A signal stops the requests, and what was found by then is still reported.
-  (exit_code, received) = sockets.until_signal([:int, :term], 1m, () => check_and_report(options))
+  (exit_code, received) = sockets.until_signal([:int, :term], 1m, () => {
+    check_and_report(options) catch e {
+      io.report(2, "linkcheck: {system.unquoted_line(e.message)}")
+    }
+  })
+
   if received is some(signal) { Signals.exit_with_signal(signal) }
   exit_code
 }
 
 fn check_and_report(options: Options) -> u8 {
-  crawled = crawl_site(options) catch e {
-    return io.report(2, "linkcheck: {system.unquoted_line(e.message)}")
-  }
+  fetcher = fetcher_for(options)
+  endless = endless_places(options, fetcher.scope.hosts)
 
+  // Only the report is given the endless places, so that they can't change what's asked or found.
+  crawled = crawl_site(options, fetcher)
   found = findings.gather(crawled)
-  report.write(crawled, found, line => Console.print(line))
-  report.outcome(crawled, found).exit_code
+  report.write(crawled, found, endless, line => Console.print(line))
+  report.outcome(crawled, found, endless).exit_code
 }
 
-fn crawl_site(options: Options) -> Crawl {
+fn crawl_site(options: Options, fetcher: Fetcher) -> Crawl {
   // Each answer is recorded for the address that gave it.
   claim before Crawl.record(_, asked, found) { was_fetched(asked, found) }
 
-  fetcher = fetcher_for(options)
   limits = Limits { max_series: options.max_series, max_addresses: options.max_addresses }
   home = home_address(options)
 
@@ -109,7 +119,7 @@ fn fetcher_for(options: Options) -> Fetcher {
   }
 
   exclusions = options.exclude.map(written => Place.parse(written, hosts) catch e {
-    fail CannotStart { message: "can't exclude \"{written}\": {e.message}" }
+    fail CannotStart { message: "can't exclude \"{written}\": {e.message("--exclude")}" }
   })
 
   Fetcher {
@@ -118,6 +128,12 @@ fn fetcher_for(options: Options) -> Fetcher {
     timeout: options.timeout,
     tries: options.tries,
   }
+}
+
+fn endless_places(options: Options, hosts: [Host]) -> List<Place> {
+  options.endless.map(written => Place.parse(written, hosts) catch e {
+    fail CannotStart { message: "can't take \"{written}\" as endless: {e.message("--endless")}" }
+  })
 }
 
 fn host_of(written: Str) -> Host { Host.parse(written) else fail not_a_host(written) }

@@ -43,6 +43,10 @@ Hosts is Peers {
       ("www", "/calendar") => links_to(["?month={request.query.get("month") else ""}1"])
       ("www", "/wiki") => links_to(["/index.php?page=0"])
       ("www", "/index.php") => wiki_page(request.query.get("page")?.to_int() else panic("no page"))
+      ("www", "/news") => links_to(["/events/1", "/blog/1"])
+      ("www", "/blog/150") => links_to([])
+      ("www", _) if request.route is [_, "events" | "blog", number] =>
+        links_to(["{(number.to_int() else panic("no number")) + 1}"])
       ("docs", "/guide") => links_to(["#nowhere", "loop", peer_address("www") + "/gone"])
       ("docs", "/loop") => redirect_to("/loop")
       else => FakeResponse { status: 404 }
@@ -165,6 +169,65 @@ test "a wiki that's cut off as a series doesn't pass" {
     )
     expect Peers.asked.values().sum() == 501
     expect run.exit_code == 3
+  })
+}
+
+test "a wiki that's named as endless passes, after the same requests" {
+  with_hosts(() => {
+    run = check_site("--home /wiki --endless /index.php")
+    expect run.stdout.contains("the links on 399 pages like http://www/index.php?*, as expected")
+    expect run.exit_code == 0 and Peers.asked.values().sum() == 501
+  })
+}
+
+test "a dead link at an endless place counts as usual" {
+  with_hosts(() => {
+    run = check_site("--home /wiki --max-series 500 --endless /index.php")
+    expect run.exit_code == 1 and run.stdout.starts_with("DEAD LINKS (1)\n\nhttp://www/gone\n")
+    expect run.stdout.contains("  on http://www/index.php?page=400\n    4 clicks: ")
+  })
+}
+
+test "an endless calendar doesn't excuse a long blog" {
+  with_hosts(() => {
+    run = check_site("--home /news --endless /events")
+    expect run.exit_code == 3
+    expect run.stdout.contains("on 1 page like http://www/events/*, as expected")
+    expect run.stdout.contains(
+      "on 1 page like http://www/blog/*, which may go on forever, keep the"
+    )
+  })
+}
+
+test "once the blog is crawled to its end, the site passes just if its calendar is named" {
+  with_hosts(() => {
+    (place, exit_code) = each(("/events", 0), ("/event", 3))
+    run = check_site("--home /news --endless {place} --max-series 200")
+    expect run.exit_code == exit_code
+    expect run.stdout.contains("Crawled 352 pages and checked 353 addresses")
+  })
+}
+
+test "a wrong endless place is refused in its own words" {
+  with_hosts(() => {
+    place = each("/events/*", "/events,/blog", "other.example/events", "events")
+    run = check_site("--endless '{place}'")
+    expect run.exit_code == 2 and run.stdout == "" and Peers.asked.is_empty()
+    expect run.stderr.contains("\"{place}\"") and not run.stderr.contains("exclu")
+  })
+}
+
+test "an exclusion holds at an endless place" {
+  with_hosts(() => {
+    run = check_site(
+      "--home /events --exclude /events --endless /events --endless {host("www")}/blog"
+    )
+    expect run == CommandResult {
+      exit_code: 2,
+      stderr: "linkcheck: the home page is http://www/events, which is excluded\n",
+    }
+
+    expect Peers.asked.is_empty()
   })
 }
 

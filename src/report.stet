@@ -5,6 +5,7 @@ import ./answer { Doubt }
 import ./crawl { Crawl }
 import ./findings { Findings, Referrers }
 import ./redirects
+import ./scope { Place }
 import ./traps { Series }
 import ./verdict { Failure }
 
@@ -29,11 +30,16 @@ pub table Outcome | exit_code: u8 {
   unsettled       | 3
 }
 
-pub fn outcome(crawled: Crawl, found: Findings) -> Outcome {
-  // A site passes just when no page's links were skipped, every link was asked about, and none
-  // failed or was in doubt.
+// `endless` has the places that the user knows to go on forever.
+pub fn outcome(crawled: Crawl, found: Findings, endless: [Place]) -> Outcome {
+  // A site passes just when no page's links were skipped but at an endless place, every link was
+  // asked about, and none failed or was in doubt.
   claim (result == :all_work)
-    == (crawled.held_back.is_empty() and found.failures.is_empty() and found.unasked.is_empty())
+    == (found.failures.is_empty()
+      and found.unasked.is_empty()
+      and every location, _ in crawled.held_back {
+        any place in endless { place.surely_holds(location) }
+      })
 
   // Doubt alone never counts as a broken site, and never hides one.
   claim (result == :some_broken) == any failure, _ in found.failures {
@@ -41,13 +47,20 @@ pub fn outcome(crawled: Crawl, found: Findings) -> Outcome {
   }
 
   if found.failures.any((failure, _) => section_of(failure).is_definite) { return :some_broken }
+  if not found.failures.is_empty() or not found.unasked.is_empty() { return :unsettled }
+  if crawled.held_back.all((location, _) => is_endless(location, endless)) {
+    :all_work
+  } else {
+    :unsettled
+  }
+}
 
-  is_all_checked = crawled.held_back.is_empty() and found.unasked.is_empty()
-  if is_all_checked and found.failures.is_empty() { :all_work } else { :unsettled }
+fn is_endless(location: Address, endless: [Place]) -> Bool {
+  endless.any(place => place.surely_holds(location))
 }
 
 // Passes the report to `print`, a line at a time.
-pub fn write(crawled: Crawl, found: Findings, print: fn(Str)) {
+pub fn write(crawled: Crawl, found: Findings, endless: [Place], print: fn(Str)) {
   // Each failure is written, with its own referrers.
   claim every failure, _ in found.failures { is_written(failure) }
 
@@ -74,7 +87,7 @@ pub fn write(crawled: Crawl, found: Findings, print: fn(Str)) {
     }
   }
 
-  gaps = gap_lines(crawled, found)
+  gaps = gap_lines(crawled, found, endless)
   if not gaps.is_empty() { print("NOT CHECKED\n\n{gaps.join("\n")}\n") }
 
   pages = crawled.visits.size.with_noun("page", "pages")
@@ -168,9 +181,9 @@ fn trail(steps: [Address]) -> Text {
     .join(" > ")
 }
 
-fn gap_lines(crawled: Crawl, found: Findings) -> List<Text> {
+fn gap_lines(crawled: Crawl, found: Findings, endless: [Place]) -> List<Text> {
   // There's a line for a crawl that stopped, and for each series that was cut off.
-  claim result.size >= Int(crawled.stop is not none) + count_skipped(crawled).size
+  claim result.size >= Int(crawled.stop is not none) + count_skipped(crawled, endless).size
 
   var lines = List<Text>()
   if crawled.stop is some(stop) {
@@ -182,11 +195,7 @@ fn gap_lines(crawled: Crawl, found: Findings) -> List<Text> {
     lines.push("{addresses_text(found.unasked.size)} and all beyond, because {cause}")
   }
 
-  for series, count in count_skipped(crawled) {
-    lines.push(
-      "the links on {count.with_noun("page", "pages")} {series_text(series)}, which may go on forever (see --max-series)"
-    )
-  }
+  for skip, count in count_skipped(crawled, endless) { lines.push(skip_line(skip, count)) }
 
   if not found.excluded.is_empty() {
     lines.push("{addresses_text(found.excluded.size)} that you excluded")
@@ -204,13 +213,31 @@ fn gap_lines(crawled: Crawl, found: Findings) -> List<Text> {
   lines
 }
 
-fn count_skipped(crawled: Crawl) -> Map<Series, Int> {
-  claim every _, series in crawled.held_back { result.has(series) }
+// A series may have pages both at an endless place and elsewhere, which are counted apart.
+data Skip { series: Series, is_expected: Bool }
+
+fn count_skipped(crawled: Crawl, endless: [Place]) -> Map<Skip, Int> {
+  claim every location, series in crawled.held_back {
+    result.has(Skip { series, is_expected: is_endless(location, endless) })
+  }
+
   claim result.values().sum() == crawled.held_back.size
 
-  var counts = Map<Series, Int>()
-  for _, series in crawled.held_back { counts.increment(series) }
+  var counts = Map<Skip, Int>()
+  for location, series in crawled.held_back {
+    counts.increment(Skip { series, is_expected: is_endless(location, endless) })
+  }
+
   counts
+}
+
+fn skip_line(skip: Skip, count: Int) -> Text {
+  links = "the links on {count.with_noun("page", "pages")} {series_text(skip.series)}"
+  if skip.is_expected {
+    "{links}, as expected at a place that you named as endless"
+  } else {
+    "{links}, which may go on forever, keep the site from passing (see --max-series and --endless)"
+  }
 }
 
 fn addresses_text(count: Int) -> Text { count.with_noun("address", "addresses") }

@@ -3,13 +3,19 @@ import ./crawl { Limits }
 import ./page
 import ./sites { crawl_of, crawl_with, html, linking, moved }
 
-fn report_of(crawled: Crawl) -> Text {
+fn places(written: [Str]) -> List<Place> {
+  written.map(path => Place.parse(path, []) catch _ { panic("it's a path") })
+}
+
+fn report_of(crawled: Crawl, endless: [Str] = []) -> Text {
   var lines = List<Text>()
-  write(crawled, findings.gather(crawled), line => lines.push(line))
+  write(crawled, findings.gather(crawled), places(endless), line => lines.push(line))
   lines.join("\n")
 }
 
-fn outcome_of(crawled: Crawl) -> Outcome { outcome(crawled, findings.gather(crawled)) }
+fn outcome_of(crawled: Crawl, endless: [Str] = []) -> Outcome {
+  outcome(crawled, findings.gather(crawled), places(endless))
+}
 
 test "each kind of failure has its section" {
   crawled = crawl_of([
@@ -91,7 +97,7 @@ test "each other failure has its section and its reason" {
   expect outcome_of(crawled) == if section == "UNSURE" { :unsettled } else { :some_broken }
 }
 
-test "the report names each kind of trap, and none passes" {
+test "the report names each kind of trap, and none passes unless it's endless" {
   nested = crawl_with(Limits { max_series: 1 }, target => linking("more/", target.text()))
   expect report_of(nested)
     .contains("\nthe links on 1 page in ever deeper folders at http://a.test,")
@@ -99,6 +105,48 @@ test "the report names each kind of trap, and none passes" {
   far = crawl_with(Limits { max_series: 1 }, target => linking(target.path + "a"))
   expect report_of(far).contains("\nthe links on 1 page over 1,000 clicks from home,")
   expect outcome_of(nested) == :unsettled and outcome_of(far) == :unsettled
+  expect outcome_of(nested, ["/more"]) == :all_work and outcome_of(far, ["/"]) == :all_work
+}
+
+// Holds back /events/2/1, /events/2/2 and, by way of a redirect, /events/3/1.
+fn crawl_events(more_links: Str = "") -> Crawl {
+  crawl_of(
+    [
+      ("/", linking("/events/1/1 {more_links}")),
+      ("/events/1/1", linking("/events/2/1 /events/2/2 /events/2/next")),
+      ("/events/2/1", linking("")),
+      ("/events/2/2", linking("")),
+      ("/events/2/next", moved("/events/3/1")),
+      ("/events/3/1", linking("")),
+    ],
+    Limits { max_series: 0 },
+  )
+}
+
+test "a series that's only partly at an endless place gets both lines" {
+  expect report_of(crawl_events(), ["/events/2"]).starts_with("""
+    NOT CHECKED
+
+    the links on 2 pages like http://a.test/events/*/*, as expected at a place that you named as endless
+    the links on 1 page like http://a.test/events/*/*, which may go on forever, keep the site from passing (see --max-series and --endless)
+
+    Crawled
+    """)
+}
+
+test "a skipped page's own address says whether it's at an endless place" {
+  expect outcome_of(crawl_events(), ["/events/2", each("/events/1", "/events/2/next")])
+    == :unsettled
+  expect outcome_of(crawl_events(), ["/events/2", "/events/3", "/unused"]) == :all_work
+}
+
+expect outcome_of(crawl_events("/gone")) == :some_broken
+
+test "an endless place excuses no failure, and not the limit on addresses" {
+  expect outcome_of(crawl_events("/events/gone"), ["/events"]) == :some_broken
+
+  stopped = crawl_with(Limits { max_addresses: 5 }, target => linking("?{target.query}x"))
+  expect outcome_of(stopped, ["/"]) == :unsettled
 }
 
 test "a sound site gets one line" {

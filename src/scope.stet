@@ -14,9 +14,14 @@ pub data Scope { hosts: List<Host>, exclusions: List<Place> }
 pub type Barrier = other_host | excluded
 
 // A place that would match less than its author meant is refused.
-pub table BadPlace | message: Str {
-  not_plain        | "it has to be one plain path, with no list, pattern, query or .. in it. Repeat --exclude for more, and escape a sign that's part of a name, as in %2C or %20"
-  unknown_host     | "it names neither of the permitted hosts, and a path has to begin with /"
+pub type BadPlace = not_plain | unknown_host
+
+// `option` is the one that the place was given to.
+pub fn BadPlace.message(self, option: Str) -> Text {
+  match self {
+    :not_plain => "it has to be one plain path, with no list, pattern, query or .. in it. Repeat {option} for more, and escape a sign that's part of a name, as in %2C or %20"
+    :unknown_host => "it names neither of the permitted hosts, and a path has to begin with /"
+  }
 }
 
 pub fn Host.parse(written: Str) -> Host? {
