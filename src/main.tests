@@ -358,16 +358,14 @@ RandomHosts is Peers {
 }
 
 // Returns the report.
-fn check_random_site(seed: u64) -> Text {
-  site = Site(seed)
+fn check_random_site(site: Site) -> Text {
   var hosts = RandomHosts { site }
-  limits = "--tries 1 --max-series {site.max_series} --max-addresses {site.max_addresses}"
   var run = CommandResult {}
   with Peers = edit hosts {
-    with_hosts(
-      () => run =
-        run_command("--site {host("www")} --http --docs {host("docs")} --exclude /admin {limits}")
-    )
+    with_hosts(() => {
+      options = "--exclude /admin --tries 1 {site.options()}"
+      run = run_command("--site {host("www")} --http --docs {host("docs")} {options}")
+    })
   }
 
   asked = hosts.asked
@@ -375,7 +373,10 @@ fn check_random_site(seed: u64) -> Text {
   expect expected.needed.has_all(asked)
     and asked.size == min(expected.needed.size, site.max_addresses)
   expect model.failures_in(run.stdout).sorted() == expected.failures.keys().sorted()
-  expect model.held_back_in(run.stdout) == expected.held_back
+
+  unexcused = expected.held_back - expected.held_back_at_endless
+  expect model.held_back_in(run.stdout, "as expected") == expected.held_back_at_endless
+  expect model.held_back_in(run.stdout, "keep the site from passing") == unexcused
   expect run.stdout.contains(
     "Crawled {expected.visited.with_noun("page", "pages")} and checked {asked.size} "
   )
@@ -387,18 +388,30 @@ fn check_random_site(seed: u64) -> Text {
   }
 
   is_broken = expected.failures.any(failure => not failure.starts_with("UNSURE"))
-  is_unsettled = is_cut_short or expected.held_back > 0 or not expected.failures.is_empty()
+  is_unsettled = is_cut_short or unexcused > 0 or not expected.failures.is_empty()
   expect run.exit_code == if is_broken { 1 } else if is_unsettled { 3 } else { 0 }
   run.stdout
 }
 
-test "the command agrees with a model on any small site" (seed: u64) { _ = check_random_site(seed) }
+test "the command agrees with a model on any small site" (seed: u64) {
+  _ = check_random_site(Site(seed))
+}
+
+test "and on one where only its skipped pages can keep it from passing" (seed: u64) {
+  _ = check_random_site(Site(seed).mended())
+}
 
 test "those sites reach both limits, and each kind of failure" {
-  reports = List.filled_by(60, seed => check_random_site(u64(seed))).join("")
+  reports = List.filled_by(60, seed => check_random_site(Site(u64(seed)))).join("")
   for sign in [
     "DEAD", "MISSING", "LOOPS", "UNSURE", "--max-series", "--max-addresses", "4 clicks",
   ] {
     expect reports.contains(sign)
   }
+}
+
+test "the mended sites have skipped pages of each sort, alone and together" {
+  reports = List.filled_by(100, seed => check_random_site(Site(u64(seed)).mended()))
+  sorts = reports.map(text => (text.contains("as expected"), text.contains("from passing")))
+  expect Set.of(sorts).size == 4
 }

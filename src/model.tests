@@ -37,9 +37,13 @@ type Served = document(List<Href>, has_anchor: Bool) | redirect(Href) | file | s
 
 pub type Site {
   served: List<Served>,
-  pub readonly max_series: Int,
+  max_series: Int,
   pub readonly max_addresses: Int,
+  endless: List<Endless>,
 }
+
+// A place for --endless. It's on both hosts if `host` is empty.
+data Endless { host: Text, path: Text }
 
 pub fn Site.new(seed: u64) -> Site {
   var rng = random.new(seed)
@@ -53,7 +57,39 @@ pub fn Site.new(seed: u64) -> Site {
     else => :status(503)
   })
 
-  Site { served, max_series: rng.below(3), max_addresses: rng.between(1, 2 * open_count) }
+  Site {
+    served,
+    max_series: rng.below(3),
+    max_addresses: rng.between(1, 2 * open_count),
+    endless: List.filled_by(rng.below(3), _ => draw_endless(edit rng)),
+  }
+}
+
+// The same site with nothing broken and a low limit on series, so that skipped pages decide whether
+// it passes.
+pub fn Site.mended(self) -> Site {
+  served = @served.map(given => match given {
+    :document(hrefs, _) => Served.document(hrefs, true)
+    :redirect(href) if @served.get(href.to) is some(:document(_, _)) => given
+    else => :file
+  })
+
+  Site { ..self, served, max_series: 0, max_addresses: 2 * open_count }
+}
+
+fn draw_endless(edit rng: random.Rng) -> Endless {
+  hosts: [Str] = ["", "www", "docs"]
+  paths: [Str] = ["/", "/a", "/n", "/n/1", "/n/2", "/n/3"]
+  Endless { host: hosts[rng.below(hosts.size)], path: paths[rng.below(paths.size)] }
+}
+
+pub fn Site.options(self) -> Text {
+  named = @endless.map(place => {
+    origin = if place.host.is_empty() { "" } else { peer_address(place.host) }
+    " --endless {origin}{place.path}"
+  })
+
+  "--max-series {@max_series} --max-addresses {@max_addresses}" + named.join("")
 }
 
 fn draw_href(edit rng: random.Rng) -> Href {
@@ -113,6 +149,7 @@ pub data Expected {
   failures: Set<Text> = Set(),
   visited: Int = 0,
   held_back: Int = 0,
+  held_back_at_endless: Int = 0,
   leads_out_of_bounds: Bool = false,
 }
 
@@ -174,6 +211,7 @@ pub fn Site.expected(self, asked: Set<Int>) -> Expected {
         series_sizes.increment(places[end].0)
         if (series_sizes.get(places[end].0) else 0) > @max_series {
           expected.held_back += 1
+          if @is_endless(end) { expected.held_back_at_endless += 1 }
           continue
         }
       }
@@ -183,6 +221,14 @@ pub fn Site.expected(self, asked: Set<Int>) -> Expected {
   }
 
   expected
+}
+
+// No name in `places` begins with another, so a prefix is a whole folder.
+fn Site.is_endless(self, place: Int) -> Bool {
+  (host, path) = places[place]
+  @endless.any(
+    named => (named.host.is_empty() or named.host == host) and path.starts_with(named.path)
+  )
 }
 
 fn are_alike(a: Int, b: Int) -> Bool {
@@ -219,7 +265,10 @@ pub fn failures_in(report: Str) -> List<Text> {
   failures
 }
 
-// Adds up the pages whose links a report says it didn't follow.
-pub fn held_back_in(report: Str) -> Int {
-  report.lines().filter_map(line => line.strip_prefix("the links on ")?.cut(' ').0.to_int()).sum()
+// Adds up the pages whose links a report says it didn't follow, on the lines that have these words.
+pub fn held_back_in(report: Str, words: Str) -> Int {
+  report.lines()
+    .filter(line => line.contains(words))
+    .filter_map(line => line.strip_prefix("the links on ")?.cut(' ').0.to_int())
+    .sum()
 }
