@@ -16,6 +16,7 @@ Hosts is Peers {
     path = "/" + request.route[1..].join("/")
     expect request.route[0] == "GET"
     expect request.peer != "other" and not path.lower_ascii().contains("admin")
+    expect request.header("cookie") is none
 
     @asked.increment(request.peer + path)
     match (request.peer[..], path[..]) {
@@ -47,6 +48,13 @@ Hosts is Peers {
       ("www", "/blog/150") => links_to([])
       ("www", _) if request.route is [_, "events" | "blog", number] =>
         links_to(["{(number.to_int() else panic("no number")) + 1}"])
+      ("www", "/shop") => links_to(["/account", "/a"])
+      ("www", "/members") => links_to(["/account"])
+      ("www", "/account") => redirect_to("/session")
+      ("www", "/session") => with_cookie(redirect_to("/account"))
+      ("www", "/a") => with_cookie(redirect_to("/b"))
+      ("www", "/b") => redirect_to("/c")
+      ("www", "/c") => redirect_to("/b")
       ("docs", "/guide") => links_to(["#nowhere", "loop", peer_address("www") + "/gone"])
       ("docs", "/loop") => redirect_to("/loop")
       else => FakeResponse { status: 404 }
@@ -71,6 +79,10 @@ fn wiki_page(number: Int) -> FakeResponse {
 
 fn redirect_to(location: Str) -> FakeResponse {
   FakeResponse { status: 302, headers: [("location", location)] }
+}
+
+fn with_cookie(response: FakeResponse) -> FakeResponse {
+  FakeResponse { ..response, headers: response.headers + [("Set-Cookie", "id=1")] }
 }
 
 fn host(name: Str) -> Text { peer_address(name).trim_prefix("http://") }
@@ -228,6 +240,38 @@ test "an exclusion holds at an endless place" {
     }
 
     expect Peers.asked.is_empty()
+  })
+}
+
+test "a circle that sets a cookie is unsure, and one that doesn't is a loop" {
+  with_hosts(() => {
+    run = check_site("--home /shop")
+    expect run.exit_code == 1 and Peers.asked.values().sum() == 6
+    expect run.stdout == """
+      REDIRECT LOOPS (1)
+
+      http://www/b
+        It redirects in a circle: http://www/b > /c > /b
+        on http://www/shop
+          the home page
+          redirected from http://www/a
+
+      UNSURE (1)
+
+      http://www/account
+        It redirects in a circle that sets a cookie, so a browser may get through with the cookie: http://www/account > /session > /account
+        on http://www/shop
+          the home page
+
+      Crawled 1 page and checked 6 addresses: 0 dead links, 0 missing anchors, 1 redirect loop, 1 unsure.
+
+      """
+  })
+}
+
+test "a circle that sets a cookie doesn't make a site broken" {
+  with_hosts(() => {
+    expect check_site("--home {each("/members", "/account")}").exit_code == 3
   })
 }
 
