@@ -387,6 +387,38 @@ test "Ctrl-C ends a pause between tries, and nothing more is asked or blamed" {
   })
 }
 
+// ## Circles of redirects
+
+// Home links to /0. Each /N redirects to the next, and the last back to /`entry`.
+shared type CircleHost { sets_cookie: List<Bool> = [], entry: Int = 0 }
+
+CircleHost is Peers {
+  fn respond(edit self, request: PeerRequest) -> FakeResponse {
+    expect request.header("cookie") is none
+    step = request.route.get(1)?.to_int() else return links_to(["/0"])
+    response = redirect_to("/{if step + 1 < @sets_cookie.size { step + 1 } else { @entry }}")
+    if @sets_cookie[step] { with_cookie(response) } else { response }
+  }
+}
+
+test "a circle is always reported, and is unsure just if one of its own redirects sets a cookie" {
+  size = each(1..=4)
+  entry = each(0..size)
+  sets_cookie = List.filled_by(size, _ => each(false, true))
+  var run = CommandResult {}
+  with Peers = CircleHost { sets_cookie, entry } { with_hosts(() => run = check_site()) }
+
+  (section, exit_code) = if sets_cookie[entry..].has(true) {
+    ("UNSURE", 3)
+  } else {
+    ("REDIRECT", 1)
+  }
+
+  expect model.failures_in(run.stdout).map(line => "{line.cut_text(" on ").0}")
+    == ["{section} http://www/{entry}"]
+  expect run.exit_code == exit_code
+}
+
 // ## Random sites
 
 shared type RandomHosts { site: Site = Site(0), asked: Set<Int> = Set() }
@@ -396,7 +428,7 @@ RandomHosts is Peers {
     place = model.open_place(request.peer, "/" + request.route[1..].join("/"))
       else panic("{request.peer} was asked for {request.route}, which is out of bounds")
     expect @asked.add(place)
-    expect request.header("authorization") is none
+    expect request.header("authorization") is none and request.header("cookie") is none
     @site.response(place)
   }
 }

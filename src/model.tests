@@ -33,7 +33,12 @@ type Spelling =
   | empty_query
 
 data Href { to: Int, spelling: Spelling, has_fragment: Bool, is_picture: Bool }
-type Served = document(List<Href>, has_anchor: Bool) | redirect(Href) | file | status(Int)
+
+type Served =
+  | document(List<Href>, has_anchor: Bool)
+  | redirect(Href, sets_cookie: Bool)
+  | file
+  | status(Int)
 
 pub type Site {
   served: List<Served>,
@@ -50,7 +55,7 @@ pub fn Site.new(seed: u64) -> Site {
   served = List.filled_by(open_count, place => match if place == 0 { 0 } else { rng.below(14) } {
     0..=7 =>
       Served.document(List.filled_by(rng.between(2, 4), _ => draw_href(edit rng)), rng.chance(0.5))
-    8..=9 => :redirect(draw_href(edit rng))
+    8..=9 => :redirect(draw_href(edit rng), rng.chance(0.4))
     10 => :file
     11 => :status(404)
     12 => :status(410)
@@ -70,7 +75,7 @@ pub fn Site.new(seed: u64) -> Site {
 pub fn Site.mended(self) -> Site {
   served = @served.map(given => match given {
     :document(hrefs, _) => Served.document(hrefs, true)
-    :redirect(href) if @served.get(href.to) is some(:document(_, _)) => given
+    :redirect(href, _) if @served.get(href.to) is some(:document(_, _)) => given
     else => :file
   })
 
@@ -117,7 +122,11 @@ pub fn Site.response(self, place: Int) -> FakeResponse {
       body = tags.join("") + if has_anchor { "<p id=spot>" } else { "" }
       FakeResponse { headers: [("content-type", "text/html")], body }
     }
-    :redirect(href) => FakeResponse { status: 301, headers: [("location", href.spelled(place))] }
+    :redirect(href, sets_cookie) => {
+      var headers: List<(Text, Text)> = [("location", href.spelled(place))]
+      if sets_cookie { headers.push(("set-cookie", "id=1")) }
+      FakeResponse { status: 301, headers }
+    }
     :file => FakeResponse {}
     :status(status) => FakeResponse { status }
   }
@@ -156,7 +165,7 @@ pub data Expected {
 fn address_of(place: Int) -> Text { peer_address(places[place].0) + places[place].1 }
 
 fn Site.next(self, place: Int) -> Href? {
-  some(:redirect(href)) = @served.get(place) else return none
+  some(:redirect(href, _)) = @served.get(place) else return none
   if href.to == place and href.spelling is :escaped | :empty_query { none } else { href }
 }
 
@@ -180,9 +189,17 @@ fn Site.failure(self, way: [Int], has_fragment: Bool) -> Text? {
     :document(_, false) if has_fragment => "MISSING {address_of(end)}#spot"
     :document(_, _) | :file => none
     :status(404 | 410) => "DEAD {address_of(end)}"
-    :redirect(_) if @next(end) is not none =>
-      "REDIRECT {way[places.size..].map(place => address_of(place)).sorted()[0]}"
-    :status(_) | :redirect(_) => "UNSURE {address_of(end)}"
+    :redirect(_, _) if @next(end) is not none => {
+      circle = way[places.size..]
+      section = if circle.any(place => @served[place] is :redirect(_, true)) {
+        "UNSURE"
+      } else {
+        "REDIRECT"
+      }
+
+      "{section} {circle.map(place => address_of(place)).sorted()[0]}"
+    }
+    :status(_) | :redirect(_, _) => "UNSURE {address_of(end)}"
   }
 }
 
