@@ -10,8 +10,9 @@
   missing VPN. Those, and every other status that isn't a success or a redirect, are listed as unsure.
 - **Should links to other hosts be checked?** The spec permits two hosts, so no other is ever asked.
   Links to them are counted in the report, and are neither passed nor failed.
-- **Is a redirect that sets a cookie, or has Retry-After, part of a loop?** It is if it comes back round,
-  though a visitor might get through. Calling it unsure would hide real loops on a site that always sets one.
+- **What of a circle with a cookie that takes more than 21 redirects to come round?** The crawl stops
+  following a link there, as a browser does, so it sees no circle. The link is listed with the loops, as
+  one with more than 20 redirects. Rule 10 is about the circles that come round sooner.
 - **Which spelling should be asked for?** The usual one: `~` for `%7E`, no empty `?`, and UTF-8 in a query
   even if the page is in another charset, where a browser would use that. A server that insists on another
   gets a sound link called dead, or a loop if it redirects by way of a second address. The alternative is
@@ -35,6 +36,7 @@
 7. The crawl ends, even on a site that makes up pages forever.
 8. A site never passes if a page's links were skipped, unless I named its place as endless.
 9. `--endless` never changes which requests are made or which failures are listed.
+10. A circle of redirects that sets a cookie is always reported, and is never more than unsure.
 
 ## Other rules
 - Letter case in a path, a closing slash, index.html, the order of a query, and http or https all make
@@ -61,6 +63,7 @@
 - A redirect is unsure if it has no usable address, has two, leads to another spelling of the same one,
   or has a body that breaks off.
 - A chain of more than 20 redirects is listed with the loops, since browsers give up there too.
+  A cookie doesn't excuse that, and Retry-After doesn't excuse a loop.
 - A page continues a series if its click path has a page whose address differs only in its query or in
   parts with digits, or if it's over 1,000 clicks from home. So does one that was reached by a step into a
   deeper folder and offers the same step again, as `/a/b/` does by a link to `/a/b/b/`, if a page on its

@@ -33,6 +33,9 @@ that was found to each:
   so a space, a comma or another odd sign in a name has to be escaped, as in `/My%20Files`.
 - **Dead or unsure.** Only 404 and 410 are dead. `--timeout`, `--tries` and `--jobs` set how patient and
   how gentle it is, and `--help` has their defaults.
+- **Cookies.** None is ever sent. So a circle of redirects is only unsure if one of its own redirects has a
+  `Set-Cookie` header, since a browser may get through with the cookie. One that's set on the way into the
+  circle doesn't count. On a site that always sets one, real loops are only unsure.
 - **Traps.** When alike pages lead to one another, as a calendar's months do, it follows 100 of them.
   Later ones are checked, but their links are skipped, which keeps the site from passing. If they're real
   pages, such as a wiki or a long archive, raise `--max-series`. `--max-addresses` (100,000) ends any other
@@ -45,8 +48,7 @@ that was found to each:
   hosts and exclusions don't change the exit code. Ctrl-C prints the report so far.
 
 It checks links, pictures, scripts, styles and frames. It runs no scripts, keeps no cookies and doesn't
-read robots.txt. So an anchor that a script adds is called missing, and a redirect that waits for a cookie
-is called a loop. NOTES.md has the finer rules.
+read robots.txt. So an anchor that a script adds is called missing. NOTES.md has the finer rules.
 
 ## What's proved, and what's tested
 The numbers are those of the rules in NOTES.md. The proofs take the HTTP client's word for what a server

@@ -8,7 +8,7 @@ import ./scope { Barrier }
 pub type Answer =
   | page(Page)
   | file
-  | moved(Link)
+  | moved(Link, sets_cookie: Bool)
   | gone(status: u16)
   | unsure(Doubt)
   | barred(Barrier)
@@ -42,7 +42,12 @@ pub fn of_failed_call(asked: Address, call: web.SendResult) -> Answer {
   }
 
   // Only a redirect can be part of a loop.
-  claim if result is :moved(_) { sent_status(call) is some(301..=303 | 307 | 308) }
+  claim if result is :moved(_, _) { sent_status(call) is some(301..=303 | 307 | 308) }
+
+  // A redirect sets a cookie just if it has that header, whatever is in it.
+  claim if result is :moved(_, sets_cookie) {
+    call is :response(response) and sets_cookie == response.headers.has("set-cookie")
+  }
 
   // A failure never passes for a working address.
   claim result is not :page(_) and result is not :file
@@ -89,5 +94,7 @@ fn of_redirect(asked: Address, response: web.Response) -> Answer {
   // one for a browser, which sends the spelling that it's given.
   spelling = location.cut('#').0
   is_respelled = spelling.ends_with("?") or address.normalize_escapes(spelling) != spelling
-  if link.address == asked and is_respelled { :unsure(:bad_redirect) } else { :moved(link) }
+  if link.address == asked and is_respelled { return :unsure(:bad_redirect) }
+
+  :moved(link, response.headers.has("set-cookie"))
 }

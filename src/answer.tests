@@ -25,15 +25,15 @@ test "a call that got no whole answer is unsure" {
 
 test "a redirect is resolved against the address that was asked for" {
   expect redirected(each(301, 302, 303, 307, 308), "c#d")
-    == :moved(Link { address: at("/a/c"), fragment: "d" })
-  expect redirected(302, "/a/~b") == :moved(Link { address: at("/a/~b") })
-  expect redirected(302, "/a/~b#c") == :moved(Link { address: at("/a/~b"), fragment: "c" })
+    == :moved(Link { address: at("/a/c"), fragment: "d" }, false)
+  expect redirected(302, "/a/~b") == :moved(Link { address: at("/a/~b") }, false)
+  expect redirected(302, "/a/~b#c") == :moved(Link { address: at("/a/~b"), fragment: "c" }, false)
 }
 
 test "a redirect that isn't UTF-8 leads to the bytes that it names" {
   headers = web.Headers { head: concat(["location: /caf", [0xE9], "?a=b\r\n"]) }
   expect judged(:response(web.Response { status: 301, headers }))
-    == :moved(Link { address: at("/caf%E9?a=b") })
+    == :moved(Link { address: at("/caf%E9?a=b") }, false)
 }
 
 expect judged(web.reply(301)) == :unsure(:bad_redirect)
@@ -47,4 +47,15 @@ test "a redirect that names no address, or two, is unsure" {
     == :unsure(:bad_redirect)
 }
 
-expect judged(web.reply(302, "", [("location", "/a"), ("Location", "/a")])) is :moved(_)
+expect judged(web.reply(302, "", [("location", "/a"), ("Location", "/a")])) is :moved(_, _)
+
+test "any Set-Cookie header counts, and no other" {
+  (line, sets_cookie) = each(
+    (concat(["SET-COOKIE: a=", [0xE9]]), true),
+    (copy "set-cookie:".bytes, true),
+    (copy "x-set-cookie: a=1".bytes, false),
+  )
+  headers = web.Headers { head: concat(["location: /c\r\n", line, "\r\n"]) }
+  expect judged(:response(web.Response { status: 302, headers }))
+    == :moved(Link { address: at("/c") }, sets_cookie)
+}

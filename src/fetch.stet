@@ -52,7 +52,7 @@ pub fn Fetcher.fetch(self, target: Address) -> Answer {
     :gone(status) => any Fetcher.download(_, asked) failed call {
       asked == target and answer.sent_status(call) == status
     }
-    :moved(_) => any Fetcher.download(_, asked) failed call {
+    :moved(_, _) => any Fetcher.download(_, asked) failed call {
       asked == target and answer.sent_status(call) is some(301..=303 | 307 | 308)
     }
     :unsure(_) | :barred(_) => true

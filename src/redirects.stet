@@ -19,7 +19,7 @@ pub spec fn position(answers: Answers, start: Address, redirects: Int) -> Addres
   if redirects <= 0 { return start }
 
   before = position(answers, start, redirects - 1)
-  if answers.get(before) is some(:moved(next)) { next.address } else { before }
+  if answers.get(before) is some(:moved(next, _)) { next.address } else { before }
 }
 
 // Where a browser stops, or gives up.
@@ -37,7 +37,7 @@ pub spec fn fragment_after(answers: Answers, start: Link, redirects: Int) -> Tex
   if redirects <= 0 { return start.fragment }
 
   before = position(answers, start.address, redirects - 1)
-  if answers.get(before) is some(:moved(next)) and next.fragment is not none {
+  if answers.get(before) is some(:moved(next, _)) and next.fragment is not none {
     return next.fragment
   }
 
@@ -59,8 +59,8 @@ pub fn follow(answers: Answers, start: Link) -> Ending {
     :arrives(link) =>
       link.address == end and link.fragment == fragment_after(answers, start, max_redirects)
     :unasked(next) => next == end
-    :loops(cycle) => cycle.has(end) and answers.get(end) is some(:moved(_))
-    :too_long => answers.get(end) is some(:moved(_))
+    :loops(cycle) => cycle.has(end) and answers.get(end) is some(:moved(_, _))
+    :too_long => answers.get(end) is some(:moved(_, _))
   }
 
   // Each address in a loop redirects to the next, and the last to the first.
@@ -70,14 +70,23 @@ pub fn follow(answers: Answers, start: Link) -> Ending {
     }
   }
 
+  // A chain is only too long if it doesn't come back on itself before a browser gives up.
+  claim if result is :too_long {
+    every later in 0..=max_redirects + 1 {
+      every sooner in 0..later {
+        position(answers, start.address, sooner) != position(answers, start.address, later)
+      }
+    }
+  }
+
   claim if result is :arrives(link) {
-    answers.get(link.address) is some(last) and last is not :moved(_)
+    answers.get(link.address) is some(last) and last is not :moved(_, _)
   }
 
   claim if result is :unasked(next) { not answers.has(next) }
 
   // A link that isn't redirected ends where it points.
-  claim if answers.get(start.address) is some(first) and first is not :moved(_) {
+  claim if answers.get(start.address) is some(first) and first is not :moved(_, _) {
     result == :arrives(start)
   }
 
@@ -85,6 +94,8 @@ pub fn follow(answers: Answers, start: Link) -> Ending {
   loop {
     decreases max_redirects - passed.size
     invariant link.address == position(answers, start.address, passed.size)
+    invariant every at in 0..passed.size { passed[at] == position(answers, start.address, at) }
+    invariant passed.all_distinct(step => step) and not passed.has(link.address)
     invariant every at in 0..passed.size {
       moves_to(
         answers,
@@ -96,7 +107,7 @@ pub fn follow(answers: Answers, start: Link) -> Ending {
     proof stays_at_end(answers, start, passed.size, max_redirects)
 
     found = answers.get(link.address) else return :unasked(link.address)
-    :moved(next) = found else return :arrives(link)
+    :moved(next, _) = found else return :arrives(link)
 
     passed.push(link.address)
     if passed.find(next.address) is some(first) {
@@ -113,5 +124,5 @@ pub fn follow(answers: Answers, start: Link) -> Ending {
 }
 
 spec fn moves_to(answers: Answers, from: Address, to: Address) -> Bool {
-  answers.get(from) is some(:moved(next)) and next.address == to
+  answers.get(from) is some(:moved(next, _)) and next.address == to
 }

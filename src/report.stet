@@ -21,7 +21,7 @@ table section_of(failure: Failure) -> Section {
   :dead(_, _)                                 => :dead
   :missing_anchor(_, _)                       => :missing_anchors
   :redirect_loop(_) or :too_many_redirects(_) => :redirect_loops
-  :unsure(_, _) or :maybe_cut_short(_) or :malformed(_) => :unsure
+  :unsure(_, _) or :cookie_circle(_) or :maybe_cut_short(_) or :malformed(_) => :unsure
 }
 
 pub table Outcome | exit_code: u8 {
@@ -123,7 +123,7 @@ fn destination(failure: Failure) -> Address? {
       | :too_many_redirects(target)
       | :unsure(target, _)
       | :maybe_cut_short(target) => target
-    :redirect_loop(cycle) => cycle[0]
+    :redirect_loop(cycle) | :cookie_circle(cycle) => cycle[0]
     :malformed(_) => none
   }
 }
@@ -143,6 +143,7 @@ fn explanation(failure: Failure) -> Text {
     :missing_anchor(_, _) => "The page loads, but has no such anchor."
     :redirect_loop(cycle) => "It redirects in a circle: {trail(cycle + [cycle[0]])}"
     :too_many_redirects(_) => "It redirects more than {redirects.max_redirects} times."
+    :cookie_circle(cycle) => "It redirects in a circle that sets a cookie, so a browser may get through with the cookie: {trail(cycle + [cycle[0]])}"
     :unsure(_, doubt) => doubt_text(doubt)
     :maybe_cut_short(_) =>
       "The page has no stated size and doesn't end with </html>, so it may have been cut short."

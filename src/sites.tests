@@ -11,7 +11,7 @@ pub fn link(written: Str) -> Link {
 }
 
 pub fn at(written: Str) -> Address { link(written).address }
-pub fn moved(to: Str) -> Answer { :moved(link(to)) }
+pub fn moved(to: Str, sets_cookie: Bool = false) -> Answer { :moved(link(to), sets_cookie) }
 pub fn html(source: Str, location: Str = "/") -> Answer { :page(page.read(at(location), source)) }
 
 // A page with a link for each of the words.

@@ -11,6 +11,7 @@ pub type Failure =
   | missing_anchor(Address, name: Text)
   | redirect_loop(List<Address>)
   | too_many_redirects(Address)
+  | cookie_circle(List<Address>)
   | unsure(Address, Doubt)
   | maybe_cut_short(Address)
   | malformed(written: Text)
@@ -41,9 +42,20 @@ pub fn of_link(answers: Answers, link: Link) -> Verdict {
     some(:barred(barrier)) => result == :barred(landing, barrier)
     some(:gone(status)) => result == :failed(:dead(landing, status))
     some(:unsure(doubt)) => result == :failed(:unsure(landing, doubt))
-    some(:moved(_)) => result is :failed(:redirect_loop(_) | :too_many_redirects(_))
+    some(:moved(_, _)) =>
+      result is :failed(:redirect_loop(_) | :cookie_circle(_) | :too_many_redirects(_))
     some(:file) => result == :works
     some(:page(found)) => found.is_whole or result == :failed(:maybe_cut_short(landing))
+  }
+
+  // A circle is always a failure, and is only called a loop if none of its own redirects sets a
+  // cookie.
+  claim if redirects.follow(answers, link) is :loops(cycle) {
+    if any step in cycle { answers.get(step) is some(:moved(_, true)) } {
+      result is :failed(:cookie_circle(_))
+    } else {
+      result is :failed(:redirect_loop(_))
+    }
   }
 
   // On a whole page, an anchor that isn't there is always reported, and one that is never is.
@@ -58,7 +70,7 @@ pub fn of_link(answers: Answers, link: Link) -> Verdict {
 
   match redirects.follow(answers, link) {
     :arrives(end) => of_answer(end, answers.get(end.address) else panic("it arrived at an answer"))
-    :loops(cycle) => :failed(:redirect_loop(from_least(cycle)))
+    :loops(cycle) => :failed(of_circle(answers, cycle))
     :too_long => :failed(:too_many_redirects(link.address))
     :unasked(next) => :unasked(next)
   }
@@ -74,8 +86,14 @@ fn of_answer(end: Link, last: Answer) -> Verdict {
     :gone(status) => :failed(:dead(end.address, status))
     :unsure(doubt) => :failed(:unsure(end.address, doubt))
     :barred(barrier) => :barred(end.address, barrier)
-    :moved(_) => panic("a link doesn't end at a redirect")
+    :moved(_, _) => panic("a link doesn't end at a redirect")
   }
+}
+
+// No cookie is ever sent, so there's no telling whether one would end the circle.
+fn of_circle(answers: Answers, cycle: [Address]) -> Failure {
+  sets_cookie = cycle.any(step => answers.get(step) is some(:moved(_, true)))
+  if sets_cookie { :cookie_circle(from_least(cycle)) } else { :redirect_loop(from_least(cycle)) }
 }
 
 // #/inbox and #!inbox are read by a page's script, and name no anchor.

@@ -43,3 +43,21 @@ test "a redirect that ends in # drops the link's fragment" {
   answers = site([("/old", moved("/new#")), ("/new", html("<p>"))])
   expect of_link(answers, link("/old#part")) == :works
 }
+
+test "a circle that sets a cookie is one failure, wherever a link enters it" {
+  answers =
+    site([("/in", moved("/b")), ("/a", moved("/b")), ("/b", moved("/a", sets_cookie: true))])
+  expect of_link(answers, link(each("/in", "/a", "/b#x")))
+    == :failed(:cookie_circle([at("/a"), at("/b")]))
+}
+
+test "cookies don't excuse a chain that hasn't come round when a browser gives up" {
+  size = each(21, 22)
+  answers = Map.of_pairs(List.filled_by(size, n => (at("/{n}"), moved("/{(n + 1) % size}", true))))
+  found = of_link(answers, link("/0"))
+  expect if size == 21 {
+    found is :failed(:cookie_circle(_))
+  } else {
+    found == :failed(:too_many_redirects(at("/0")))
+  }
+}
