@@ -1,7 +1,7 @@
 // These tests run the real main against fake hosts, on a simulated network and clock.
 import server/scenarios {
-  Behavior, CommandResult, FakeResponse, PeerRequest, Peers, peer_address, run_command, set_peer,
-  set_peer_behavior, start_command, wait,
+  Behavior, CommandResult, FakeResponse, PeerRequest, PeerResponse, Peers, peer_address,
+  run_command, set_peer, set_peer_behavior, start_command, wait,
 }
 import ./model { Site }
 
@@ -297,6 +297,29 @@ test "a page that trickles in past the timeout is unsure" {
     set_peer_behavior("docs", Behavior { send_duration: 1m })
     run = check_site("--home /about")
     expect run.exit_code == 3 and run.stdout.starts_with("UNSURE (1)\n\nhttp://docs/guide\n")
+  })
+}
+
+test "however a host is slow, the reason has --timeout and the time that it allowed" {
+  with_hosts(() => {
+    timeout = each("2s", "2.5s", "15s", "1m")
+    response: PeerResponse = each(:ok, :status(302))
+    set_peer_behavior(
+      "docs",
+      each(
+        Behavior { response: :stall },
+        Behavior { response, delay: 1h },
+        Behavior {
+          response,
+          body: "<p>",
+          headers: [("content-type", "text/html")],
+          send_duration: 1h,
+        },
+      ),
+    )
+    reason = check_site("--home /about --timeout {timeout}").stdout.lines()[3]
+    expect reason.starts_with("  It ran out of time ")
+      and reason.ends_with(": --timeout allows {timeout}.")
   })
 }
 

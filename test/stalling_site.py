@@ -1,5 +1,5 @@
 #!/usr/bin/env python3
-# Runs the built program over real sockets, on a server that keeps it waiting.
+# Runs the built program over real sockets, on servers that keep it waiting at each stage of a request.
 import os
 import socket
 import subprocess
@@ -16,6 +16,9 @@ STALLS = {
     "/silent": [5, head(200, 0)],
     "/redirect": [head(301, 3), 5, b"<p>"],
     "/page": [head(200, 3), 5, b"<p>"],
+    "/half-headers": [head(200, 0)[:30], 5, head(200, 0)[30:]],
+    "/trickling-redirect": [head(301, 10)] + [0.5, b" "] * 10,
+    "/trickling-page": [head(200, 10)] + [0.5, b" "] * 10,
 }
 HOME = "".join(f'<a href="{path}">' for path in STALLS).encode()
 
@@ -56,3 +59,9 @@ threading.Thread(target=serve, args=[socket.create_server(("127.0.0.1", port))],
 
 found = reasons(port, "--http", "--timeout", "2s")
 assert found.keys() == STALLS.keys() and all(is_timeout(reason, "2s") for reason in found.values()), found
+
+# This port accepts nothing. The first connection waits in its queue for a handshake, and leaves no
+# room for the second.
+with socket.create_server(("127.0.0.1", port + 1), backlog=0):
+    assert is_timeout(reasons(port + 1, "--timeout", "2s")["/"], "2s")
+    assert is_timeout(reasons(port + 1, "--http", "--timeout", "1500ms")["/"], "1.5s")
