@@ -21,6 +21,8 @@
   give the same page for those.
 - **Should a host that's down or busy be given up on?** Each address gets its own tries and its own
   Retry-After, so 1,000 links to a host that never answers take nearly two hours.
+- **Should an error whose body stalls be explained as a timeout?** It isn't. A 4xx or 5xx has settled the
+  answer by then, and more time wouldn't change it, so the report gives just the status.
 
 ## Rules that must always hold
 1. No request goes to a host that I didn't permit, or to a host or path that I excluded, however the

@@ -32,7 +32,8 @@ that was found to each:
   `/admin` covers `/admin/users` and `/ADMIN`, but not `/administrator`. There are no wildcards or lists,
   so a space, a comma or another odd sign in a name has to be escaped, as in `/My%20Files`.
 - **Dead or unsure.** Only 404 and 410 are dead. `--timeout`, `--tries` and `--jobs` set how patient and
-  how gentle it is, and `--help` has their defaults.
+  how gentle it is, and `--help` has their defaults. A request that runs out of time is listed with the
+  stage that it had reached, and the time that `--timeout` allowed.
 - **Cookies.** None is ever sent. So a circle of redirects is only unsure if one of its own redirects has a
   `Set-Cookie` header, since a browser may get through with the cookie. One that's set on the way into the
   circle doesn't count. On a site that always sets one, real loops are only unsure.

@@ -17,6 +17,7 @@ pub type Answer =
 pub type Doubt =
   | busy(status: u16)
   | unclear(status: u16)
+  | out_of_time(Stage, allowed: Duration)
   | no_answer(reason: Text)
   | cannot_ask(reason: Text)
   | bad_redirect
@@ -24,15 +25,18 @@ pub type Doubt =
   | partial_page
   | unknown_encoding
 
+// How far a request had come. Reading is of the body, once the status is known.
+pub type Stage = connecting | waiting | reading(status: u16)
+
 // Whether asking again might go better.
 pub table may_pass(doubt: Doubt) -> Bool {
-  :busy(_) or :no_answer(_)                             => true
+  :busy(_) or :out_of_time(_, _) or :no_answer(_)       => true
   :unclear(_) or :cannot_ask(_) or :bad_redirect        => false
   :page_too_large or :partial_page or :unknown_encoding => false
 }
 
-// Judges a call that didn't end in a whole success.
-pub fn of_failed_call(asked: Address, call: web.SendResult) -> Answer {
+// Judges a call that didn't end in a whole success. `allowed` is the time that it had.
+pub fn of_failed_call(asked: Address, call: web.SendResult, allowed: Duration) -> Answer {
   // An address is dead just when its server says 404 or 410.
   claim (result is :gone(_)) == (sent_status(call) is some(404 | 410))
 
@@ -56,6 +60,10 @@ pub fn of_failed_call(asked: Address, call: web.SendResult) -> Answer {
     :response(response) if is_redirect(response.status) => of_redirect(asked, response)
     :response(response) => of_status(response.status)
     :truncated(status, _) | :too_large(status, _) if status >= 400 => of_status(status)
+    :not_sent(:timed_out) => :unsure(:out_of_time(:connecting, allowed))
+    :timed_out => :unsure(:out_of_time(:waiting, allowed))
+    :truncated(status, :timed_out | :stalled | :out_of_time) =>
+      :unsure(:out_of_time(:reading(status), allowed))
     :invalid(reason) => :unsure(:cannot_ask(reason))
     :not_sent(cause) if cause.is_lasting() => :unsure(:cannot_ask(call.describe()))
     else => :unsure(:no_answer(call.describe()))

@@ -2,7 +2,7 @@ fn at(path: Str) -> Address {
   address.parse("http://a.test" + path) else panic("it's an address")
 }
 
-fn judged(call: web.SendResult) -> Answer { of_failed_call(at("/a/~b"), call) }
+fn judged(call: web.SendResult) -> Answer { of_failed_call(at("/a/~b"), call, 2s) }
 fn redirected(status: u16, to: Str) -> Answer { judged(web.reply(status, "", [("Location", to)])) }
 
 expect judged(web.reply(each(404, 410))) is :gone(_)
@@ -14,7 +14,6 @@ expect judged(:not_sent(:tls_mismatch)) is :unsure(:cannot_ask(_))
 
 test "a call that got no whole answer is unsure" {
   call: web.SendResult = each(
-    :timed_out,
     :lost(:no_response),
     :truncated(200, :ended_early),
     :not_sent(:refused(:not_listening)),
@@ -22,6 +21,19 @@ test "a call that got no whole answer is unsure" {
   )
   expect judged(call) is :unsure(:no_answer(_))
 }
+
+test "a call that ran out of time says at what stage, and is worth another try" {
+  (call, stage) = each(
+    (web.SendResult.not_sent(:timed_out), Stage.connecting),
+    (:timed_out, :waiting),
+    (:truncated(301, :timed_out), :reading(301)),
+    (:truncated(200, :stalled), :reading(200)),
+    (:truncated(200, :out_of_time), :reading(200)),
+  )
+  expect judged(call) is :unsure(doubt) and doubt == :out_of_time(stage, 2s) and may_pass(doubt)
+}
+
+expect judged(:truncated(404, :timed_out)) == :gone(404)
 
 test "a redirect is resolved against the address that was asked for" {
   expect redirected(each(301, 302, 303, 307, 308), "c#d")

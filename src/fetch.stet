@@ -39,7 +39,7 @@ pub fn Fetcher.fetch(self, target: Address) -> Answer {
 
   // An address is only dead if a call for it was refused for good.
   claim if result is :gone(_) {
-    any answer.of_failed_call(asked, call) returned _ {
+    any answer.of_failed_call(asked, call, _) returned _ {
       asked == target and answer.sent_status(call) is some(404 | 410)
     }
   }
@@ -79,7 +79,7 @@ pub fn Fetcher.fetch(self, target: Address) -> Answer {
 fn Fetcher.try_once(self, target: Address) -> Attempt {
   found = @download(target) catch call {
     retry_after = if call is :response(response) { response.retry_after(Clock.now()) } else { none }
-    return Attempt { answer: answer.of_failed_call(target, call), retry_after }
+    return Attempt { answer: answer.of_failed_call(target, call, @timeout), retry_after }
   }
 
   Attempt { answer: found }

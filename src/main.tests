@@ -302,7 +302,7 @@ test "a page that trickles in past the timeout is unsure" {
 
 test "however a host is slow, the reason has --timeout and the time that it allowed" {
   with_hosts(() => {
-    timeout = each("2s", "2.5s", "15s", "1m")
+    timeout = each("2s", "2.5s", "15s", "60s")
     response: PeerResponse = each(:ok, :status(302))
     set_peer_behavior(
       "docs",

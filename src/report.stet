@@ -1,7 +1,7 @@
 // Words the findings for a person.
 import printf
 import ./address { Address }
-import ./answer { Doubt }
+import ./answer { Doubt, Stage }
 import ./crawl { Crawl }
 import ./findings { Findings, Referrers }
 import ./redirects
@@ -155,12 +155,22 @@ fn doubt_text(doubt: Doubt) -> Text {
   match doubt {
     :busy(status) => "The server answered {status}, so it may only be busy."
     :unclear(status) => "The server answered {status}, which doesn't say that the address is gone."
+    :out_of_time(stage, allowed) =>
+      "It ran out of time {stage_text(stage)}: --timeout allows {allowed}."
     :no_answer(reason) => "There was no whole answer: {reason}."
     :cannot_ask(reason) => "It couldn't be asked for: {reason}."
     :bad_redirect => "It redirects to no address that can be followed."
     :page_too_large => "The page is too large to read."
     :partial_page => "The server sent only a part of the page."
     :unknown_encoding => "The page is compressed in a way that wasn't asked for, and can't be read."
+  }
+}
+
+fn stage_text(stage: Stage) -> Text {
+  match stage {
+    :connecting => "while connecting"
+    :waiting => "while waiting for an answer"
+    :reading(status) => "while reading the body of a {status} answer"
   }
 }
 

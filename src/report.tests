@@ -76,7 +76,8 @@ test "each kind of failure has its section" {
 test "each other failure has its section and its reason" {
   (served, section, reason) = each(
     (Answer.unsure(:unclear(403)), "UNSURE", "answered 403, which doesn't say"),
-    (:unsure(:no_answer("it timed out")), "UNSURE", "no whole answer: it timed out."),
+    (:unsure(:no_answer("it was reset")), "UNSURE", "no whole answer: it was reset."),
+    (:unsure(:out_of_time(:reading(301), 2s)), "UNSURE", "of a 301 answer: --timeout allows 2s."),
     (:unsure(:cannot_ask("it's too long")), "UNSURE", "couldn't be asked for: it's too long."),
     (:unsure(:bad_redirect), "UNSURE", "no address that can be followed"),
     (:unsure(:page_too_large), "UNSURE", "too large"),
