@@ -65,3 +65,9 @@ assert found.keys() == STALLS.keys() and all(is_timeout(reason, "2s") for reason
 with socket.create_server(("127.0.0.1", port + 1), backlog=0):
     assert is_timeout(reasons(port + 1, "--timeout", "2s")["/"], "2s")
     assert is_timeout(reasons(port + 1, "--http", "--timeout", "1500ms")["/"], "1.5s")
+
+# A handshake gets the time that the report says, though that's more than the client's own 10 s.
+with socket.create_server(("127.0.0.1", port + 2)):
+    start = time.monotonic()
+    assert is_timeout(reasons(port + 2, "--timeout", "12s")["/"], "12s")
+    assert time.monotonic() - start > 11.5
