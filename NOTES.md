@@ -59,6 +59,8 @@
 - A timeout, a failed connection, a page that breaks off, 202, 408, 425, 429 and 5xx are tried again after
   2 s, then 4 s, and so on up to a minute, or after Retry-After if that's longer. If the server asks for
   more than a minute, the link is unsure at once.
+- An https handshake gets at most 25 s of `--timeout`. After ten in a row have timed out, new connections to
+  that host are spaced out, and a request that waits half of `--timeout` for its turn has run out of time.
 - Only what's served as HTML or XHTML is read, or what has no usable content type and begins with `<`. Of
   several content types, the last counts. A page is unsure if it's over 64 MiB, compressed by anything but
   gzip, or sent in part (206).

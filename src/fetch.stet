@@ -23,6 +23,9 @@ pub data Fetcher {
 
 type Attempt { answer: Answer, retry_after: Duration? = none }
 
+// The client gives an https handshake no longer than this, whatever it's asked.
+pub const longest_handshake = 25s
+
 const first_pause = 2s
 const longest_pause = 1m
 const headers: [(Str, Str)] = [("user-agent", "linkcheck"), ("accept", "text/html,*/*;q=0.8")]
@@ -149,10 +152,14 @@ fn Fetcher.download(self, target: Address) -> Answer fails web.SendResult {
 
 // The client mustn't follow a redirect by itself, since it doesn't know what's excluded.
 fn Fetcher.send(self, target: Address, request: web.Request) -> web.SendResult {
-  web.send_listed(@origins, web.full_url(target.text()), web.Request {
-    ..request,
-    max_redirects: 0,
-  }) catch refusal {
+  // Otherwise the client would give up on an https handshake after 10 s, whatever the timeout.
+  network = web.Network { connect_timeout: @timeout }
+  web.send_listed(
+    @origins,
+    web.full_url(target.text()),
+    web.Request { ..request, max_redirects: 0 },
+    network: network,
+  ) catch refusal {
     :invalid("{refusal}")
   }
 }

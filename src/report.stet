@@ -3,6 +3,7 @@ import printf
 import ./address { Address }
 import ./answer { Doubt, Stage }
 import ./crawl { Crawl }
+import ./fetch
 import ./findings { Findings, Referrers }
 import ./redirects
 import ./scope { Place }
@@ -155,6 +156,7 @@ fn doubt_text(doubt: Doubt) -> Text {
   match doubt {
     :busy(status) => "The server answered {status}, so it may only be busy."
     :unclear(status) => "The server answered {status}, which doesn't say that the address is gone."
+    :out_of_time(:connecting, allowed) if allowed > fetch.longest_handshake => "It ran out of time while connecting: --timeout allows {allowed}, of which an https handshake may take {fetch.longest_handshake}."
     :out_of_time(stage, allowed) =>
       "It ran out of time {stage_text(stage)}: --timeout allows {allowed}."
     :no_answer(reason) => "There was no whole answer: {reason}."

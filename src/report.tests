@@ -78,6 +78,12 @@ test "each other failure has its section and its reason" {
     (Answer.unsure(:unclear(403)), "UNSURE", "answered 403, which doesn't say"),
     (:unsure(:no_answer("it was reset")), "UNSURE", "no whole answer: it was reset."),
     (:unsure(:out_of_time(:reading(301), 2s)), "UNSURE", "of a 301 answer: --timeout allows 2s."),
+    (:unsure(:out_of_time(:connecting, 25s)), "UNSURE", "connecting: --timeout allows 25s."),
+    (
+      :unsure(:out_of_time(:connecting, 1m)),
+      "UNSURE",
+      "60s, of which an https handshake may take 25s.",
+    ),
     (:unsure(:cannot_ask("it's too long")), "UNSURE", "couldn't be asked for: it's too long."),
     (:unsure(:bad_redirect), "UNSURE", "no address that can be followed"),
     (:unsure(:page_too_large), "UNSURE", "too large"),
