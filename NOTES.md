@@ -1,26 +1,9 @@
 # Notes
 
 ## Open questions
-- **Is `--max-addresses` enough for other traps?** Filters that pile up in the path, as in
-  `/shop/red/large/cheap`, aren't all recognized, and have to be excluded or they use it up. Once it's used
-  up, every address that's left counts as not checked and the site doesn't pass, even if those are all
-  excluded or on other hosts. Sorting those out first would only pass a site that fits the limit exactly.
-- **What is a "definite refusal"?** Only 404 and 410 are taken as one. A 401 or 403 may be a wall
-  that visitors get past, and a refused connection or an unknown host name may be a restart or a
-  missing VPN. Those, and every other status that isn't a success or a redirect, are listed as unsure.
-- **Should links to other hosts be checked?** The spec permits two hosts, so no other is ever asked.
-  Links to them are counted in the report, and are neither passed nor failed.
 - **What of a circle with a cookie that takes more than 21 redirects to come round?** The crawl stops
   following a link there, as a browser does, so it sees no circle. The link is listed with the loops, as
   one with more than 20 redirects. Rule 10 is about the circles that come round sooner.
-- **Which spelling should be asked for?** The usual one: `~` for `%7E`, no empty `?`, and UTF-8 in a query
-  even if the page is in another charset, where a browser would use that. A server that insists on another
-  gets a sound link called dead, or a loop if it redirects by way of a second address. The alternative is
-  to ask again as the link was written, which gives up asking once.
-- **Should excluding `/admin` cover `/admin.php`, `/admin.` or `/admin%20`?** It doesn't, though some servers
-  give the same page for those.
-- **Should a host that's down or busy be given up on?** Each address gets its own tries and its own
-  Retry-After, so 1,000 links to a host that never answers take nearly two hours.
 - **Should an error whose body stalls be explained as a timeout?** It isn't. A 4xx or 5xx has settled the
   answer by then, and more time wouldn't change it, so the report gives just the status.
 
@@ -41,6 +24,15 @@
 10. A circle of redirects that sets a cookie is always reported, and is never more than unsure.
 
 ## Other rules
+- Only 404 and 410 are a definite refusal. A 401 or 403, a refused connection, an unknown host name and
+  every other status that isn't a success or a redirect are unsure.
+- Other hosts are never asked. Links to them are counted in the report, and are neither passed nor failed.
+- A trap that isn't recognized, such as filters that pile up in the path, ends at `--max-addresses`. Every
+  address that's left then counts as not checked, even if it's excluded or on another host.
+- Only the usual spelling is asked for: `~` for `%7E`, no empty `?`, and UTF-8 in a query even if the page
+  is in another charset.
+- Excluding `/admin` doesn't cover `/admin.php`, `/admin.` or `/admin%20`.
+- Each address gets its own tries and its own Retry-After, even on a host that's down or busy.
 - Letter case in a path, a closing slash, index.html, the order of a query, and http or https all make
   different addresses, since a server may tell them apart. An empty query doesn't.
 - A permitted host has to be given in ASCII (`xn--…`). A link that spells a host with other letters counts
