@@ -34,7 +34,7 @@ that was found to each:
 - **Dead or unsure.** Only 404 and 410 are dead. `--timeout`, `--tries` and `--jobs` set how patient and
   how gentle it is, and `--help` has their defaults. A request that runs out of time is listed with the
   stage that it had reached, and the time that `--timeout` allowed.
-- **Cookies.** None is ever sent. So a circle of redirects is only unsure if one of its own redirects has a
+- **Cookies.** None is ever sent. So a circle of redirects is listed as unsure if one of its own redirects has a
   `Set-Cookie` header, since a browser may get through with the cookie. One that's set on the way into the
   circle doesn't count. On a site that always sets one, real loops are only unsure.
 - **Traps.** When alike pages lead to one another, as a calendar's months do, it follows 100 of them.
@@ -71,14 +71,13 @@ sent.
 4. **Nothing left out.** It's proved that:
    - each link is judged by the answer that up to 20 redirects come to, and a loop that's named is real
    - unless the crawl records that it stopped, each link on a visited page is followed to its end
-   - each page that's a click from a visited one is visited, or counted as held back in a series
+   - each page that's a click from a visited one is visited, or else recorded as skipped in a series
    - each failing link is among the findings with its page, no page is listed for a failure that it
      doesn't have, and the report makes an entry for each finding
-   - a site passes just when there's no failure, doubt or link left waiting, and doubt alone never makes
-     it broken.
+   - a site passes just when there's no failure, doubt, link left waiting or page skipped outside the
+     endless places, and doubt alone never makes it broken.
 
-   Telling pages from files, finding the links, telling a loop from a chain that's too long, the report's
-   text and the exit code are only tested.
+   Telling pages from files, finding the links, the report's text and the exit code are only tested.
 5. **One destination.** It's proved that the crawl never asks for an address twice, that a fetch makes at
    most `--tries` tries, and that two texts have their escapes spelled alike just if they mean the same.
    The first rests on `Crawl.ask_batch`, which is proved to be the only place that asks. That it asks once
@@ -89,13 +88,21 @@ sent.
 7. **Ending.** It's proved that the crawl ends on any site if each batch of requests does, and that it
    gets answers from no more than `--max-addresses` addresses. That a request ends within `--timeout` is
    only tested, and so is which pages count as a series.
+8. **Skipped pages.** It's proved that a site doesn't pass if a skipped page is outside the endless places,
+   and that a place only holds what's on its host, and at or below its path. As in 1, reading a place and
+   splitting a path are only tested.
+9. **Endless places.** That they change no request and no failure is only tested.
+10. **Cookies.** It's proved that a circle that comes round within 21 redirects is never taken for a chain
+    that's too long, and is judged unsure just if one of its own redirects was recorded as setting a cookie.
+    That a redirect's `Set-Cookie` header is found and recorded, and that no cookie is sent, are only tested.
 
 The tests run the whole command:
-- against a plain model, on random sites with two hosts and eight ways to spell a link, which reach
-  `--max-series` and `--max-addresses`
+- against a plain model, on random sites with two hosts and eight ways to spell a link, which set
+  cookies, have endless places, and reach `--max-series` and `--max-addresses`
 - against fake hosts that are slow or fail at random, which also show that `--jobs` is obeyed
-- over real sockets, on an awkward site, by https with good and bad certificates, and on a site of 99,000
-  pages, which takes 20 to 40 s and 260 MB. The https script is skipped if there's no `openssl`.
+- over real sockets, on an awkward site, on one that stalls at each stage of a request, by https with good
+  and bad certificates, and on a site of 99,000 pages, which takes 20 to 40 s and 260 MB. The https script
+  is skipped if there's no `openssl`.
 
 At run time, the HTTP client and the limits in package.stet also refuse any host but the two, and the
 crawl checks that each batch comes back with one item for each address.
