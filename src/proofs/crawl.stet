@@ -152,12 +152,6 @@ proof fn answers_keep_the_order(before: Crawl, after: Crawl, done: Int) {
   claim after.is_breadth_first(done)
 
   redirects.landing_is_kept(before.answers, after.answers)
-  prove every at in 0..before.visits.size {
-    identical(
-      references_at(after.answers, before.visits[at].address),
-      references_at(before.answers, before.visits[at].address),
-    )
-  }
 
   prove every at in 0..before.visits.size {
     every to: Address {
