@@ -1,11 +1,12 @@
 # Notes
 
 ## Open questions
-- **What of a circle with a cookie that takes more than 21 redirects to come round?** The crawl stops
-  following a link there, as a browser does, so it sees no circle. The link is listed with the loops, as
-  one with more than 20 redirects. Rule 10 is about the circles that come round sooner.
-- **Should an error whose body stalls be explained as a timeout?** It isn't. A 4xx or 5xx has settled the
-  answer by then, and more time wouldn't change it, so the report gives just the status.
+- **What if an alias is also a permitted host's name, at another port?** With `--site example.com:8443
+  --docs-alias example.com`, the place `example.com/admin` could mean either host. It's taken as the alias,
+  which means just the docs host. Write `example.com:8443/admin` for the site.
+- **What if the site itself writes out a password?** The report quotes a link that can't be read, so a
+  signed-in run hides what comes before an `@` in it. A password that a site puts anywhere else in an
+  address, such as a query, isn't recognized.
 
 ## Rules that must always hold
 1. No request goes to a host that I didn't permit, or to a host or path that I excluded, however the
@@ -22,10 +23,15 @@
 8. A site never passes if a page's links were skipped, unless I named its place as endless.
 9. `--endless` never changes which requests are made or which failures are listed.
 10. A circle of redirects that sets a cookie is always reported, and is never more than unsure.
+11. A password goes only to its own host, never crosses a network unencrypted, and is never shown in a
+    report or a message.
+12. No request goes to an alias, and an exclusion holds whichever name a link or a redirect uses.
+13. A link gets the same verdict whether it names an alias or the address that the alias stands for.
 
 ## Other rules
 - Only 404 and 410 are a definite refusal. A 401 or 403, a refused connection, an unknown host name and
   every other status that isn't a success or a redirect are unsure.
+- A 4xx or 5xx whose body stalls is explained by its status, and not as a timeout.
 - Other hosts are never asked. Links to them are counted in the report, and are neither passed nor failed.
 - A trap that isn't recognized, such as filters that pile up in the path, ends at `--max-addresses`. Every
   address that's left then counts as not checked, even if it's excluded or on another host.
@@ -35,8 +41,19 @@
 - Each address gets its own tries and its own Retry-After, even on a host that's down or busy.
 - Letter case in a path, a closing slash, index.html, the order of a query, and http or https all make
   different addresses, since a server may tell them apart. An empty query doesn't.
-- A permitted host has to be given in ASCII (`xn--…`). A link that spells a host with other letters counts
-  as one to another host.
+- A permitted host or an alias has to be given in ASCII (`xn--…`). A link that spells a host with other
+  letters counts as one to another host.
+- Two hosts match if one address could be on both, as with `example.com` and `example.com:443`. An alias is
+  refused if it matches `--site`, `--docs` or an alias of the other host. `--docs-alias` and `--docs-user`
+  are refused if there's no `--docs`, or it matches `--site`.
+- A place that names an alias is on just the host that it stands for. Any other name with no port, or with
+  80 or 443, is on each host that has that name at any port, as its own or as an alias.
+- A redirect that names an alias of its own address goes to the live site, whatever its fragment, its
+  spelling or its cookies. It isn't tried again.
+- A login needs a user name that isn't empty and has no colon, and a password of 1 to 16,384 bytes of UTF-8.
+  Neither may have a control character. By plain http, it only goes to `localhost`, 127.x.x.x and `[::1]`,
+  and `--site-user` is refused with `--http` for any other site.
+- A 401 isn't tried again. If its host has no login, the reason says so, even where one would be held back.
 - A link that can't be read as an address is unsure, and so is a relative one under a `<base>` that isn't
   http or https. Links by other schemes, such as mailto:, are ignored.
 - A user name and password in a link are dropped, and never sent.
@@ -59,7 +76,8 @@
 - A redirect is unsure if it has no usable address, has two, leads to another spelling of the same one,
   or has a body that breaks off.
 - A chain of more than 20 redirects is listed with the loops, since browsers give up there too.
-  A cookie doesn't excuse that, and Retry-After doesn't excuse a loop.
+  A cookie doesn't excuse that, even in a circle that would have come round later, and Retry-After doesn't
+  excuse a loop.
 - A page continues a series if its click path has a page whose address differs only in its query or in
   parts with digits, or if it's over 1,000 clicks from home. So does one that was reached by a step into a
   deeper folder and offers the same step again, as `/a/b/` does by a link to `/a/b/b/`, if a page on its
