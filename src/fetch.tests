@@ -1,4 +1,5 @@
-import ./scope { Host, Place }
+import ./hosts { Host }
+import ./scope { Place }
 
 const html_type: [(Str, Str)] = [("content-type", "Text/HTML; charset=utf-8")]
 

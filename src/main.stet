@@ -12,9 +12,10 @@ import ./answer { Answer }
 import ./crawl { Crawl, Limits, Positive }
 import ./fetch { Fetcher, Tries }
 import ./findings
+import ./hosts { Host }
 import ./redirects
 import ./report
-import ./scope { Host, Place, Scope }
+import ./scope { Place, Scope }
 
 // Crawls a site and its documentation host, and reports the links that don't work.
 data Options {

@@ -2,12 +2,11 @@
 // that no exclusion covers.
 import unicode
 import ./address { Address }
+import ./hosts { Host }
 
-pub data Host { name: Text, port: u16? = none }
-
-// A path and everything below it, on one host or on all. `names` are the path's parts, in the form
-// that `path_names` gives. With none, it's the whole host.
-pub data Place { host: Host?, names: List<Text> }
+// A path and everything below it, on some of the permitted hosts. `names` are the path's parts, in
+// the form that `path_names` gives. With none, it's the whole of each host.
+pub data Place { hosts: List<Host>, names: List<Text> }
 
 pub data Scope { hosts: List<Host>, exclusions: List<Place> }
 
@@ -24,16 +23,6 @@ pub fn BadPlace.message(self, option: Str) -> Text {
   }
 }
 
-pub fn Host.parse(written: Str) -> Host? {
-  (name, port) = try address.parse_host(written)
-  Host { name, port }
-}
-
-// A host without a port stands for http and https at their usual ports.
-fn Host.serves(self, target: Address) -> Bool {
-  target.host == @name and target.port == (@port else target.scheme.default_port)
-}
-
 // Reads /PATH, HOST or HOST/PATH. A scheme before the host is ignored.
 pub fn Place.parse(written: Str, permitted: [Host]) -> Place {
   lowered = written.trim().lower_ascii()
@@ -42,14 +31,12 @@ pub fn Place.parse(written: Str, permitted: [Host]) -> Place {
   names = path_names(path else "")
   if names.has("..") or not is_plain(path else "") { fail BadPlace.not_plain }
   if lowered.starts_with("/") and not lowered.starts_with("//") {
-    return Place { host: none, names }
+    return Place { hosts: copy permitted, names }
   }
 
-  host = Host.parse(authority) else fail BadPlace.unknown_host
-  if not permitted.any(other => host.overlaps(other)) { fail BadPlace.unknown_host }
-
-  // Leaving out a usual port covers both schemes, which tend to serve the same pages.
-  Place { host: if host.has_usual_port() { Host { name: host.name } } else { host }, names }
+  named = hosts.named_by(Host.parse(authority) else fail BadPlace.unknown_host, permitted)
+  if named.is_empty() { fail BadPlace.unknown_host }
+  Place { hosts: named, names }
 }
 
 const usual_signs = ascii_set("-._~%/@:+=&!'()")
@@ -60,12 +47,6 @@ fn is_plain(path: Str) -> Bool {
     and path.bytes.all(
       byte => byte >= 0x80 or byte.is_letter() or byte.is_digit() or usual_signs.has(byte)
     )
-}
-
-fn Host.has_usual_port(self) -> Bool { (@port else 80) is 80 | 443 }
-
-fn Host.overlaps(self, permitted: Host) -> Bool {
-  @name == permitted.name and (@has_usual_port() or @port == permitted.port)
 }
 
 // Returns why the address mustn't be requested, or none if it may be.
@@ -79,28 +60,19 @@ pub fn Scope.barrier(self, target: Address) -> Barrier? {
 }
 
 pub spec fn Scope.allows(self, target: Address) -> Bool {
-  (any host in @hosts {
-    host.name == target.host and target.port == (host.port else target.scheme.default_port)
-  }) and every exclusion in @exclusions { not exclusion.covers(target) }
+  is_on(@hosts, target) and every exclusion in @exclusions { not exclusion.covers(target) }
 }
 
 // Servers differ in whether they drop a ;parameter before or after they decode a path, so either
 // reading is enough.
 fn Place.covers(self, target: Address) -> Bool {
   // Excluding a host leaves none of its paths open.
-  claim if @host is some(host)
-      and host.name == target.host
-      and host.port is none
-      and @names.is_empty() {
-    result
-  }
+  claim if is_on(@hosts, target) and @names.is_empty() { result }
 
   // Nothing at or below an excluded path is left open, on any host that the exclusion is for.
-  claim if is_for(@host, target) and is_at_or_below(path_names(target.path), @names) { result }
+  claim if is_on(@hosts, target) and is_at_or_below(path_names(target.path), @names) { result }
 
-  if @host is some(host) {
-    if host.name != target.host or (host.port else target.port) != target.port { return false }
-  }
+  if not @hosts.any(host => host.serves(target)) { return false }
 
   @covers_names(path_names(target.path))
     or @covers_names(path_names(without_parameters(target.path)))
@@ -110,7 +82,7 @@ fn Place.covers(self, target: Address) -> Bool {
 // lead out of it. So that's only sure to be in a place that's a whole host.
 pub fn Place.surely_holds(self, target: Address) -> Bool {
   claim result
-    == (is_for(@host, target)
+    == (is_on(@hosts, target)
       and (is_at_or_below(path_names(target.path), @names)
         or is_at_or_below(path_names(without_parameters(target.path)), @names))
       and (@names.is_empty() or not hides_dots(target.path)))
@@ -122,9 +94,10 @@ fn hides_dots(path: Str) -> Bool {
   path_names(path).has("..") or path_names(without_parameters(path)).has("..")
 }
 
-spec fn is_for(host: Host?, target: Address) -> Bool {
-  named = host else return true
-  named.name == target.host and (named.port is none or named.port == target.port)
+spec fn is_on(named: [Host], target: Address) -> Bool {
+  any host in named {
+    host.name == target.host and target.port == (host.port else target.scheme.default_port)
+  }
 }
 
 spec fn is_at_or_below(names: [Text], top: [Text]) -> Bool {

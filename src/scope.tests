@@ -1,7 +1,11 @@
-const hosts: List<Host> = [Host { name: "www.test" }, Host { name: "docs.test", port: 8000 }]
+const permitted: List<Host> = [Host { name: "www.test" }, Host { name: "docs.test", port: 8000 }]
 
 fn barrier(written: Str, excluding: [Str] = []) -> Barrier? {
-  scope = Scope { hosts, exclusions: excluding.map(text => Place.parse(text, hosts)) }
+  scope = Scope {
+    hosts: permitted,
+    exclusions: excluding.map(text => Place.parse(text, permitted)),
+  }
+
   scope.barrier(address.parse(written) else panic("the test's address is malformed"))
 }
 
@@ -74,7 +78,10 @@ expect barrier("http://www.test/CAF%C3%89/menu", ["/café"]) == :excluded
 expect barrier("http://docs.test:8000/admin", ["/blog", "/admin"]) == :excluded
 
 test "an exclusion that wouldn't do what it seems to is refused" {
-  expect Place.parse(each("/admin/*", "/a?b=1", "/a#b", "/a/../b", "/a:/b"), hosts) fails :not_plain
+  expect Place.parse(
+    each("/admin/*", "/a?b=1", "/a#b", "/a/../b", "/a:/b"),
+    permitted,
+  ) fails :not_plain
   expect Place.parse(
     each(
       "",
@@ -86,13 +93,13 @@ test "an exclusion that wouldn't do what it seems to is refused" {
       "www.test?a",
       "www.test,docs.test",
     ),
-    hosts,
+    permitted,
   ) fails :unknown_host
 }
 
 // Returns none if the exclusion is refused.
 fn closes(exclusion: Str, path: Str) -> Bool? {
-  _ = Place.parse(exclusion, hosts) catch _ { return none }
+  _ = Place.parse(exclusion, permitted) catch _ { return none }
   barrier("http://www.test{path}", [exclusion]) == :excluded
 }
 
@@ -128,7 +135,7 @@ test "no mix of escapes and letter case gets past an exclusion" (
 }
 
 fn holds(place: Str, written: Str) -> Bool {
-  Place.parse(place, hosts).surely_holds(address.parse(written) else panic("it's an address"))
+  Place.parse(place, permitted).surely_holds(address.parse(written) else panic("it's an address"))
 }
 
 test "a place holds what's at or below it, however that's spelled" {
@@ -148,4 +155,12 @@ test "a path that hides a .. is only sure to be on its host" {
   expect not holds("/events", "http://www.test{path}")
   expect holds("www.test", "http://www.test{path}")
   expect not holds("docs.test", "http://www.test{path}")
+}
+
+test "an exclusion with no port, or a usual one, closes each host of that name" {
+  both: List<Host> = [Host { name: "a.test" }, Host { name: "a.test", port: 8001 }]
+  exclusion = Place.parse(each("a.test", "a.test:80", "a.test:443"), both)
+  written = each("http://a.test/", "https://a.test/", "http://a.test:8001/")
+  target = address.parse(written) else panic("it's an address")
+  expect Scope { hosts: both, exclusions: [exclusion] }.barrier(target) == :excluded
 }
