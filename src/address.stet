@@ -43,6 +43,11 @@ pub fn parse(written: Str) -> Address? {
 // Reads an href or a Location header as a browser would, on the page at this address.
 pub fn Address.resolve(self, written: Str) -> Target { read_target(written, self) }
 
+// The same path and query at another origin.
+pub fn Address.on_host(self, scheme: Scheme, host: Str, port: u16?) -> Address {
+  Address { ..self, scheme, host, port: port else scheme.default_port }
+}
+
 pub fn Address.text(self) -> Text { @origin() + @path_and_query() }
 
 pub fn Address.origin(self) -> Text { "{@scheme.name}://{@host_and_port()}" }

@@ -1,10 +1,10 @@
-import ./hosts { Host }
+import ./hosts { Host, HostNames }
 import ./scope { Place }
 
 const html_type: [(Str, Str)] = [("content-type", "Text/HTML; charset=utf-8")]
 
 fn fetch(written: Str, tries: Tries) -> Answer {
-  hosts: List<Host> = [Host { name: "a.test" }]
+  hosts = HostNames([Host { name: "a.test" }])
   fetcher = Fetcher {
     scope: Scope { hosts, exclusions: [Place.parse("/admin", hosts)] },
     origins: ["http://a.test"],

@@ -1,7 +1,30 @@
-// The hosts that a user names.
-import ./address { Address }
+// The permitted hosts, and the names that they'll have once they're live.
+import ./address { Address, Link, Scheme }
 
 pub data Host { name: Text, port: u16? = none }
+
+// `name` is never asked. It stands for `host`.
+pub data Alias { name: Host, host: Host }
+
+// `scheme` is the one that an alias's host is asked by.
+pub type HostNames {
+  pub readonly permitted: List<Host>,
+  pub readonly aliases: List<Alias> = [],
+  pub readonly scheme: Scheme,
+}
+  // An alias stands for one permitted host, and none of its addresses is on any of them.
+  claim every alias in @aliases {
+    @permitted.has(alias.host)
+      and (every host in @permitted { not host.overlaps(alias.name) })
+      and every other in @aliases {
+        other.host == alias.host or not other.name.overlaps(alias.name)
+      }
+  }
+
+pub table BadAlias | message: Str {
+  is_permitted     | "it matches --site or --docs"
+  stands_for_both  | "it would stand for both hosts"
+}
 
 pub fn Host.parse(written: Str) -> Host? {
   (name, port) = try address.parse_host(written)
@@ -13,18 +36,11 @@ pub fn Host.serves(self, target: Address) -> Bool {
   target.host == @name and target.port == (@port else target.scheme.default_port)
 }
 
-// The permitted hosts that a place is on, if it's written with this host.
-pub fn named_by(written: Host, permitted: [Host]) -> List<Host> {
-  // A name without a port is each permitted host that has it, at any port.
-  claim every host in permitted {
-    if host.name == written.name and (written.port is none or written.port == host.port) {
-      result.has(host)
-    }
-  }
-
-  claim every host in result { permitted.has(host) and host.name == written.name }
-
-  permitted.filter(host => written.is_short_for(host))
+// Whether one address could be on both.
+pub fn Host.overlaps(self, other: Host) -> Bool {
+  if @name != other.name { return false }
+  if @port is none or other.port is none { return @has_usual_port() and other.has_usual_port() }
+  @port == other.port
 }
 
 // A usual port is as good as none, since both schemes tend to serve the same pages.
@@ -33,3 +49,57 @@ fn Host.is_short_for(self, other: Host) -> Bool {
 }
 
 fn Host.has_usual_port(self) -> Bool { (@port else 80) is 80 | 443 }
+
+pub fn HostNames.new(permitted: [Host] = [], scheme: Scheme = :https) -> HostNames {
+  HostNames { permitted: copy permitted, scheme }
+}
+
+pub fn HostNames.add(edit self, take alias: Alias) {
+  require @permitted.has(alias.host)
+
+  if @permitted.any(host => host.overlaps(alias.name)) { fail BadAlias.is_permitted }
+  if @aliases.any(other => other.host != alias.host and other.name.overlaps(alias.name)) {
+    fail BadAlias.stands_for_both
+  }
+
+  @aliases.push(alias)
+}
+
+// Returns the link that this one stands for, which is itself unless it names an alias.
+pub fn HostNames.meant_by(self, take link: Link) -> Link {
+  spec named = (old link).address
+
+  // Each alias leads to its own host, by the chosen scheme, and nothing else changes.
+  claim every alias in @aliases {
+    if alias.name.serves(named) {
+      alias.host.serves(result.address) and result.address.scheme == @scheme
+    }
+  }
+
+  claim result.address.path == named.path,
+    result.address.query == named.query,
+    result.fragment == (old link).fragment
+  claim @is_alias(named) or result == old link
+  claim not @is_alias(result.address)
+
+  alias = @aliases.first_where(known => known.name.serves(link.address)) else return link
+  Link { ..link, address: link.address.on_host(@scheme, alias.host.name, alias.host.port) }
+}
+
+pub spec fn HostNames.is_alias(self, target: Address) -> Bool {
+  any alias in @aliases { alias.name.serves(target) }
+}
+
+// The permitted hosts that a place is on, if it's written with this host.
+pub fn HostNames.named_by(self, written: Host) -> List<Host> {
+  // A name without a port is each permitted host that has it, at any port.
+  claim every host in @permitted {
+    if host.name == written.name and (written.port is none or written.port == host.port) {
+      result.has(host)
+    }
+  }
+
+  claim every host in result { @permitted.has(host) and host.name == written.name }
+
+  @permitted.filter(host => written.is_short_for(host))
+}

@@ -7,12 +7,12 @@ import sockets
 import system
 import tasks
 import web
-import ./address { Address, Link }
+import ./address { Address, Link, Scheme }
 import ./answer { Answer }
 import ./crawl { Crawl, Limits, Positive }
 import ./fetch { Fetcher, Tries }
 import ./findings
-import ./hosts { Host }
+import ./hosts { Host, HostNames }
 import ./redirects
 import ./report
 import ./scope { Place, Scope }
@@ -111,14 +111,15 @@ spec fn was_fetched(asked: Address, found: Answer) -> Bool {
 }
 
 fn fetcher_for(options: Options) -> Fetcher {
-  var hosts: List<Host> = [host_of(options.site.text())]
+  var permitted: List<Host> = [host_of(options.site.text())]
   var origins =
     settings.parse_hosts(options.site.setting()) else fail not_a_host(options.site.text())
   if options.docs is some(docs) {
-    hosts.push(host_of(docs.text()))
+    permitted.push(host_of(docs.text()))
     origins.append(settings.parse_hosts(docs.setting()) else fail not_a_host(docs.text()))
   }
 
+  hosts = HostNames(permitted, scheme_for(options))
   exclusions = options.exclude.map(written => Place.parse(written, hosts) catch e {
     fail CannotStart { message: "can't exclude \"{written}\": {e.message("--exclude")}" }
   })
@@ -131,7 +132,7 @@ fn fetcher_for(options: Options) -> Fetcher {
   }
 }
 
-fn endless_places(options: Options, hosts: [Host]) -> List<Place> {
+fn endless_places(options: Options, hosts: HostNames) -> List<Place> {
   options.endless.map(written => Place.parse(written, hosts) catch e {
     fail CannotStart { message: "can't take \"{written}\" as endless: {e.message("--endless")}" }
   })
@@ -145,13 +146,16 @@ fn not_a_host(written: Str) -> CannotStart {
   }
 }
 
+fn scheme_for(options: Options) -> Scheme {
+  if options.http { :http } else { :https }
+}
+
 fn home_address(options: Options) -> Address {
   if not options.home.starts_with("/") {
     fail CannotStart { message: "--home has to begin with /" }
   }
 
-  scheme = if options.http { "http" } else { "https" }
-  address.parse("{scheme}://{options.site.text()}{options.home}")
+  address.parse("{scheme_for(options).name}://{options.site.text()}{options.home}")
     else fail not_a_host(options.site.text())
 }
 

@@ -1,11 +1,13 @@
 import ./answer { Answer }
 import ./crawl { Limits }
-import ./hosts { Host }
+import ./hosts { Host, HostNames }
 import ./page
 import ./sites { crawl_of, crawl_with, html, linking, moved }
 
 fn places(written: [Str]) -> List<Place> {
-  written.map(path => Place.parse(path, [Host { name: "a.test" }]) catch _ { panic("it's a path") })
+  written.map(path => Place.parse(path, HostNames([Host { name: "a.test" }])) catch _ {
+    panic("it's a path")
+  })
 }
 
 fn report_of(crawled: Crawl, endless: [Str] = []) -> Text {

@@ -2,13 +2,13 @@
 // that no exclusion covers.
 import unicode
 import ./address { Address }
-import ./hosts { Host }
+import ./hosts { Host, HostNames }
 
 // A path and everything below it, on some of the permitted hosts. `names` are the path's parts, in
 // the form that `path_names` gives. With none, it's the whole of each host.
 pub data Place { hosts: List<Host>, names: List<Text> }
 
-pub data Scope { hosts: List<Host>, exclusions: List<Place> }
+pub data Scope { hosts: HostNames, exclusions: List<Place> }
 
 pub type Barrier = other_host | excluded
 
@@ -24,17 +24,17 @@ pub fn BadPlace.message(self, option: Str) -> Text {
 }
 
 // Reads /PATH, HOST or HOST/PATH. A scheme before the host is ignored.
-pub fn Place.parse(written: Str, permitted: [Host]) -> Place {
+pub fn Place.parse(written: Str, known: HostNames) -> Place {
   lowered = written.trim().lower_ascii()
   rest = lowered.strip_prefix("https://") else lowered.strip_prefix("http://") else lowered
   (authority, path) = rest.cut('/')
   names = path_names(path else "")
   if names.has("..") or not is_plain(path else "") { fail BadPlace.not_plain }
   if lowered.starts_with("/") and not lowered.starts_with("//") {
-    return Place { hosts: copy permitted, names }
+    return Place { hosts: known.permitted, names }
   }
 
-  named = hosts.named_by(Host.parse(authority) else fail BadPlace.unknown_host, permitted)
+  named = known.named_by(Host.parse(authority) else fail BadPlace.unknown_host)
   if named.is_empty() { fail BadPlace.unknown_host }
   Place { hosts: named, names }
 }
@@ -54,13 +54,14 @@ pub fn Scope.barrier(self, target: Address) -> Barrier? {
   // An address is open just when it's on a permitted host, and no exclusion covers it.
   claim (result is none) == @allows(target)
 
-  if not @hosts.any(host => host.serves(target)) { return :other_host }
+  if not @hosts.permitted.any(host => host.serves(target)) { return :other_host }
   if @exclusions.any(exclusion => exclusion.covers(target)) { return :excluded }
   none
 }
 
 pub spec fn Scope.allows(self, target: Address) -> Bool {
-  is_on(@hosts, target) and every exclusion in @exclusions { not exclusion.covers(target) }
+  is_on(@hosts.permitted, target)
+    and every exclusion in @exclusions { not exclusion.covers(target) }
 }
 
 // Servers differ in whether they drop a ;parameter before or after they decode a path, so either

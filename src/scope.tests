@@ -1,4 +1,4 @@
-const permitted: List<Host> = [Host { name: "www.test" }, Host { name: "docs.test", port: 8000 }]
+const permitted = HostNames([Host { name: "www.test" }, Host { name: "docs.test", port: 8000 }])
 
 fn barrier(written: Str, excluding: [Str] = []) -> Barrier? {
   scope = Scope {
@@ -61,7 +61,7 @@ test "an exclusion closes nothing else" {
 }
 
 test "an exclusion at one port leaves the host's other port open" {
-  both: List<Host> = [Host { name: "a.test", port: 8000 }, Host { name: "a.test", port: 8001 }]
+  both = HostNames([Host { name: "a.test", port: 8000 }, Host { name: "a.test", port: 8001 }])
   scope = Scope { hosts: both, exclusions: [Place.parse("a.test:8000", both)] }
   port = each(8000, 8001)
   target = address.parse("http://a.test:{port}/") else panic("it's an address")
@@ -158,7 +158,7 @@ test "a path that hides a .. is only sure to be on its host" {
 }
 
 test "an exclusion with no port, or a usual one, closes each host of that name" {
-  both: List<Host> = [Host { name: "a.test" }, Host { name: "a.test", port: 8001 }]
+  both = HostNames([Host { name: "a.test" }, Host { name: "a.test", port: 8001 }])
   exclusion = Place.parse(each("a.test", "a.test:80", "a.test:443"), both)
   written = each("http://a.test/", "https://a.test/", "http://a.test:8001/")
   target = address.parse(written) else panic("it's an address")
