@@ -1,6 +1,7 @@
 // What came of asking for one address.
 import web
 import ./address { Address, Link }
+import ./hosts { HostNames }
 import ./page { Page }
 import ./scope { Barrier }
 
@@ -36,7 +37,12 @@ pub table may_pass(doubt: Doubt) -> Bool {
 }
 
 // Judges a call that didn't end in a whole success. `allowed` is the time that it had.
-pub fn of_failed_call(asked: Address, call: web.SendResult, allowed: Duration) -> Answer {
+pub fn of_failed_call(
+  asked: Address,
+  call: web.SendResult,
+  allowed: Duration,
+  names: HostNames,
+) -> Answer {
   // An address is dead just when its server says 404 or 410.
   claim (result is :gone(_)) == (sent_status(call) is some(404 | 410))
 
@@ -48,6 +54,9 @@ pub fn of_failed_call(asked: Address, call: web.SendResult, allowed: Duration) -
   // Only a redirect can be part of a loop.
   claim if result is :moved(_, _) { sent_status(call) is some(301..=303 | 307 | 308) }
 
+  // A redirect to an alias is taken for one to its host.
+  claim if result is :moved(next, _) { not names.is_alias(next.address) }
+
   // A redirect sets a cookie just if it has that header, whatever is in it.
   claim if result is :moved(_, sets_cookie) {
     call is :response(response) and sets_cookie == response.headers.has("set-cookie")
@@ -57,7 +66,7 @@ pub fn of_failed_call(asked: Address, call: web.SendResult, allowed: Duration) -
   claim result is not :page(_) and result is not :file
 
   match call {
-    :response(response) if is_redirect(response.status) => of_redirect(asked, response)
+    :response(response) if is_redirect(response.status) => of_redirect(asked, response, names)
     :response(response) => of_status(response.status)
     :truncated(status, _) | :too_large(status, _) if status >= 400 => of_status(status)
     :not_sent(:timed_out) => :unsure(:out_of_time(:connecting, allowed))
@@ -88,7 +97,7 @@ fn of_status(status: u16) -> Answer {
   }
 }
 
-fn of_redirect(asked: Address, response: web.Response) -> Answer {
+fn of_redirect(asked: Address, response: web.Response, names: HostNames) -> Answer {
   sent = response.headers.bytes("location") else return :unsure(:bad_redirect)
   is_disputed =
     response.headers.raw().any(line => line.0.equals_no_case_ascii("location") and line.1 != sent)
@@ -96,7 +105,8 @@ fn of_redirect(asked: Address, response: web.Response) -> Answer {
 
   // A browser sends other bytes back as they came. To replace them would ask for another address.
   location = copy sent.utf8() else address.escape_bytes(sent, byte => byte >= 0x80)
-  :web(link) = asked.resolve(location) else return :unsure(:bad_redirect)
+  :web(named) = asked.resolve(location) else return :unsure(:bad_redirect)
+  link = names.meant_by(named)
 
   // A server that insists on another spelling, such as %7E for ~, would look like a loop. It isn't
   // one for a browser, which sends the spelling that it's given.

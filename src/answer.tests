@@ -1,8 +1,17 @@
+import ./hosts { Alias, Host }
+
+fn staging() -> HostNames {
+  site = Host { name: "a.test" }
+  var names = HostNames([site], :http)
+  names.add(Alias { name: Host { name: "live.test" }, host: site })
+  names
+}
+
 fn at(path: Str) -> Address {
   address.parse("http://a.test" + path) else panic("it's an address")
 }
 
-fn judged(call: web.SendResult) -> Answer { of_failed_call(at("/a/~b"), call, 2s) }
+fn judged(call: web.SendResult) -> Answer { of_failed_call(at("/a/~b"), call, 2s, staging()) }
 fn redirected(status: u16, to: Str) -> Answer { judged(web.reply(status, "", [("Location", to)])) }
 
 expect judged(web.reply(each(404, 410))) is :gone(_)
@@ -71,3 +80,6 @@ test "any Set-Cookie header counts, and no other" {
   expect judged(:response(web.Response { status: 302, headers }))
     == :moved(Link { address: at("/c") }, sets_cookie)
 }
+
+expect redirected(301, "https://live.test/c?d#e")
+  == :moved(Link { address: at("/c?d"), fragment: "e" }, false)

@@ -37,12 +37,15 @@ pub fn Fetcher.fetch(self, target: Address) -> Answer {
     @scope.allows(target) and to == web.full_url(target.text()) and request.max_redirects == 0
   }
 
+  // No request goes to an alias.
+  claim before web.send_listed(_, _, _, _, _) { not @scope.hosts.is_alias(target) }
+
   claim never uses web.Http.send except [web.send_listed]
   claim (result is :barred(_)) == not @scope.allows(target)
 
   // An address is only dead if a call for it was refused for good.
   claim if result is :gone(_) {
-    any answer.of_failed_call(asked, call, _) returned _ {
+    any answer.of_failed_call(asked, call, _, _) returned _ {
       asked == target and answer.sent_status(call) is some(404 | 410)
     }
   }
@@ -82,7 +85,10 @@ pub fn Fetcher.fetch(self, target: Address) -> Answer {
 fn Fetcher.try_once(self, target: Address) -> Attempt {
   found = @download(target) catch call {
     retry_after = if call is :response(response) { response.retry_after(Clock.now()) } else { none }
-    return Attempt { answer: answer.of_failed_call(target, call, @timeout), retry_after }
+    return Attempt {
+      answer: answer.of_failed_call(target, call, @timeout, @scope.hosts),
+      retry_after,
+    }
   }
 
   Attempt { answer: found }
@@ -93,15 +99,15 @@ fn Fetcher.try_once(self, target: Address) -> Attempt {
 fn Fetcher.download(self, target: Address) -> Answer fails web.SendResult {
   // A page is only read once its body has ended. It has a known size just if the server marked that
   // end.
-  claim before page.read(_, _, has_known_size, _) {
+  claim before page.read(_, _, has_known_size, _, _) {
     last web.Call.next(ended, _) returned false
       and ended.response.status != 206
       and has_known_size == not ended.response.maybe_truncated
   }
 
   claim if succeeds and result is :page(found) {
-    web.Call.next never failed and any page.read(location, _, _, _) returned got {
-      location == target and identical(got, found)
+    web.Call.next never failed and any page.read(location, _, _, _, names) returned got {
+      location == target and names == @scope.hosts and identical(got, found)
     }
   }
 
@@ -145,9 +151,8 @@ fn Fetcher.download(self, target: Address) -> Answer fails web.SendResult {
   if call.response.status == 206 { return :unsure(:partial_page) }
 
   source = mime.decode_web_page_lossy(body, content_type)
-  :page(
-    page.read(target, source, has_known_size: not call.response.maybe_truncated, syntax: syntax)
-  )
+  has_known_size = not call.response.maybe_truncated
+  :page(page.read(target, source, has_known_size, syntax, @scope.hosts))
 }
 
 // The client mustn't follow a redirect by itself, since it doesn't know what's excluded.

@@ -12,7 +12,7 @@ import ./answer { Answer }
 import ./crawl { Crawl, Limits, Positive }
 import ./fetch { Fetcher, Tries }
 import ./findings
-import ./hosts { Host, HostNames }
+import ./hosts { Alias, Host, HostNames }
 import ./redirects
 import ./report
 import ./scope { Place, Scope }
@@ -21,6 +21,8 @@ import ./scope { Place, Scope }
 data Options {
   site: cli.Setting,  // the site's host, such as example.com or localhost:8000
   docs: cli.Setting?,  // the documentation's host, which is crawled too
+  site_alias: List<cli.Setting>,  // a name that the site will have once it's live
+  docs_alias: List<cli.Setting>,  // a name that the documentation's host will have
   home: Text = "/",  // the path to start at
   http: Bool,  // start by http, and not https
   exclude: List<Text>,  // never request this /PATH, HOST or HOST/PATH, or what's below it
@@ -35,6 +37,8 @@ data Options {
 Options is cli.Cli {
   site as "--site HOST",
   docs as "--docs HOST",
+  site_alias as "--site-alias HOST",
+  docs_alias as "--docs-alias HOST",
   home as "--home PATH",
   exclude as "--exclude PLACE",
   endless as "--endless PLACE"
@@ -111,15 +115,19 @@ spec fn was_fetched(asked: Address, found: Answer) -> Bool {
 }
 
 fn fetcher_for(options: Options) -> Fetcher {
-  var permitted: List<Host> = [host_of(options.site.text())]
-  var origins =
-    settings.parse_hosts(options.site.setting()) else fail not_a_host(options.site.text())
+  site = host_of(options.site)
+  var permitted: List<Host> = [site], origins = origins_of(options.site)
   if options.docs is some(docs) {
-    permitted.push(host_of(docs.text()))
-    origins.append(settings.parse_hosts(docs.setting()) else fail not_a_host(docs.text()))
+    permitted.push(host_of(docs))
+    origins.append(origins_of(docs))
   }
 
-  hosts = HostNames(permitted, scheme_for(options))
+  var hosts = HostNames(permitted, scheme_for(options))
+  for written in options.site_alias { add_alias(edit hosts, written, site) }
+  for written in options.docs_alias {
+    add_alias(edit hosts, written, host_of(own_docs_host(options, "--docs-alias")))
+  }
+
   exclusions = options.exclude.map(written => Place.parse(written, hosts) catch e {
     fail CannotStart { message: "can't exclude \"{written}\": {e.message("--exclude")}" }
   })
@@ -132,13 +140,37 @@ fn fetcher_for(options: Options) -> Fetcher {
   }
 }
 
+fn add_alias(edit hosts: HostNames, written: cli.Setting, host: Host) {
+  name = host_of(written)
+  hosts.add(Alias { name, host }) catch e {
+    fail CannotStart { message: "can't take \"{written.text()}\" as an alias: {e.message}" }
+  }
+}
+
+// `option` is one that's only for the docs host, which has to be told apart from the site.
+fn own_docs_host(options: Options, option: Str) -> cli.Setting {
+  if options.docs is some(docs) and not host_of(docs).overlaps(host_of(options.site)) {
+    return docs
+  }
+
+  fail CannotStart { message: "{option} needs --docs to name a host other than the site's" }
+}
+
 fn endless_places(options: Options, hosts: HostNames) -> List<Place> {
   options.endless.map(written => Place.parse(written, hosts) catch e {
     fail CannotStart { message: "can't take \"{written}\" as endless: {e.message("--endless")}" }
   })
 }
 
-fn host_of(written: Str) -> Host { Host.parse(written) else fail not_a_host(written) }
+// The HTTP client has to take it for a host too, so that an alias is written just as --site is.
+fn host_of(written: cli.Setting) -> Host {
+  _ = origins_of(written)
+  Host.parse(written.text()) else fail not_a_host(written.text())
+}
+
+fn origins_of(written: cli.Setting) -> List<Url> {
+  settings.parse_hosts(written.setting()) else fail not_a_host(written.text())
+}
 
 fn not_a_host(written: Str) -> CannotStart {
   CannotStart {

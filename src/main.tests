@@ -92,9 +92,14 @@ fn with_hosts(scene: fn()) {
   scenarios.run(main, autostart: false, scene)
 }
 
-// The output has each host's name in place of its address.
 fn check_site(more: Str = "") -> CommandResult {
-  var run = run_command("--site {host("www")} --http --docs {host("docs")} --exclude /admin {more}")
+  with_host_names(
+    run_command("--site {host("www")} --http --docs {host("docs")} --exclude /admin {more}")
+  )
+}
+
+// Puts each host's name in place of its address.
+fn with_host_names(take run: CommandResult) -> CommandResult {
   for name in ["www", "docs", "other"] {
     run.stdout = run.stdout.replace(host(name), name)
     run.stderr = run.stderr.replace(host(name), name)
@@ -440,6 +445,117 @@ test "a circle is always reported, and is unsure just if one of its own redirect
   expect model.failures_in(run.stdout).map(line => "{line.cut_text(" on ").0}")
     == ["{section} http://www/{entry}"]
   expect run.exit_code == exit_code
+}
+
+// ## Aliases
+
+// Serves the responses that it's given, by host and path, and a 404 for any other.
+shared type ListedHosts { responses: Map<Text, FakeResponse> = Map(), asked: List<Text> = [] }
+
+ListedHosts is Peers {
+  fn respond(edit self, request: PeerRequest) -> FakeResponse {
+    place = request.peer + "/" + request.route[1..].join("/")
+    @asked.push(place)
+    @responses.get(place) else FakeResponse { status: 404 }
+  }
+}
+
+const aliases =
+  "--site-alias www.example.com --site-alias example.com --docs-alias docs.example.com"
+
+// Returns the run, and what was asked for in sorted order.
+fn check_staging(responses: [(Str, FakeResponse)], more: Str = "") -> (CommandResult, List<Text>) {
+  var listed = ListedHosts {
+    responses: Map.of(responses, ((place, response)) => ("{place}", response)),
+  }
+
+  var run = CommandResult {}
+  with Peers = edit listed {
+    with_hosts(() => {
+      run = with_host_names(
+        run_command("--site {host("www")} --http --docs {host("docs")} {aliases} {more}")
+      )
+    })
+  }
+
+  (run, listed.asked.sorted())
+}
+
+test "a link to an alias is one more spelling of an address on its host" {
+  (run, asked) = check_staging([
+    (
+      "www/",
+      links_to([
+        "/a",
+        "https://www.example.com/a",
+        "http://EXAMPLE.com:80/gone",
+        "https://docs.example.com/guide#install",
+        "https://www.example.com:8443/a",
+      ]),
+    ),
+    ("www/a", links_to(["/gone"])),
+    ("docs/guide", links_to([])),
+  ])
+  expect run.exit_code == 1 and asked == ["docs/guide", "www/", "www/a", "www/gone"]
+  expect run.stdout == """
+    DEAD LINKS (1)
+
+    http://www/gone
+      The server answered 404.
+      on http://www/
+        the home page
+      on http://www/a
+        1 click: http://www/ > /a
+
+    MISSING ANCHORS (1)
+
+    http://docs/guide#install
+      The page loads, but has no such anchor.
+      on http://www/
+        the home page
+
+    NOT CHECKED
+
+    1 address at www.example.com:8443, which isn't a permitted host
+
+    Crawled 3 pages and checked 4 addresses: 1 dead link, 1 missing anchor, 0 redirect loops, 0 unsure.
+
+    """
+}
+
+// Returns the message.
+fn refusal(arguments: Str) -> Text {
+  run = run_command(arguments)
+  expect run.exit_code == 2 and run.stdout == "" and Peers.asked.is_empty()
+  run.stderr
+}
+
+test "an alias that isn't a host, or can't stand for just one, is refused" {
+  with_hosts(() => {
+    alias = each(
+      "https://www.example.com",
+      "www.example.com/a",
+      "a.test,b.test",
+      "*.example.com",
+      "münchen.test",
+      "",
+      "MANUAL.example.com",
+      "staging.example.com:443",
+      "docs.example.com:80",
+    )
+    both = "--site staging.example.com --docs manual.example.com"
+    message = refusal(
+      "{both} --site-alias www.example.com --site-alias '{alias}' --docs-alias docs.example.com:80"
+    )
+    expect message.contains("\"{alias}\"")
+  })
+}
+
+test "--docs-alias needs a docs host that isn't the site" {
+  with_hosts(() => {
+    docs = each("", "--docs A.test", "--docs a.test:443")
+    expect refusal("--site a.test {docs} --docs-alias docs.test").contains("--docs-alias")
+  })
 }
 
 // ## Random sites

@@ -1,6 +1,7 @@
 // Finds the links and the anchors in a page's HTML.
 import html
 import ./address { Address, Link }
+import ./hosts { HostNames }
 
 // A visitor goes to a link that's clicked. The page only loads one that's embedded, such as a
 // picture.
@@ -33,20 +34,24 @@ const spaces_and_commas = ascii_set(" \t\n\r\u{c},")
 const delay_enders = ascii_set(" \t\n\r\u{c},;")
 const digits_and_dots = ascii_set("0123456789.")
 
-// `has_known_size` says whether the server marked where the page ends.
+// `has_known_size` says whether the server marked where the page ends. A link or a <base> that
+// names an alias in `names` is read as the address that it stands for.
 pub fn read(
   location: Address,
   source: Str,
   has_known_size: Bool = true,
   syntax: Syntax = :html,
+  names: HostNames = HostNames(),
 ) -> Page {
   // A page is whole just if its size was known, or it ends with </html>.
   claim result.is_whole == (has_known_size or read_markup(source, syntax).is_at_end_tag)
   claim identical(result.anchors, read_markup(source, syntax).anchors)
 
+  claim every reference in result.references { not names.is_alias(reference.link.address) }
+
   markup = read_markup(source, syntax)
   base: Address? = match location.resolve(markup.base else "") {
-    :web(link) => link.address
+    :web(link) => names.meant_by(link).address
     :malformed => location
     :other_scheme => none
   }
@@ -54,7 +59,7 @@ pub fn read(
   var references = Set<Reference>(), malformed = Set<Text>()
   for (written, use) in markup.links {
     match address.read_target(written, base) {
-      :web(link) => _ = references.add(Reference { link, use })
+      :web(link) => _ = references.add(Reference { link: names.meant_by(link), use })
       :malformed => _ = malformed.add(written)
       :other_scheme => {}
     }

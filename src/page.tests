@@ -1,3 +1,5 @@
+import ./hosts { Alias, Host }
+
 fn page_of(source: Str, has_known_size: Bool = true) -> Page {
   read(address.parse("http://a.test/b/") else panic("it's an address"), source, has_known_size)
 }
@@ -226,4 +228,21 @@ test "under any base that's an address, no link depends on where the page is" {
   elsewhere = address.parse("https://z.test/y/z") else panic("it's an address")
   expect page_of(source) == read(elsewhere, source)
   if href.starts_with("http") { expect paths(source, :clicked) == ["/a"] }
+}
+
+test "a page reads the same whether it names an alias or the address that it stands for" {
+  site = Host { name: "a.test", port: 8000 }
+  var names = HostNames([site], :http)
+  names.add(Alias { name: Host { name: "live.test" }, host: site })
+
+  source = each(
+    "<a href='ORIGIN/b?c#d'><a href='/b?c#d'><img src='ORIGIN/e'>",
+    "<base href='ORIGIN/b/?c'><a href=d><a href='#e'><a href='//docs.test/f'><a href='https:g'>",
+  )
+  location = address.parse("http://a.test:8000/") else panic("it's an address")
+  expect read(
+    location,
+    source.replace("ORIGIN", each("https://live.test", "//LIVE.test:80")),
+    names: names,
+  ) == read(location, source.replace("ORIGIN", "http://a.test:8000"))
 }
