@@ -22,6 +22,7 @@ pub type Doubt =
   | no_answer(reason: Text)
   | cannot_ask(reason: Text)
   | bad_redirect
+  | goes_to_live_site
   | page_too_large
   | partial_page
   | unknown_encoding
@@ -33,6 +34,7 @@ pub type Stage = connecting | waiting | reading(status: u16)
 pub table may_pass(doubt: Doubt) -> Bool {
   :busy(_) or :out_of_time(_, _) or :no_answer(_)       => true
   :unclear(_) or :cannot_ask(_) or :bad_redirect        => false
+  :goes_to_live_site                                    => false
   :page_too_large or :partial_page or :unknown_encoding => false
 }
 
@@ -107,6 +109,9 @@ fn of_redirect(asked: Address, response: web.Response, names: HostNames) -> Answ
   location = copy sent.utf8() else address.escape_bytes(sent, byte => byte >= 0x80)
   :web(named) = asked.resolve(location) else return :unsure(:bad_redirect)
   link = names.meant_by(named)
+
+  // Some hosts send every visitor to the live site, where the same address may well work.
+  if link.address == asked and named.address != asked { return :unsure(:goes_to_live_site) }
 
   // A server that insists on another spelling, such as %7E for ~, would look like a loop. It isn't
   // one for a browser, which sends the spelling that it's given.

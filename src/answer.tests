@@ -83,3 +83,11 @@ test "any Set-Cookie header counts, and no other" {
 
 expect redirected(301, "https://live.test/c?d#e")
   == :moved(Link { address: at("/c?d"), fragment: "e" }, false)
+
+test "a redirect back to its own address by an alias goes to the live site" {
+  to = each("https://live.test/a/~b", "//LIVE.test/a/%7Eb", "http://live.test/a/~b?#c")
+  found = judged(web.reply(302, "", [("location", to), (each("set-cookie", "x"), "id=1")]))
+  expect found == :unsure(:goes_to_live_site) and not may_pass(:goes_to_live_site)
+}
+
+expect redirected(302, each("https://live.test/a/~b?c", "https://live.test/a/~b/")) is :moved(_, _)

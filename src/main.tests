@@ -523,6 +523,48 @@ test "a link to an alias is one more spelling of an address on its host" {
     """
 }
 
+test "a redirect to an alias is followed on its host, unless it leads straight back" {
+  (run, asked) = check_staging(
+    [
+      ("www/", links_to(["/old", "/self", "/x", "https://www.example.com/ADMIN/users"])),
+      ("www/old", redirect_to("https://www.example.com/new")),
+      ("www/new", links_to([])),
+      ("www/self", redirect_to("https://www.example.com/self")),
+      ("www/x", redirect_to("https://example.com/y")),
+      ("www/y", redirect_to("/x")),
+    ],
+    "--exclude /admin",
+  )
+  expect asked == ["www/", "www/new", "www/old", "www/self", "www/x", "www/y"]
+  expect run.exit_code == 1 and run.stdout == """
+    REDIRECT LOOPS (1)
+
+    http://www/x
+      It redirects in a circle: http://www/x > /y > /x
+      on http://www/
+        the home page
+
+    UNSURE (1)
+
+    http://www/self
+      It redirects to the same address on the live site, which wasn't checked.
+      on http://www/
+        the home page
+
+    NOT CHECKED
+
+    1 address that you excluded
+
+    Crawled 2 pages and checked 6 addresses: 0 dead links, 0 missing anchors, 1 redirect loop, 1 unsure.
+
+    """
+}
+
+test "a host that sends every visitor to the live site doesn't pass" {
+  (run, asked) = check_staging([("www/", redirect_to("https://example.com"))])
+  expect run.exit_code == 3 and run.stdout.contains("live site") and asked == ["www/"]
+}
+
 // Returns the message.
 fn refusal(arguments: Str) -> Text {
   run = run_command(arguments)

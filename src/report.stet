@@ -162,6 +162,7 @@ fn doubt_text(doubt: Doubt) -> Text {
     :no_answer(reason) => "There was no whole answer: {reason}."
     :cannot_ask(reason) => "It couldn't be asked for: {reason}."
     :bad_redirect => "It redirects to no address that can be followed."
+    :goes_to_live_site => "It redirects to the same address on the live site, which wasn't checked."
     :page_too_large => "The page is too large to read."
     :partial_page => "The server sent only a part of the page."
     :unknown_encoding => "The page is compressed in a way that wasn't asked for, and can't be read."
