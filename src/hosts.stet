@@ -92,14 +92,42 @@ pub spec fn HostNames.is_alias(self, target: Address) -> Bool {
 
 // The permitted hosts that a place is on, if it's written with this host.
 pub fn HostNames.named_by(self, written: Host) -> List<Host> {
-  // A name without a port is each permitted host that has it, at any port.
-  claim every host in @permitted {
-    if host.name == written.name and (written.port is none or written.port == host.port) {
-      result.has(host)
+  // An alias means just the host that it stands for.
+  claim every alias in @aliases {
+    if alias.name == written {
+      every host: Host { result.has(host) == (host == alias.host) }
     }
   }
 
-  claim every host in result { @permitted.has(host) and host.name == written.name }
+  // Any other name without a port is each permitted host that has it, at any port.
+  claim if every alias in @aliases { not alias.name.overlaps(written) } {
+    every host in @permitted {
+      if host.name == written.name and (written.port is none or written.port == host.port) {
+        result.has(host)
+      }
+    }
+  }
 
-  @permitted.filter(host => written.is_short_for(host))
+  // An exclusion of a name holds wherever a link by that name leads.
+  claim every alias in @aliases {
+    if alias.name.overlaps(written) { result.has(alias.host) }
+  }
+
+  claim every host in result { @permitted.has(host) and @has_name(host, written.name) }
+
+  if @aliases.any(alias => alias.name.overlaps(written)) {
+    @hosts_known_as(name => name.overlaps(written))
+  } else {
+    @hosts_known_as(name => written.is_short_for(name))
+  }
+}
+
+fn HostNames.hosts_known_as(self, fits: fn(Host) -> Bool) -> List<Host> {
+  @permitted.filter(
+    host => fits(host) or @aliases.any(alias => alias.host == host and fits(alias.name))
+  )
+}
+
+spec fn HostNames.has_name(self, host: Host, name: Str) -> Bool {
+  host.name == name or any alias in @aliases { alias.host == host and alias.name.name == name }
 }

@@ -65,3 +65,22 @@ test "an alias may be repeated, or be a permitted host's name at another port" {
   names.add(Alias { name: host(name), host: host("a.test") })
   expect names.meant_by(link("https://{name}/b")) == link("https://a.test/b")
 }
+
+test "a place that names an alias is on just that host" {
+  expect staging().named_by(host(each("www.live", "www.live:443"))) == [host("a.test")]
+  expect staging().named_by(host("www.live:81")) == [host("a.test:8001")]
+  expect staging().named_by(host("www.live:82")) == []
+}
+
+test "an alias wins over a permitted host's name at another port" {
+  var names = HostNames([host("a.test:8000"), host("docs.test")])
+  names.add(Alias { name: host("a.test"), host: host("docs.test") })
+  expect names.named_by(host("a.test")) == [host("docs.test")]
+  expect names.named_by(host("a.test:8000")) == [host("a.test:8000")]
+}
+
+test "a place may leave out an alias's port, as it may a host's" {
+  var names = HostNames([host("a.test:8000"), host("docs.test")])
+  names.add(Alias { name: host("a.test:9000"), host: host("docs.test") })
+  expect names.named_by(host("a.test")) == names.permitted
+}

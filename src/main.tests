@@ -533,7 +533,7 @@ test "a redirect to an alias is followed on its host, unless it leads straight b
       ("www/x", redirect_to("https://example.com/y")),
       ("www/y", redirect_to("/x")),
     ],
-    "--exclude /admin",
+    "--exclude {each("/admin", "example.com/admin")}",
   )
   expect asked == ["www/", "www/new", "www/old", "www/self", "www/x", "www/y"]
   expect run.exit_code == 1 and run.stdout == """
@@ -563,6 +563,35 @@ test "a redirect to an alias is followed on its host, unless it leads straight b
 test "a host that sends every visitor to the live site doesn't pass" {
   (run, asked) = check_staging([("www/", redirect_to("https://example.com"))])
   expect run.exit_code == 3 and run.stdout.contains("live site") and asked == ["www/"]
+}
+
+test "an exclusion holds whichever name it, a link or a redirect uses" {
+  (run, asked) = check_staging(
+    [
+      ("www/", links_to(["/admin/1", "//example.com/admin/2", "/to", "//docs.example.com/admin"])),
+      ("www/to", redirect_to("https://www.example.com/admin/3")),
+      ("docs/admin", links_to([])),
+    ],
+    "--exclude {each("example.com", "https://www.example.com")}/admin",
+  )
+  expect run.exit_code == 0 and run.stdout.contains("3 addresses that you excluded")
+  expect asked == ["docs/admin", "www/", "www/to"]
+}
+
+test "an endless place may be named by an alias, and is then on just that host" {
+  with_hosts(() => {
+    (alias, exit_code) = each(("example.com", 0), ("docs.example.com", 3))
+    expect check_site("--home /calendar {aliases} --endless {alias}/calendar").exit_code
+      == exit_code
+  })
+}
+
+test "a home page that's excluded by an alias is refused" {
+  with_hosts(() => {
+    site = "--site staging.example.com:8443 --site-alias www.example.com"
+    expect refusal("{site} --home /admin/users --exclude www.example.com/admin")
+      .contains("excluded")
+  })
 }
 
 // Returns the message.

@@ -23,7 +23,7 @@ pub fn BadPlace.message(self, option: Str) -> Text {
   }
 }
 
-// Reads /PATH, HOST or HOST/PATH. A scheme before the host is ignored.
+// Reads /PATH, HOST or HOST/PATH, where HOST may be an alias. A scheme before it is ignored.
 pub fn Place.parse(written: Str, known: HostNames) -> Place {
   lowered = written.trim().lower_ascii()
   rest = lowered.strip_prefix("https://") else lowered.strip_prefix("http://") else lowered
