@@ -5,6 +5,7 @@ import web
 import extra/mime
 import ./address { Address }
 import ./answer { Answer }
+import ./login { Login }
 import ./page
 import ./scope { Scope }
 
@@ -16,6 +17,7 @@ pub type Tries = Int where 1 <= it <= 10
 pub data Fetcher {
   scope: Scope,
   origins: List<Url>,
+  logins: List<Login> = [],
   timeout: Duration,
   tries: Tries,
   max_page_bytes: Int = 64 << 20,
@@ -39,6 +41,11 @@ pub fn Fetcher.fetch(self, target: Address) -> Answer {
 
   // No request goes to an alias.
   claim before web.send_listed(_, _, _, _, _) { not @scope.hosts.is_alias(target) }
+
+  // Each request carries the login for this address, and no other.
+  claim before web.send_listed(_, _, _, auth, _) {
+    identical(auth, login.credential_for(@logins, target))
+  }
 
   claim never uses web.Http.send except [web.send_listed]
   claim (result is :barred(_)) == not @scope.allows(target)
@@ -163,7 +170,8 @@ fn Fetcher.send(self, target: Address, request: web.Request) -> web.SendResult {
     @origins,
     web.full_url(target.text()),
     web.Request { ..request, max_redirects: 0 },
-    network: network,
+    login.credential_for(@logins, target),
+    network,
   ) catch refusal {
     :invalid("{refusal}")
   }

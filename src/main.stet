@@ -13,6 +13,7 @@ import ./crawl { Crawl, Limits, Positive }
 import ./fetch { Fetcher, Tries }
 import ./findings
 import ./hosts { Alias, Host, HostNames }
+import ./login { Login }
 import ./redirects
 import ./report
 import ./scope { Place, Scope }
@@ -23,6 +24,8 @@ data Options {
   docs: cli.Setting?,  // the documentation's host, which is crawled too
   site_alias: List<cli.Setting>,  // a name that the site will have once it's live
   docs_alias: List<cli.Setting>,  // a name that the documentation's host will have
+  site_user: Text?,  // sign in to the site, with the password in LINKCHECK_SITE_PASSWORD
+  docs_user: Text?,  // sign in to the docs host, with the password in LINKCHECK_DOCS_PASSWORD
   home: Text = "/",  // the path to start at
   http: Bool,  // start by http, and not https
   exclude: List<Text>,  // never request this /PATH, HOST or HOST/PATH, or what's below it
@@ -39,6 +42,8 @@ Options is cli.Cli {
   docs as "--docs HOST",
   site_alias as "--site-alias HOST",
   docs_alias as "--docs-alias HOST",
+  site_user as "--site-user NAME",
+  docs_user as "--docs-user NAME",
   home as "--home PATH",
   exclude as "--exclude PLACE",
   endless as "--endless PLACE"
@@ -135,6 +140,7 @@ fn fetcher_for(options: Options) -> Fetcher {
   Fetcher {
     scope: Scope { hosts, exclusions },
     origins,
+    logins: logins_for(options),
     timeout: options.timeout,
     tries: options.tries,
   }
@@ -145,6 +151,32 @@ fn add_alias(edit hosts: HostNames, written: cli.Setting, host: Host) {
   hosts.add(Alias { name, host }) catch e {
     fail CannotStart { message: "can't take \"{written.text()}\" as an alias: {e.message}" }
   }
+}
+
+fn logins_for(options: Options) -> List<Login> {
+  var logins = List<Login>()
+  if options.site_user is some(user) {
+    site = host_of(options.site)
+    if options.http and not login.is_loopback(site.name) {
+      fail CannotStart {
+        message: "--site-user can't be used with --http, since by plain http a login only goes to localhost or a loopback address",
+      }
+    }
+
+    logins.push(Login(site, options.site.setting(), user, "LINKCHECK_SITE_PASSWORD") catch e {
+      fail CannotStart { message: "can't sign in with --site-user: {e.reason}" }
+    })
+  }
+
+  if options.docs_user is some(user) {
+    docs = own_docs_host(options, "--docs-user")
+    host = host_of(docs)
+    logins.push(Login(host, docs.setting(), user, "LINKCHECK_DOCS_PASSWORD") catch e {
+      fail CannotStart { message: "can't sign in with --docs-user: {e.reason}" }
+    })
+  }
+
+  logins
 }
 
 // `option` is one that's only for the docs host, which has to be told apart from the site.

@@ -3,6 +3,7 @@ import server/scenarios {
   Behavior, CommandResult, FakeResponse, PeerRequest, PeerResponse, Peers, peer_address,
   run_command, set_peer, set_peer_behavior, start_command, wait,
 }
+import codec
 import ./model { Site }
 
 with scenarios
@@ -622,10 +623,112 @@ test "an alias that isn't a host, or can't stand for just one, is refused" {
   })
 }
 
-test "--docs-alias needs a docs host that isn't the site" {
+test "--docs-alias and --docs-user need a docs host that isn't the site" {
   with_hosts(() => {
     docs = each("", "--docs A.test", "--docs a.test:443")
-    expect refusal("--site a.test {docs} --docs-alias docs.test").contains("--docs-alias")
+    option = each("--docs-alias", "--docs-user")
+    expect refusal("{passwords} --site a.test {docs} {option} b.test").contains("{option} needs")
+  })
+}
+
+// ## Signing in
+
+fn basic(login: Str) -> Text { "Basic {codec.base64(login)}" }
+
+// `logins` has the one that each host wants, if any. `seen` has each request, with the login that
+// it carried.
+shared type GuardedHosts { logins: Map<Text, Text> = Map(), seen: List<(Text, Text?)> = [] }
+
+GuardedHosts is Peers {
+  fn respond(edit self, request: PeerRequest) -> FakeResponse {
+    place = request.peer + "/" + request.route[1..].join("/")
+    @seen.push((place, request.header("authorization")))
+    if @logins.get(request.peer) is some(wanted)
+        and request.header("authorization") != basic(wanted) {
+      return FakeResponse { status: 401, headers: [("www-authenticate", "Basic")] }
+    }
+
+    match place[..] {
+      "www/" => links_to(["/a", "/manual"])
+      "www/manual" => redirect_to(peer_address("docs") + "/guide")
+      "www/a" | "docs/guide" => links_to([])
+      else => FakeResponse { status: 404 }
+    }
+  }
+}
+
+const ann = "ann:p:ss wörd"
+const bob = "bob:other"
+const passwords = "LINKCHECK_SITE_PASSWORD='p:ss wörd' LINKCHECK_DOCS_PASSWORD=other"
+
+// The site only lets ann in. Returns the run, and the requests in sorted order.
+fn check_guarded(
+  variables: Str,
+  options: Str,
+  docs_login: Str? = none,
+) -> (CommandResult, List<(Text, Text?)>) {
+  var guarded = GuardedHosts {}, run = CommandResult {}
+  guarded.logins["www"] = ann
+  if docs_login is some(wanted) { guarded.logins["docs"] = wanted }
+  with Peers = edit guarded {
+    with_hosts(() => {
+      both = "--site {host("www")} --http --docs {host("docs")}"
+      run = with_host_names(run_command("{variables} {both} {options}"))
+    })
+  }
+
+  expect not "{run.stdout}{run.stderr}".contains("wörd")
+  (run, guarded.seen.sorted_by(request => request.0[..]))
+}
+
+fn signed_in_requests(docs_login: Text?) -> List<(Text, Text?)> {
+  [
+    ("docs/guide", docs_login),
+    ("www/", basic(ann)),
+    ("www/a", basic(ann)),
+    ("www/manual", basic(ann)),
+  ]
+}
+
+test "each request to the site carries its login, and the docs host gets none" {
+  (run, seen) = check_guarded(passwords, "--site-user ann")
+  expect run.exit_code == 0 and seen == signed_in_requests(none)
+}
+
+test "each host gets its own login, though only their ports differ" {
+  (run, seen) = check_guarded(passwords, "--site-user ann --docs-user bob", bob)
+  expect run.exit_code == 0 and seen == signed_in_requests(basic(bob))
+}
+
+test "a password is ignored without its option, even if it couldn't be sent" {
+  variables = "LINKCHECK_SITE_PASSWORD='p:ss wörd' LINKCHECK_DOCS_PASSWORD='{each("", "a\nb")}'"
+  expect check_guarded(variables, "--site-user ann").0.exit_code == 0
+}
+
+test "a password that's unset, empty or can't be sent is refused, and isn't shown" {
+  with_hosts(() => {
+    (option, variable) =
+      each(("--site-user", "LINKCHECK_SITE_PASSWORD"), ("--docs-user", "LINKCHECK_DOCS_PASSWORD"))
+    setting =
+      each("", "{variable}=", "{variable}='secret\n'", "{variable}=secret{"x".repeat(16_384)}")
+    message = refusal("{setting} --site staging.example.com --docs {host("docs")} {option} ann")
+    expect message.contains(variable) and not message.contains("secret")
+  })
+}
+
+test "a user name that can't be sent is refused, and isn't shown" {
+  with_hosts(() => {
+    option = each("--site-user", "--docs-user")
+    user = each("", "ann:secret", "ann\tsecret")
+    message = refusal("{passwords} --site {host("www")} --docs {host("docs")} {option} '{user}'")
+    expect message.contains(option) and not message.contains("secret")
+  })
+}
+
+test "--site-user is refused with --http, unless the site is on this machine" {
+  with_hosts(() => {
+    site = each("staging.example.com", "10.0.0.1:8000", "localhost.example.com")
+    expect refusal("{passwords} --site {site} --http --site-user ann").contains("--site-user")
   })
 }
 
