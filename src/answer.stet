@@ -2,6 +2,7 @@
 import web
 import ./address { Address, Link }
 import ./hosts { HostNames }
+import ./login { SignIn }
 import ./page { Page }
 import ./scope { Barrier }
 
@@ -18,6 +19,7 @@ pub type Answer =
 pub type Doubt =
   | busy(status: u16)
   | unclear(status: u16)
+  | unauthorized(SignIn)
   | out_of_time(Stage, allowed: Duration)
   | no_answer(reason: Text)
   | cannot_ask(reason: Text)
@@ -34,16 +36,18 @@ pub type Stage = connecting | waiting | reading(status: u16)
 pub table may_pass(doubt: Doubt) -> Bool {
   :busy(_) or :out_of_time(_, _) or :no_answer(_)       => true
   :unclear(_) or :cannot_ask(_) or :bad_redirect        => false
-  :goes_to_live_site                                    => false
+  :unauthorized(_) or :goes_to_live_site                => false
   :page_too_large or :partial_page or :unknown_encoding => false
 }
 
-// Judges a call that didn't end in a whole success. `allowed` is the time that it had.
+// Judges a call that didn't end in a whole success. `allowed` is the time that it had, and
+// `sign_in` says whether it carried a login.
 pub fn of_failed_call(
   asked: Address,
   call: web.SendResult,
   allowed: Duration,
   names: HostNames,
+  sign_in: SignIn,
 ) -> Answer {
   // An address is dead just when its server says 404 or 410.
   claim (result is :gone(_)) == (sent_status(call) is some(404 | 410))
@@ -51,6 +55,11 @@ pub fn of_failed_call(
   // A timeout or a busy answer is unsure, and is worth another try.
   claim if call is :timed_out | :lost(_) or sent_status(call) is some(408 | 429 | 500 | 502..=504) {
     result is :unsure(doubt) and may_pass(doubt)
+  }
+
+  // A 401 is unsure, and isn't worth another try.
+  claim if sent_status(call) == 401 {
+    result is :unsure(doubt) and doubt == :unauthorized(sign_in) and not may_pass(doubt)
   }
 
   // Only a redirect can be part of a loop.
@@ -69,8 +78,8 @@ pub fn of_failed_call(
 
   match call {
     :response(response) if is_redirect(response.status) => of_redirect(asked, response, names)
-    :response(response) => of_status(response.status)
-    :truncated(status, _) | :too_large(status, _) if status >= 400 => of_status(status)
+    :response(response) => of_status(response.status, sign_in)
+    :truncated(status, _) | :too_large(status, _) if status >= 400 => of_status(status, sign_in)
     :not_sent(:timed_out) => :unsure(:out_of_time(:connecting, allowed))
     :timed_out => :unsure(:out_of_time(:waiting, allowed))
     :truncated(status, :timed_out | :stalled | :out_of_time) =>
@@ -91,9 +100,10 @@ pub spec fn sent_status(call: web.SendResult) -> u16? {
 
 fn is_redirect(status: u16) -> Bool { status is 301 | 302 | 303 | 307 | 308 }
 
-fn of_status(status: u16) -> Answer {
+fn of_status(status: u16, sign_in: SignIn) -> Answer {
   match status {
     404 | 410 => :gone(status)
+    401 => :unsure(:unauthorized(sign_in))
     202 | 408 | 425 | 429 | 500..=599 => :unsure(:busy(status))
     else => :unsure(:unclear(status))
   }

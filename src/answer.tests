@@ -11,13 +11,17 @@ fn at(path: Str) -> Address {
   address.parse("http://a.test" + path) else panic("it's an address")
 }
 
-fn judged(call: web.SendResult) -> Answer { of_failed_call(at("/a/~b"), call, 2s, staging()) }
+fn judged(call: web.SendResult) -> Answer {
+  of_failed_call(at("/a/~b"), call, 2s, staging(), :sent)
+}
+
 fn redirected(status: u16, to: Str) -> Answer { judged(web.reply(status, "", [("Location", to)])) }
 
 expect judged(web.reply(each(404, 410))) is :gone(_)
 expect judged(:truncated(404, :ended_early)) == :gone(404)
 expect judged(web.reply(each(408, 425, 429, 500, 503, 522, 599))) is :unsure(:busy(_))
-expect judged(web.reply(each(300, 304, 400, 401, 403, 451, 999))) is :unsure(:unclear(_))
+expect judged(web.reply(each(300, 304, 400, 403, 407, 451, 999))) is :unsure(:unclear(_))
+expect judged(each(web.reply(401), :truncated(401, :timed_out))) == :unsure(:unauthorized(:sent))
 expect judged(:invalid("too long")) == :unsure(:cannot_ask("too long"))
 expect judged(:not_sent(:tls_mismatch)) is :unsure(:cannot_ask(_))
 

@@ -52,7 +52,7 @@ pub fn Fetcher.fetch(self, target: Address) -> Answer {
 
   // An address is only dead if a call for it was refused for good.
   claim if result is :gone(_) {
-    any answer.of_failed_call(asked, call, _, _) returned _ {
+    any answer.of_failed_call(asked, call, _, _, _) returned _ {
       asked == target and answer.sent_status(call) is some(404 | 410)
     }
   }
@@ -92,8 +92,9 @@ pub fn Fetcher.fetch(self, target: Address) -> Answer {
 fn Fetcher.try_once(self, target: Address) -> Attempt {
   found = @download(target) catch call {
     retry_after = if call is :response(response) { response.retry_after(Clock.now()) } else { none }
+    sign_in = login.sign_in_at(@logins, @scope.hosts, target)
     return Attempt {
-      answer: answer.of_failed_call(target, call, @timeout, @scope.hosts),
+      answer: answer.of_failed_call(target, call, @timeout, @scope.hosts, sign_in),
       retry_after,
     }
   }

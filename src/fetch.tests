@@ -1,13 +1,15 @@
+import system { FakeEnv }
 import ./hosts { Host, HostNames }
 import ./scope { Place }
 
 const html_type: [(Str, Str)] = [("content-type", "Text/HTML; charset=utf-8")]
 
-fn fetch(written: Str, tries: Tries) -> Answer {
+fn fetch(written: Str, tries: Tries, logins: [Login] = []) -> Answer {
   hosts = HostNames([Host { name: "a.test" }])
   fetcher = Fetcher {
     scope: Scope { hosts, exclusions: [Place.parse("/admin", hosts)] },
-    origins: ["http://a.test"],
+    origins: ["http://a.test", "https://a.test"],
+    logins: copy logins,
     timeout: 5s,
     tries,
     max_page_bytes: 100,
@@ -171,6 +173,7 @@ test "every status is judged by what it says of the page" {
     206 => found == :unsure(:partial_page)
     200..=299 => found is :page(_)
     301..=303 | 307 | 308 => found is :moved(_, _)
+    401 => found == :unsure(:unauthorized(:none_for_site))
     404 | 410 => found == :gone(status)
     else => found == :unsure(:unclear(status))
   }
@@ -193,4 +196,25 @@ test "an answer that won't change is asked for once" {
 test "Retry-After is obeyed" {
   expect fetch_with([web.reply(429, "", [("retry-after", "60")]), web.reply(200)]) == (:file, 2, 60)
   expect fetch_with([web.reply(429, "", [("retry-after", "61")])]) == (:unsure(:busy(429)), 1, 0)
+}
+
+// Returns the answer, and the credentials of each request.
+fn fetch_signed_in(written: Str, replies: [web.SendResult]) -> (Answer, List<List<(Text, Text)>>) {
+  var env = FakeEnv {}, http = web.FakeHttp { replies }
+  env.vars["PASSWORD"] = "secret"
+  given = with Env = edit env { Login(Host { name: "a.test" }, "a.test", "ann", "PASSWORD") }
+  found = with web.Http = edit http { fetch(written, 3, [given]) }
+  (found, http.sent.map(request => request.secrets))
+}
+
+test "each try carries the login, and a 401 ends them" {
+  signed: List<(Text, Text)> = [("authorization", "Basic [REDACTED]")]
+  expect fetch_signed_in("https://bob:other@a.test/", [web.reply(503), web.reply(401)])
+    == (:unsure(:unauthorized(:sent)), [signed, signed])
+}
+
+test "a request by plain http to another machine is made without the login" {
+  expect fetch_signed_in("http://a.test/", [web.reply(200)]) == (:file, [[]])
+  expect fetch_signed_in("http://a.test/", [web.reply(401)])
+    == (:unsure(:unauthorized(:held_back)), [[]])
 }

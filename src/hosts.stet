@@ -6,7 +6,7 @@ pub data Host { name: Text, port: u16? = none }
 // `name` is never asked. It stands for `host`.
 pub data Alias { name: Host, host: Host }
 
-// `scheme` is the one that an alias's host is asked by.
+// The site is the first of `permitted`. `scheme` is the one that an alias's host is asked by.
 pub type HostNames {
   pub readonly permitted: List<Host>,
   pub readonly aliases: List<Alias> = [],
@@ -52,6 +52,10 @@ fn Host.has_usual_port(self) -> Bool { (@port else 80) is 80 | 443 }
 
 pub fn HostNames.new(permitted: [Host] = [], scheme: Scheme = :https) -> HostNames {
   HostNames { permitted: copy permitted, scheme }
+}
+
+pub fn HostNames.is_on_site(self, target: Address) -> Bool {
+  @permitted.first() is some(site) and site.serves(target)
 }
 
 pub fn HostNames.add(edit self, take alias: Alias) {

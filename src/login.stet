@@ -4,11 +4,14 @@ import settings
 import system
 import web
 import ./address { Address }
-import ./hosts { Host }
+import ./hosts { Host, HostNames }
 
 // The client ties a credential to one origin, so each scheme has its own.
 pub type Login { pub readonly host: Host, by_https: web.Auth, by_http: web.Auth? }
   claim (@by_http is not none) == is_loopback(@host.name)
+
+// Whether a request carries a login, or why it doesn't.
+pub type SignIn = sent | held_back | none_for_site | none_for_docs
 
 // The reason never has the user name or the password, since one may have been typed with the other.
 pub type BadLogin { pub reason: Text }
@@ -67,6 +70,18 @@ pub fn credential_for(logins: [Login], target: Address) -> read web.Auth? {
     :https => login.by_https
     :http => login.by_http
   }
+}
+
+// `target` is on one of the permitted hosts in `names`.
+pub fn sign_in_at(logins: [Login], names: HostNames, target: Address) -> SignIn {
+  // A login is only said to be held back if there is one, and it would have gone unencrypted.
+  claim (result == :sent) == (credential_for(logins, target) is not none)
+  claim (result == :held_back)
+    == (any given in logins { given.host.serves(target) } and not is_private_way_to(target))
+
+  if credential_for(logins, target) is not none { return :sent }
+  if logins.any(given => given.host.serves(target)) { return :held_back }
+  if names.is_on_site(target) { :none_for_site } else { :none_for_docs }
 }
 
 pub spec fn is_private_way_to(target: Address) -> Bool {

@@ -700,6 +700,33 @@ test "each host gets its own login, though only their ports differ" {
   expect run.exit_code == 0 and seen == signed_in_requests(basic(bob))
 }
 
+test "a wrong password is tried once, and said to be refused" {
+  (run, seen) = check_guarded("LINKCHECK_SITE_PASSWORD=wörd", "--site-user ann")
+  expect run.exit_code == 3 and seen == [("www/", basic("ann:wörd"))]
+  expect run.stdout.contains("\n  The server answered 401. The login was refused.\n")
+}
+
+test "with no login, a 401 names the site's option" {
+  (run, seen) = check_guarded(passwords, "")
+  expect run.exit_code == 3 and seen == [("www/", none)]
+  expect run.stdout.contains("401. No login was given for this host: see --site-user.\n")
+}
+
+test "a 401 from the docs host names its own option" {
+  (run, seen) = check_guarded(passwords, "--site-user ann", bob)
+  expect run.exit_code == 3 and seen == signed_in_requests(none)
+  expect run.stdout.starts_with("""
+    UNSURE (1)
+
+    http://docs/guide
+      The server answered 401. No login was given for this host: see --docs-user.
+      on http://www/
+        the home page
+        redirected from http://www/manual
+
+    """)
+}
+
 test "a password is ignored without its option, even if it couldn't be sent" {
   variables = "LINKCHECK_SITE_PASSWORD='p:ss wörd' LINKCHECK_DOCS_PASSWORD='{each("", "a\nb")}'"
   expect check_guarded(variables, "--site-user ann").0.exit_code == 0

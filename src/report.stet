@@ -5,6 +5,7 @@ import ./answer { Doubt, Stage }
 import ./crawl { Crawl }
 import ./fetch
 import ./findings { Findings, Referrers }
+import ./login { SignIn }
 import ./redirects
 import ./scope { Place }
 import ./traps { Series }
@@ -156,6 +157,7 @@ fn doubt_text(doubt: Doubt) -> Text {
   match doubt {
     :busy(status) => "The server answered {status}, so it may only be busy."
     :unclear(status) => "The server answered {status}, which doesn't say that the address is gone."
+    :unauthorized(sign_in) => "The server answered 401. {sign_in_text(sign_in)}"
     :out_of_time(:connecting, allowed) if allowed > fetch.longest_handshake => "It ran out of time while connecting: --timeout allows {allowed}, of which an https handshake may take {fetch.longest_handshake}."
     :out_of_time(stage, allowed) =>
       "It ran out of time {stage_text(stage)}: --timeout allows {allowed}."
@@ -167,6 +169,13 @@ fn doubt_text(doubt: Doubt) -> Text {
     :partial_page => "The server sent only a part of the page."
     :unknown_encoding => "The page is compressed in a way that wasn't asked for, and can't be read."
   }
+}
+
+table sign_in_text(sign_in: SignIn) -> Str {
+  :sent          => "The login was refused."
+  :held_back     => "The login was held back, because the address is plain http."
+  :none_for_site => "No login was given for this host: see --site-user."
+  :none_for_docs => "No login was given for this host: see --docs-user."
 }
 
 fn stage_text(stage: Stage) -> Text {

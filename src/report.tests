@@ -79,6 +79,7 @@ test "each kind of failure has its section" {
 test "each other failure has its section and its reason" {
   (served, section, reason) = each(
     (Answer.unsure(:unclear(403)), "UNSURE", "answered 403, which doesn't say"),
+    (:unsure(:unauthorized(:held_back)), "UNSURE", "held back, because the address is plain http."),
     (:unsure(:no_answer("it was reset")), "UNSURE", "no whole answer: it was reset."),
     (:unsure(:out_of_time(:reading(301), 2s)), "UNSURE", "of a 301 answer: --timeout allows 2s."),
     (:unsure(:out_of_time(:connecting, 25s)), "UNSURE", "connecting: --timeout allows 25s."),
