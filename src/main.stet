@@ -81,7 +81,8 @@ fn check_and_report(options: Options) -> u8 {
   // Only the report is given the endless places, so that they can't change what's asked or found.
   crawled = crawl_site(options, fetcher)
   found = findings.gather(crawled)
-  report.write(crawled, found, endless, line => Console.print(line))
+  is_signed_in = not fetcher.logins.is_empty()
+  report.write(crawled, found, endless, is_signed_in, line => Console.print(line))
   report.outcome(crawled, found, endless).exit_code
 }
 

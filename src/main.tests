@@ -650,6 +650,7 @@ GuardedHosts is Peers {
 
     match place[..] {
       "www/" => links_to(["/a", "/manual"])
+      "www/notes" => links_to(["https://{ann}@www.example.com:99999/"])
       "www/manual" => redirect_to(peer_address("docs") + "/guide")
       "www/a" | "docs/guide" => links_to([])
       else => FakeResponse { status: 404 }
@@ -725,6 +726,11 @@ test "a 401 from the docs host names its own option" {
         redirected from http://www/manual
 
     """)
+}
+
+test "a password that the site writes into a link isn't shown" {
+  run = check_guarded(passwords, "--site-user ann --home /notes").0
+  expect run.exit_code == 3 and run.stdout.contains(`"...@www.example.com:99999/"`)
 }
 
 test "a password is ignored without its option, even if it couldn't be sent" {

@@ -62,11 +62,17 @@ fn is_endless(location: Address, endless: [Place]) -> Bool {
 }
 
 // Passes the report to `print`, a line at a time.
-pub fn write(crawled: Crawl, found: Findings, endless: [Place], print: fn(Str)) {
+pub fn write(
+  crawled: Crawl,
+  found: Findings,
+  endless: [Place],
+  is_signed_in: Bool,
+  print: fn(Str),
+) {
   // Each failure is written, with its own referrers.
   claim every failure, _ in found.failures { is_written(failure) }
 
-  claim before write_failure(_, failure, referrers, _) {
+  claim before write_failure(_, failure, referrers, _, _) {
     found.failures.get(failure) is some(own) and identical(own, referrers)
   }
 
@@ -80,12 +86,13 @@ pub fn write(crawled: Crawl, found: Findings, endless: [Place], print: fn(Str)) 
     totals.push(failures.size.with_noun(section.one, section.many))
     if not failures.is_empty() { print("{section.title} ({failures.size})\n") }
 
-    in_order = failures.sorted_by(failure => heading(failure))
+    in_order = failures.sorted_by(failure => heading(failure, is_signed_in))
 
     for at, failure in in_order {
       invariant every earlier in in_order[..at] { is_written(earlier) }
 
-      write_failure(crawled, failure, found.failures.get(failure) else panic("it's a key"), print)
+      referrers = found.failures.get(failure) else panic("it's a key")
+      write_failure(crawled, failure, referrers, is_signed_in, print)
     }
   }
 
@@ -97,12 +104,18 @@ pub fn write(crawled: Crawl, found: Findings, endless: [Place], print: fn(Str)) 
 }
 
 spec fn is_written(failure: Failure) -> Bool {
-  any write_failure(_, written, _, _) returned _ { written == failure }
+  any write_failure(_, written, _, _, _) returned _ { written == failure }
 }
 
-fn write_failure(crawled: Crawl, failure: Failure, referrers: Referrers, print: fn(Str)) {
+fn write_failure(
+  crawled: Crawl,
+  failure: Failure,
+  referrers: Referrers,
+  is_signed_in: Bool,
+  print: fn(Str),
+) {
   // An anchor's name and a malformed link are the site's own text, which mustn't drive a terminal.
-  print(printf.replace_control_chars(heading(failure)))
+  print(printf.replace_control_chars(heading(failure, is_signed_in)))
   print("  {printf.replace_control_chars(explanation(failure))}")
   if referrers.is_empty() { print("  It's the home page.") }
 
@@ -130,10 +143,14 @@ fn destination(failure: Failure) -> Address? {
   }
 }
 
-fn heading(failure: Failure) -> Text {
+fn heading(failure: Failure, is_signed_in: Bool) -> Text {
   location = destination(failure)?.text() else ""
   match failure {
     :missing_anchor(_, name) => "{location}#{name}"
+    // A site may write its own login into a link, and a / or a # in the password makes that
+    // malformed.
+    :malformed(written) if is_signed_in and written.cut_last('@').1 is some(rest) =>
+      "\"...@{rest}\""
     :malformed(written) => "\"{written}\""
     else => location
   }

@@ -10,9 +10,9 @@ fn places(written: [Str]) -> List<Place> {
   })
 }
 
-fn report_of(crawled: Crawl, endless: [Str] = []) -> Text {
+fn report_of(crawled: Crawl, endless: [Str] = [], is_signed_in: Bool = false) -> Text {
   var lines = List<Text>()
-  write(crawled, findings.gather(crawled), places(endless), line => lines.push(line))
+  write(crawled, findings.gather(crawled), places(endless), is_signed_in, line => lines.push(line))
   lines.join("\n")
 }
 
@@ -211,4 +211,12 @@ test "destinations are sorted, and the other host with most links is first" {
     .map(line => "{line.cut(',').0}")
   expect lines
     == ["http://a.test/y", "http://a.test/z", "2 addresses at c.test", "1 address at b.test"]
+}
+
+test "a signed-in run doesn't show a password in a link that can't be read" {
+  crawled =
+    crawl_of([("/", linking("https://ann:se{each("/", "#", "?@")}cret@a.test/b http://[/"))])
+  shown = report_of(crawled, is_signed_in: true)
+  expect shown.contains(`"...@a.test/b"`) and shown.contains(`"http://[/"`)
+  expect not shown.contains("cret") and report_of(crawled).contains("cret@a.test/b")
 }
