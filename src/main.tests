@@ -774,7 +774,8 @@ RandomHosts is Peers {
     place = model.open_place(request.peer, "/" + request.route[1..].join("/"))
       else panic("{request.peer} was asked for {request.route}, which is out of bounds")
     expect @asked.add(place)
-    expect request.header("authorization") is none and request.header("cookie") is none
+    expect request.header("authorization") == @site.login_at(request.peer)
+    expect request.header("cookie") is none
     @site.response(place)
   }
 }
@@ -785,13 +786,15 @@ fn check_random_site(site: Site) -> Text {
   var run = CommandResult {}
   with Peers = edit hosts {
     with_hosts(() => {
-      options = "--exclude /admin --tries 1 {site.options()}"
-      run = run_command("--site {host("www")} --http --docs {host("docs")} {options}")
+      both = "--site {host("www")} --http --docs {host("docs")}"
+      run = run_command("{model.passwords} {both} --tries 1 {site.options()}")
     })
   }
 
   asked = hosts.asked
   expected = site.expected(asked)
+  expect run.stderr == "" and not run.stdout.contains("secret")
+  expect not run.stdout.contains("www.live") and not run.stdout.contains("docs.live")
   expect expected.needed.has_all(asked)
     and asked.size == min(expected.needed.size, site.max_addresses)
   expect model.failures_in(run.stdout).sorted() == expected.failures.keys().sorted()

@@ -1,5 +1,6 @@
 // Random sites on two hosts, and a plain model of what the whole command should say about one. The
 // model uses none of the program's code.
+import codec
 import random
 import server/scenarios { FakeResponse, peer_address }
 
@@ -31,6 +32,8 @@ type Spelling =
   | dotted
   | escaped
   | empty_query
+  | by_alias
+  | by_plain_alias
 
 data Href { to: Int, spelling: Spelling, has_fragment: Bool, is_picture: Bool }
 
@@ -45,10 +48,15 @@ pub type Site {
   max_series: Int,
   pub readonly max_addresses: Int,
   endless: List<Endless>,
+  exclusion: Text,
+  signed_in: List<Text>,
 }
 
 // A place for --endless. It's on both hosts if `host` is empty.
-data Endless { host: Text, path: Text }
+data Endless { host: Text, path: Text, is_by_alias: Bool }
+
+// Only www and docs are given as aliases, so a link to the third is to another host by any name.
+fn alias_of(host: Str) -> Text { "{host}.live.test" }
 
 pub fn Site.new(seed: u64) -> Site {
   var rng = random.new(seed)
@@ -67,6 +75,8 @@ pub fn Site.new(seed: u64) -> Site {
     max_series: rng.below(3),
     max_addresses: rng.between(1, 2 * open_count),
     endless: List.filled_by(rng.below(3), _ => draw_endless(edit rng)),
+    exclusion: if rng.chance(0.5) { "/admin" } else { "{alias_of("docs")}/admin" },
+    signed_in: ["www", "docs"].filter(_ => rng.chance(0.5)).map(host => "{host}"),
   }
 }
 
@@ -85,16 +95,38 @@ pub fn Site.mended(self) -> Site {
 fn draw_endless(edit rng: random.Rng) -> Endless {
   hosts: [Str] = ["", "www", "docs"]
   paths: [Str] = ["/", "/a", "/n", "/n/1", "/n/2", "/n/3"]
-  Endless { host: hosts[rng.below(hosts.size)], path: paths[rng.below(paths.size)] }
+  Endless {
+    host: hosts[rng.below(hosts.size)],
+    path: paths[rng.below(paths.size)],
+    is_by_alias: rng.chance(0.5),
+  }
+}
+
+pub const passwords = "LINKCHECK_SITE_PASSWORD=www-secret LINKCHECK_DOCS_PASSWORD=docs-secret"
+
+// The Authorization header that each request to this host has.
+pub fn Site.login_at(self, host: Str) -> Text? {
+  if @signed_in.has(host) { "Basic {codec.base64("{host}:{host}-secret")}" } else { none }
 }
 
 pub fn Site.options(self) -> Text {
   named = @endless.map(place => {
-    origin = if place.host.is_empty() { "" } else { peer_address(place.host) }
+    origin = if place.host.is_empty() {
+      ""
+    } else if place.is_by_alias {
+      alias_of(place.host)
+    } else {
+      peer_address(place.host)
+    }
+
     " --endless {origin}{place.path}"
   })
 
-  "--max-series {@max_series} --max-addresses {@max_addresses}" + named.join("")
+  users = @signed_in.map(host => " --{if host == "www" { "site" } else { "docs" }}-user {host}")
+  "--site-alias {alias_of("www")} --docs-alias {alias_of("docs")} --exclude {@exclusion}"
+    + " --max-series {@max_series} --max-addresses {@max_addresses}"
+    + named.join("")
+    + users.join("")
 }
 
 fn draw_href(edit rng: random.Rng) -> Href {
@@ -144,6 +176,8 @@ fn Href.spelled(self, from: Int) -> Text {
     :dotted => "{origin}/x/./..{path}"
     :escaped => "{origin}/%2e" + path.replace("a", "%61").replace("n", "%6e")
     :empty_query => "{origin}{path}?"
+    :by_alias => "https://{alias_of(host)}{path}"
+    :by_plain_alias => "http://{alias_of(host).upper_ascii()}:80{path}"
   }
 
   location
@@ -166,7 +200,8 @@ fn address_of(place: Int) -> Text { peer_address(places[place].0) + places[place
 
 fn Site.next(self, place: Int) -> Href? {
   some(:redirect(href, _)) = @served.get(place) else return none
-  if href.to == place and href.spelling is :escaped | :empty_query { none } else { href }
+  is_another_name = href.spelling is :escaped | :empty_query | :by_alias | :by_plain_alias
+  if href.to == place and is_another_name { none } else { href }
 }
 
 // The places that a link goes through, which repeat if it loops, and whether it then has a
