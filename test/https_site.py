@@ -1,6 +1,7 @@
 #!/usr/bin/env python3
 # Runs the built program by https, which is its default. The certificates are made for this run, and
 # SSL_CERT_FILE has the program trust their authority in place of the system's.
+import base64
 import http.server
 import os
 import shutil
@@ -21,8 +22,11 @@ PAGES = {
     f'<a href="HTTPS://{SITE}/%61bout"><a href="//{DOCS}/guide#nowhere"><a href="//{IMPOSTOR}/gone">',
     "/about": '<p id="team">',
     "/guide": '<a href="/private">',
+    "/release": '<a href="http://www.live.test/gone"><a href="https://docs.live.test/guide">',
 }
+PASSWORDS = {"LINKCHECK_SITE_PASSWORD": "p:ss wörd ", "LINKCHECK_DOCS_PASSWORD": "other"}
 asked = []
+logins = {}
 
 
 class Site(http.server.BaseHTTPRequestHandler):
@@ -30,6 +34,7 @@ class Site(http.server.BaseHTTPRequestHandler):
 
     def do_GET(self):
         asked.append(self.headers["Host"] + self.path)
+        logins[self.headers["Host"] + self.path] = self.headers["Authorization"]
         body = PAGES.get(self.path, "<html><p>").encode()
         self.send_response({"/gone": 404, "/to-private": 301}.get(self.path, 200))
         self.send_header("Content-Type", "text/html")
@@ -71,11 +76,12 @@ def serve(host, name, certified_for):
 
 
 # Returns the exit code, and the report's sections and destinations.
-def check(docs, authority):
+def check(docs, authority, *more):
     asked.clear()
+    logins.clear()
     run = subprocess.run(
-        [os.environ["PROGRAM"], "--site", SITE, "--docs", docs, "--exclude", "/private", "--timeout", "60s"],
-        env={**os.environ, "SSL_CERT_FILE": os.path.abspath(f"{authority}.pem")},
+        [os.environ["PROGRAM"], "--site", SITE, "--docs", docs, "--exclude", "/private", "--timeout", "60s", *more],
+        env={**os.environ, **PASSWORDS, "SSL_CERT_FILE": os.path.abspath(f"{authority}.pem")},
         capture_output=True, text=True, timeout=120,
     )
     print(run.stdout, run.stderr)
@@ -97,6 +103,15 @@ assert check(DOCS, "authority") == (1, [
     "NOT CHECKED",
 ])
 assert sorted(asked) == sorted(ON_SITE + [f"{DOCS}/guide"]), asked
+assert set(logins.values()) == {None}, logins
+
+# On staging, an alias is asked for by https on its own host, with that host's login.
+assert check(
+    DOCS, "authority", "--home", "/release", "--site-alias", "www.live.test", "--docs-alias", "docs.live.test",
+    "--site-user", "ann", "--docs-user", "bob",
+) == (1, ["DEAD LINKS (1)", f"https://{SITE}/gone", "NOT CHECKED"])
+ANN, BOB = ("Basic " + base64.b64encode(login.encode()).decode() for login in ("ann:p:ss wörd ", "bob:other"))
+assert logins == {f"{SITE}/release": ANN, f"{SITE}/gone": ANN, f"{DOCS}/guide": BOB}, logins
 
 # A host with another's certificate is sent nothing, so its 404 isn't believed.
 assert check(IMPOSTOR, "authority") == (1, [
