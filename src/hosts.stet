@@ -59,7 +59,7 @@ pub fn HostNames.is_on_site(self, target: Address) -> Bool {
 }
 
 pub fn HostNames.add(edit self, take alias: Alias) {
-  require @permitted.has(alias.host)
+  proved require @permitted.has(alias.host)
 
   if @permitted.any(host => host.overlaps(alias.name)) { fail BadAlias.is_permitted }
   if @aliases.any(other => other.host != alias.host and other.name.overlaps(alias.name)) {

@@ -121,17 +121,17 @@ spec fn was_fetched(asked: Address, found: Answer) -> Bool {
 }
 
 fn fetcher_for(options: Options) -> Fetcher {
-  site = host_of(options.site)
-  var permitted: List<Host> = [site], origins = origins_of(options.site)
+  var permitted: List<Host> = [host_of(options.site)], origins = origins_of(options.site)
   if options.docs is some(docs) {
     permitted.push(host_of(docs))
     origins.append(origins_of(docs))
   }
 
   var hosts = HostNames(permitted, scheme_for(options))
-  for written in options.site_alias { add_alias(edit hosts, written, site) }
+  for written in options.site_alias { add_alias(edit hosts, written, hosts.permitted[0]) }
   for written in options.docs_alias {
-    add_alias(edit hosts, written, host_of(own_docs_host(options, "--docs-alias")))
+    _ = own_docs_host(options, "--docs-alias")
+    add_alias(edit hosts, written, hosts.permitted[1])
   }
 
   exclusions = options.exclude.map(written => Place.parse(written, hosts) catch e {
@@ -148,6 +148,8 @@ fn fetcher_for(options: Options) -> Fetcher {
 }
 
 fn add_alias(edit hosts: HostNames, written: cli.Setting, host: Host) {
+  proved require hosts.permitted.has(host)
+
   name = host_of(written)
   hosts.add(Alias { name, host }) catch e {
     fail CannotStart { message: "can't take \"{written.text()}\" as an alias: {e.message}" }
