@@ -39,8 +39,9 @@ pub fn Fetcher.fetch(self, target: Address) -> Answer {
     @scope.allows(target) and to == web.full_url(target.text()) and request.max_redirects == 0
   }
 
-  // No request goes to an alias.
+  // No request goes to an alias, and no redirect is left naming one.
   claim before web.send_listed(_, _, _, _, _) { not @scope.hosts.is_alias(target) }
+  claim if result is :moved(next, _) { not @scope.hosts.is_alias(next.address) }
 
   // Each request carries the login for this address, and no other.
   claim before web.send_listed(_, _, _, auth, _) {
