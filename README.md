@@ -20,7 +20,7 @@ that was found to each:
 |-|-|
 | 0 | Every link that was checked works |
 | 1 | There's a dead link, a missing anchor or a redirect loop |
-| 2 | The command line is wrong, or the home page is excluded, on another host or not HTML |
+| 2 | The command line is wrong, a password is missing or can't be sent, or the home page is excluded, on another host or not HTML |
 | 3 | Nothing is surely broken, but a link is unsure, a series was cut off outside the `--endless` places, or `--max-addresses` was reached |
 | 101 | The report couldn't be written, where the code would have been 0 |
 
@@ -50,6 +50,29 @@ that was found to each:
 
 It checks links, pictures, scripts, styles and frames. It runs no scripts, keeps no cookies and doesn't
 read robots.txt. So an anchor that a script adds is called missing. NOTES.md has the finer rules.
+
+## Checking a release on staging
+Name the staging hosts, give each the names that it will have once it's live, and sign in:
+
+    export LINKCHECK_SITE_PASSWORD=... LINKCHECK_DOCS_PASSWORD=...    # or set them as the job's secrets
+    out/linkcheck --site staging.example.com --docs docs.staging.example.com \
+      --site-alias www.example.com --site-alias example.com --docs-alias docs.example.com \
+      --site-user ann --docs-user bob \
+      --exclude /logout --exclude www.example.com/admin
+
+**A signed-in crawl follows every link, with all of that user's rights.** Exclude places like `/logout`, and
+any other where a link changes or deletes something.
+
+- **Aliases.** A link, a `<base>` or a redirect to `https://www.example.com/pricing` is checked as
+  `https://staging.example.com/pricing`, or by http with `--http`, and the report gives that address. The
+  live site is never asked. An alias is written and matched as `--site` is, so `www.example.com:8443` is
+  another host. In `--exclude` and `--endless`, it means just the host that it stands for.
+- **Redirects to the live site.** If an address redirects straight to itself by an alias, the host is
+  sending visitors to the live site. That's listed as unsure. Longer circles are judged as any other.
+- **Logins.** Each request to a host carries that host's login, by HTTP Basic, and the other host never gets
+  it. By plain http, a login only goes to `localhost` or a loopback address, and other http requests are
+  made without it. A password's variable is ignored without its option. A 401 is unsure, and its reason says
+  whether the login was refused, held back or not given.
 
 ## What's proved, and what's tested
 The numbers are those of the rules in NOTES.md. The proofs take the HTTP client's word for what a server
@@ -95,14 +118,23 @@ sent.
 10. **Cookies.** It's proved that a circle that comes round within 21 redirects is never taken for a chain
     that's too long, and is judged unsure just if one of its own redirects was recorded as setting a cookie.
     That a redirect's `Set-Cookie` header is found and recorded, and that no cookie is sent, are only tested.
+11. **Passwords.** It's proved that a request carries a login just if its host has one and it goes by https or
+    to a loopback name, and that the login is that host's own. Which names count as loopback, that each option
+    and variable is given to the right host, and that no password is shown, are only tested.
+12. **Aliases.** It's proved that no request goes to an alias, that no link on a page or redirect is left
+    naming one, and that a place whose host is an alias is on just the host that it stands for. So the proofs
+    in 1 hold whichever name a link uses. Reading the options and the places is only tested.
+13. **One verdict by either name.** It's proved that the step that replaces an alias keeps the path, query and
+    fragment, and gives the alias's own host and the chosen scheme. That a page's links, its `<base>` and
+    redirects all go through that step, and that a redirect to the live site is recognized, are only tested.
 
 The tests run the whole command:
-- against a plain model, on random sites with two hosts and eight ways to spell a link, which set
-  cookies, have endless places, and reach `--max-series` and `--max-addresses`
+- against a plain model, on random sites with two hosts and ten ways to spell a link, which set
+  cookies, have aliases, logins and endless places, and reach `--max-series` and `--max-addresses`
 - against fake hosts that are slow or fail at random, which also show that `--jobs` is obeyed
 - over real sockets, on an awkward site, on one that stalls at each stage of a request, by https with good
   and bad certificates, and on a site of 99,000 pages, which takes 20 to 40 s and 260 MB. The https script
   is skipped if there's no `openssl`.
 
-At run time, the HTTP client and the limits in package.stet also refuse any host but the two, and the
-crawl checks that each batch comes back with one item for each address.
+At run time, the HTTP client and the limits in package.stet also refuse any host but the two, and keep each
+password to its own host. The crawl checks that each batch comes back with one item for each address.
