@@ -1,12 +1,9 @@
 # Notes
 
 ## Open questions
-- **What if an alias is also a permitted host's name, at another port?** With `--site example.com:8443
-  --docs-alias example.com`, the place `example.com/admin` could mean either host. It's taken as the alias,
-  which means just the docs host. Write `example.com:8443/admin` for the site.
-- **What if the site itself writes out a password?** The report quotes a link that can't be read, so a
-  signed-in run hides what comes before an `@` in it. A password that a site puts anywhere else in an
-  address, such as a query, isn't recognized.
+- **May `--dead` name a status that means busy?** The ticket allows any error status, but by rule 2 a busy
+  answer is never more than unsure. The rule is kept, so `--dead` refuses 408, 425, 429 and every 5xx with
+  exit code 2. A host that answers 500 for a missing page still has those links listed as unsure.
 
 ## Rules that must always hold
 1. No request goes to a host that I didn't permit, or to a host or path that I excluded, however the
@@ -27,10 +24,13 @@
     report or a message.
 12. No request goes to an alias, and an exclusion holds whichever name a link or a redirect uses.
 13. A link gets the same verdict whether it names an alias or the address that the alias stands for.
+14. `--dead` never hides a failure. A link that's listed without it is still listed with it.
 
 ## Other rules
-- Only 404 and 410 are a definite refusal. A 401 or 403, a refused connection, an unknown host name and
-  every other status that isn't a success or a redirect are unsure.
+- Only 404, 410 and the statuses that `--dead` names are a definite refusal. A refused connection, an unknown
+  host name and every other status that isn't a success or a redirect, such as 401 or 403, are unsure.
+- `--dead` takes just three digits, from 400 to 499, apart from the busy 408, 425 and 429. With `--dead 401`,
+  a 401 is dead whether the login was refused, held back or not given, and its reason doesn't say which.
 - A 4xx or 5xx whose body stalls is explained by its status, and not as a timeout.
 - Other hosts are never asked. Links to them are counted in the report, and are neither passed nor failed.
 - A trap that isn't recognized, such as filters that pile up in the path, ends at `--max-addresses`. Every
@@ -48,6 +48,8 @@
   are refused if there's no `--docs`, or it matches `--site`.
 - A place that names an alias is on just the host that it stands for. Any other name with no port, or with
   80 or 443, is on each host that has that name at any port, as its own or as an alias.
+- That holds even if the alias is a permitted host's name at another port. With `--site example.com:8443
+  --docs-alias example.com`, `example.com/admin` is on the docs host, and `example.com:8443/admin` on the site.
 - A redirect that names an alias of its own address goes to the live site, whatever its fragment, its
   spelling or its cookies. It isn't tried again.
 - A login needs a user name that isn't empty and has no colon, and a password of 1 to 16,384 bytes of UTF-8.
@@ -56,7 +58,9 @@
 - A 401 isn't tried again. If its host has no login, the reason says so, even where one would be held back.
 - A link that can't be read as an address is unsure, and so is a relative one under a `<base>` that isn't
   http or https. Links by other schemes, such as mailto:, are ignored.
-- A user name and password in a link are dropped, and never sent.
+- A user name and password in a link are dropped, and never sent. The report quotes a link that can't be
+  read, so a signed-in run hides what comes before an `@` in it. A password that a site puts anywhere else in
+  an address, such as a query, isn't recognized.
 - A path that hides a `..` from the usual rules, as `/a/..%2Fb` does, counts as excluded on any host that
   has an exclusion, since a server might resolve it to anywhere. For the same reason, it's only at
   an endless place if that's its whole host.
