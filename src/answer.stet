@@ -32,6 +32,10 @@ pub type Doubt =
 // How far a request had come. Reading is of the body, once the status is known.
 pub type Stage = connecting | waiting | reading(status: u16)
 
+// A status that the user may say means gone. A busy answer is never more than unsure, so it isn't
+// one.
+pub type DeadStatus = u16 where 400 <= it <= 499 and not is_busy(it)
+
 // Whether asking again might go better.
 pub table may_pass(doubt: Doubt) -> Bool {
   :busy(_) or :out_of_time(_, _) or :no_answer(_)       => true
@@ -41,24 +45,25 @@ pub table may_pass(doubt: Doubt) -> Bool {
 }
 
 // Judges a call that didn't end in a whole success. `allowed` is the time that it had, and
-// `sign_in` says whether it carried a login.
+// `sign_in` says whether it carried a login. `dead` has the statuses that count as a 404 does.
 pub fn of_failed_call(
   asked: Address,
   call: web.SendResult,
   allowed: Duration,
   names: HostNames,
   sign_in: SignIn,
+  dead: [DeadStatus],
 ) -> Answer {
-  // An address is dead just when its server says 404 or 410.
-  claim (result is :gone(_)) == (sent_status(call) is some(404 | 410))
+  // An address is dead just when its server says 404, 410 or a status that the user named.
+  claim (result is :gone(_)) == says_gone(call, dead)
 
-  // A timeout or a busy answer is unsure, and is worth another try.
-  claim if call is :timed_out | :lost(_) or sent_status(call) is some(408 | 429 | 500 | 502..=504) {
+  // A timeout or a busy answer is unsure, and is worth another try, whatever the user named.
+  claim if call is :timed_out | :lost(_) or sent_status(call) is some(408 | 425 | 429 | 500..=599) {
     result is :unsure(doubt) and may_pass(doubt)
   }
 
-  // A 401 is unsure, and isn't worth another try.
-  claim if sent_status(call) == 401 {
+  // A 401 that the user didn't name is unsure, and isn't worth another try.
+  claim if sent_status(call) == 401 and not dead.has(401) {
     result is :unsure(doubt) and doubt == :unauthorized(sign_in) and not may_pass(doubt)
   }
 
@@ -78,8 +83,9 @@ pub fn of_failed_call(
 
   match call {
     :response(response) if is_redirect(response.status) => of_redirect(asked, response, names)
-    :response(response) => of_status(response.status, sign_in)
-    :truncated(status, _) | :too_large(status, _) if status >= 400 => of_status(status, sign_in)
+    :response(response) => of_status(response.status, sign_in, dead)
+    :truncated(status, _) | :too_large(status, _) if status >= 400 =>
+      of_status(status, sign_in, dead)
     :not_sent(:timed_out) => :unsure(:out_of_time(:connecting, allowed))
     :timed_out => :unsure(:out_of_time(:waiting, allowed))
     :truncated(status, :timed_out | :stalled | :out_of_time) =>
@@ -98,15 +104,19 @@ pub spec fn sent_status(call: web.SendResult) -> u16? {
   }
 }
 
+pub spec fn says_gone(call: web.SendResult, dead: [DeadStatus]) -> Bool {
+  sent_status(call) is some(status)
+    and (status is 404 | 410 or any named in dead { named == status })
+}
+
 fn is_redirect(status: u16) -> Bool { status is 301 | 302 | 303 | 307 | 308 }
 
-fn of_status(status: u16, sign_in: SignIn) -> Answer {
-  match status {
-    404 | 410 => :gone(status)
-    401 => :unsure(:unauthorized(sign_in))
-    202 | 408 | 425 | 429 | 500..=599 => :unsure(:busy(status))
-    else => :unsure(:unclear(status))
-  }
+fn is_busy(status: u16) -> Bool { status is 202 | 408 | 425 | 429 | 500..=599 }
+
+fn of_status(status: u16, sign_in: SignIn, dead: [DeadStatus]) -> Answer {
+  if status is 404 | 410 or dead.any(named => named == status) { return :gone(status) }
+  if status == 401 { return :unsure(:unauthorized(sign_in)) }
+  :unsure(if is_busy(status) { :busy(status) } else { :unclear(status) })
 }
 
 fn of_redirect(asked: Address, response: web.Response, names: HostNames) -> Answer {

@@ -11,8 +11,8 @@ fn at(path: Str) -> Address {
   address.parse("http://a.test" + path) else panic("it's an address")
 }
 
-fn judged(call: web.SendResult) -> Answer {
-  of_failed_call(at("/a/~b"), call, 2s, staging(), :sent)
+fn judged(call: web.SendResult, dead: [DeadStatus] = []) -> Answer {
+  of_failed_call(at("/a/~b"), call, 2s, staging(), :sent, dead)
 }
 
 fn redirected(status: u16, to: Str) -> Answer { judged(web.reply(status, "", [("Location", to)])) }
@@ -47,6 +47,18 @@ test "a call that ran out of time says at what stage, and is worth another try" 
 }
 
 expect judged(:truncated(404, :timed_out)) == :gone(404)
+
+test "a status that's named as dead is taken as a 404 is, even if its body breaks off" {
+  status = u16(each(400, 401, 403, 404, 410))
+  call = each(web.reply(status), :truncated(status, :timed_out))
+  expect judged(call, [403, 401, 400, 403]) == :gone(status)
+}
+
+test "an error status may be named as dead, unless it means busy" {
+  refused = List.filled_by(1000, status => status).filter(status => DeadStatus.of(status) is none)
+  expect refused.filter(status => 400 <= status <= 499) == [408, 425, 429]
+  expect refused.size == 900 + 3
+}
 
 test "a redirect is resolved against the address that was asked for" {
   expect redirected(each(301, 302, 303, 307, 308), "c#d")

@@ -4,7 +4,7 @@ import tasks
 import web
 import extra/mime
 import ./address { Address }
-import ./answer { Answer }
+import ./answer { Answer, DeadStatus }
 import ./login { Login }
 import ./page
 import ./scope { Scope }
@@ -13,11 +13,12 @@ pub type Tries = Int where 1 <= it <= 10
 
 // `origins` are the permitted hosts as the HTTP client takes them, so it checks them too.
 // `timeout` limits each try. A page has to fit in memory, and a server can send one that never
-// ends.
+// ends. `dead` has the statuses that count as a 404 does.
 pub data Fetcher {
   scope: Scope,
   origins: List<Url>,
   logins: List<Login> = [],
+  dead: List<DeadStatus> = [],
   timeout: Duration,
   tries: Tries,
   max_page_bytes: Int = 64 << 20,
@@ -53,8 +54,8 @@ pub fn Fetcher.fetch(self, target: Address) -> Answer {
 
   // An address is only dead if a call for it was refused for good.
   claim if result is :gone(_) {
-    any answer.of_failed_call(asked, call, _, _, _) returned _ {
-      asked == target and answer.sent_status(call) is some(404 | 410)
+    any answer.of_failed_call(asked, call, _, _, _, _) returned _ {
+      asked == target and answer.says_gone(call, @dead)
     }
   }
 
@@ -95,7 +96,7 @@ fn Fetcher.try_once(self, target: Address) -> Attempt {
     retry_after = if call is :response(response) { response.retry_after(Clock.now()) } else { none }
     sign_in = login.sign_in_at(@logins, @scope.hosts, target)
     return Attempt {
-      answer: answer.of_failed_call(target, call, @timeout, @scope.hosts, sign_in),
+      answer: answer.of_failed_call(target, call, @timeout, @scope.hosts, sign_in, @dead),
       retry_after,
     }
   }

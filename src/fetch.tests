@@ -4,12 +4,13 @@ import ./scope { Place }
 
 const html_type: [(Str, Str)] = [("content-type", "Text/HTML; charset=utf-8")]
 
-fn fetch(written: Str, tries: Tries, logins: [Login] = []) -> Answer {
+fn fetch(written: Str, tries: Tries, logins: [Login] = [], dead: [DeadStatus] = []) -> Answer {
   hosts = HostNames([Host { name: "a.test" }])
   fetcher = Fetcher {
     scope: Scope { hosts, exclusions: [Place.parse("/admin", hosts)] },
     origins: ["http://a.test", "https://a.test"],
     logins: copy logins,
+    dead: copy dead,
     timeout: 5s,
     tries,
     max_page_bytes: 100,
@@ -23,10 +24,11 @@ fn fetch_with(
   replies: [web.SendResult],
   written: Str = "http://a.test/",
   tries: Tries = 3,
+  dead: [DeadStatus] = [],
 ) -> (Answer, Int, Int) {
   var http = web.FakeHttp { replies }
   start = Clock.monotonic()
-  found = with web.Http = edit http { fetch(written, tries) }
+  found = with web.Http = edit http { fetch(written, tries, dead: dead) }
   (found, http.sent.size, (Clock.monotonic() - start).seconds())
 }
 
@@ -177,6 +179,15 @@ test "every status is judged by what it says of the page" {
     404 | 410 => found == :gone(status)
     else => found == :unsure(:unclear(status))
   }
+}
+
+test "naming statuses as dead changes no other answer, and no request" {
+  status = u16(each(200..600))
+  reply = web.reply(status, "", html_type + [("location", "/b")])
+  replies = [web.reply(503), reply, reply]
+  (found, requests, seconds) = fetch_with(replies)
+  expect fetch_with(replies, dead: [401, 403, 499])
+    == (if status is 401 | 403 | 499 { :gone(status) } else { found }, requests, seconds)
 }
 
 test "lasting trouble is unsure" {
