@@ -8,7 +8,7 @@ import system
 import tasks
 import web
 import ./address { Address, Link, Scheme }
-import ./answer { Answer }
+import ./answer { Answer, DeadStatus }
 import ./crawl { Crawl, Limits, Positive }
 import ./fetch { Fetcher, Tries }
 import ./findings
@@ -29,6 +29,7 @@ data Options {
   home: Text = "/",  // the path to start at
   http: Bool,  // start by http, and not https
   exclude: List<Text>,  // never request this /PATH, HOST or HOST/PATH, or what's below it
+  dead: List<Text>,  // take this 4xx status, such as 403, to mean that a page is gone, as 404 does
   timeout: Timeout = 15s,  // how long one request may take
   tries: Tries = 3,  // how often to ask before a link is unsure
   jobs: Positive = 8,  // how many requests to make at once
@@ -46,6 +47,7 @@ Options is cli.Cli {
   docs_user as "--docs-user NAME",
   home as "--home PATH",
   exclude as "--exclude PLACE",
+  dead as "--dead STATUS",
   endless as "--endless PLACE"
 }
 
@@ -142,6 +144,7 @@ fn fetcher_for(options: Options) -> Fetcher {
     scope: Scope { hosts, exclusions },
     origins,
     logins: logins_for(options),
+    dead: options.dead.map(written => dead_status(written)),
     timeout: options.timeout,
     tries: options.tries,
   }
@@ -189,6 +192,18 @@ fn own_docs_host(options: Options, option: Str) -> cli.Setting {
   }
 
   fail CannotStart { message: "{option} needs --docs to name a host other than the site's" }
+}
+
+fn dead_status(written: Str) -> DeadStatus {
+  if written.size == 3
+      and written.parse_digits(10) is some(number)
+      and DeadStatus.of(number) is some(status) {
+    return status
+  }
+
+  fail CannotStart {
+    message: "can't take \"{written}\" as dead: each --dead takes one status from 400 to 499, such as 403. Those that may only mean busy (408, 425, 429 and 5xx) are always unsure",
+  }
 }
 
 fn endless_places(options: Options, hosts: HostNames) -> List<Place> {
