@@ -967,10 +967,27 @@ test "and on one where only its skipped pages can keep it from passing" (seed: u
   _ = check_random_site(Site(seed).mended())
 }
 
+test "--dead lists the same links on the same pages, as dead or as unsure" (seed: u64) {
+  listed = [Site(seed), Site(seed).without_dead()].map(site => {
+    failures = model.failures_in(check_random_site(site))
+    failures.map(failure => failure.replace("UNSURE", "DEAD")).sorted()
+  })
+
+  expect listed[0] == listed[1]
+}
+
 test "those sites reach both limits, and each kind of failure" {
   reports = List.filled_by(60, seed => check_random_site(Site(u64(seed)))).join("")
   for sign in [
-    "DEAD", "MISSING", "LOOPS", "UNSURE", "--max-series", "--max-addresses", "4 clicks",
+    "DEAD",
+    "MISSING",
+    "LOOPS",
+    "UNSURE",
+    "--max-series",
+    "--max-addresses",
+    "4 clicks",
+    "answered 403.",
+    "answered 403, which",
   ] {
     expect reports.contains(sign)
   }

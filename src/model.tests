@@ -50,6 +50,7 @@ pub type Site {
   endless: List<Endless>,
   exclusion: Text,
   signed_in: List<Text>,
+  dead: List<Int>,
 }
 
 // A place for --endless. It's on both hosts if `host` is empty.
@@ -71,14 +72,20 @@ pub fn Site.new(seed: u64) -> Site {
   })
 
   Site {
-    served,
     max_series: rng.below(3),
     max_addresses: rng.between(1, 2 * open_count),
     endless: List.filled_by(rng.below(3), _ => draw_endless(edit rng)),
     exclusion: if rng.chance(0.5) { "/admin" } else { "{alias_of("docs")}/admin" },
     signed_in: ["www", "docs"].filter(_ => rng.chance(0.5)).map(host => "{host}"),
+    dead: List.filled_by(rng.below(4), _ => draw_refusal(edit rng)),
+    served: served.map(given => match given {
+      :status(_) if rng.chance(0.5) => Served.status(draw_refusal(edit rng))
+      else => given
+    }),
   }
 }
+
+pub fn Site.without_dead(self) -> Site { Site { ..self, dead: [] } }
 
 // The same site with nothing broken and a low limit on series, so that skipped pages decide whether
 // it passes.
@@ -90,6 +97,11 @@ pub fn Site.mended(self) -> Site {
   })
 
   Site { ..self, served, max_series: 0, max_addresses: 2 * open_count }
+}
+
+fn draw_refusal(edit rng: random.Rng) -> Int {
+  statuses = [400, 401, 403, 404]
+  statuses[rng.below(statuses.size)]
 }
 
 fn draw_endless(edit rng: random.Rng) -> Endless {
@@ -127,6 +139,7 @@ pub fn Site.options(self) -> Text {
     + " --max-series {@max_series} --max-addresses {@max_addresses}"
     + named.join("")
     + users.join("")
+    + @dead.map(status => " --dead {status}").join("")
 }
 
 fn draw_href(edit rng: random.Rng) -> Href {
@@ -223,7 +236,7 @@ fn Site.failure(self, way: [Int], has_fragment: Bool) -> Text? {
   match @served[end] {
     :document(_, false) if has_fragment => "MISSING {address_of(end)}#spot"
     :document(_, _) | :file => none
-    :status(404 | 410) => "DEAD {address_of(end)}"
+    :status(status) if status is 404 | 410 or @dead.has(status) => "DEAD {address_of(end)}"
     :redirect(_, _) if @next(end) is not none => {
       circle = way[places.size..]
       section = if circle.any(place => @served[place] is :redirect(_, true)) {
