@@ -57,6 +57,12 @@ pub fn of_failed_call(
   // An address is dead just when its server says 404, 410 or a status that the user named.
   claim (result is :gone(_)) == says_gone(call, dead)
 
+  // Whatever the user named, an error is never let off, and a success or a redirect is never dead,
+  // which would hide what's beyond it.
+  claim if sent_status(call) is some(status) {
+    if status >= 400 { result is :gone(_) | :unsure(_) } else { result is not :gone(_) }
+  }
+
   // A timeout or a busy answer is unsure, and is worth another try, whatever the user named.
   claim if call is :timed_out | :lost(_) or sent_status(call) is some(408 | 425 | 429 | 500..=599) {
     result is :unsure(doubt) and may_pass(doubt)
