@@ -31,9 +31,13 @@ that was found to each:
 - **Exclusions.** `--exclude` takes `/PATH` for both hosts, `HOST/PATH` or `HOST`, and can be repeated.
   `/admin` covers `/admin/users` and `/ADMIN`, but not `/administrator`. There are no wildcards or lists,
   so a space, a comma or another odd sign in a name has to be escaped, as in `/My%20Files`.
-- **Dead or unsure.** Only 404 and 410 are dead. `--timeout`, `--tries` and `--jobs` set how patient and
-  how gentle it is, and `--help` has their defaults. A request that runs out of time is listed with the
-  stage that it had reached, and the time that `--timeout` allowed.
+- **Dead or unsure.** Only 404 and 410 are dead, unless you name more. `--timeout`, `--tries` and `--jobs` set
+  how patient and how gentle it is, and `--help` has their defaults. A request that runs out of time is listed
+  with the stage that it had reached, and the time that `--timeout` allowed.
+- **Other statuses that mean gone.** If a host answers 403 for a missing file, as some file stores do, pass
+  `--dead 403`. That status is then taken as a 404 is, on both hosts. So exclude the places that are meant to
+  be forbidden, as in `--dead 403 --exclude /members`, or they're listed as dead too. `--dead` takes one status
+  from 400 to 499, and can be repeated. It refuses 408, 425, 429 and 5xx, which may only mean busy.
 - **Cookies.** None is ever sent. So a circle of redirects is listed as unsure if one of its own redirects has a
   `Set-Cookie` header, since a browser may get through with the cookie. One that's set on the way into the
   circle doesn't count. On a site that always sets one, real loops are only unsure.
@@ -72,7 +76,10 @@ any other where a link changes or deletes something.
 - **Logins.** Each request to a host carries that host's login, by HTTP Basic, and the other host never gets
   it. By plain http, a login only goes to `localhost` or a loopback address, and other http requests are
   made without it. A password's variable is ignored without its option. A 401 is unsure, and its reason says
-  whether the login was refused, held back or not given.
+  whether the login was refused, held back or not given. With `--dead 401`, all three are just dead.
+- **A limit on hiding passwords.** If the site itself writes a password into an address, the report may show
+  it. One before the `@` in a link is dropped, or in a signed-in run hidden if the link can't be read. One
+  that's anywhere else, such as in a query, isn't recognized.
 
 ## What's proved, and what's tested
 The numbers are those of the rules in NOTES.md. The proofs take the HTTP client's word for what a server
@@ -82,10 +89,11 @@ sent.
    covers, that an exclusion covers all that's at or below its path, and that the HTTP client is never
    left to follow a redirect by itself. Reading the options and the addresses, splitting a path so as
    to see through escapes and letter case, and that an exclusion covers nothing more, are only tested.
-2. **Dead links.** It's proved that an address is only listed as dead if a request for it got a 404 or a
-   410, and that each answer is filed under the address that gave it and never changed. A call that times
-   out, is lost, or gets a 408, 429, 500, 502, 503 or 504 is judged unsure, and only a 301, 302, 303, 307
-   or 308 counts as a redirect. The pauses between tries, and reading a redirect's address, are only tested.
+2. **Dead links.** It's proved that an address is only listed as dead if a request for it got a 404, a 410
+   or a status that's named as dead, and that each answer is filed under the address that gave it and never
+   changed. A call that times out, is lost, or gets a 408, 425, 429 or 5xx is judged unsure, whatever is named,
+   and only a 301, 302, 303, 307 or 308 counts as a redirect. Reading `--dead`, the pauses between tries, and
+   reading a redirect's address are only tested.
 3. **Anchors.** It's proved that a page is only taken as whole if its body was read to the end without a
    failure, it wasn't a 202 or a 206, and either its server marked that end or it was seen to end with
    `</html>`. On such a page, an anchor is called missing just when it isn't among those that were found,
@@ -127,10 +135,14 @@ sent.
 13. **One verdict by either name.** It's proved that the step that replaces an alias keeps the path, query and
     fragment, and gives the alias's own host and the chosen scheme. That a page's links, its `<base>` and
     redirects all go through that step, and that a redirect to the live site is recognized, are only tested.
+14. **`--dead` hides nothing.** It's proved that whatever is named, a call that fails with a status of 400 or more
+    is judged dead or unsure, and one with a lower status is never judged dead. That the same requests are
+    made, and the same links listed, is only tested.
 
 The tests run the whole command:
 - against a plain model, on random sites with two hosts and ten ways to spell a link, which set
-  cookies, have aliases, logins and endless places, and reach `--max-series` and `--max-addresses`
+  cookies, have aliases, logins, endless places and statuses named as dead, and reach `--max-series` and
+  `--max-addresses`
 - against fake hosts that are slow or fail at random, which also show that `--jobs` is obeyed
 - over real sockets, on an awkward site, on one that stalls at each stage of a request, by https with good
   and bad certificates, and on a site of 99,000 pages, which takes 20 to 40 s and 260 MB. The https script
