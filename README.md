@@ -83,61 +83,63 @@ any other where a link changes or deletes something.
 
 ## What's proved, and what's tested
 The numbers are those of the rules in NOTES.md. The proofs take the HTTP client's word for what a server
-sent.
+sent. They also rest on these jobs, which are only tested, and in some of which REVIEWS.md lists bugs:
+- reading the options, reading an address, and writing it out for a request
+- splitting a path so as to see through escapes and letter case, for `--exclude` and `--endless`
+- telling pages from files, decoding a page, finding its links and anchors, and choosing which links are clicks
+- the report's text and the exit code.
 
 1. **Scope.** It's proved that every request is for an address on a permitted host that no exclusion
    covers, that an exclusion covers all that's at or below its path, and that the HTTP client is never
-   left to follow a redirect by itself. Reading the options and the addresses, splitting a path so as
-   to see through escapes and letter case, and that an exclusion covers nothing more, are only tested.
-2. **Dead links.** It's proved that an address is only listed as dead if a request for it got a 404, a 410
-   or a status that's named as dead, and that each answer is filed under the address that gave it and never
-   changed. A call that times out, is lost, or gets a 408, 425, 429 or 5xx is judged unsure, whatever is named,
-   and only a 301, 302, 303, 307 or 308 counts as a redirect. Reading `--dead`, the pauses between tries, and
-   reading a redirect's address are only tested.
-3. **Anchors.** It's proved that a page is only taken as whole if its body was read to the end without a
-   failure, it wasn't a 202 or a 206, and either its server marked that end or it was seen to end with
-   `</html>`. On such a page, an anchor is called missing just when it isn't among those that were found,
-   apart from the fragments that NOTES.md lets off. Joining and decoding the body, finding the anchors and
-   the `</html>`, and escaping and decoding a fragment are only tested.
+   left to follow a redirect by itself. That an exclusion covers nothing more is only tested.
+2. **Dead links.** It's proved that an address is only listed as dead if a request for that very address got
+   a 404, a 410 or a status that `--dead` names. Such a status counts even if its body then stalls. Any other
+   request that times out or is lost is unsure, and so is a 408, 425, 429 or 5xx. Only a 301, 302, 303, 307
+   or 308 counts as a redirect. The pauses between tries are only tested.
+3. **Anchors.** It's proved that an anchor is only called missing on a whole page. That's one that was read to
+   the end without a failure, wasn't a 202 or a 206, and either had its end marked by the server or ended with
+   `</html>`. There, an anchor is missing exactly when it isn't among those that were found, apart from
+   `#top` and the others that NOTES.md lets off. Seeing the `</html>`, and undoing the escapes in an anchor's
+   name, are only tested.
 4. **Nothing left out.** It's proved that:
    - each link is judged by the answer that up to 20 redirects come to, and a loop that's named is real
-   - unless the crawl records that it stopped, each link on a visited page is followed to its end
-   - each page that's a click from a visited one is visited, or else recorded as skipped in a series
-   - each failing link is among the findings with its page, no page is listed for a failure that it
-     doesn't have, and the report makes an entry for each finding
-   - a site passes just when there's no failure, doubt, link left waiting or page skipped outside the
-     endless places, and doubt alone never makes it broken.
-
-   Telling pages from files, finding the links, the report's text and the exit code are only tested.
-5. **One destination.** It's proved that the crawl never asks for an address twice, that a fetch makes at
-   most `--tries` tries, and that two texts have their escapes spelled alike just if they mean the same.
-   The first rests on `Crawl.ask_batch`, which is proved to be the only place that asks. That it asks once
-   and notes all that it asks is only tested. So are the other spellings (hosts, ports, dots and relative
-   links), and that each destination is reported once.
+   - unless the crawl records that it stopped, each link found on a crawled page is followed to its end
+   - each page that's a click from a crawled one is crawled, or else recorded as skipped in a series
+   - each of those links that fails gets an entry in the report, with its page, and no page is listed for a
+     failure that it doesn't have
+   - a site passes exactly when no link is broken, unsure or left waiting, and no series was cut off outside
+     the endless places.
+5. **One destination.** It's proved that the crawl's own record of what it asked for has no address twice, and
+   that each is tried at most `--tries` times. That the record matches the requests is only tested. It's also
+   proved that escapes make no difference, as in `~`, `%7e` and `%7E`, except that each of `!$&'()*+,/:;=?@[]`
+   is kept apart from its escape. The other spellings (hosts, ports, dots and relative links), and that each
+   destination is reported once, are only tested.
 6. **Click paths.** It's proved that each can be clicked from the home page, and that there's no shorter
-   one through the visited pages. Printing them is only tested.
-7. **Ending.** It's proved that the crawl ends on any site if each batch of requests does, and that it
-   gets answers from no more than `--max-addresses` addresses. That a request ends within `--timeout` is
-   only tested, and so is which pages count as a series.
-8. **Skipped pages.** It's proved that a site doesn't pass if a skipped page is outside the endless places,
-   and that a place only holds what's on its host, and at or below its path. As in 1, reading a place and
-   splitting a path are only tested.
+   one through the crawled pages.
+7. **Ending.** It's proved that the crawl ends on any site if its requests do, and that it gets answers from
+   no more than `--max-addresses` addresses. That a request ends within `--timeout` is only tested. So is
+   cutting off a trap any sooner, and some traps do use up `--max-addresses`.
+8. **Skipped pages.** It's proved that a site doesn't pass if a page was skipped in a series outside the
+   endless places, and that such a place only holds what's on its host, and at or below its path. That doesn't
+   cover a page that no click leads to, such as one in an `<object>`, an `<embed>` or a `<link>`. Its links
+   aren't checked, and the site can still pass.
 9. **Endless places.** That they change no request and no failure is only tested.
-10. **Cookies.** It's proved that a circle that comes round within 21 redirects is never taken for a chain
-    that's too long, and is judged unsure just if one of its own redirects was recorded as setting a cookie.
-    That a redirect's `Set-Cookie` header is found and recorded, and that no cookie is sent, are only tested.
-11. **Passwords.** It's proved that a request carries a login just if its host has one and it goes by https or
-    to a loopback name, and that the login is that host's own. Which names count as loopback, that each option
-    and variable is given to the right host, and that no password is shown, are only tested.
+10. **Cookies.** It's proved that a circle that comes round within 21 redirects is seen as a circle, and is
+    unsure exactly when one of its own redirects was recorded as setting a cookie. That a redirect's
+    `Set-Cookie` header is found and recorded, and that no cookie is sent, are only tested.
+11. **Passwords.** It's proved that a request carries a login exactly when its host has one and it goes by
+    https or to a loopback name, and that the login is that host's own. Which names count as loopback, and
+    that each option and variable is given to the right host, are only tested. So is keeping passwords out
+    of what's printed, and one that you write into an option, as in `--site ann:PASSWORD@example.com`, is shown.
 12. **Aliases.** It's proved that no request goes to an alias, that no link on a page or redirect is left
-    naming one, and that a place whose host is an alias is on just the host that it stands for. So the proofs
-    in 1 hold whichever name a link uses. Reading the options and the places is only tested.
-13. **One verdict by either name.** It's proved that the step that replaces an alias keeps the path, query and
-    fragment, and gives the alias's own host and the chosen scheme. That a page's links, its `<base>` and
-    redirects all go through that step, and that a redirect to the live site is recognized, are only tested.
-14. **`--dead` hides nothing.** It's proved that whatever is named, a call that fails with a status of 400 or more
-    is judged dead or unsure, and one with a lower status is never judged dead. That the same requests are
-    made, and the same links listed, is only tested.
+    naming one, and that a place written with an alias is on just the host that the alias stands for. So the
+    proofs in 1 hold whichever name a link uses.
+13. **One verdict by either name.** It's proved that replacing an alias keeps a link's path, query and anchor,
+    and gives the host that the alias stands for, by the run's scheme. That links, a `<base>` and redirects
+    are all replaced in that way, and that a redirect to the live site is recognized, are only tested.
+14. **`--dead` hides nothing.** It's proved that whatever `--dead` names, a status of 400 or more is judged dead
+    or unsure, and a lower one is never judged dead. That the same requests are made, and the same links
+    listed, is only tested.
 
 The tests run the whole command:
 - against a plain model, on random sites with two hosts and ten ways to spell a link, which set
