@@ -75,3 +75,84 @@ Others:
 - `/F_(x)` and `/F_%28x%29` are asked for and listed as two destinations. So are `/i@2x.png` and
   `/i%402x.png`, and `?o'b` and `?o%27b`. NOTES.md doesn't list these among the spellings that differ.
 - A host that answers 503 to everything costs 30 s for 40 links, so 2,000 would take 25 minutes.
+
+## 2027-01-06, a second review, at 8220408
+The code is the same, so the bugs above still stand. I read it, and ran the built program against loopback
+servers, where the first review didn't look. What a browser does is from the standards as I know them, since I
+ran none. I didn't try the ports 80 and 443.
+
+These held up: https by TLS 1.2 and 1.3 and by IPv6, with a self-signed certificate, with a demand for a client's,
+and to a plain http port; two logins through 300 redirects back and forth between the hosts, at 64 jobs; early
+hints, odd headers and gzip in several members; a host that limits its rate, and one that drops every request for
+4 s; SIGTERM during a pause; a full disk for the report; huge values for the options and for Retry-After; each
+escaped byte in a query; a late `<meta charset>`; a tag with 200,000 attributes; 5,000 pictures by https (5 s);
+and 4,000 pages that each link to all the others (27 s).
+
+### Bugs, worst first
+The numbers go on from those above.
+
+8. **Retries on a chain of pages take minutes, whatever `--jobs` is.**
+   - Input: home links to `/blog/1`, and each `/blog/N` to the next, up to 50. Each has a picture, `/thumb/N`,
+     that answers 500 at once. Run with `--jobs 50`.
+   - Right: a few seconds, since every page answers at once and nothing depends on the pictures. When one page
+     links to the same 50 addresses, each gets its three tries and the run takes 6 s.
+   - Got: the right report, after 300 s for 201 requests.
+9. **A sound link to a host with escaped letters keeps the site from passing.**
+   - Input: `<a href="https://m%C3%BCnchen.de/">`, as written by a tool that escapes whole addresses.
+   - Right: one address at another host, and exit 0, as for `https://münchen.de/`. A browser takes them for the
+     same, and by NOTES.md a host that's spelled with other letters counts as another host.
+   - Got: "It can't be read as an address", and exit 3. A redirect to it is unsure too. `--exclude` refuses that
+     host, so it can't be let off.
+10. **An exclusion with an escaped `;` covers other paths.**
+    - Input: `--exclude /wiki/Steins%3BGate`, escaped as README.md says. Home links to `/wiki/Steins`, a 404.
+    - Right: exit 1, as without the option, since that path wasn't excluded. Or else refuse the exclusion.
+    - Got: it's counted among the addresses "that you excluded", and the run exits 0. What's below it is
+      covered too: `--exclude /a%3Bb` hides `/a/x`.
+11. **After an `<svg>` with no end tag, scripts are read as HTML.**
+    - Input: ``<button><svg><use href="#i"/></button><script>h=`<a href="${url}">x</a>`</script>``.
+    - Right: exit 0, as with `</svg>`. In a browser `</button>` ends the icon, and by NOTES.md links inside a
+      script aren't looked for.
+    - Got: `/$%7Burl%7D` under DEAD LINKS, and exit 1.
+    - It can hide a link too. If the script is `s.indexOf("<!--")`, a dead link after it is missed, with exit 0.
+12. **Part of a `data:` picture in a `srcset` is called a dead link.**
+    - Input: `<img src="/a.png" srcset="data:image/svg+xml,%3Csvg fill='rgb(1,2,3)'/%3E">`, where `/a.png` works.
+    - Right: exit 0. The space spoils that entry, but a browser doesn't split at a comma inside brackets, and
+      just loads `/a.png`.
+    - Got: `/2,3)'/%3E` under DEAD LINKS, and exit 1.
+
+Bug 7 is wider than it says. A path with `%C1` or `%00` isn't asked for either, and nor is `/a/.%2Fb` or
+`/a/..%2Fb`, with no exclusion given.
+
+### For the owner to decide
+I saw each of these. README.md, NOTES.md or a claim allows them, or they could fairly be wanted.
+
+A site passes, though:
+- the `--docs` host got no request, because no link to it was found. The report doesn't mention that, so a
+  misspelled `--docs`, or a menu that a script builds, leaves all of the documentation unchecked.
+- the home page is empty, or is only a `<meta>` refresh to another host or an excluded path. By a 302, another
+  host gives exit 2.
+- a staging page, even home, sends visitors to itself on the live site by a `<meta>` refresh that names an alias.
+  The report says nothing, where README.md has such a redirect as unsure.
+- its links are `htps://x/a`, `localhost:8000/a`, `file:///C:/a.pdf` and `C:\a.pdf`. They aren't even counted.
+- a dead link is on an XHTML page that's served as `application/xml`, or a UTF-16 page with no content type.
+
+A request goes where the user may have meant to exclude:
+- A query can't be excluded. `--exclude '/?action=logout'` is refused, in a message that also says to escape signs.
+  `--exclude /%3Faction=logout` is then taken, and `/?action=logout` is still asked for.
+- `/café` doesn't cover that name with a combining accent. `/İletişim` doesn't cover `/iletişim`, nor
+  `/ορος.html` `/ΟΡΟΣ.html`, though letter case is otherwise ignored.
+
+A link that works, or may work, keeps the site from passing:
+- `/account#billing` redirects to a login page, and is called a missing anchor there.
+- `<img src="#x">` and `<table background="#ffffff">` are called missing anchors.
+- A feed or an SVG file with no content type is read as a page, and gives dead links or missing anchors.
+- WordPress's `<link rel="pingback">`, which answers 405, is unsure. So are a redirect to `mailto:`, and a plain
+  page with `Content-Encoding: none`.
+
+Others:
+- A server answers every path with a menu of `about/`, `blog/` and `contact/`. That's cut off after 313 requests.
+  If the menu leaves out the link to the current page, as many do, it isn't recognized, and takes all 100,000.
+- A login page that links to itself with an ever longer `?next=` gets a 414 before the series is cut off, so
+  the site exits 3 even with `--endless /login`.
+- Two links that redirect into one endless chain are listed as two loops.
+- 3,000 source listings, each with a link on each of its 1,000 lines, take 1.5 GB.
