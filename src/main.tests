@@ -765,6 +765,22 @@ test "--site-user is refused with --http, unless the site is on this machine" {
   })
 }
 
+// ## Passwords that are written into options
+
+test "a refused value is quoted without its password" {
+  with_hosts(() => {
+    (arguments, shown) = each(
+      ("--site https://ann:hunter2@example.com", "example.com\" isn't a host"),
+      ("--site example.com --docs ann:p@ss/hunter2@docs.example.com", "docs.example.com\" isn't"),
+      ("--site staging.example.com --site-alias ann:hunter2@www.example.com", "www.example.com\""),
+      ("--site example.com --exclude https://ann:hunter2@example.com/admin", "example.com/admin\""),
+    )
+    message = refusal(arguments)
+    expect message.contains("\"...@{shown}")
+    expect not message.contains("hunter2") and not message.contains("ann:")
+  })
+}
+
 // ## Statuses that are named as dead
 
 const forbidden = FakeResponse { status: 403 }
