@@ -781,6 +781,30 @@ test "a refused value is quoted without its password" {
   })
 }
 
+const password_signs = "@/:=#?%, *"
+
+type PasswordSign = Int where 0 <= it < password_signs.size
+
+// The options come from --help, so a new one is tried too. With everything excluded, a run is
+// refused even if its option is taken.
+test "no message shows a password, wherever in an option it's written" (signs: [PasswordSign; 2]) {
+  password = "hun{signs.map(at => password_signs[at..at + 1]).join("")}ter2"
+  with_hosts(() => {
+    help = run_command("--help").stdout
+    options = help.lines().filter_map(line => line.words().first_where(it => it.starts_with("--")))
+    expect options.has("--docs-alias")
+
+    for option in options.filter(it => it != "--help") {
+      site = if option == "--site" { "" } else { "--site example.com" }
+      docs = if option == "--docs" { "" } else { "--docs docs.example.com" }
+      for start in ["' '", "' 'https://", "' '/", "=", " ", ":"] {
+        message = refusal("{site} {docs} --exclude / '{option}{start}ann:{password}@example.com'")
+        expect ["ann:", "hun", "ter2"].all(secret => not message.contains(secret))
+      }
+    }
+  })
+}
+
 // ## Statuses that are named as dead
 
 const forbidden = FakeResponse { status: 403 }
