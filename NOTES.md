@@ -21,7 +21,7 @@
 9. `--endless` never changes which requests are made or which failures are listed.
 10. A circle of redirects that sets a cookie is always reported, and is never more than unsure.
 11. A password goes only to its own host, never crosses a network unencrypted, and is never shown in a
-    report or a message.
+    report or a message. No message shows one that I wrote before an `@` in an option.
 12. No request goes to an alias, and an exclusion holds whichever name a link or a redirect uses.
 13. A link gets the same verdict whether it names an alias or the address that the alias stands for.
 14. `--dead` never hides a failure. A link that's listed without it is still listed with it.
@@ -61,6 +61,9 @@
 - A user name and password in a link are dropped, and never sent. The report quotes a link that can't be
   read, so a signed-in run hides what comes before an `@` in it. A password that a site puts anywhere else in
   an address, such as a query, isn't recognized.
+- A message also leaves out what's before the last `@` in an unknown option, such as `"--docs ann:PASSWORD@HOST"`
+  given as one argument, and in a `--home` that's refused. A `--home` that's taken is a path, such as `/@ann`, and
+  the report gives it in full.
 - A path that hides a `..` from the usual rules, as `/a/..%2Fb` does, counts as excluded on any host that
   has an exclusion, since a server might resolve it to anywhere. For the same reason, it's only at
   an endless place if that's its whole host.

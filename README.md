@@ -77,6 +77,8 @@ any other where a link changes or deletes something.
   it. By plain http, a login only goes to `localhost` or a loopback address, and other http requests are
   made without it. A password's variable is ignored without its option. A 401 is unsure, and its reason says
   whether the login was refused, held back or not given. With `--dead 401`, all three are just dead.
+- **Passwords in options.** A login can't be written into a host. A message that quotes a refused value leaves out
+  all before its last `@`, as in `"...@example.com"`, whether or not the run signs in.
 - **A limit on hiding passwords.** If the site itself writes a password into an address, the report may show
   it. One before the `@` in a link is dropped, or in a signed-in run hidden if the link can't be read. One
   that's anywhere else, such as in a query, isn't recognized.
@@ -130,7 +132,7 @@ sent. They also rest on these jobs, which are only tested, and in some of which 
 11. **Passwords.** It's proved that a request carries a login exactly when its host has one and it goes by
     https or to a loopback name, and that the login is that host's own. Which names count as loopback, and
     that each option and variable is given to the right host, are only tested. So is keeping passwords out
-    of what's printed, and one that you write into an option, as in `--site ann:PASSWORD@example.com`, is shown.
+    of what's printed, which is tried with drawn passwords in every option.
 12. **Aliases.** It's proved that no request goes to an alias, that no link on a page or redirect is left
     naming one, and that a place written with an alias is on just the host that the alias stands for. So the
     proofs in 1 hold whichever name a link uses.

@@ -43,6 +43,12 @@ fn credential(origin: system.Setting, user: Str, variable: Literal) -> web.Auth 
   }
 }
 
+// Puts quotes around text that may have a login. A password may have any sign, even a / or an @, so
+// all before the last @ is left out.
+pub fn quote_without_login(written: Str) -> Text {
+  if written.cut_last('@').1 is some(rest) { "\"...@{rest}\"" } else { "\"{written}\"" }
+}
+
 // Whether a request to this host stays on this machine.
 pub fn is_loopback(name: Str) -> Bool {
   match Url.host_kind(name) {

@@ -13,7 +13,7 @@ import ./crawl { Crawl, Limits, Positive }
 import ./fetch { Fetcher, Tries }
 import ./findings
 import ./hosts { Alias, Host, HostNames }
-import ./login { Login }
+import ./login { Login, quote_without_login }
 import ./redirects
 import ./report
 import ./scope { Place, Scope }
@@ -59,11 +59,11 @@ claim never uses network except [Fetcher.fetch]
 // Nothing is fetched but by the function that notes what has been asked for.
 claim before Fetcher.fetch(_, _) inside Crawl.ask_batch { true }
 
-// Why no crawl could be made.
+// Why no crawl could be made. An option's value is only put in it by `quote_without_login`.
 type CannotStart { message: Text }
 
 fn main() -> u8 {
-  options = cli.read<Options>("linkcheck", reject_repeats: true) catch e { return cli.report(e) }
+  options = cli.read<Options>("linkcheck", reject_repeats: true) catch e { return refuse(e) }
 
   // A signal stops the requests, and what was found by then is still reported.
   (exit_code, received) = sockets.until_signal([:int, :term], 1m, () => {
@@ -74,6 +74,21 @@ fn main() -> u8 {
 
   if received is some(signal) { Signals.exit_with_signal(signal) }
   exit_code
+}
+
+// cli leaves out an option's value, but only knows it by a space or an = after the name. So it
+// would show all of an argument such as "--docs ann:PASSWORD@HOST".
+fn refuse(e: cli.Error) -> u8 {
+  if e.reason == :unknown_option and e.position is some(position) {
+    written = "{Env.args()[position]}"
+    is_plain_name = written.cut('=').0.bytes.all(byte => byte == '-' or byte.is_letter())
+    if written.has('@') and not is_plain_name {
+      shown = system.unquoted_line(quote_without_login(written))
+      return io.report(2, "linkcheck: unknown option {shown} (see --help)")
+    }
+  }
+
+  cli.report(e)
 }
 
 fn check_and_report(options: Options) -> u8 {
@@ -100,7 +115,7 @@ fn crawl_site(options: Options, fetcher: Fetcher) -> Crawl {
     crawl.run(home, limits, batch => fetch_all(fetcher, batch, options.jobs))
   }
 
-  refuse_empty_crawl(crawled)
+  refuse_empty_crawl(crawled, options.home)
   crawled
 }
 
@@ -137,7 +152,9 @@ fn fetcher_for(options: Options) -> Fetcher {
   }
 
   exclusions = options.exclude.map(written => Place.parse(written, hosts) catch e {
-    fail CannotStart { message: "can't exclude \"{written}\": {e.message("--exclude")}" }
+    fail CannotStart {
+      message: "can't exclude {quote_without_login(written)}: {e.message("--exclude")}",
+    }
   })
 
   Fetcher {
@@ -155,7 +172,9 @@ fn add_alias(edit hosts: HostNames, written: cli.Setting, host: Host) {
 
   name = host_of(written)
   hosts.add(Alias { name, host }) catch e {
-    fail CannotStart { message: "can't take \"{written.text()}\" as an alias: {e.message}" }
+    fail CannotStart {
+      message: "can't take {quote_without_login(written.text())} as an alias: {e.message}",
+    }
   }
 }
 
@@ -202,13 +221,15 @@ fn dead_status(written: Str) -> DeadStatus {
   }
 
   fail CannotStart {
-    message: "can't take \"{written}\" as dead: each --dead takes one status from 400 to 499, such as 403. Those that may only mean busy (408, 425, 429 and 5xx) are always unsure",
+    message: "can't take {quote_without_login(written)} as dead: each --dead takes one status from 400 to 499, such as 403. Those that may only mean busy (408, 425, 429 and 5xx) are always unsure",
   }
 }
 
 fn endless_places(options: Options, hosts: HostNames) -> List<Place> {
   options.endless.map(written => Place.parse(written, hosts) catch e {
-    fail CannotStart { message: "can't take \"{written}\" as endless: {e.message("--endless")}" }
+    fail CannotStart {
+      message: "can't take {quote_without_login(written)} as endless: {e.message("--endless")}",
+    }
   })
 }
 
@@ -224,7 +245,7 @@ fn origins_of(written: cli.Setting) -> List<Url> {
 
 fn not_a_host(written: Str) -> CannotStart {
   CannotStart {
-    message: "\"{written}\" isn't a host. Write one such as example.com or localhost:8000, with no scheme or path",
+    message: "{quote_without_login(written)} isn't a host. Write one such as example.com or localhost:8000, with no scheme or path",
   }
 }
 
@@ -242,7 +263,7 @@ fn home_address(options: Options) -> Address {
 }
 
 // A crawl with no page to start from would find nothing wrong, and mustn't pass for a sound site.
-fn refuse_empty_crawl(crawled: Crawl) {
+fn refuse_empty_crawl(crawled: Crawl, written_home: Str) {
   :arrives(end) = redirects.follow(crawled.answers, Link { address: crawled.home }) else return
   problem = match crawled.answers.get(end.address) {
     some(:barred(:other_host)) => "isn't on a permitted host"
@@ -251,5 +272,6 @@ fn refuse_empty_crawl(crawled: Crawl) {
     else => return
   }
 
-  fail CannotStart { message: "the home page is {end.address.text()}, which {problem}" }
+  shown = if written_home.has('@') { quote_without_login(written_home) } else { end.address.text() }
+  fail CannotStart { message: "the home page is {shown}, which {problem}" }
 }

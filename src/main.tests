@@ -781,6 +781,19 @@ test "a refused value is quoted without its password" {
   })
 }
 
+test "a message that hides a password still says what's wrong" {
+  with_hosts(() => {
+    (arguments, said) = each(
+      ("--dead ann:hunter2@403", `can't take "...@403" as dead: each --dead takes`),
+      ("--endless ann:hunter2@a.test", `can't take "...@a.test" as endless: it names neither`),
+      ("--home /ann:hunter2@b --exclude /", `the home page is "...@b", which is excluded`),
+      ("'--docs ann:hunter2@b.test'", `unknown option "...@b.test" (see --help)`),
+      ("--doc=ann:hunter2@b.test", "unknown option --doc. Did you mean --docs?"),
+    )
+    expect refusal("--site a.test {arguments}").starts_with("linkcheck: {said}")
+  })
+}
+
 const password_signs = "@/:=#?%, *"
 
 type PasswordSign = Int where 0 <= it < password_signs.size

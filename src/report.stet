@@ -149,8 +149,7 @@ fn heading(failure: Failure, is_signed_in: Bool) -> Text {
     :missing_anchor(_, name) => "{location}#{name}"
     // A site may write its own login into a link, and a / or a # in the password makes that
     // malformed.
-    :malformed(written) if is_signed_in and written.cut_last('@').1 is some(rest) =>
-      "\"...@{rest}\""
+    :malformed(written) if is_signed_in => login.quote_without_login(written)
     :malformed(written) => "\"{written}\""
     else => location
   }
