@@ -450,31 +450,38 @@ test "a circle is always reported, and is unsure just if one of its own redirect
 
 // ## Aliases
 
-// Serves the responses that it's given, by host and path, and a 404 for any other.
-shared type ListedHosts { responses: Map<Text, FakeResponse> = Map(), asked: List<Text> = [] }
+// Serves the responses that it's given, by host and path, and a 404 for any other. Those for one
+// place are given in turn, and the last from then on.
+shared type ListedHosts { responses: List<(Text, FakeResponse)> = [], asked: List<Text> = [] }
 
 ListedHosts is Peers {
   fn respond(edit self, request: PeerRequest) -> FakeResponse {
     place = request.peer + "/" + request.route[1..].join("/")
     @asked.push(place)
-    @responses.get(place) else FakeResponse { status: 404 }
+    own = @responses.filter(listed => listed.0 == place)
+    own.first_items(@asked.count(it => it == place)).last()?.1 else FakeResponse { status: 404 }
   }
 }
 
 const aliases =
   "--site-alias www.example.com --site-alias example.com --docs-alias docs.example.com"
 
-// Returns the run, and what was asked for in sorted order.
 fn check_staging(responses: [(Str, FakeResponse)], more: Str = "") -> (CommandResult, List<Text>) {
-  var listed = ListedHosts {
-    responses: Map.of(responses, ((place, response)) => ("{place}", response)),
-  }
+  check_listed(responses, "--docs DOCS {aliases} {more}")
+}
 
+// DOCS in `options` stands for the docs host. Returns the run, and what was asked for in sorted
+// order.
+fn check_listed(
+  responses: [(Str, FakeResponse)],
+  options: Str = "",
+) -> (CommandResult, List<Text>) {
+  var listed = ListedHosts { responses: responses.map(((place, given)) => ("{place}", given)) }
   var run = CommandResult {}
   with Peers = edit listed {
     with_hosts(() => {
       run = with_host_names(
-        run_command("--site {host("www")} --http --docs {host("docs")} {aliases} {more}")
+        run_command("--site {host("www")} --http {options.replace("DOCS", host("docs"))}")
       )
     })
   }
@@ -874,9 +881,33 @@ test "each status that's named is dead beside 404, and the rest stay unsure" {
     ("--dead 403", "DEAD LINKS (2) /a /c UNSURE (2) /b /d"),
     ("--dead 403 --dead 400", "DEAD LINKS (3) /a /b /c UNSURE (1) /d"),
   )
-  lines = check_four_refusals(options).lines()
-  headings = lines.filter(line => line.starts_with("http") or line.ends_with(")"))
-  expect headings.join(" ").replace("http://www", "") == listed
+  expect headings_in(check_four_refusals(options)) == listed
+}
+
+fn headings_in(report: Str) -> Text {
+  headings = report.lines().filter(line => line.starts_with("http") or line.ends_with(")"))
+  headings.join(" ").replace("http://www", "")
+}
+
+test "a refusal with Retry-After is tried again, and is never dead, unless it's a 404" {
+  limited = FakeResponse { status: 403, headers: [("Retry-After", "1")] }
+  (options, listed) = each(
+    ("--dead 403", "DEAD LINKS (2) /c /d UNSURE (1) /b"),
+    ("", "DEAD LINKS (1) /d UNSURE (2) /b /c"),
+  )
+  (run, asked) = check_listed(
+    [
+      ("www/", links_to(["/a", "/b", "/c", "/d"])),
+      ("www/a", limited),
+      ("www/a", links_to([])),
+      ("www/b", limited),
+      ("www/c", forbidden),
+      ("www/d", FakeResponse { ..limited, status: 404 }),
+    ],
+    options,
+  )
+  expect headings_in(run.stdout) == listed and run.exit_code == 1 and asked.size == 8
+  expect run.stdout.contains("/b\n  The server answered 403, so it may only be busy.\n")
 }
 
 test "naming 404 or 410, or a status twice, changes nothing" {
