@@ -54,7 +54,8 @@ pub fn of_failed_call(
   sign_in: SignIn,
   dead: [DeadStatus],
 ) -> Answer {
-  // An address is dead just when its server says 404, 410 or a status that the user named.
+  // An address is dead just when its server says 404 or 410, or a status that the user named, with
+  // no Retry-After.
   claim (result is :gone(_)) == says_gone(call, dead)
 
   // Whatever the user named, an error is never let off, and a success or a redirect is never dead,
@@ -68,8 +69,14 @@ pub fn of_failed_call(
     result is :unsure(doubt) and may_pass(doubt)
   }
 
-  // A 401 that the user didn't name is unsure, and isn't worth another try.
-  claim if sent_status(call) == 401 and not dead.has(401) {
+  // So is any other refusal that may have asked us to come back, apart from a 404, 410 or 401.
+  claim if sent_status(call) is some(status) and 400 <= status <= 499 and may_say_to_retry(call) {
+    status is 401 | 404 | 410 or (result is :unsure(doubt) and doubt == :busy(status))
+  }
+
+  // A 401 is unsure and isn't worth another try, unless the user named it and it has no
+  // Retry-After.
+  claim if sent_status(call) == 401 and (may_say_to_retry(call) or not dead.has(401)) {
     result is :unsure(doubt) and doubt == :unauthorized(sign_in) and not may_pass(doubt)
   }
 
@@ -112,7 +119,13 @@ pub spec fn sent_status(call: web.SendResult) -> u16? {
 
 pub spec fn says_gone(call: web.SendResult, dead: [DeadStatus]) -> Bool {
   sent_status(call) is some(status)
-    and (status is 404 | 410 or any named in dead { named == status })
+    and (status is 404 | 410
+      or (not may_say_to_retry(call) and any named in dead { named == status }))
+}
+
+// It has a Retry-After header, or there's no telling.
+spec fn may_say_to_retry(call: web.SendResult) -> Bool {
+  if call is :response(response) { response.headers.has("retry-after") } else { true }
 }
 
 fn is_redirect(status: u16) -> Bool { status is 301 | 302 | 303 | 307 | 308 }

@@ -190,6 +190,22 @@ test "naming statuses as dead changes no other answer, and no request" {
     == (if status is 401 | 403 | 499 { :gone(status) } else { found }, requests, seconds)
 }
 
+fn refusals(status: u16, retry_after: Str) -> List<web.SendResult> {
+  List.filled_by(3, _ => web.reply(status, "", [("RETRY-after", retry_after)]))
+}
+
+test "any 4xx with Retry-After is tried as a 429 is, unless it's a 401, 404 or 410" {
+  status = u16(each(400..500))
+  value = each("7", "61", "Wed, 21 Oct 2015 07:28:00 GMT", "soon", "")
+  dead: List<DeadStatus> = if each(false, true) { [DeadStatus.of(status) else 403] } else { [] }
+  (_, requests, seconds) = fetch_with(refusals(429, value))
+  expect fetch_with(refusals(status, value), dead: dead) == match status {
+    404 | 410 => (Answer.gone(status), 1, 0)
+    401 => (:unsure(:unauthorized(:none_for_site)), 1, 0)
+    else => (:unsure(:busy(status)), requests, seconds)
+  }
+}
+
 test "lasting trouble is unsure" {
   expect fetch_with([:timed_out, :timed_out, web.reply(503)]) == (:unsure(:busy(503)), 3, 6)
 }

@@ -1072,6 +1072,7 @@ test "those sites reach both limits, and each kind of failure" {
     "4 clicks",
     "answered 403.",
     "answered 403, which",
+    "answered 403, so it may only be busy",
   ] {
     expect reports.contains(sign)
   }

@@ -42,6 +42,7 @@ type Served =
   | redirect(Href, sets_cookie: Bool)
   | file
   | status(Int)
+  | come_back(status: Int)
 
 pub type Site {
   served: List<Served>,
@@ -80,6 +81,7 @@ pub fn Site.new(seed: u64) -> Site {
     dead: List.filled_by(rng.below(4), _ => draw_refusal(edit rng)),
     served: served.map(given => match given {
       :status(_) if rng.chance(0.5) => Served.status(draw_refusal(edit rng))
+      :status(_) if rng.chance(0.5) => :come_back(draw_refusal(edit rng))
       else => given
     }),
   }
@@ -174,6 +176,7 @@ pub fn Site.response(self, place: Int) -> FakeResponse {
     }
     :file => FakeResponse {}
     :status(status) => FakeResponse { status }
+    :come_back(status) => FakeResponse { status, headers: [("retry-after", "1")] }
   }
 }
 
@@ -237,6 +240,7 @@ fn Site.failure(self, way: [Int], has_fragment: Bool) -> Text? {
     :document(_, false) if has_fragment => "MISSING {address_of(end)}#spot"
     :document(_, _) | :file => none
     :status(status) if status is 404 | 410 or @dead.has(status) => "DEAD {address_of(end)}"
+    :come_back(404 | 410) => "DEAD {address_of(end)}"
     :redirect(_, _) if @next(end) is not none => {
       circle = way[places.size..]
       section = if circle.any(place => @served[place] is :redirect(_, true)) {
@@ -247,7 +251,7 @@ fn Site.failure(self, way: [Int], has_fragment: Bool) -> Text? {
 
       "{section} {circle.map(place => address_of(place)).sorted()[0]}"
     }
-    :status(_) | :redirect(_, _) => "UNSURE {address_of(end)}"
+    :status(_) | :come_back(_) | :redirect(_, _) => "UNSURE {address_of(end)}"
   }
 }
 

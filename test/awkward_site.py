@@ -8,6 +8,12 @@ import threading
 
 HTML = {"Content-Type": "text/html"}
 HALF_ZIPPED = gzip.compress(b"</html>" * 100 + b"<p id=x>", compresslevel=0)[:365]
+LIMITED = {
+    "/limited-cut": ({"Content-Length": "1000"}, b"<html>"),
+    "/limited-zip": ({"Content-Encoding": "gzip", "Content-Length": "5"}, b"plain"),
+    "/limited-headers": ({"X-Filler": "a" * 300_000}, b""),
+    "/limited-latin": ({"Retry-After": "\xe9"}, b""),
+}
 asked = []
 
 
@@ -41,6 +47,11 @@ class Site(http.server.BaseHTTPRequestHandler):
             self.stream({**HTML, "Content-Length": "1000"}, [b"<html>"])
         elif path == "/broken-busy":
             self.send(503, {"Retry-After": "3600", "Content-Length": "1000", "Connection": "close"}, [b"<html>"])
+        elif path == "/limits":
+            self.reply(200, HTML, links(*LIMITED))
+        elif path in LIMITED:
+            headers, body = LIMITED[path]
+            self.send(403, {"Retry-After": "1", **headers, "Connection": "close"}, [body])
         elif path == "/broken-chunks":
             self.stream({**HTML, "Transfer-Encoding": "chunked"}, [b"7\r\n</html>\r\n"])
         elif path == "/broken-zip":
@@ -123,3 +134,10 @@ assert [path for path in asked if "rivate" in path or path == "/elsewhere"] == [
 asked.clear()
 run = subprocess.run(command[:4] + ["--home", "/broken-busy"], capture_output=True, timeout=120)
 assert run.returncode == 3 and asked == ["/broken-busy"], asked
+
+# A refusal with Retry-After isn't dead, whatever is wrong with the rest of it.
+asked.clear()
+options = ["--home", "/limits", "--dead", "403", "--tries", "2"]
+run = subprocess.run(command[:4] + options, capture_output=True, text=True, timeout=120)
+assert run.returncode == 3 and run.stdout.count("answered 403, so it may only be busy") == len(LIMITED), run.stdout
+assert sorted(asked) == sorted(["/limits", *LIMITED, *LIMITED]), asked
