@@ -1,15 +1,13 @@
 # Notes
 
 ## Open questions
-- **May `--dead` name a status that means busy?** The ticket allows any error status, but by rule 2 a busy
-  answer is never more than unsure. The rule is kept, so `--dead` refuses 408, 425, 429 and every 5xx with
-  exit code 2. A host that answers 500 for a missing page still has those links listed as unsure.
+None.
 
 ## Rules that must always hold
 1. No request goes to a host that I didn't permit, or to a host or path that I excluded, however the
    link is spelled and wherever a redirect points.
 2. A link is called dead only on a definite refusal. A timeout or a busy answer is never more than
-   unsure.
+   unsure, whatever `--dead` names.
 3. An anchor is called missing only if its whole page was read and doesn't have it.
 4. No failing link on a crawled page goes unreported, and the report says where the crawl stopped short.
 5. Different spellings of one address are one destination, which is asked for once, apart from
@@ -27,10 +25,14 @@
 14. `--dead` never hides a failure. A link that's listed without it is still listed with it.
 
 ## Other rules
-- Only 404, 410 and the statuses that `--dead` names are a definite refusal. A refused connection, an unknown
-  host name and every other status that isn't a success or a redirect, such as 401 or 403, are unsure.
+- Only 404, 410 and, with no Retry-After, the statuses that `--dead` names are a definite refusal. A refused
+  connection, an unknown host name and every other status that isn't a success or a redirect, such as 401 or
+  403, are unsure.
 - `--dead` takes just three digits, from 400 to 499, apart from the busy 408, 425 and 429. With `--dead 401`,
-  a 401 is dead whether the login was refused, held back or not given, and its reason doesn't say which.
+  a 401 with no Retry-After is dead whether the login was refused, held back or not given, and its reason
+  doesn't say which.
+- If a 4xx has oversized headers or a damaged gzip body, the HTTP client passes on only its status. It's then
+  taken to have had Retry-After, so that a busy answer is never called dead.
 - A 4xx or 5xx whose body stalls is explained by its status, and not as a timeout.
 - Other hosts are never asked. Links to them are counted in the report, and are neither passed nor failed.
 - A trap that isn't recognized, such as filters that pile up in the path, ends at `--max-addresses`. Every
@@ -72,9 +74,9 @@
   `<template>`, a script, a style sheet, a `srcdoc`, an SVG file or a header aren't looked for. Nor is an
   icon that `<use href="#…">` takes from its own page.
 - `#` and `#top` always work, and a `:~:text=` directive is ignored.
-- A timeout, a failed connection, a page that breaks off, 202, 408, 425, 429 and 5xx are tried again after
-  2 s, then 4 s, and so on up to a minute, or after Retry-After if that's longer. If the server asks for
-  more than a minute, the link is unsure at once.
+- A timeout, a failed connection, a page that breaks off, 202, 408, 425, 429, 5xx and a 4xx that's busy by its
+  Retry-After are tried again after 2 s, then 4 s, and so on up to a minute, or after Retry-After if that's
+  longer. If the server asks for more than a minute, the link is unsure at once.
 - An https handshake gets at most 25 s of `--timeout`. After ten in a row have timed out, new connections to
   that host are spaced out, and a request that waits half of `--timeout` for its turn has run out of time.
 - Only what's served as HTML or XHTML is read, or what has no usable content type and begins with `<`. Of

@@ -38,6 +38,9 @@ that was found to each:
   `--dead 403`. That status is then taken as a 404 is, on both hosts. So exclude the places that are meant to
   be forbidden, as in `--dead 403 --exclude /members`, or they're listed as dead too. `--dead` takes one status
   from 400 to 499, and can be repeated. It refuses 408, 425, 429 and 5xx, which may only mean busy.
+- **Hosts that limit their rate.** Any 4xx but 404 and 410 that has a `Retry-After` header, whatever its value,
+  is a busy answer. It's tried again as a 429 is, and is never more than unsure, even if `--dead` names it. Such
+  a 401 is unsure too, but isn't tried again, and keeps its reason about the login.
 - **Cookies.** None is ever sent. So a circle of redirects is listed as unsure if one of its own redirects has a
   `Set-Cookie` header, since a browser may get through with the cookie. One that's set on the way into the
   circle doesn't count. On a site that always sets one, real loops are only unsure.
@@ -76,7 +79,8 @@ any other where a link changes or deletes something.
 - **Logins.** Each request to a host carries that host's login, by HTTP Basic, and the other host never gets
   it. By plain http, a login only goes to `localhost` or a loopback address, and other http requests are
   made without it. A password's variable is ignored without its option. A 401 is unsure, and its reason says
-  whether the login was refused, held back or not given. With `--dead 401`, all three are just dead.
+  whether the login was refused, held back or not given. With `--dead 401` and no `Retry-After`, all three are
+  just dead.
 - **Passwords in options.** A login can't be written into a host. A message that quotes a refused value leaves out
   all before its last `@`, as in `"...@example.com"`, whether or not the run signs in.
 - **A limit on hiding passwords.** If the site itself writes a password into an address, the report may show
@@ -95,9 +99,10 @@ sent. They also rest on these jobs, which are only tested, and in some of which 
    covers, that an exclusion covers all that's at or below its path, and that the HTTP client is never
    left to follow a redirect by itself. That an exclusion covers nothing more is only tested.
 2. **Dead links.** It's proved that an address is only listed as dead if a request for that very address got
-   a 404, a 410 or a status that `--dead` names. Such a status counts even if its body then stalls. Any other
-   request that times out or is lost is unsure, and so is a 408, 425, 429 or 5xx. Only a 301, 302, 303, 307
-   or 308 counts as a redirect. The pauses between tries are only tested.
+   a 404, a 410, or a status that `--dead` names with headers that have no `Retry-After`. Any other request that
+   times out or is lost is unsure, and so is a 408, 425, 429 or 5xx, and any 4xx but 404 and 410 that has
+   `Retry-After`. Only a 301, 302, 303, 307 or 308 counts as a redirect. That a named status counts even if its
+   body then stalls is only tested. So are the further tries, and the pauses between them.
 3. **Anchors.** It's proved that an anchor is only called missing on a whole page. That's one that was read to
    the end without a failure, wasn't a 202 or a 206, and either had its end marked by the server or ended with
    `</html>`. There, an anchor is missing exactly when it isn't among those that were found, apart from

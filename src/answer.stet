@@ -45,7 +45,8 @@ pub table may_pass(doubt: Doubt) -> Bool {
 }
 
 // Judges a call that didn't end in a whole success. `allowed` is the time that it had, and
-// `sign_in` says whether it carried a login. `dead` has the statuses that count as a 404 does.
+// `sign_in` says whether it carried a login. `dead` has the statuses that count as a 404 does,
+// unless they come with Retry-After.
 pub fn of_failed_call(
   asked: Address,
   call: web.SendResult,
@@ -96,9 +97,11 @@ pub fn of_failed_call(
 
   match call {
     :response(response) if is_redirect(response.status) => of_redirect(asked, response, names)
-    :response(response) => of_status(response.status, sign_in, dead)
+    :response(response) =>
+      of_status(response.status, response.headers.has("retry-after"), sign_in, dead)
+    // The client has dropped the headers, and Retry-After may have been among them.
     :truncated(status, _) | :too_large(status, _) if status >= 400 =>
-      of_status(status, sign_in, dead)
+      of_status(status, true, sign_in, dead)
     :not_sent(:timed_out) => :unsure(:out_of_time(:connecting, allowed))
     :timed_out => :unsure(:out_of_time(:waiting, allowed))
     :truncated(status, :timed_out | :stalled | :out_of_time) =>
@@ -132,10 +135,13 @@ fn is_redirect(status: u16) -> Bool { status is 301 | 302 | 303 | 307 | 308 }
 
 fn is_busy(status: u16) -> Bool { status is 202 | 408 | 425 | 429 | 500..=599 }
 
-fn of_status(status: u16, sign_in: SignIn, dead: [DeadStatus]) -> Answer {
-  if status is 404 | 410 or dead.any(named => named == status) { return :gone(status) }
+fn of_status(status: u16, says_to_retry: Bool, sign_in: SignIn, dead: [DeadStatus]) -> Answer {
+  if status is 404 | 410 { return :gone(status) }
+
+  may_be_busy = is_busy(status) or (says_to_retry and status is 400..=499)
+  if not may_be_busy and dead.any(named => named == status) { return :gone(status) }
   if status == 401 { return :unsure(:unauthorized(sign_in)) }
-  :unsure(if is_busy(status) { :busy(status) } else { :unclear(status) })
+  :unsure(if may_be_busy { :busy(status) } else { :unclear(status) })
 }
 
 fn of_redirect(asked: Address, response: web.Response, names: HostNames) -> Answer {

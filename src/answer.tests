@@ -50,9 +50,22 @@ expect judged(:truncated(404, :timed_out)) == :gone(404)
 
 test "a status that's named as dead is taken as a 404 is, even if its body breaks off" {
   status = u16(each(400, 401, 403, 404, 410))
-  call = each(web.reply(status), :truncated(status, :timed_out))
+  call = each(web.reply(status), :response(web.Response { status, truncated: true }))
   expect judged(call, [403, 401, 400, 403]) == :gone(status)
 }
+
+test "if its headers were dropped, only a 404 or a 410 is dead" {
+  (status, expected) = each(
+    (u16(403), Answer.unsure(:busy(403))),
+    (401, :unsure(:unauthorized(:sent))),
+    (404, :gone(404)),
+    (410, :gone(410)),
+  )
+  call: web.SendResult = each(:truncated(status, :timed_out), :too_large(status, :headers))
+  expect judged(call, [401, 403]) == expected
+}
+
+expect judged(web.reply(304, "", [("retry-after", "1")])) == :unsure(:unclear(304))
 
 test "an error status may be named as dead, unless it means busy" {
   refused = List.filled_by(1000, status => status).filter(status => DeadStatus.of(status) is none)

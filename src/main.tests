@@ -910,6 +910,14 @@ test "a refusal with Retry-After is tried again, and is never dead, unless it's 
   expect run.stdout.contains("/b\n  The server answered 403, so it may only be busy.\n")
 }
 
+test "a status that's named is dead though its body stalls" {
+  with_hosts(() => {
+    set_peer_behavior("docs", Behavior { response: :status(403), body: "<p>", send_duration: 1h })
+    expect headings_in(check_site("--home /about --dead 403").stdout)
+      == "DEAD LINKS (1) http://docs/guide"
+  })
+}
+
 test "naming 404 or 410, or a status twice, changes nothing" {
   (options, more) =
     each(("", "--dead 404"), ("", "--dead 410"), ("--dead 403", "--dead 404 --dead 403"))
