@@ -998,6 +998,29 @@ test "--help lists --dead" {
   })
 }
 
+// ## A docs host that gets no request
+
+const docs_line = "the docs host, docs, which got no request, keeps the site from passing\n"
+
+test "a site doesn't pass if its docs host got no request, unless all of that is excluded" {
+  picture = FakeResponse { ..links_to([]), body: "<img src=//docs.example.com/a.png>" }
+  (served, options, exit_code, requests, has_line) = each(
+    (links_to([]), "", 3, 2, true),
+    (links_to([]), "--endless DOCS", 3, 2, true),
+    (links_to([]), "--exclude DOCS", 0, 2, false),
+    (FakeResponse { status: 404 }, "", 1, 2, true),
+    (picture, "", 0, 3, false),
+    (picture, "--exclude DOCS/a.png", 3, 2, true),
+  )
+  (run, asked) = check_staging(
+    [("www/", links_to(["/a"])), ("www/a", served), ("docs/a.png", FakeResponse {})],
+    options,
+  )
+  expect run.exit_code == exit_code and asked.size == requests
+  expect run.stdout.contains("NOT CHECKED\n\n{docs_line}") == has_line
+  expect run.stdout.contains("docs") == has_line and run.stdout.ends_with(" 0 unsure.\n")
+}
+
 // ## Random sites
 
 shared type RandomHosts { site: Site = Site(0), asked: Set<Int> = Set() }
