@@ -1027,7 +1027,7 @@ shared type RandomHosts { site: Site = Site(0), asked: Set<Int> = Set() }
 
 RandomHosts is Peers {
   fn respond(edit self, request: PeerRequest) -> FakeResponse {
-    place = model.open_place(request.peer, "/" + request.route[1..].join("/"))
+    place = @site.open_place(request.peer, "/" + request.route[1..].join("/"))
       else panic("{request.peer} was asked for {request.route}, which is out of bounds")
     expect @asked.add(place)
     expect request.header("authorization") == @site.login_at(request.peer)
@@ -1068,8 +1068,11 @@ fn check_random_site(site: Site) -> Text {
     expect is_cut_short and asked.size == site.max_addresses and expected.leads_out_of_bounds
   }
 
+  expect run.stdout.contains("{host("docs")}, which got no request") == expected.misses_docs
+
   is_broken = expected.failures.any(failure => not failure.starts_with("UNSURE"))
-  is_unsettled = is_cut_short or unexcused > 0 or not expected.failures.is_empty()
+  is_unsettled =
+    is_cut_short or unexcused > 0 or expected.misses_docs or not expected.failures.is_empty()
   expect run.exit_code == if is_broken { 1 } else if is_unsettled { 3 } else { 0 }
   run.stdout
 }
@@ -1101,6 +1104,7 @@ test "those sites reach both limits, and each kind of failure" {
     "--max-series",
     "--max-addresses",
     "4 clicks",
+    "got no request",
     "answered 403.",
     "answered 403, which",
     "answered 403, so it may only be busy",
@@ -1111,6 +1115,7 @@ test "those sites reach both limits, and each kind of failure" {
 
 test "the mended sites have skipped pages of each sort, alone and together" {
   reports = List.filled_by(100, seed => check_random_site(Site(u64(seed)).mended()))
-  sorts = reports.map(text => (text.contains("as expected"), text.contains("from passing")))
+  sorts =
+    reports.map(text => (text.contains("as expected"), text.contains("keep the site from passing")))
   expect Set.of(sorts).size == 4
 }

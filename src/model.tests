@@ -52,6 +52,7 @@ pub type Site {
   exclusion: Text,
   signed_in: List<Text>,
   dead: List<Int>,
+  is_docs_excluded: Bool,
 }
 
 // A place for --endless. It's on both hosts if `host` is empty.
@@ -84,6 +85,7 @@ pub fn Site.new(seed: u64) -> Site {
       :status(_) if rng.chance(0.5) => :come_back(draw_refusal(edit rng))
       else => given
     }),
+    is_docs_excluded: rng.chance(0.1),
   }
 }
 
@@ -139,6 +141,7 @@ pub fn Site.options(self) -> Text {
   users = @signed_in.map(host => " --{if host == "www" { "site" } else { "docs" }}-user {host}")
   "--site-alias {alias_of("www")} --docs-alias {alias_of("docs")} --exclude {@exclusion}"
     + " --max-series {@max_series} --max-addresses {@max_addresses}"
+    + (if @is_docs_excluded { " --exclude {alias_of("docs")}" } else { "" })
     + named.join("")
     + users.join("")
     + @dead.map(status => " --dead {status}").join("")
@@ -156,8 +159,13 @@ fn draw_href(edit rng: random.Rng) -> Href {
 // ## Serving it
 
 // Returns none for a place that must never be asked for.
-pub fn open_place(host: Str, path: Str) -> Int? {
-  places[..open_count].find_where(place => place.0 == host and place.1 == path)
+pub fn Site.open_place(self, host: Str, path: Str) -> Int? {
+  place = try places.find_where(it => it.0 == host and it.1 == path)
+  if @is_open(place) { place } else { none }
+}
+
+fn Site.is_open(self, place: Int) -> Bool {
+  place < open_count and not (@is_docs_excluded and places[place].0 == "docs")
 }
 
 pub fn Site.response(self, place: Int) -> FakeResponse {
@@ -210,6 +218,7 @@ pub data Expected {
   held_back: Int = 0,
   held_back_at_endless: Int = 0,
   leads_out_of_bounds: Bool = false,
+  misses_docs: Bool = false,
 }
 
 fn address_of(place: Int) -> Text { peer_address(places[place].0) + places[place].1 }
@@ -265,9 +274,9 @@ pub fn Site.expected(self, asked: Set<Int>) -> Expected {
     :document(hrefs, _) = @served[path[path.size - 1]] else panic("a path ends at a page")
     for href in hrefs {
       (way, has_fragment) = @way(href, asked)
-      expected.needed.extend(way.filter(place => place < open_count))
+      expected.needed.extend(way.filter(place => @is_open(place)))
       end = way[way.size - 1]
-      if end >= open_count { expected.leads_out_of_bounds = true }
+      if not @is_open(end) { expected.leads_out_of_bounds = true }
       if not asked.has(end) { continue }
 
       if @failure(way, has_fragment) is some(failure) {
@@ -289,6 +298,7 @@ pub fn Site.expected(self, asked: Set<Int>) -> Expected {
     }
   }
 
+  expected.misses_docs = not @is_docs_excluded and not asked.any(place => places[place].0 == "docs")
   expected
 }
 
