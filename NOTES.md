@@ -23,6 +23,7 @@ None.
 12. No request goes to an alias, and an exclusion holds whichever name a link or a redirect uses.
 13. A link gets the same verdict whether it names an alias or the address that the alias stands for.
 14. `--dead` never hides a failure. A link that's listed without it is still listed with it.
+15. A site never passes if its docs host got no request, unless I excluded that whole host.
 
 ## Other rules
 - Only 404, 410 and, with no Retry-After, the statuses that `--dead` names are a definite refusal. A refused
@@ -48,6 +49,9 @@ None.
 - Two hosts match if one address could be on both, as with `example.com` and `example.com:443`. An alias is
   refused if it matches `--site`, `--docs` or an alias of the other host. `--docs-alias` and `--docs-user`
   are refused if there's no `--docs`, or it matches `--site`.
+- A docs host that matches `--site` is the site's own, and needs no request. Any other has had one once an address
+  there was tried, even if no connection was made or the HTTP client wouldn't send it. An interrupted run doesn't
+  say that it got none if a link to it was waiting, since that request may have been on its way.
 - A place that names an alias is on just the host that it stands for. Any other name with no port, or with
   80 or 443, is on each host that has that name at any port, as its own or as an alias.
 - That holds even if the alias is a permitted host's name at another port. With `--site example.com:8443

@@ -21,13 +21,16 @@ that was found to each:
 | 0 | Every link that was checked works |
 | 1 | There's a dead link, a missing anchor or a redirect loop |
 | 2 | The command line is wrong, a password is missing or can't be sent, or the home page is excluded, on another host or not HTML |
-| 3 | Nothing is surely broken, but a link is unsure, a series was cut off outside the `--endless` places, or `--max-addresses` was reached |
+| 3 | Nothing is surely broken, but a link is unsure, a series was cut off outside the `--endless` places, the docs host got no request, or `--max-addresses` was reached |
 | 101 | The report couldn't be written, where the code would have been 0 |
 
 ## Using it
 - **Hosts.** Only `--site` and `--docs` are asked, by http or https. The crawl starts at `https://SITE/`,
   unless you pass `--http` or `--home /PATH`, and reaches the documentation by its links. For a local
   preview, run `out/linkcheck --site localhost:8000 --http`.
+- **A docs host that isn't reached.** If no request went to `--docs`, as when it's misspelled or only a script
+  links to it, NOT CHECKED says so, and the site doesn't pass. `--endless` doesn't excuse that. Any request is
+  enough, even for a picture, or one that fails. None is needed if you exclude the whole host, or it's the site's.
 - **Exclusions.** `--exclude` takes `/PATH` for both hosts, `HOST/PATH` or `HOST`, and can be repeated.
   `/admin` covers `/admin/users` and `/ADMIN`, but not `/administrator`. There are no wildcards or lists,
   so a space, a comma or another odd sign in a name has to be escaped, as in `/My%20Files`.
@@ -114,8 +117,8 @@ sent. They also rest on these jobs, which are only tested, and in some of which 
    - each page that's a click from a crawled one is crawled, or else recorded as skipped in a series
    - each of those links that fails gets an entry in the report, with its page, and no page is listed for a
      failure that it doesn't have
-   - a site passes exactly when no link is broken, unsure or left waiting, and no series was cut off outside
-     the endless places.
+   - a site passes exactly when no link is broken, unsure or left waiting, no series was cut off outside
+     the endless places, and the docs host wasn't missed (see 15).
 5. **One destination.** It's proved that the crawl's own record of what it asked for has no address twice, and
    that each is tried at most `--tries` times. That the record matches the requests is only tested. It's also
    proved that escapes make no difference, as in `~`, `%7e` and `%7E`, except that each of `!$&'()*+,/:;=?@[]`
@@ -147,6 +150,9 @@ sent. They also rest on these jobs, which are only tested, and in some of which 
 14. **`--dead` hides nothing.** It's proved that whatever `--dead` names, a status of 400 or more is judged dead
     or unsure, and a lower one is never judged dead. That the same requests are made, and the same links
     listed, is only tested.
+15. **The docs host.** It's proved that a docs host that doesn't match the site needs a request unless each of its
+    addresses is excluded, and that if the crawl has no answer from a host that needs one, the site doesn't
+    pass. That main joins those two, and that an excluded host or the site's own is let off, are only tested.
 
 The tests run the whole command:
 - against a plain model, on random sites with two hosts and ten ways to spell a link, which set

@@ -1,6 +1,7 @@
 // Gathers the verdicts on a crawl's links, by destination.
 import ./address { Address, Link }
 import ./crawl { Crawl }
+import ./hosts { Host }
 import ./page { Page }
 import ./redirects { Answers }
 import ./verdict { Failure, Verdict }
@@ -12,14 +13,17 @@ part proofs/findings
 pub type Referrers = Map<Size, Set<Address>>
 
 // A failure has no referrers only if it's the home page's. The sets have what wasn't checked.
+// `missed_docs` is the docs host, if it had to get a request and got none.
 pub data Findings {
   failures: Map<Failure, Referrers> = Map(),
   on_other_hosts: Set<Address> = Set(),
   excluded: Set<Address> = Set(),
   unasked: Set<Address> = Set(),
+  missed_docs: Host? = none,
 }
 
-pub fn gather(crawl: Crawl) -> Findings {
+// `docs` is the docs host, if it has to get a request.
+pub fn gather(crawl: Crawl, docs: Host? = none) -> Findings {
   // Each link that fails is listed, with the page that it's on.
   claim every visit in 0..crawl.visits.size {
     every reference in crawl.page_at(crawl.visits[visit].address).references {
@@ -53,13 +57,32 @@ pub fn gather(crawl: Crawl) -> Findings {
   // Nothing is listed as dead or missing unless its own answer shows that.
   claim result.is_fair(crawl.answers)
 
+  // A docs host that got no request is never passed over, and no other is called missed.
+  claim if docs is some(host) and not got_request(crawl.answers, host) {
+    result.missed_docs == host or (crawl.stop == :interrupted and not result.unasked.is_empty())
+  }
+
+  claim if result.missed_docs is some(host) {
+    docs == host and not got_request(crawl.answers, host)
+  }
+
   var findings = Findings {}
   findings.note(verdict.of_link(crawl.answers, Link { address: crawl.home }))
   for next in 0..crawl.visits.size {
     findings.add_page(crawl.answers, crawl.page_at(crawl.visits[next].address), next)
   }
 
+  if docs is some(host) and not may_have_asked(crawl, findings.unasked, host) {
+    findings.missed_docs = host
+  }
+
   findings
+}
+
+// A request that was interrupted has no answer, and can't be told from one that was never made.
+fn may_have_asked(crawl: Crawl, unasked: Set<Address>, host: Host) -> Bool {
+  crawl.answers.any((target, found) => host.serves(target) and found is not :barred(_))
+    or (crawl.stop == :interrupted and unasked.any(target => host.serves(target)))
 }
 
 fn Findings.add_page(edit self, answers: Answers, found: Page, visit: Size) {

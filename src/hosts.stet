@@ -31,6 +31,10 @@ pub fn Host.parse(written: Str) -> Host? {
   Host { name, port }
 }
 
+pub fn Host.text(self) -> Text {
+  if @port is some(port) { "{@name}:{port}" } else { @name }
+}
+
 // A host without a port stands for http and https at their usual ports.
 pub fn Host.serves(self, target: Address) -> Bool {
   target.host == @name and target.port == (@port else target.scheme.default_port)

@@ -97,7 +97,7 @@ fn check_and_report(options: Options) -> u8 {
 
   // Only the report is given the endless places, so that they can't change what's asked or found.
   crawled = crawl_site(options, fetcher)
-  found = findings.gather(crawled)
+  found = findings.gather(crawled, fetcher.scope.required_docs())
   is_signed_in = not fetcher.logins.is_empty()
   report.write(crawled, found, endless, is_signed_in, line => Console.print(line))
   report.outcome(crawled, found, endless).exit_code

@@ -43,6 +43,7 @@ Hosts is Peers {
         FakeResponse { delay_ms: 5000 }
       }
       ("www", "/calendar") => links_to(["?month={request.query.get("month") else ""}1"])
+      ("www", "/agenda") => links_to(["/calendar", peer_address("docs") + "/manual.pdf"])
       ("www", "/wiki") => links_to(["/index.php?page=0"])
       ("www", "/index.php") => wiki_page(request.query.get("page")?.to_int() else panic("no page"))
       ("www", "/news") => links_to(["/events/1", "/blog/1"])
@@ -57,6 +58,7 @@ Hosts is Peers {
       ("www", "/b") => redirect_to("/c")
       ("www", "/c") => redirect_to("/b")
       ("docs", "/guide") => links_to(["#nowhere", "loop", peer_address("www") + "/gone"])
+      ("docs", "/manual.pdf") => FakeResponse {}
       ("docs", "/loop") => redirect_to("/loop")
       else => FakeResponse { status: 404 }
     }
@@ -93,10 +95,11 @@ fn with_hosts(scene: fn()) {
   scenarios.run(main, autostart: false, scene)
 }
 
-fn check_site(more: Str = "") -> CommandResult {
-  with_host_names(
-    run_command("--site {host("www")} --http --docs {host("docs")} --exclude /admin {more}")
-  )
+fn check_site(more: Str = "") -> CommandResult { check_www("--docs {host("docs")} {more}") }
+
+// For a crawl that doesn't reach the docs host, which would keep it from passing.
+fn check_www(more: Str = "") -> CommandResult {
+  with_host_names(run_command("--site {host("www")} --http --exclude /admin {more}"))
 }
 
 // Puts each host's name in place of its address.
@@ -152,7 +155,7 @@ test "it crawls both hosts, and asks for each address once unless it's busy" {
 test "it makes as many requests at once as --jobs allows, and no more" {
   with_hosts(() => {
     (option, jobs) = each(("--jobs 1", 1), ("--jobs 3", 3), ("", 8), ("--jobs 50", 20))
-    expect check_site("--home /gallery {option}").exit_code == 0
+    expect check_www("--home /gallery {option}").exit_code == 0
 
     starts = Peers.slow_starts
     at_once = starts.map(start => starts.count(other => other <= start < other + 5s))
@@ -163,7 +166,7 @@ test "it makes as many requests at once as --jobs allows, and no more" {
 test "--timeout says how long a request may take" {
   with_hosts(() => {
     (timeout, exit_code) = each(("4s", 3), ("6s", 0))
-    expect check_site("--home /gallery --timeout {timeout}").exit_code == exit_code
+    expect check_www("--home /gallery --timeout {timeout}").exit_code == exit_code
   })
 }
 
@@ -173,7 +176,7 @@ test "--max-series and --max-addresses each end a calendar" {
       ("--max-series 3", 6, "the links on 1 page like http://www/calendar?*"),
       ("--max-addresses 4", 4, "1 address and all beyond, because the crawl reached"),
     )
-    run = check_site("--home /calendar {option}")
+    run = check_www("--home /calendar {option}")
     expect run.exit_code == 3 and run.stdout.starts_with("NOT CHECKED\n\n{gap}")
     expect Peers.asked.get("www/calendar") == requests
   })
@@ -181,7 +184,7 @@ test "--max-series and --max-addresses each end a calendar" {
 
 test "a wiki that's cut off as a series doesn't pass" {
   with_hosts(() => {
-    run = check_site("--home /wiki")
+    run = check_www("--home /wiki")
     expect run.stdout.starts_with(
       "NOT CHECKED\n\nthe links on 399 pages like http://www/index.php?*"
     )
@@ -192,7 +195,7 @@ test "a wiki that's cut off as a series doesn't pass" {
 
 test "a wiki that's named as endless passes, after the same requests" {
   with_hosts(() => {
-    run = check_site("--home /wiki --endless /index.php")
+    run = check_www("--home /wiki --endless /index.php")
     expect run.stdout.contains("the links on 399 pages like http://www/index.php?*, as expected")
     expect run.exit_code == 0 and Peers.asked.values().sum() == 501
   })
@@ -200,7 +203,7 @@ test "a wiki that's named as endless passes, after the same requests" {
 
 test "a dead link at an endless place counts as usual" {
   with_hosts(() => {
-    run = check_site("--home /wiki --max-series 500 --endless /index.php")
+    run = check_www("--home /wiki --max-series 500 --endless /index.php")
     expect run.exit_code == 1 and run.stdout.starts_with("DEAD LINKS (1)\n\nhttp://www/gone\n")
     expect run.stdout.contains("  on http://www/index.php?page=400\n    4 clicks: ")
   })
@@ -208,7 +211,7 @@ test "a dead link at an endless place counts as usual" {
 
 test "an endless calendar doesn't excuse a long blog" {
   with_hosts(() => {
-    run = check_site("--home /news --endless /events")
+    run = check_www("--home /news --endless /events")
     expect run.exit_code == 3
     expect run.stdout.contains("on 1 page like http://www/events/*, as expected")
     expect run.stdout.contains(
@@ -220,7 +223,7 @@ test "an endless calendar doesn't excuse a long blog" {
 test "once the blog is crawled to its end, the site passes just if its calendar is named" {
   with_hosts(() => {
     (place, exit_code) = each(("/events", 0), ("/event", 3))
-    run = check_site("--home /news --endless {place} --max-series 200")
+    run = check_www("--home /news --endless {place} --max-series 200")
     expect run.exit_code == exit_code
     expect run.stdout.contains("Crawled 352 pages and checked 353 addresses")
   })
@@ -251,7 +254,7 @@ test "an exclusion holds at an endless place" {
 
 test "a circle that sets a cookie is unsure, and one that doesn't is a loop" {
   with_hosts(() => {
-    run = check_site("--home /shop")
+    run = check_www("--home /shop")
     expect run.exit_code == 1 and Peers.asked.values().sum() == 6
     expect run.stdout == """
       REDIRECT LOOPS (1)
@@ -277,14 +280,14 @@ test "a circle that sets a cookie is unsure, and one that doesn't is a loop" {
 
 test "a circle that sets a cookie doesn't make a site broken" {
   with_hosts(() => {
-    expect check_site("--home {each("/members", "/account")}").exit_code == 3
+    expect check_www("--home {each("/members", "/account")}").exit_code == 3
   })
 }
 
 test "a page that's briefly unavailable passes, or is unsure if it's asked just once" {
   with_hosts(() => {
     tries = each(1, 2)
-    run = check_site("--home /sound --tries {tries}")
+    run = check_www("--home /sound --tries {tries}")
     expect run.exit_code == if tries == 1 { 3 } else { 0 }
     expect run.stdout.starts_with("UNSURE (1)\n\nhttp://www/waking\n") == (tries == 1)
   })
@@ -399,7 +402,7 @@ test "Ctrl-C or SIGTERM prints what was found so far" {
     expect process.wait_for_exit(1s) == if is_term { 143 } else { 130 }
     expect process.stdout().starts_with("DEAD LINKS (1)")
     expect process.stdout().contains("1 address and all beyond, because the crawl was interrupted")
-    expect not process.stdout().contains("UNSURE")
+    expect not process.stdout().contains("UNSURE") and not process.stdout().contains("no request")
   })
 }
 
@@ -435,7 +438,7 @@ test "a circle is always reported, and is unsure just if one of its own redirect
   entry = each(0..size)
   sets_cookie = List.filled_by(size, _ => each(false, true))
   var run = CommandResult {}
-  with Peers = CircleHost { sets_cookie, entry } { with_hosts(() => run = check_site()) }
+  with Peers = CircleHost { sets_cookie, entry } { with_hosts(() => run = check_www()) }
 
   (section, exit_code) = if sets_cookie[entry..].has(true) {
     ("UNSURE", 3)
@@ -463,8 +466,8 @@ ListedHosts is Peers {
   }
 }
 
-const aliases =
-  "--site-alias www.example.com --site-alias example.com --docs-alias docs.example.com"
+const site_aliases = "--site-alias www.example.com --site-alias example.com"
+const aliases = "{site_aliases} --docs-alias docs.example.com"
 
 fn check_staging(responses: [(Str, FakeResponse)], more: Str = "") -> (CommandResult, List<Text>) {
   check_listed(responses, "--docs DOCS {aliases} {more}")
@@ -532,7 +535,7 @@ test "a link to an alias is one more spelling of an address on its host" {
 }
 
 test "a redirect to an alias is followed on its host, unless it leads straight back" {
-  (run, asked) = check_staging(
+  (run, asked) = check_listed(
     [
       ("www/", links_to(["/old", "/self", "/x", "https://www.example.com/ADMIN/users"])),
       ("www/old", redirect_to("https://www.example.com/new")),
@@ -541,7 +544,7 @@ test "a redirect to an alias is followed on its host, unless it leads straight b
       ("www/x", redirect_to("https://example.com/y")),
       ("www/y", redirect_to("/x")),
     ],
-    "--exclude {each("/admin", "example.com/admin")}",
+    "{site_aliases} --exclude {each("/admin", "example.com/admin")}",
   )
   expect asked == ["www/", "www/new", "www/old", "www/self", "www/x", "www/y"]
   expect run.exit_code == 1 and run.stdout == """
@@ -569,7 +572,7 @@ test "a redirect to an alias is followed on its host, unless it leads straight b
 }
 
 test "a host that sends every visitor to the live site doesn't pass" {
-  (run, asked) = check_staging([("www/", redirect_to("https://example.com"))])
+  (run, asked) = check_listed([("www/", redirect_to("https://example.com"))], site_aliases)
   expect run.exit_code == 3 and run.stdout.contains("live site") and asked == ["www/"]
 }
 
@@ -589,8 +592,7 @@ test "an exclusion holds whichever name it, a link or a redirect uses" {
 test "an endless place may be named by an alias, and is then on just that host" {
   with_hosts(() => {
     (alias, exit_code) = each(("example.com", 0), ("docs.example.com", 3))
-    expect check_site("--home /calendar {aliases} --endless {alias}/calendar").exit_code
-      == exit_code
+    expect check_site("--home /agenda {aliases} --endless {alias}/calendar").exit_code == exit_code
   })
 }
 
@@ -925,7 +927,7 @@ test "naming 404 or 410, or a status twice, changes nothing" {
 }
 
 test "a place that's meant to be forbidden can be excluded" {
-  (run, asked) = check_staging(
+  (run, asked) = check_listed(
     [("www/", links_to(["/members/list"])), ("www/members/list", forbidden)],
     "--dead 403 --exclude /members",
   )
@@ -953,7 +955,7 @@ test "the home page may be the one dead link" {
     Crawled 0 pages and checked 1 address: 1 dead link, 0 missing anchors, 0 redirect loops, 0 unsure.
 
     """
-  expect check_staging([("www/", FakeResponse { status })], "--dead {status}")
+  expect check_listed([("www/", FakeResponse { status })], "--dead {status}")
     == (CommandResult { exit_code: 1, stdout }, ["www/"])
 }
 
@@ -1019,6 +1021,16 @@ test "a site doesn't pass if its docs host got no request, unless all of that is
   expect run.exit_code == exit_code and asked.size == requests
   expect run.stdout.contains("NOT CHECKED\n\n{docs_line}") == has_line
   expect run.stdout.contains("docs") == has_line and run.stdout.ends_with(" 0 unsure.\n")
+}
+
+test "a request that fails is enough, and so is a docs host that's the site's own" {
+  with_hosts(() => {
+    set_peer("docs", :down)
+    expect not check_site("--home /about").stdout.contains("no request")
+  })
+
+  (run, _) = check_listed([("www/", links_to([]))], "--docs {host("www")}")
+  expect run.exit_code == 0
 }
 
 // ## Random sites

@@ -35,10 +35,11 @@ pub table Outcome | exit_code: u8 {
 // `endless` has the places that the user knows to go on forever.
 pub fn outcome(crawled: Crawl, found: Findings, endless: [Place]) -> Outcome {
   // A site passes just when no page's links were skipped but at an endless place, every link was
-  // asked about, and none failed or was in doubt.
+  // asked about, none failed or was in doubt, and the docs host wasn't missed.
   claim (result == :all_work)
     == (found.failures.is_empty()
       and found.unasked.is_empty()
+      and found.missed_docs is none
       and every location, _ in crawled.held_back {
         any place in endless { place.surely_holds(location) }
       })
@@ -50,6 +51,7 @@ pub fn outcome(crawled: Crawl, found: Findings, endless: [Place]) -> Outcome {
 
   if found.failures.any((failure, _) => section_of(failure).is_definite) { return :some_broken }
   if not found.failures.is_empty() or not found.unasked.is_empty() { return :unsettled }
+  if found.missed_docs is not none { return :unsettled }
   if crawled.held_back.all((location, _) => is_endless(location, endless)) {
     :all_work
   } else {
@@ -221,8 +223,12 @@ fn trail(steps: [Address]) -> Text {
 }
 
 fn gap_lines(crawled: Crawl, found: Findings, endless: [Place]) -> List<Text> {
-  // There's a line for a crawl that stopped, and for each series that was cut off.
-  claim result.size >= Int(crawled.stop is not none) + count_skipped(crawled, endless).size
+  // There's a line for a crawl that stopped, for a missed docs host, and for each series that was
+  // cut off.
+  claim result.size
+    >= Int(crawled.stop is not none)
+      + Int(found.missed_docs is not none)
+      + count_skipped(crawled, endless).size
 
   var lines = List<Text>()
   if crawled.stop is some(stop) {
@@ -232,6 +238,10 @@ fn gap_lines(crawled: Crawl, found: Findings, endless: [Place]) -> List<Text> {
     }
 
     lines.push("{addresses_text(found.unasked.size)} and all beyond, because {cause}")
+  }
+
+  if found.missed_docs is some(docs) {
+    lines.push("the docs host, {docs.text()}, which got no request, keeps the site from passing")
   }
 
   for skip, count in count_skipped(crawled, endless) { lines.push(skip_line(skip, count)) }

@@ -59,6 +59,23 @@ pub fn Scope.barrier(self, target: Address) -> Barrier? {
   none
 }
 
+// The docs host, which has to get a request, unless it's the site's own or all of it is excluded.
+pub fn Scope.required_docs(self) -> Host? {
+  // A docs host of its own is only let off if each of its addresses is on a host that's excluded
+  // whole.
+  claim if @hosts.permitted.size == 2 and not @hosts.permitted[1].overlaps(@hosts.permitted[0]) {
+    result == @hosts.permitted[1] or every target: Address {
+      if @hosts.permitted[1].serves(target) {
+        any place in @exclusions { place.names.is_empty() and is_on(place.hosts, target) }
+      }
+    }
+  }
+
+  docs = try @hosts.permitted.get(1)
+  is_excluded = @exclusions.any(place => place.names.is_empty() and place.hosts.has(docs))
+  if is_excluded or docs.overlaps(@hosts.permitted[0]) { none } else { docs }
+}
+
 pub spec fn Scope.allows(self, target: Address) -> Bool {
   is_on(@hosts.permitted, target)
     and every exclusion in @exclusions { not exclusion.covers(target) }

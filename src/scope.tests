@@ -164,3 +164,17 @@ test "an exclusion with no port, or a usual one, closes each host of that name" 
   target = address.parse(written) else panic("it's an address")
   expect Scope { hosts: both, exclusions: [exclusion] }.barrier(target) == :excluded
 }
+
+test "the docs host needs a request, unless it matches the site or all of it is excluded" {
+  (docs, exclusion, is_required) = each(
+    ("docs.test", "/admin", true),
+    ("docs.test", "docs.test/guide", true),
+    ("docs.test", "https://DOCS.test/", false),
+    ("www.test:8000", "/admin", true),
+    ("www.test:443", "/admin", false),
+  )
+  host = Host.parse(docs) else panic("it's a host")
+  both = HostNames([Host { name: "www.test" }, host])
+  expect Scope { hosts: both, exclusions: [Place.parse(exclusion, both)] }.required_docs()
+    == if is_required { some(host) } else { none }
+}

@@ -15,6 +15,10 @@ spec fn Findings.has(self, judged: Verdict) -> Bool {
   }
 }
 
+spec fn got_request(answers: Answers, host: Host) -> Bool {
+  any target, found in answers { host.serves(target) and found is not :barred(_) }
+}
+
 spec fn is_on(answers: Answers, found: Page, failure: Failure) -> Bool {
   (failure is :malformed(written) and found.malformed.has(written))
     or any reference in found.references {
