@@ -1033,6 +1033,36 @@ test "a request that fails is enough, and so is a docs host that's the site's ow
   expect run.exit_code == 0
 }
 
+// ## Embedded pages
+
+test "a page in an <object> or an <embed> is crawled, and one that a <link> names isn't" {
+  body = """
+    <object data="/o.html"></object><embed src="/e.html"><embed src="/a.pdf">
+    <link rel="next" href="/n.html">
+    """
+  (run, asked) = check_listed([
+    ("www/", FakeResponse { ..links_to([]), body }),
+    ("www/o.html", links_to(["/gone"])),
+    ("www/e.html", links_to(["/gone"])),
+    ("www/a.pdf", FakeResponse {}),
+    ("www/n.html", links_to(["/lost"])),
+  ])
+  expect run.exit_code == 1 and asked.size == 6
+  expect run.stdout == """
+    DEAD LINKS (1)
+
+    http://www/gone
+      The server answered 404.
+      on http://www/o.html
+        1 click: http://www/ > /o.html
+      on http://www/e.html
+        1 click: http://www/ > /e.html
+
+    Crawled 3 pages and checked 6 addresses: 1 dead link, 0 missing anchors, 0 redirect loops, 0 unsure.
+
+    """
+}
+
 // ## Random sites
 
 shared type RandomHosts { site: Site = Site(0), asked: Set<Int> = Set() }
