@@ -35,7 +35,19 @@ type Spelling =
   | by_alias
   | by_plain_alias
 
-data Href { to: Int, spelling: Spelling, has_fragment: Bool, is_picture: Bool }
+// `shows_page` says whether a visitor gets to see a page that the tag names, and to use its links.
+table Tag | start: Str           | shows_page: Bool {
+  anchor  | "a href"             | true
+  area    | "area href"          | true
+  frame   | "frame src"          | true
+  object  | "object data"        | true
+  plugin  | "embed src"          | true
+  picture | "img src"            | false
+  video   | "video src"          | false
+  next    | "link rel=next href" | false
+}
+
+data Href { to: Int, spelling: Spelling, has_fragment: Bool, tag: Tag }
 
 type Served =
   | document(List<Href>, has_anchor: Bool)
@@ -152,7 +164,7 @@ fn draw_href(edit rng: random.Rng) -> Href {
     to: rng.below(places.size),
     spelling: Spelling.all[rng.below(Spelling.all.size)],
     has_fragment: rng.chance(0.3),
-    is_picture: rng.chance(0.15),
+    tag: if rng.chance(0.6) { :anchor } else { Tag.all[rng.below(Tag.all.size)] },
   }
 }
 
@@ -171,9 +183,7 @@ fn Site.is_open(self, place: Int) -> Bool {
 pub fn Site.response(self, place: Int) -> FakeResponse {
   match @served[place] {
     :document(hrefs, has_anchor) => {
-      tags = hrefs.map(
-        href => "<{if href.is_picture { "img src" } else { "a href" }}='{href.spelled(place)}'>"
-      )
+      tags = hrefs.map(href => "<{href.tag.start}='{href.spelled(place)}'>")
       body = tags.join("") + if has_anchor { "<p id=spot>" } else { "" }
       FakeResponse { headers: [("content-type", "text/html")], body }
     }
@@ -283,7 +293,9 @@ pub fn Site.expected(self, asked: Set<Int>) -> Expected {
         expected.failures.add("{failure} {path_text(path)}")
       }
 
-      if href.is_picture or @served[end] is not :document(_, _) or not seen.add(end) { continue }
+      if not href.tag.shows_page or @served[end] is not :document(_, _) or not seen.add(end) {
+        continue
+      }
 
       if path.any(earlier => are_alike(earlier, end)) {
         series_sizes.increment(places[end].0)

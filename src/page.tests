@@ -21,6 +21,8 @@ test "each attribute that names an address is followed, if a browser would follo
     ("area href", :clicked),
     ("iframe src", :clicked),
     ("frame src", :clicked),
+    ("embed src", :clicked),
+    ("object data", :clicked),
     ("link href", :embedded),
     ("link imagesrcset", :embedded),
     ("img src", :embedded),
@@ -34,8 +36,6 @@ test "each attribute that names an address is followed, if a browser would follo
     ("video poster", :embedded),
     ("audio src", :embedded),
     ("track src", :embedded),
-    ("embed src", :embedded),
-    ("object data", :embedded),
     ("{each("body", "table", "thead", "tbody", "tfoot", "tr", "td", "th")} background", :embedded),
     ("svg><a {each("href", "xlink:href")}", :clicked),
     ("svg><{each("image", "feImage", "use", "script")} {each("href", "xlink:href")}", :embedded),
