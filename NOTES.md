@@ -74,9 +74,9 @@ None.
   has an exclusion, since a server might resolve it to anywhere. For the same reason, it's only at
   an endless place if that's its whole host.
 - A page that's cut off as part of a series counts as skipped even if it has no links.
-- A frame and a `<meta>` refresh each count as a click. Forms are never sent, and links inside a
-  `<template>`, a script, a style sheet, a `srcdoc`, an SVG file or a header aren't looked for. Nor is an
-  icon that `<use href="#…">` takes from its own page.
+- A frame, an `<object>`, an `<embed>` and a `<meta>` refresh each count as a click. Forms are never sent, and
+  links inside a `<template>`, a script, a style sheet, a `srcdoc`, an SVG file or a header aren't looked for.
+  Nor is an icon that `<use href="#…">` takes from its own page.
 - `#` and `#top` always work, and a `:~:text=` directive is ignored.
 - A timeout, a failed connection, a page that breaks off, 202, 408, 425, 429, 5xx and a 4xx that's busy by its
   Retry-After are tried again after 2 s, then 4 s, and so on up to a minute, or after Retry-After if that's

@@ -58,8 +58,10 @@ that was found to each:
 - **What's left out.** The report's NOT CHECKED section counts other hosts, exclusions and traps. Other
   hosts and exclusions don't change the exit code. Ctrl-C prints the report so far.
 
-It checks links, pictures, scripts, styles and frames. It runs no scripts, keeps no cookies and doesn't
-read robots.txt. So an anchor that a script adds is called missing. NOTES.md has the finer rules.
+It checks links, pictures, scripts, styles and frames. A page in a frame, an `<object>` or an `<embed>` is crawled,
+and counts as one click. One that only a `<link>` names is asked for, but isn't crawled. It runs no scripts, keeps
+no cookies and doesn't read robots.txt. So an anchor that a script adds is called missing. NOTES.md has
+the finer rules.
 
 ## Checking a release on staging
 Name the staging hosts, give each the names that it will have once it's live, and sign in:
@@ -131,8 +133,8 @@ sent. They also rest on these jobs, which are only tested, and in some of which 
    cutting off a trap any sooner, and some traps do use up `--max-addresses`.
 8. **Skipped pages.** It's proved that a site doesn't pass if a page was skipped in a series outside the
    endless places, and that such a place only holds what's on its host, and at or below its path. That doesn't
-   cover a page that no click leads to, such as one in an `<object>`, an `<embed>` or a `<link>`. Its links
-   aren't checked, and the site can still pass.
+   cover a page that no click leads to, such as one that only a `<link>` names. Its links aren't
+   checked, and the site can still pass.
 9. **Endless places.** That they change no request and no failure is only tested.
 10. **Cookies.** It's proved that a circle that comes round within 21 redirects is seen as a circle, and is
     unsure exactly when one of its own redirects was recorded as setting a cookie. That a redirect's

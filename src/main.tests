@@ -1137,7 +1137,7 @@ test "--dead lists the same links on the same pages, as dead or as unsure" (seed
 }
 
 test "those sites reach both limits, and each kind of failure" {
-  reports = List.filled_by(60, seed => check_random_site(Site(u64(seed)))).join("")
+  reports = List.filled_by(120, seed => check_random_site(Site(u64(seed)))).join("")
   for sign in [
     "DEAD",
     "MISSING",

@@ -3,8 +3,8 @@ import html
 import ./address { Address, Link }
 import ./hosts { HostNames }
 
-// A visitor goes to a link that's clicked. The page only loads one that's embedded, such as a
-// picture.
+// A visitor goes to a link that's clicked, or is shown its page, as in a frame or an <object>. The
+// page only loads one that's embedded, such as a picture.
 pub type Use = clicked | embedded
 
 // In XHTML, any tag may close itself, as <script/> does. In HTML, that would leave the script open.
@@ -162,14 +162,15 @@ fn Markup.add_tag(edit self, tag: html.Tag) {
     match (tag.name[..], attribute[..]) {
       (_, "id") | ("a", "name") => _ = @anchors.add(value)
       ("base", "href") if @base is none => @base = value
-      ("a" | "area", "href") | ("a", "xlink:href") | ("iframe" | "frame", "src") =>
-        @add_link(value, :clicked)
+      ("a" | "area", "href")
+        | ("a", "xlink:href")
+        | ("iframe" | "frame" | "embed", "src")
+        | ("object", "data") => @add_link(value, :clicked)
       ("link", "href") if not is_connection_hint(tag) => @add_link(value, :embedded)
-      ("img" | "image" | "script" | "source" | "video" | "audio" | "track" | "embed", "src")
+      ("img" | "image" | "script" | "source" | "video" | "audio" | "track", "src")
         | ("image" | "feimage" | "script", "href" | "xlink:href")
         | ("body" | "table" | "thead" | "tbody" | "tfoot" | "tr" | "td" | "th", "background")
-        | ("video", "poster")
-        | ("object", "data") => @add_link(value, :embedded)
+        | ("video", "poster") => @add_link(value, :embedded)
       ("input", "src") if has_value(tag, "type", "image") => @add_link(value, :embedded)
       // The page's own icons are often added by a script.
       ("use", "href" | "xlink:href") if not value.trim().starts_with("#") =>
