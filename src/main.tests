@@ -1063,6 +1063,38 @@ test "a page in an <object> or an <embed> is crawled, and one that a <link> name
     """
 }
 
+// ## A % that begins no escape
+
+test "a link with a bare % is unsure, and nothing is asked for in its place" {
+  (run, asked) = check_listed(
+    [
+      (
+        "www/",
+        links_to(["/50% off.pdf", "/50%25%20off.pdf", "/old/5%", "https://other.example/5%"]),
+      ),
+      ("www/50% off.pdf", FakeResponse {}),
+    ],
+    "--exclude /old",
+  )
+  expect run.exit_code == 3 and asked.size == 2
+  expect run.stdout == """
+    UNSURE (1)
+
+    "/50% off.pdf"
+      Its path has a % without two hex digits after it, which some servers refuse, so nothing was asked. Write %25 for that %, in the link, its <base> or its redirect.
+      on http://www/
+        the home page
+
+    NOT CHECKED
+
+    1 address that you excluded
+    1 address at other.example, which isn't a permitted host
+
+    Crawled 1 page and checked 2 addresses: 0 dead links, 0 missing anchors, 0 redirect loops, 1 unsure.
+
+    """
+}
+
 // ## Random sites
 
 shared type RandomHosts { site: Site = Site(0), asked: Set<Int> = Set() }
