@@ -1095,6 +1095,64 @@ test "a link with a bare % is unsure, and nothing is asked for in its place" {
     """
 }
 
+// Pieces of a name, among them the digits that would make an escape of an earlier %.
+const name_pieces: List<Text> = ["%", "%", "%25", "%32", "%e9", "2", "f", "g", " ", "é"]
+
+type NamePiece = Int where 0 <= it < name_pieces.size
+type Spot = path | folder | query | fragment
+type Way = link | picture | base | redirect
+type Whose = own | alias | excluded | other
+
+fn has_only_whole_escapes(name: Str) -> Bool {
+  name.split('%')
+    .list()[1..]
+    .all(rest => rest.size >= 2 and rest.bytes[..2].parse_digits(16) is not none)
+}
+
+// The address is a 404, so it's dead if it's asked for in any spelling.
+test "an address is asked for just if a browser's request for it has a sound path" (
+  pieces: [NamePiece; 3],
+  spot: Spot,
+  way: Way,
+  whose: Whose,
+) {
+  name = pieces.map(piece => name_pieces[piece]).join("")
+  start = match whose {
+    :own => "/a"
+    :alias => "https://example.com/a"
+    :excluded => "/old/a"
+    :other => "https://other.example/a"
+  }
+
+  written = start + match spot {
+    :path => name
+    :folder => "{name}/b"
+    :query => "?{name}"
+    :fragment => "#{name}"
+  }
+
+  home = match way {
+    :link => "<a href='{written}'>"
+    :picture => "<img src='{written}'>"
+    :base => "<base href='{written}'><a href='?c'>"
+    :redirect => "<a href=/to>"
+  }
+
+  (run, asked) = check_listed(
+    [("www/", FakeResponse { ..links_to([]), body: home }), ("www/to", redirect_to(written))],
+    "{site_aliases} --exclude /old",
+  )
+  (exit_code, requests, said) = match whose {
+    :excluded => (0, 0, "1 address that you excluded")
+    :other => (0, 0, "1 address at other.example")
+    _ if spot is :query | :fragment or has_only_whole_escapes(name) => (1, 1, "DEAD LINKS (1)")
+    else => (3, 0, "UNSURE (1)\n\n\"{if way == :base { "?c" } else { written.trim() }}")
+  }
+
+  expect run.exit_code == exit_code and run.stdout.contains(said)
+  expect asked.count(place => place is not "www/" | "www/to") == requests
+}
+
 // ## Random sites
 
 shared type RandomHosts { site: Site = Site(0), asked: Set<Int> = Set() }
