@@ -64,9 +64,12 @@ None.
 - A 401 isn't tried again. If its host has no login, the reason says so, even where one would be held back.
 - A link that can't be read as an address is unsure, and so is a relative one under a `<base>` that isn't
   http or https. Links by other schemes, such as mailto:, are ignored.
+- A bare `%` counts if it's in the path that a browser would send. So one from a `<base>` does, and the one in
+  `/5%/../a` doesn't. Such an address is listed once, with each way that it's written, and isn't counted as
+  checked, or as a request to the docs host. In `--home`, a bare `%` is read as `%25`.
 - A user name and password in a link are dropped, and never sent. The report quotes a link that can't be
-  read, so a signed-in run hides what comes before an `@` in it. A password that a site puts anywhere else in
-  an address, such as a query, isn't recognized.
+  read or has a bare `%`, so a signed-in run hides what comes before an `@` in it. A password that a site puts
+  anywhere else in an address, such as a query, isn't recognized.
 - A message also leaves out what's before the last `@` in an unknown option, such as `"--docs ann:PASSWORD@HOST"`
   given as one argument, and in a `--home` that's refused. A `--home` that's taken is a path, such as `/@ann`, and
   the report gives it in full.

@@ -44,6 +44,9 @@ that was found to each:
 - **Hosts that limit their rate.** Any 4xx but 404 and 410 that has a `Retry-After` header, whatever its value,
   is a busy answer. It's tried again as a 429 is, and is never more than unsure, even if `--dead` names it. Such
   a 401 is unsure too, but isn't tried again, and keeps its reason about the login.
+- **A bare `%`.** Servers differ on a path such as `/50% off.pdf`, whose `%` has no two hex digits after it. A link
+  or a redirect to one is unsure, and nothing is asked for in its place. The report quotes it as it's written, and
+  says to write `%25`. If it's excluded or on another host, it's only counted. A query or a fragment may have one.
 - **Cookies.** None is ever sent. So a circle of redirects is listed as unsure if one of its own redirects has a
   `Set-Cookie` header, since a browser may get through with the cookie. One that's set on the way into the
   circle doesn't count. On a site that always sets one, real loops are only unsure.
@@ -89,8 +92,8 @@ any other where a link changes or deletes something.
 - **Passwords in options.** A login can't be written into a host. A message that quotes a refused value leaves out
   all before its last `@`, as in `"...@example.com"`, whether or not the run signs in.
 - **A limit on hiding passwords.** If the site itself writes a password into an address, the report may show
-  it. One before the `@` in a link is dropped, or in a signed-in run hidden if the link can't be read. One
-  that's anywhere else, such as in a query, isn't recognized.
+  it. One before the `@` in a link is dropped, unless the report quotes the link, because it can't be read or has
+  a bare `%`. Then it's only hidden in a signed-in run. One that's anywhere else, such as in a query, isn't recognized.
 
 ## What's proved, and what's tested
 The numbers are those of the rules in NOTES.md. The proofs take the HTTP client's word for what a server
@@ -119,13 +122,16 @@ sent. They also rest on these jobs, which are only tested, and in some of which 
    - each page that's a click from a crawled one is crawled, or else recorded as skipped in a series
    - each of those links that fails gets an entry in the report, with its page, and no page is listed for a
      failure that it doesn't have
+   - an address whose path was found to have a bare `%` is never asked for, and fails unless it's excluded or on
+     another host. Finding that `%` is only tested
    - a site passes exactly when no link is broken, unsure or left waiting, no series was cut off outside
      the endless places, and the docs host wasn't missed (see 15).
 5. **One destination.** It's proved that the crawl's own record of what it asked for has no address twice, and
    that each is tried at most `--tries` times. That the record matches the requests is only tested. It's also
    proved that escapes make no difference, as in `~`, `%7e` and `%7E`, except that each of `!$&'()*+,/:;=?@[]`
-   is kept apart from its escape. The other spellings (hosts, ports, dots and relative links), and that each
-   destination is reported once, are only tested.
+   is kept apart from its escape. That leaves out a name in a path that has a bare `%`, whose escapes stay as they
+   are. The other spellings (hosts, ports, dots and relative links), and that each destination is reported once,
+   are only tested.
 6. **Click paths.** It's proved that each can be clicked from the home page, and that there's no shorter
    one through the crawled pages.
 7. **Ending.** It's proved that the crawl ends on any site if its requests do, and that it gets answers from

@@ -11,7 +11,8 @@ pub table Scheme | default_port: u16 {
 }
 
 // The host is in lower case. The path begins with a slash and has no dot segments. The query has no
-// question mark, and is empty if there's none.
+// question mark, and is empty if there's none. Only the path may have a bare %, which is one
+// without two hex digits after it.
 pub type Address {
   pub readonly scheme: Scheme,
   pub readonly host: Text,
@@ -20,8 +21,9 @@ pub type Address {
   pub readonly query: Text,
 }
 
-// The fragment is what follows the `#`, as it was written. It's none if there's no `#`.
-pub data Link { address: Address, fragment: Text? = none }
+// The fragment is what follows the `#`, as it was written. It's none if there's no `#`. `written`
+// is the whole link, and is only kept if the address has a bare %.
+pub data Link { address: Address, fragment: Text? = none, written: Text? = none }
 
 // What an href can name. mailto: and data: are examples of another scheme.
 pub type Target = web(Link) | other_scheme | malformed
@@ -46,6 +48,12 @@ pub fn Address.resolve(self, written: Str) -> Target { read_target(written, self
 // The same path and query at another origin.
 pub fn Address.on_host(self, scheme: Scheme, host: Str, port: u16?) -> Address {
   Address { ..self, scheme, host, port: port else scheme.default_port }
+}
+
+pub fn Address.has_bare_percent(self) -> Bool { has_bare_percent(@path) }
+
+pub fn Address.with_percents_escaped(self) -> Address {
+  Address { ..self, path: normalize_escapes(@path) }
 }
 
 pub fn Address.text(self) -> Text { @origin() + @path_and_query() }
@@ -77,7 +85,7 @@ pub fn read_target(written: Str, base: read Address?) -> Target {
 
   address = locate(base, scheme else return :malformed, rest.replace("\\", "/"), query)
     else return :malformed
-  :web(Link { address, fragment })
+  :web(Link { address, fragment, written: if address.has_bare_percent() { written } else { none } })
 }
 
 fn cut_scheme(location: Str) -> (Str?, Str) {
@@ -128,7 +136,25 @@ pub fn parse_host(written: Str) -> (Text, u16?)? {
   (name, parts.port)
 }
 
-fn normalize_path(path: Str) -> Text { url.remove_dot_segments(normalize_escapes(path)) }
+fn normalize_path(path: Str) -> Text {
+  if not has_bare_percent(path) { return url.remove_dot_segments(normalize_escapes(path)) }
+  url.remove_dot_segments(path.split('/').map(name => normalize_name(name)).join("/"))
+}
+
+// A browser leaves a bare % as it is. The escapes beside one are left too, since undoing them could
+// make it look like an escape, as in %%32%35.
+fn normalize_name(name: Str) -> Text {
+  if not has_bare_percent(name) { return normalize_escapes(name) }
+  escape_bytes(name, byte => not (byte == '%' or unreserved.has(byte) or reserved.has(byte)))
+}
+
+fn has_bare_percent(text: Str) -> Bool {
+  for at, byte in text.bytes {
+    if byte == '%' and escape_at(text, at) is none { return true }
+  }
+
+  false
+}
 
 // Escapes just the bytes that need it, in upper case (RFC 3986, section 6.2.2).
 pub fn normalize_escapes(written: Str) -> Text {

@@ -32,7 +32,9 @@ test "sloppy addresses are read as a browser reads them" {
   expect resolved("http:g") == "http://a.test/b/c/g"
   expect resolved("https:g.test") == "https://g.test/"
   expect resolved("My Report.pdf") == "http://a.test/b/c/My%20Report.pdf"
-  expect resolved("/50%-off") == "http://a.test/50%25-off"
+  expect resolved("/%7e/50% off?5%") == "http://a.test/~/50%%20off?5%25"
+  expect resolved("/%%32%35") == "http://a.test/%%32%35"
+  expect resolved("/5%/../a") == "http://a.test/a"
   expect resolved("//München.test:81") == "http://münchen.test:81/"
   expect resolved(each("http://a.test@g.test/", "http://ann@a.test@g.test/")) == "http://g.test/"
   expect resolved("http://[::1]:81") == "http://[::1]:81/"

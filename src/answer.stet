@@ -6,7 +6,8 @@ import ./login { SignIn }
 import ./page { Page }
 import ./scope { Barrier }
 
-// A file is any success that isn't HTML. Nothing is asked of an address that's barred.
+// A file is any success that isn't HTML. Nothing is asked of an address that's barred, or else has
+// a bare % in its path, which one server refuses and another takes for %25.
 pub type Answer =
   | page(Page)
   | file
@@ -14,6 +15,12 @@ pub type Answer =
   | gone(status: u16)
   | unsure(Doubt)
   | barred(Barrier)
+  | bare_percent
+
+pub table Answer.took_request(self) -> Bool {
+  :page(_) or :file or :moved(_, _) or :gone(_) or :unsure(_) => true
+  :barred(_) or :bare_percent                                 => false
+}
 
 // Why an answer doesn't settle whether an address works.
 pub type Doubt =

@@ -36,8 +36,8 @@ pub type Crawl {
   // No address is asked for twice, in one batch or in two.
   claim @asked.all_distinct(target => target)
   claim @stop is not none or every target in @asked { @answers.has(target) }
-  // No more addresses are asked for than the limit allows. One that's barred costs no request.
-  claim @asked_count == @answers.values().count(found => found is not :barred(_))
+  // No more addresses are asked for than the limit allows. Only those that took a request count.
+  claim @asked_count == @answers.values().count(found => found.took_request())
   claim @asked_count <= @limits.max_addresses
   claim if @stop == :too_many_addresses { @asked_count == @limits.max_addresses }
   // Only pages are visited, and none twice.
@@ -304,7 +304,7 @@ fn Crawl.record(edit self, asked: Address, take found: Answer) {
 
   claim @asked_count <= old @asked_count + 1
 
-  if found is not :barred(_) { @asked_count += 1 }
+  if found.took_request() { @asked_count += 1 }
   if edit found is :page(new_page) { new_page.share_references(edit @references) }
   @answers[asked] = found
 }

@@ -52,6 +52,10 @@ pub fn Fetcher.fetch(self, target: Address) -> Answer {
   claim never uses web.Http.send except [web.send_listed]
   claim (result is :barred(_)) == not @scope.allows(target)
 
+  // A path with a bare % is never asked for.
+  claim before web.send_listed(_, _, _, _, _) { not target.has_bare_percent() }
+  claim (result is :bare_percent) == (@scope.allows(target) and target.has_bare_percent())
+
   // An address is only dead if a call for it was refused for good.
   claim if result is :gone(_) {
     any answer.of_failed_call(asked, call, _, _, _, _) returned _ {
@@ -70,12 +74,13 @@ pub fn Fetcher.fetch(self, target: Address) -> Answer {
     :moved(_, _) => any Fetcher.download(_, asked) failed call {
       asked == target and answer.sent_status(call) is some(301..=303 | 307 | 308)
     }
-    :unsure(_) | :barred(_) => true
+    :unsure(_) | :barred(_) | :bare_percent => true
   }
 
   claim Fetcher.download.calls.size <= @tries
 
   if @scope.barrier(target) is some(barrier) { return :barred(barrier) }
+  if target.has_bare_percent() { return :bare_percent }
 
   var pause = first_pause
   for _ in 1..@tries {

@@ -13,13 +13,15 @@ part proofs/findings
 pub type Referrers = Map<Size, Set<Address>>
 
 // A failure has no referrers only if it's the home page's. The sets have what wasn't checked.
-// `missed_docs` is the docs host, if it had to get a request and got none.
+// `missed_docs` is the docs host, if it had to get a request and got none. `spellings` has the ways
+// that each address with a bare % is written.
 pub data Findings {
   failures: Map<Failure, Referrers> = Map(),
   on_other_hosts: Set<Address> = Set(),
   excluded: Set<Address> = Set(),
   unasked: Set<Address> = Set(),
   missed_docs: Host? = none,
+  spellings: Map<Address, Set<Text>> = Map(),
 }
 
 // `docs` is the docs host, if it has to get a request.
@@ -66,7 +68,7 @@ pub fn gather(crawl: Crawl, docs: Host? = none) -> Findings {
     docs == host and not got_request(crawl.answers, host)
   }
 
-  var findings = Findings {}
+  var findings = Findings { spellings: spellings_in(crawl) }
   findings.note(verdict.of_link(crawl.answers, Link { address: crawl.home }))
   for next in 0..crawl.visits.size {
     findings.add_page(crawl.answers, crawl.page_at(crawl.visits[next].address), next)
@@ -79,9 +81,28 @@ pub fn gather(crawl: Crawl, docs: Host? = none) -> Findings {
   findings
 }
 
+fn spellings_in(crawl: Crawl) -> Map<Address, Set<Text>> {
+  var spellings = Map<Address, Set<Text>>()
+  for visit in crawl.visits {
+    for reference in crawl.page_at(visit.address).references {
+      add_spelling(edit spellings, reference.link)
+    }
+  }
+
+  for _, found in crawl.answers {
+    if found is :moved(next, _) { add_spelling(edit spellings, next) }
+  }
+
+  spellings
+}
+
+fn add_spelling(edit spellings: Map<Address, Set<Text>>, link: Link) {
+  if link.written is some(written) { spellings.get_or_insert(link.address, Set()).add(written) }
+}
+
 // A request that was interrupted has no answer, and can't be told from one that was never made.
 fn may_have_asked(crawl: Crawl, unasked: Set<Address>, host: Host) -> Bool {
-  crawl.answers.any((target, found) => host.serves(target) and found is not :barred(_))
+  crawl.answers.any((target, found) => host.serves(target) and found.took_request())
     or (crawl.stop == :interrupted and unasked.any(target => host.serves(target)))
 }
 

@@ -258,8 +258,11 @@ fn home_address(options: Options) -> Address {
     fail CannotStart { message: "--home has to begin with /" }
   }
 
-  address.parse("{scheme_for(options).name}://{options.site.text()}{options.home}")
+  home = address.parse("{scheme_for(options).name}://{options.site.text()}{options.home}")
     else fail not_a_host(options.site.text())
+
+  // It's no link that a browser would send, so a bare % can only mean itself.
+  home.with_percents_escaped()
 }
 
 // A crawl with no page to start from would find nothing wrong, and mustn't pass for a sound site.

@@ -478,13 +478,16 @@ fn check_staging(responses: [(Str, FakeResponse)], more: Str = "") -> (CommandRe
 fn check_listed(
   responses: [(Str, FakeResponse)],
   options: Str = "",
+  variables: Str = "",
 ) -> (CommandResult, List<Text>) {
   var listed = ListedHosts { responses: responses.map(((place, given)) => ("{place}", given)) }
   var run = CommandResult {}
   with Peers = edit listed {
     with_hosts(() => {
       run = with_host_names(
-        run_command("--site {host("www")} --http {options.replace("DOCS", host("docs"))}")
+        run_command(
+          "{variables} --site {host("www")} --http {options.replace("DOCS", host("docs"))}"
+        )
       )
     })
   }
@@ -1093,6 +1096,44 @@ test "a link with a bare % is unsure, and nothing is asked for in its place" {
     Crawled 1 page and checked 2 addresses: 0 dead links, 0 missing anchors, 0 redirect loops, 1 unsure.
 
     """
+}
+
+test "such an address is listed once, with each way that it's written" {
+  (run, asked) = check_listed(
+    [
+      ("www/", links_to(["/a/5%", "/a/b", "/to", "/a/5%25"])),
+      ("www/a/b", links_to(["5%", "/a/5%"])),
+      ("www/to", redirect_to("https://ann:secret@example.com/a/5%")),
+      ("www/a/5%", FakeResponse {}),
+    ],
+    "{site_aliases} --site-user ann",
+    passwords,
+  )
+  expect run.exit_code == 3
+    and asked.size == 4
+    and run.stdout.starts_with("UNSURE (1)\n\n\"/a/5%\"\n")
+  expect run.stdout.contains("""
+      also written as "5%"
+      also written as "...@example.com/a/5%"
+      on http://www/
+        the home page
+        redirected from http://www/to
+      on http://www/a/b
+        1 click: http://www/ > /a/b
+
+    Crawled
+    """)
+}
+
+test "it's no request to the docs host" {
+  (run, asked) = check_staging([("www/", redirect_to("//docs.example.com/5%"))])
+  expect run.exit_code == 3 and asked == ["www/"] and run.stdout.contains(docs_line)
+  expect run.stdout.starts_with("UNSURE (1)\n\n\"//docs.example.com/5%\"\n")
+}
+
+test "a bare % in --home is asked for as %25" {
+  (run, asked) = check_listed([("www/5%", links_to(["#team"]))], "--home /5%")
+  expect run.exit_code == 0 and asked == ["www/5%"]
 }
 
 // Pieces of a name, among them the digits that would make an escape of an earlier %.

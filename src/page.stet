@@ -58,6 +58,8 @@ pub fn read(
 
   var references = Set<Reference>(), malformed = Set<Text>()
   for (written, use) in markup.links {
+    invariant every reference in references { not names.is_alias(reference.link.address) }
+
     match address.read_target(written, base) {
       :web(link) => _ = references.add(Reference { link: names.meant_by(link), use })
       :malformed => _ = malformed.add(written)

@@ -23,7 +23,8 @@ table section_of(failure: Failure) -> Section {
   :dead(_, _)                                 => :dead
   :missing_anchor(_, _)                       => :missing_anchors
   :redirect_loop(_) or :too_many_redirects(_) => :redirect_loops
-  :unsure(_, _) or :cookie_circle(_) or :maybe_cut_short(_) or :malformed(_) => :unsure
+  :unsure(_, _) or :cookie_circle(_) or :maybe_cut_short(_) => :unsure
+  :bare_percent(_) or :malformed(_)           => :unsure
 }
 
 pub table Outcome | exit_code: u8 {
@@ -74,7 +75,7 @@ pub fn write(
   // Each failure is written, with its own referrers.
   claim every failure, _ in found.failures { is_written(failure) }
 
-  claim before write_failure(_, failure, referrers, _, _) {
+  claim before write_failure(_, _, failure, referrers, _, _) {
     found.failures.get(failure) is some(own) and identical(own, referrers)
   }
 
@@ -88,13 +89,13 @@ pub fn write(
     totals.push(failures.size.with_noun(section.one, section.many))
     if not failures.is_empty() { print("{section.title} ({failures.size})\n") }
 
-    in_order = failures.sorted_by(failure => heading(failure, is_signed_in))
+    in_order = failures.sorted_by(failure => heading(found, failure, is_signed_in))
 
     for at, failure in in_order {
       invariant every earlier in in_order[..at] { is_written(earlier) }
 
       referrers = found.failures.get(failure) else panic("it's a key")
-      write_failure(crawled, failure, referrers, is_signed_in, print)
+      write_failure(crawled, found, failure, referrers, is_signed_in, print)
     }
   }
 
@@ -106,19 +107,26 @@ pub fn write(
 }
 
 spec fn is_written(failure: Failure) -> Bool {
-  any write_failure(_, written, _, _, _) returned _ { written == failure }
+  any write_failure(_, _, written, _, _, _) returned _ { written == failure }
 }
 
 fn write_failure(
   crawled: Crawl,
+  found: Findings,
   failure: Failure,
   referrers: Referrers,
   is_signed_in: Bool,
   print: fn(Str),
 ) {
   // An anchor's name and a malformed link are the site's own text, which mustn't drive a terminal.
-  print(printf.replace_control_chars(heading(failure, is_signed_in)))
+  print(printf.replace_control_chars(heading(found, failure, is_signed_in)))
   print("  {printf.replace_control_chars(explanation(failure))}")
+  if failure is :bare_percent(target) {
+    for written in spellings_of(found, target)[1..] {
+      print("  also written as {printf.replace_control_chars(quote_link(written, is_signed_in))}")
+    }
+  }
+
   if referrers.is_empty() { print("  It's the home page.") }
 
   for visit, used in referrers {
@@ -139,22 +147,30 @@ fn destination(failure: Failure) -> Address? {
       | :missing_anchor(target, _)
       | :too_many_redirects(target)
       | :unsure(target, _)
-      | :maybe_cut_short(target) => target
+      | :maybe_cut_short(target)
+      | :bare_percent(target) => target
     :redirect_loop(cycle) | :cookie_circle(cycle) => cycle[0]
     :malformed(_) => none
   }
 }
 
-fn heading(failure: Failure, is_signed_in: Bool) -> Text {
+fn heading(found: Findings, failure: Failure, is_signed_in: Bool) -> Text {
   location = destination(failure)?.text() else ""
   match failure {
     :missing_anchor(_, name) => "{location}#{name}"
-    // A site may write its own login into a link, and a / or a # in the password makes that
-    // malformed.
-    :malformed(written) if is_signed_in => login.quote_without_login(written)
-    :malformed(written) => "\"{written}\""
+    :bare_percent(target) => quote_link(spellings_of(found, target)[0], is_signed_in)
+    :malformed(written) => quote_link(written, is_signed_in)
     else => location
   }
+}
+
+fn spellings_of(found: Findings, target: Address) -> List<Text> {
+  (found.spellings.get(target) else panic("a link or a redirect named it")).keys()
+}
+
+// A site may write its own login into a link.
+fn quote_link(written: Str, is_signed_in: Bool) -> Text {
+  if is_signed_in { login.quote_without_login(written) } else { "\"{written}\"" }
 }
 
 fn explanation(failure: Failure) -> Text {
@@ -167,6 +183,7 @@ fn explanation(failure: Failure) -> Text {
     :unsure(_, doubt) => doubt_text(doubt)
     :maybe_cut_short(_) =>
       "The page has no stated size and doesn't end with </html>, so it may have been cut short."
+    :bare_percent(_) => "Its path has a % without two hex digits after it, which some servers refuse, so nothing was asked. Write %25 for that %, in the link, its <base> or its redirect."
     :malformed(_) => "It can't be read as an address, so nothing was asked."
   }
 }

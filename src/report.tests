@@ -188,6 +188,16 @@ test "a page can't put control characters or lines of its own in the report" {
   expect not text.contains("\u{1b}") and not text.contains("\nforged")
 }
 
+test "nor can a link with a bare %, in any of its spellings" {
+  text = report_of(crawl_of([
+    ("/", html("<a href='/5%#\u{1b}\nforged'><a href='5%#\u{1b}\nforged'>")),
+    ("/5%", :bare_percent),
+  ]))
+  expect text.contains("also written as")
+    and not text.contains("\u{1b}")
+    and not text.contains("\nforged")
+}
+
 test "nor can a host's name, or the reason that a call failed" {
   text = report_of(crawl_of([
     ("/", linking("/a //é\u{9b}.test/")),

@@ -14,6 +14,7 @@ pub type Failure =
   | cookie_circle(List<Address>)
   | unsure(Address, Doubt)
   | maybe_cut_short(Address)
+  | bare_percent(Address)
   | malformed(written: Text)
 
 pub type Verdict = works | failed(Failure) | barred(Address, Barrier) | unasked(Address)
@@ -42,6 +43,7 @@ pub fn of_link(answers: Answers, link: Link) -> Verdict {
     some(:barred(barrier)) => result == :barred(landing, barrier)
     some(:gone(status)) => result == :failed(:dead(landing, status))
     some(:unsure(doubt)) => result == :failed(:unsure(landing, doubt))
+    some(:bare_percent) => result == :failed(:bare_percent(landing))
     some(:moved(_, _)) =>
       result is :failed(:redirect_loop(_) | :cookie_circle(_) | :too_many_redirects(_))
     some(:file) => result == :works
@@ -85,6 +87,7 @@ fn of_answer(end: Link, last: Answer) -> Verdict {
     :file => :works
     :gone(status) => :failed(:dead(end.address, status))
     :unsure(doubt) => :failed(:unsure(end.address, doubt))
+    :bare_percent => :failed(:bare_percent(end.address))
     :barred(barrier) => :barred(end.address, barrier)
     :moved(_, _) => panic("a link doesn't end at a redirect")
   }

@@ -30,7 +30,7 @@ spec fn are_settled(answers: Answers, visits: [Visit], count: Int) -> Bool {
 proof fn visits_are_counted(crawl: Crawl) {
   claim crawl.visits.size <= crawl.asked_count
 
-  asked = crawl.answers.entry_list().filter(entry => entry.value is not :barred(_))
+  asked = crawl.answers.entry_list().filter(entry => entry.value.took_request())
   pigeonhole(crawl.visits, visit => visit.address, asked.map(entry => entry.key))
 }
 

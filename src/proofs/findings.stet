@@ -16,7 +16,9 @@ spec fn Findings.has(self, judged: Verdict) -> Bool {
 }
 
 spec fn got_request(answers: Answers, host: Host) -> Bool {
-  any target, found in answers { host.serves(target) and found is not :barred(_) }
+  any target, found in answers {
+    host.serves(target) and found is not :barred(_) and found is not :bare_percent
+  }
 }
 
 spec fn is_on(answers: Answers, found: Page, failure: Failure) -> Bool {
