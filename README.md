@@ -63,8 +63,7 @@ that was found to each:
 
 It checks links, pictures, scripts, styles and frames. A page in a frame, an `<object>` or an `<embed>` is crawled,
 and counts as one click. One that only a `<link>` names is asked for, but isn't crawled. It runs no scripts, keeps
-no cookies and doesn't read robots.txt. So an anchor that a script adds is called missing. NOTES.md has
-the finer rules.
+no cookies and doesn't read robots.txt. So an anchor that a script adds is called missing. NOTES.md has the finer rules.
 
 ## Checking a release on staging
 Name the staging hosts, give each the names that it will have once it's live, and sign in:
@@ -93,7 +92,8 @@ any other where a link changes or deletes something.
   all before its last `@`, as in `"...@example.com"`, whether or not the run signs in.
 - **A limit on hiding passwords.** If the site itself writes a password into an address, the report may show
   it. One before the `@` in a link is dropped, unless the report quotes the link, because it can't be read or has
-  a bare `%`. Then it's only hidden in a signed-in run. One that's anywhere else, such as in a query, isn't recognized.
+  a bare `%`. Then it's only hidden in a signed-in run. One that's anywhere else, such as in a query, isn't
+  recognized.
 
 ## What's proved, and what's tested
 The numbers are those of the rules in NOTES.md. The proofs take the HTTP client's word for what a server
@@ -168,7 +168,7 @@ The tests run the whole command:
   `--max-addresses`
 - against fake hosts that are slow or fail at random, which also show that `--jobs` is obeyed
 - over real sockets, on an awkward site, on one that stalls at each stage of a request, by https with good
-  and bad certificates, and on a site of 99,000 pages, which takes 20 to 40 s and 260 MB. The https script
+  and bad certificates, and on a site of 99,000 pages, which takes 20 to 40 s and 270 MB. The https script
   is skipped if there's no `openssl`.
 
 At run time, the HTTP client and the limits in package.stet also refuse any host but the two, and keep each

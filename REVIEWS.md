@@ -1,4 +1,6 @@
 # Reviews
+Bugs 3 and 4 have since been fixed, and so has bug 2, apart from the password in a link. So have two of the gaps:
+a 403 with `Retry-After`, and a `--docs` host that gets no request.
 
 ## 2027-01-06, at 299a454
 I read the code, and ran the built program by http against small loopback servers. I didn't try https.

@@ -85,6 +85,7 @@ pub fn run(home: Address, limits: Limits, ask: fn([Address]) -> List<Answer?>) -
   // Each round takes the pages that are one more click from home.
   var done = 0
   while done < crawl.visits.size {
+    // Each of the claims above holds for the visits that are done.
     invariant every asked, found in crawl.answers { was_recorded(asked, found) }
     invariant crawl.stop is not none or is_settled(crawl.answers, home)
     invariant crawl.stop is not none or are_settled(crawl.answers, crawl.visits, done)
