@@ -121,6 +121,6 @@ assert check(IMPOSTOR, "authority") == (1, [
 ])
 assert sorted(asked) == ON_SITE, asked
 
-# Nor is one whose authority isn't trusted, and the site doesn't pass.
-assert check(DOCS, "stranger") == (3, ["UNSURE (1)", f"https://{SITE}/"])
+# Nor is one whose authority isn't trusted, and the site doesn't pass. So the docs host is never reached.
+assert check(DOCS, "stranger") == (3, ["UNSURE (1)", f"https://{SITE}/", "NOT CHECKED"])
 assert asked == [], asked
