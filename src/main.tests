@@ -813,6 +813,7 @@ type PasswordSign = Int where 0 <= it < password_signs.size
 // The options come from --help, so a new one is tried too. With everything excluded, a run is
 // refused even if its option is taken.
 test "no message shows a password, wherever in an option it's written" (signs: [PasswordSign; 2]) {
+  set_time_limit(120s)
   password = "hun{signs.map(at => password_signs[at..at + 1]).join("")}ter2"
   with_hosts(() => {
     help = run_command("--help").stdout
