@@ -10,9 +10,9 @@ with scenarios
 
 // `asked` counts the requests, by host and path. `slow_starts` has the time of each for a slow
 // file.
-shared type Hosts { asked: Map<Text, Int> = Map(), slow_starts: List<Moment> = [] }
+shared type SampleHosts { asked: Map<Text, Int> = Map(), slow_starts: List<Moment> = [] }
 
-Hosts is Peers {
+SampleHosts is Peers {
   fn respond(edit self, request: PeerRequest) -> FakeResponse {
     path = "/" + request.route[1..].join("/")
     expect request.route[0] == "GET"
@@ -65,7 +65,7 @@ Hosts is Peers {
   }
 }
 
-with Peers = Hosts {}
+with Peers = SampleHosts {}
 
 fn links_to(hrefs: [Text]) -> FakeResponse {
   body = hrefs.map(href => "<a href='{href}'>").join("") + "<p id=team>"
@@ -88,29 +88,53 @@ fn with_cookie(response: FakeResponse) -> FakeResponse {
   FakeResponse { ..response, headers: response.headers + [("Set-Cookie", "id=1")] }
 }
 
+// ## Running the command
+
+// A fake host's address, as an option takes it.
 fn host(name: Str) -> Text { peer_address(name).trim_prefix("http://") }
 
+// Starts the hosts www, docs and other, which the test's `Peers` answers for, and runs the scene.
 fn with_hosts(scene: fn()) {
   for name in ["www", "docs", "other"] { _ = peer_address(name) }
   scenarios.run(main, autostart: false, scene)
 }
 
-fn check_site(more: Str = "") -> CommandResult { check_www("--docs {host("docs")} {more}") }
-
-// For a crawl that doesn't reach the docs host, which would keep it from passing.
-fn check_www(more: Str = "") -> CommandResult {
-  with_host_names(run_command("--site {host("www")} --http --exclude /admin {more}"))
+// Checks www by http, in a scene. DOCS in `options` stands for the docs host, and `variables` has
+// NAME=value words. The output has each host's name in place of its address.
+fn check(options: Str, variables: Str = "") -> CommandResult {
+  arguments = "--site {host("www")} --http {options.replace("DOCS", host("docs"))}"
+  run = run_command("{variables} {arguments}")
+  CommandResult { ..run, stdout: with_host_names(run.stdout), stderr: with_host_names(run.stderr) }
 }
 
-// Puts each host's name in place of its address.
-fn with_host_names(take run: CommandResult) -> CommandResult {
-  for name in ["www", "docs", "other"] {
-    run.stdout = run.stdout.replace(host(name), name)
-    run.stderr = run.stderr.replace(host(name), name)
-  }
-
+// Does a `check` in a scene of its own.
+fn start_and_check(options: Str = "", variables: Str = "") -> CommandResult {
+  var run = CommandResult {}
+  with_hosts(() => run = check(options, variables))
   run
 }
+
+fn with_host_names(text: Str) -> Text {
+  var named: Text = text
+  for name in ["www", "docs", "other"] { named = named.replace(host(name), name) }
+  named
+}
+
+// Runs a whole command line in a scene, and expects it to be refused with no request. Returns the
+// message.
+fn refusal(arguments: Str) -> Text {
+  run = run_command(arguments)
+  expect run.exit_code == 2 and run.stdout == ""
+  expect Peers.respond never called
+  run.stderr
+}
+
+// ## The sample site
+
+fn check_with_docs(more: Str = "") -> CommandResult { check_without_docs("--docs DOCS {more}") }
+
+// For a crawl that doesn't reach the docs host, which would keep it from passing.
+fn check_without_docs(more: Str = "") -> CommandResult { check("--exclude /admin {more}") }
 
 const whole_report = """
   DEAD LINKS (1)
@@ -147,7 +171,8 @@ const whole_report = """
 
 test "it crawls both hosts, and asks for each address once unless it's busy" {
   with_hosts(() => {
-    expect check_site("--jobs {each(1, 8)}") == CommandResult { exit_code: 1, stdout: whole_report }
+    expect check_with_docs("--jobs {each(1, 8)}")
+      == CommandResult { exit_code: 1, stdout: whole_report }
     expect Peers.asked.all((path, count) => count == if path == "www/waking" { 2 } else { 1 })
   })
 }
@@ -155,7 +180,7 @@ test "it crawls both hosts, and asks for each address once unless it's busy" {
 test "it makes as many requests at once as --jobs allows, and no more" {
   with_hosts(() => {
     (option, jobs) = each(("--jobs 1", 1), ("--jobs 3", 3), ("", 8), ("--jobs 50", 20))
-    expect check_www("--home /gallery {option}").exit_code == 0
+    expect check_without_docs("--home /gallery {option}").exit_code == 0
 
     starts = Peers.slow_starts
     at_once = starts.map(start => starts.count(other => other <= start < other + 5s))
@@ -166,7 +191,7 @@ test "it makes as many requests at once as --jobs allows, and no more" {
 test "--timeout says how long a request may take" {
   with_hosts(() => {
     (timeout, exit_code) = each(("4s", 3), ("6s", 0))
-    expect check_www("--home /gallery --timeout {timeout}").exit_code == exit_code
+    expect check_without_docs("--home /gallery --timeout {timeout}").exit_code == exit_code
   })
 }
 
@@ -176,7 +201,7 @@ test "--max-series and --max-addresses each end a calendar" {
       ("--max-series 3", 6, "the links on 1 page like http://www/calendar?*"),
       ("--max-addresses 4", 4, "1 address and all beyond, because the crawl reached"),
     )
-    run = check_www("--home /calendar {option}")
+    run = check_without_docs("--home /calendar {option}")
     expect run.exit_code == 3 and run.stdout.starts_with("NOT CHECKED\n\n{gap}")
     expect Peers.asked.get("www/calendar") == requests
   })
@@ -184,7 +209,7 @@ test "--max-series and --max-addresses each end a calendar" {
 
 test "a wiki that's cut off as a series doesn't pass" {
   with_hosts(() => {
-    run = check_www("--home /wiki")
+    run = check_without_docs("--home /wiki")
     expect run.stdout.starts_with(
       "NOT CHECKED\n\nthe links on 399 pages like http://www/index.php?*"
     )
@@ -195,7 +220,7 @@ test "a wiki that's cut off as a series doesn't pass" {
 
 test "a wiki that's named as endless passes, after the same requests" {
   with_hosts(() => {
-    run = check_www("--home /wiki --endless /index.php")
+    run = check_without_docs("--home /wiki --endless /index.php")
     expect run.stdout.contains("the links on 399 pages like http://www/index.php?*, as expected")
     expect run.exit_code == 0 and Peers.asked.values().sum() == 501
   })
@@ -203,7 +228,7 @@ test "a wiki that's named as endless passes, after the same requests" {
 
 test "a dead link at an endless place counts as usual" {
   with_hosts(() => {
-    run = check_www("--home /wiki --max-series 500 --endless /index.php")
+    run = check_without_docs("--home /wiki --max-series 500 --endless /index.php")
     expect run.exit_code == 1 and run.stdout.starts_with("DEAD LINKS (1)\n\nhttp://www/gone\n")
     expect run.stdout.contains("  on http://www/index.php?page=400\n    4 clicks: ")
   })
@@ -211,7 +236,7 @@ test "a dead link at an endless place counts as usual" {
 
 test "an endless calendar doesn't excuse a long blog" {
   with_hosts(() => {
-    run = check_www("--home /news --endless /events")
+    run = check_without_docs("--home /news --endless /events")
     expect run.exit_code == 3
     expect run.stdout.contains("on 1 page like http://www/events/*, as expected")
     expect run.stdout.contains(
@@ -223,7 +248,7 @@ test "an endless calendar doesn't excuse a long blog" {
 test "once the blog is crawled to its end, the site passes just if its calendar is named" {
   with_hosts(() => {
     (place, exit_code) = each(("/events", 0), ("/event", 3))
-    run = check_www("--home /news --endless {place} --max-series 200")
+    run = check_without_docs("--home /news --endless {place} --max-series 200")
     expect run.exit_code == exit_code
     expect run.stdout.contains("Crawled 352 pages and checked 353 addresses")
   })
@@ -232,7 +257,7 @@ test "once the blog is crawled to its end, the site passes just if its calendar 
 test "a wrong endless place is refused in its own words" {
   with_hosts(() => {
     place = each("/events/*", "/events,/blog", "other.example/events", "events")
-    run = check_site("--endless '{place}'")
+    run = check_with_docs("--endless '{place}'")
     expect run.exit_code == 2 and run.stdout == "" and Peers.asked.is_empty()
     expect run.stderr.contains("\"{place}\"") and not run.stderr.contains("exclu")
   })
@@ -240,7 +265,7 @@ test "a wrong endless place is refused in its own words" {
 
 test "an exclusion holds at an endless place" {
   with_hosts(() => {
-    run = check_site(
+    run = check_with_docs(
       "--home /events --exclude /events --endless /events --endless {host("www")}/blog"
     )
     expect run == CommandResult {
@@ -254,7 +279,7 @@ test "an exclusion holds at an endless place" {
 
 test "a circle that sets a cookie is unsure, and one that doesn't is a loop" {
   with_hosts(() => {
-    run = check_www("--home /shop")
+    run = check_without_docs("--home /shop")
     expect run.exit_code == 1 and Peers.asked.values().sum() == 6
     expect run.stdout == """
       REDIRECT LOOPS (1)
@@ -280,14 +305,14 @@ test "a circle that sets a cookie is unsure, and one that doesn't is a loop" {
 
 test "a circle that sets a cookie doesn't make a site broken" {
   with_hosts(() => {
-    expect check_www("--home {each("/members", "/account")}").exit_code == 3
+    expect check_without_docs("--home {each("/members", "/account")}").exit_code == 3
   })
 }
 
 test "a page that's briefly unavailable passes, or is unsure if it's asked just once" {
   with_hosts(() => {
     tries = each(1, 2)
-    run = check_www("--home /sound --tries {tries}")
+    run = check_without_docs("--home /sound --tries {tries}")
     expect run.exit_code == if tries == 1 { 3 } else { 0 }
     expect run.stdout.starts_with("UNSURE (1)\n\nhttp://www/waking\n") == (tries == 1)
   })
@@ -296,7 +321,7 @@ test "a page that's briefly unavailable passes, or is unsure if it's asked just 
 test "a host that's down, slow or busy is unsure" {
   with_hosts(() => {
     set_peer("docs", each(:down, :stall, :drop, :slow(16s), :status(429), :status(500)))
-    run = check_site("--home /about")
+    run = check_with_docs("--home /about")
     expect run.exit_code == 3 and run.stdout.starts_with("UNSURE (1)\n\nhttp://docs/guide\n")
   })
 }
@@ -304,7 +329,7 @@ test "a host that's down, slow or busy is unsure" {
 test "a page that trickles in past the timeout is unsure" {
   with_hosts(() => {
     set_peer_behavior("docs", Behavior { send_duration: 1m })
-    run = check_site("--home /about")
+    run = check_with_docs("--home /about")
     expect run.exit_code == 3 and run.stdout.starts_with("UNSURE (1)\n\nhttp://docs/guide\n")
   })
 }
@@ -326,7 +351,7 @@ test "however a host is slow, the reason has --timeout and the time that it allo
         },
       ),
     )
-    reason = check_site("--home /about --timeout {timeout}").stdout.lines()[3]
+    reason = check_with_docs("--home /about --timeout {timeout}").stdout.lines()[3]
     expect reason.starts_with("  It ran out of time ")
       and reason.ends_with(": --timeout allows {timeout}.")
   })
@@ -334,7 +359,8 @@ test "however a host is slow, the reason has --timeout and the time that it allo
 
 test "an excluded host gets no request" {
   with_hosts(() => {
-    expect check_site("--exclude {host("docs")}").stdout.contains("5 addresses that you excluded")
+    expect check_with_docs("--exclude {host("docs")}").stdout
+      .contains("5 addresses that you excluded")
     expect not Peers.asked.any((path, _) => path.starts_with("docs"))
   })
 }
@@ -344,7 +370,7 @@ test "whatever the network does, only what's really broken is blamed" {
     run = simulate(only: [], () => {
       set_peer("www", :flaky(40))
       set_peer("docs", :flaky(40), optional: true)  // A run may not get that far.
-      check_site()
+      check_with_docs()
     })
 
     expect run.exit_code is 1 | 3
@@ -364,7 +390,7 @@ test "a home page that gives nothing to crawl is an error" {
       ("/admin", "http://www/admin, which is excluded"),
       ("/waking", "http://www/waking, which isn't HTML"),
     )
-    expect check_site("--home {home}")
+    expect check_with_docs("--home {home}")
       == CommandResult { exit_code: 2, stderr: "linkcheck: the home page is {message}\n" }
   })
 }
@@ -378,7 +404,7 @@ test "a wrong command line sends nothing" {
       "--exclude admin", "--exclude '/a/*'", "--home about", "--jobs 0", "--tries 0",
       "--timeout 0s", "--docs third.test",
     ] {
-      expect check_site(wrong).exit_code == 2
+      expect check_with_docs(wrong).exit_code == 2
     }
 
     expect Peers.asked.is_empty()
@@ -387,7 +413,7 @@ test "a wrong command line sends nothing" {
 
 test "a list in one --exclude is refused, and not taken for a single path" {
   with_hosts(() => {
-    expect check_site("--exclude '/about{each(",", " ")}/sound'").exit_code == 2
+    expect check_with_docs("--exclude '/about{each(",", " ")}/sound'").exit_code == 2
     expect Peers.asked.is_empty()
   })
 }
@@ -437,8 +463,7 @@ test "a circle is always reported, and is unsure just if one of its own redirect
   size = each(1..=4)
   entry = each(0..size)
   sets_cookie = List.filled_by(size, _ => each(false, true))
-  var run = CommandResult {}
-  with Peers = CircleHost { sets_cookie, entry } { with_hosts(() => run = check_www()) }
+  run = with Peers = CircleHost { sets_cookie, entry } { start_and_check() }
 
   (section, exit_code) = if sets_cookie[entry..].has(true) {
     ("UNSURE", 3)
@@ -469,34 +494,27 @@ ListedHosts is Peers {
 const site_aliases = "--site-alias www.example.com --site-alias example.com"
 const aliases = "{site_aliases} --docs-alias docs.example.com"
 
-fn check_staging(responses: [(Str, FakeResponse)], more: Str = "") -> (CommandResult, List<Text>) {
+// Also names the docs host, and gives both hosts their aliases.
+fn check_listed_with_aliases(
+  responses: [(Str, FakeResponse)],
+  more: Str = "",
+) -> (CommandResult, List<Text>) {
   check_listed(responses, "--docs DOCS {aliases} {more}")
 }
 
-// DOCS in `options` stands for the docs host. Returns the run, and what was asked for in sorted
-// order.
+// Checks hosts that give these responses. Returns the run, and what was asked for in sorted order.
 fn check_listed(
   responses: [(Str, FakeResponse)],
   options: Str = "",
   variables: Str = "",
 ) -> (CommandResult, List<Text>) {
   var listed = ListedHosts { responses: responses.map(((place, given)) => ("{place}", given)) }
-  var run = CommandResult {}
-  with Peers = edit listed {
-    with_hosts(() => {
-      run = with_host_names(
-        run_command(
-          "{variables} --site {host("www")} --http {options.replace("DOCS", host("docs"))}"
-        )
-      )
-    })
-  }
-
+  run = with Peers = edit listed { start_and_check(options, variables) }
   (run, listed.asked.sorted())
 }
 
 test "a link to an alias is one more spelling of an address on its host" {
-  (run, asked) = check_staging([
+  (run, asked) = check_listed_with_aliases([
     (
       "www/",
       links_to([
@@ -580,7 +598,7 @@ test "a host that sends every visitor to the live site doesn't pass" {
 }
 
 test "an exclusion holds whichever name it, a link or a redirect uses" {
-  (run, asked) = check_staging(
+  (run, asked) = check_listed_with_aliases(
     [
       ("www/", links_to(["/admin/1", "//example.com/admin/2", "/to", "//docs.example.com/admin"])),
       ("www/to", redirect_to("https://www.example.com/admin/3")),
@@ -595,7 +613,8 @@ test "an exclusion holds whichever name it, a link or a redirect uses" {
 test "an endless place may be named by an alias, and is then on just that host" {
   with_hosts(() => {
     (alias, exit_code) = each(("example.com", 0), ("docs.example.com", 3))
-    expect check_site("--home /agenda {aliases} --endless {alias}/calendar").exit_code == exit_code
+    expect check_with_docs("--home /agenda {aliases} --endless {alias}/calendar").exit_code
+      == exit_code
   })
 }
 
@@ -605,13 +624,6 @@ test "a home page that's excluded by an alias is refused" {
     expect refusal("{site} --home /admin/users --exclude www.example.com/admin")
       .contains("excluded")
   })
-}
-
-// Returns the message.
-fn refusal(arguments: Str) -> Text {
-  run = run_command(arguments)
-  expect run.exit_code == 2 and run.stdout == "" and Peers.asked.is_empty()
-  run.stderr
 }
 
 test "an alias that isn't a host, or can't stand for just one, is refused" {
@@ -680,16 +692,10 @@ fn check_guarded(
   options: Str,
   docs_login: Str? = none,
 ) -> (CommandResult, List<(Text, Text?)>) {
-  var guarded = GuardedHosts {}, run = CommandResult {}
+  var guarded = GuardedHosts {}
   guarded.logins["www"] = ann
   if docs_login is some(wanted) { guarded.logins["docs"] = wanted }
-  with Peers = edit guarded {
-    with_hosts(() => {
-      both = "--site {host("www")} --http --docs {host("docs")}"
-      run = with_host_names(run_command("{variables} {both} {options}"))
-    })
-  }
-
+  run = with Peers = edit guarded { start_and_check("--docs DOCS {options}", variables) }
   expect not "{run.stdout}{run.stderr}".contains("wörd")
   (run, guarded.seen.sorted_by(request => request.0[..]))
 }
@@ -845,7 +851,7 @@ test "a file store's 403 is unsure, or dead if it's named, also where a redirect
     ("docs/setup", forbidden),
   ]
 
-  (plain, asked) = check_staging(responses)
+  (plain, asked) = check_listed_with_aliases(responses)
   expect plain.exit_code == 3 and asked == ["docs/setup", "www/", "www/a", "www/old"]
   expect plain.stdout.ends_with("0 dead links, 0 missing anchors, 0 redirect loops, 1 unsure.\n")
 
@@ -863,11 +869,12 @@ test "a file store's 403 is unsure, or dead if it's named, also where a redirect
     Crawled 2 pages and checked 4 addresses: 1 dead link, 0 missing anchors, 0 redirect loops, 0 unsure.
 
     """
-  expect check_staging(responses, "--dead 403") == (CommandResult { exit_code: 1, stdout }, asked)
+  expect check_listed_with_aliases(responses, "--dead 403")
+    == (CommandResult { exit_code: 1, stdout }, asked)
 }
 
 fn check_four_refusals(options: Str) -> Text {
-  (run, asked) = check_staging(
+  (run, asked) = check_listed_with_aliases(
     [
       ("www/", links_to(["/a", "/b", "/c", "/d"])),
       ("www/a", forbidden),
@@ -919,7 +926,7 @@ test "a refusal with Retry-After is tried again, and is never dead, unless it's 
 test "a status that's named is dead though its body stalls" {
   with_hosts(() => {
     set_peer_behavior("docs", Behavior { response: :status(403), body: "<p>", send_duration: 1h })
-    expect headings_in(check_site("--home /about --dead 403").stdout)
+    expect headings_in(check_with_docs("--home /about --dead 403").stdout)
       == "DEAD LINKS (1) http://docs/guide"
   })
 }
@@ -1018,7 +1025,7 @@ test "a site doesn't pass if its docs host got no request, unless all of that is
     (picture, "", 0, 3, false),
     (picture, "--exclude DOCS/a.png", 3, 2, true),
   )
-  (run, asked) = check_staging(
+  (run, asked) = check_listed_with_aliases(
     [("www/", links_to(["/a"])), ("www/a", served), ("docs/a.png", FakeResponse {})],
     options,
   )
@@ -1030,7 +1037,7 @@ test "a site doesn't pass if its docs host got no request, unless all of that is
 test "a request that fails is enough, and so is a docs host that's the site's own" {
   with_hosts(() => {
     set_peer("docs", :down)
-    expect not check_site("--home /about").stdout.contains("no request")
+    expect not check_with_docs("--home /about").stdout.contains("no request")
   })
 
   (run, _) = check_listed([("www/", links_to([]))], "--docs {host("www")}")
@@ -1127,7 +1134,7 @@ test "such an address is listed once, with each way that it's written" {
 }
 
 test "it's no request to the docs host" {
-  (run, asked) = check_staging([("www/", redirect_to("//docs.example.com/5%"))])
+  (run, asked) = check_listed_with_aliases([("www/", redirect_to("//docs.example.com/5%"))])
   expect run.exit_code == 3 and asked == ["www/"] and run.stdout.contains(docs_line)
   expect run.stdout.starts_with("UNSURE (1)\n\n\"//docs.example.com/5%\"\n")
 }
@@ -1213,13 +1220,8 @@ RandomHosts is Peers {
 // Returns the report.
 fn check_random_site(site: Site) -> Text {
   var hosts = RandomHosts { site }
-  var run = CommandResult {}
-  with Peers = edit hosts {
-    with_hosts(() => {
-      both = "--site {host("www")} --http --docs {host("docs")}"
-      run = run_command("{model.passwords} {both} --tries 1 {site.options()}")
-    })
-  }
+  options = "--docs DOCS --tries 1 {site.options()}"
+  run = with Peers = edit hosts { start_and_check(options, model.passwords) }
 
   asked = hosts.asked
   expected = site.expected(asked)
@@ -1227,7 +1229,8 @@ fn check_random_site(site: Site) -> Text {
   expect not run.stdout.contains("www.live") and not run.stdout.contains("docs.live")
   expect expected.needed.has_all(asked)
     and asked.size == min(expected.needed.size, site.max_addresses)
-  expect model.failures_in(run.stdout).sorted() == expected.failures.keys().sorted()
+  expect model.failures_in(run.stdout).sorted()
+    == expected.failures.map(failure => with_host_names(failure)).sorted()
 
   unexcused = expected.held_back - expected.held_back_at_endless
   expect model.held_back_in(run.stdout, "as expected") == expected.held_back_at_endless
@@ -1242,7 +1245,7 @@ fn check_random_site(site: Site) -> Text {
     expect is_cut_short and asked.size == site.max_addresses and expected.leads_out_of_bounds
   }
 
-  expect run.stdout.contains("{host("docs")}, which got no request") == expected.misses_docs
+  expect run.stdout.contains("docs, which got no request") == expected.misses_docs
 
   is_broken = expected.failures.any(failure => not failure.starts_with("UNSURE"))
   is_unsettled =
