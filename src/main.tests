@@ -1,120 +1,47 @@
 // These tests run the real main against fake hosts, on a simulated network and clock.
+import codec
 import server/scenarios {
   Behavior, CommandResult, FakeResponse, PeerRequest, PeerResponse, Peers, peer_address,
   run_command, set_peer, set_peer_behavior, start_command, wait,
 }
-import codec
+import ./end_to_end/fake_hosts {
+  aliases, check_listed, check_listed_with_aliases, html_page, links_to, path_of, place_of,
+  redirect_to, site_aliases, with_cookie,
+}
+import ./end_to_end/sample_site { SampleHosts, check_with_docs, check_without_docs }
 import ./model { Site }
 
 with scenarios
 
-// `asked` counts the requests, by host and path. `slow_starts` has the time of each for a slow
-// file.
-shared type SampleHosts { asked: Map<Text, Int> = Map(), slow_starts: List<Moment> = [] }
-
-SampleHosts is Peers {
-  fn respond(edit self, request: PeerRequest) -> FakeResponse {
-    path = "/" + request.route[1..].join("/")
-    expect request.route[0] == "GET"
-    expect request.peer != "other" and not path.lower_ascii().contains("admin")
-    expect request.header("cookie") is none
-
-    @asked.increment(request.peer + path)
-    match (request.peer[..], path[..]) {
-      ("www", "/") => links_to(["/about", "/%61bout#team", "/gone", "/waking", "/sound"])
-      ("www", "/about") => links_to([
-        "/old",
-        "/admin",
-        "/ADMIN/x",
-        "/a/..%2Fadmin",
-        "/to-staff",
-        "/to-other",
-        peer_address("other"),
-      ])
-      ("www", "/old") => redirect_to(peer_address("docs") + "/guide")
-      ("www", "/to-staff") => redirect_to("/admin/")
-      ("www", "/to-other") => redirect_to(peer_address("other") + "/x")
-      ("www", "/waking") if @asked.get("www/waking") == 1 => FakeResponse { status: 503 }
-      ("www", "/waking") => FakeResponse {}
-      ("www", "/sound") => links_to(["#team", "/waking"])
-      ("www", "/gallery") => links_to(List.filled_by(20, n => "/slow?{n}"))
-      ("www", "/slow") => {
-        @slow_starts.push(request.at)
-        FakeResponse { delay_ms: 5000 }
-      }
-      ("www", "/calendar") => links_to(["?month={request.query.get("month") else ""}1"])
-      ("www", "/agenda") => links_to(["/calendar", peer_address("docs") + "/manual.pdf"])
-      ("www", "/wiki") => links_to(["/index.php?page=0"])
-      ("www", "/index.php") => wiki_page(request.query.get("page")?.to_int() else panic("no page"))
-      ("www", "/news") => links_to(["/events/1", "/blog/1"])
-      ("www", "/blog/150") => links_to([])
-      ("www", _) if request.route is [_, "events" | "blog", number] =>
-        links_to(["{(number.to_int() else panic("no number")) + 1}"])
-      ("www", "/shop") => links_to(["/account", "/a"])
-      ("www", "/members") => links_to(["/account"])
-      ("www", "/account") => redirect_to("/session")
-      ("www", "/session") => with_cookie(redirect_to("/account"))
-      ("www", "/a") => with_cookie(redirect_to("/b"))
-      ("www", "/b") => redirect_to("/c")
-      ("www", "/c") => redirect_to("/b")
-      ("docs", "/guide") => links_to(["#nowhere", "loop", peer_address("www") + "/gone"])
-      ("docs", "/manual.pdf") => FakeResponse {}
-      ("docs", "/loop") => redirect_to("/loop")
-      else => FakeResponse { status: 404 }
-    }
-  }
-}
-
 with Peers = SampleHosts {}
-
-fn links_to(hrefs: [Text]) -> FakeResponse {
-  body = hrefs.map(href => "<a href='{href}'>").join("") + "<p id=team>"
-  FakeResponse { headers: [("content-type", "text/html")], body }
-}
-
-// The wiki has 500 pages, and one dead link.
-fn wiki_page(number: Int) -> FakeResponse {
-  below = List.filled_by(10, n => 10 * number + n + 1).filter(next => next < 500)
-  var hrefs = below.map(next => "/index.php?page={next}")
-  if number == 400 { hrefs.push("/gone") }
-  links_to(hrefs)
-}
-
-fn redirect_to(location: Str) -> FakeResponse {
-  FakeResponse { status: 302, headers: [("location", location)] }
-}
-
-fn with_cookie(response: FakeResponse) -> FakeResponse {
-  FakeResponse { ..response, headers: response.headers + [("Set-Cookie", "id=1")] }
-}
 
 // ## Running the command
 
 // A fake host's address, as an option takes it.
-fn host(name: Str) -> Text { peer_address(name).trim_prefix("http://") }
+pub fn host(name: Str) -> Text { peer_address(name).trim_prefix("http://") }
 
 // Starts the hosts www, docs and other, which the test's `Peers` answers for, and runs the scene.
-fn with_hosts(scene: fn()) {
+pub fn with_hosts(scene: fn()) {
   for name in ["www", "docs", "other"] { _ = peer_address(name) }
   scenarios.run(main, autostart: false, scene)
 }
 
 // Checks www by http, in a scene. DOCS in `options` stands for the docs host, and `variables` has
 // NAME=value words. The output has each host's name in place of its address.
-fn check(options: Str, variables: Str = "") -> CommandResult {
+pub fn check(options: Str, variables: Str = "") -> CommandResult {
   arguments = "--site {host("www")} --http {options.replace("DOCS", host("docs"))}"
   run = run_command("{variables} {arguments}")
   CommandResult { ..run, stdout: with_host_names(run.stdout), stderr: with_host_names(run.stderr) }
 }
 
 // Does a `check` in a scene of its own.
-fn start_and_check(options: Str = "", variables: Str = "") -> CommandResult {
+pub fn start_and_check(options: Str = "", variables: Str = "") -> CommandResult {
   var run = CommandResult {}
   with_hosts(() => run = check(options, variables))
   run
 }
 
-fn with_host_names(text: Str) -> Text {
+pub fn with_host_names(text: Str) -> Text {
   var named: Text = text
   for name in ["www", "docs", "other"] { named = named.replace(host(name), name) }
   named
@@ -122,7 +49,7 @@ fn with_host_names(text: Str) -> Text {
 
 // Runs a whole command line in a scene, and expects it to be refused with no request. Returns the
 // message.
-fn refusal(arguments: Str) -> Text {
+pub fn refusal(arguments: Str) -> Text {
   run = run_command(arguments)
   expect run.exit_code == 2 and run.stdout == ""
   expect Peers.respond never called
@@ -130,11 +57,6 @@ fn refusal(arguments: Str) -> Text {
 }
 
 // ## The sample site
-
-fn check_with_docs(more: Str = "") -> CommandResult { check_without_docs("--docs DOCS {more}") }
-
-// For a crawl that doesn't reach the docs host, which would keep it from passing.
-fn check_without_docs(more: Str = "") -> CommandResult { check("--exclude /admin {more}") }
 
 const whole_report = """
   DEAD LINKS (1)
@@ -478,41 +400,6 @@ test "a circle is always reported, and is unsure just if one of its own redirect
 
 // ## Aliases
 
-// Serves the responses that it's given, by host and path, and a 404 for any other. Those for one
-// place are given in turn, and the last from then on.
-shared type ListedHosts { responses: List<(Text, FakeResponse)> = [], asked: List<Text> = [] }
-
-ListedHosts is Peers {
-  fn respond(edit self, request: PeerRequest) -> FakeResponse {
-    place = request.peer + "/" + request.route[1..].join("/")
-    @asked.push(place)
-    own = @responses.filter(listed => listed.0 == place)
-    own.first_items(@asked.count(it => it == place)).last()?.1 else FakeResponse { status: 404 }
-  }
-}
-
-const site_aliases = "--site-alias www.example.com --site-alias example.com"
-const aliases = "{site_aliases} --docs-alias docs.example.com"
-
-// Also names the docs host, and gives both hosts their aliases.
-fn check_listed_with_aliases(
-  responses: [(Str, FakeResponse)],
-  more: Str = "",
-) -> (CommandResult, List<Text>) {
-  check_listed(responses, "--docs DOCS {aliases} {more}")
-}
-
-// Checks hosts that give these responses. Returns the run, and what was asked for in sorted order.
-fn check_listed(
-  responses: [(Str, FakeResponse)],
-  options: Str = "",
-  variables: Str = "",
-) -> (CommandResult, List<Text>) {
-  var listed = ListedHosts { responses: responses.map(((place, given)) => ("{place}", given)) }
-  run = with Peers = edit listed { start_and_check(options, variables) }
-  (run, listed.asked.sorted())
-}
-
 test "a link to an alias is one more spelling of an address on its host" {
   (run, asked) = check_listed_with_aliases([
     (
@@ -665,7 +552,7 @@ shared type GuardedHosts { logins: Map<Text, Text> = Map(), seen: List<(Text, Te
 
 GuardedHosts is Peers {
   fn respond(edit self, request: PeerRequest) -> FakeResponse {
-    place = request.peer + "/" + request.route[1..].join("/")
+    place = place_of(request)
     @seen.push((place, request.header("authorization")))
     if @logins.get(request.peer) is some(wanted)
         and request.header("authorization") != basic(wanted) {
@@ -1016,7 +903,7 @@ test "--help lists --dead" {
 const docs_line = "the docs host, docs, which got no request, keeps the site from passing\n"
 
 test "a site doesn't pass if its docs host got no request, unless all of that is excluded" {
-  picture = FakeResponse { ..links_to([]), body: "<img src=//docs.example.com/a.png>" }
+  picture = html_page("<img src=//docs.example.com/a.png>")
   (served, options, exit_code, requests, has_line) = each(
     (links_to([]), "", 3, 2, true),
     (links_to([]), "--endless DOCS", 3, 2, true),
@@ -1052,7 +939,7 @@ test "a page in an <object> or an <embed> is crawled, and one that a <link> name
     <link rel="next" href="/n.html">
     """
   (run, asked) = check_listed([
-    ("www/", FakeResponse { ..links_to([]), body }),
+    ("www/", html_page(body)),
     ("www/o.html", links_to(["/gone"])),
     ("www/e.html", links_to(["/gone"])),
     ("www/a.pdf", FakeResponse {}),
@@ -1188,7 +1075,7 @@ test "an address is asked for just if a browser's request for it has a sound pat
   }
 
   (run, asked) = check_listed(
-    [("www/", FakeResponse { ..links_to([]), body: home }), ("www/to", redirect_to(written))],
+    [("www/", html_page(home)), ("www/to", redirect_to(written))],
     "{site_aliases} --exclude /old",
   )
   (exit_code, requests, said) = match whose {
@@ -1208,7 +1095,7 @@ shared type RandomHosts { site: Site = Site(0), asked: Set<Int> = Set() }
 
 RandomHosts is Peers {
   fn respond(edit self, request: PeerRequest) -> FakeResponse {
-    place = @site.open_place(request.peer, "/" + request.route[1..].join("/"))
+    place = @site.open_place(request.peer, path_of(request))
       else panic("{request.peer} was asked for {request.route}, which is out of bounds")
     expect @asked.add(place)
     expect request.header("authorization") == @site.login_at(request.peer)
