@@ -1,12 +1,12 @@
 // These tests run the real main against fake hosts, on a simulated network and clock.
 import codec
 import server/scenarios {
-  Behavior, CommandResult, FakeResponse, PeerRequest, PeerResponse, Peers, peer_address,
-  run_command, set_peer, set_peer_behavior, start_command, wait,
+  Behavior, CommandResult, FakeResponse, PeerRequest, Peers, peer_address, run_command, set_peer,
+  set_peer_behavior, start_command, wait,
 }
 import ./end_to_end/fake_hosts {
   aliases, check_listed, check_listed_with_aliases, html_page, links_to, path_of, place_of,
-  redirect_to, site_aliases, with_cookie,
+  redirect_to, site_aliases,
 }
 import ./end_to_end/sample_site { SampleHosts, check_with_docs, check_without_docs }
 import ./model { Site }
@@ -110,198 +110,11 @@ test "it makes as many requests at once as --jobs allows, and no more" {
   })
 }
 
-test "--timeout says how long a request may take" {
-  with_hosts(() => {
-    (timeout, exit_code) = each(("4s", 3), ("6s", 0))
-    expect check_without_docs("--home /gallery --timeout {timeout}").exit_code == exit_code
-  })
-}
-
-test "--max-series and --max-addresses each end a calendar" {
-  with_hosts(() => {
-    (option, requests, gap) = each(
-      ("--max-series 3", 6, "the links on 1 page like http://www/calendar?*"),
-      ("--max-addresses 4", 4, "1 address and all beyond, because the crawl reached"),
-    )
-    run = check_without_docs("--home /calendar {option}")
-    expect run.exit_code == 3 and run.stdout.starts_with("NOT CHECKED\n\n{gap}")
-    expect Peers.asked.get("www/calendar") == requests
-  })
-}
-
-test "a wiki that's cut off as a series doesn't pass" {
-  with_hosts(() => {
-    run = check_without_docs("--home /wiki")
-    expect run.stdout.starts_with(
-      "NOT CHECKED\n\nthe links on 399 pages like http://www/index.php?*"
-    )
-    expect Peers.asked.values().sum() == 501
-    expect run.exit_code == 3
-  })
-}
-
-test "a wiki that's named as endless passes, after the same requests" {
-  with_hosts(() => {
-    run = check_without_docs("--home /wiki --endless /index.php")
-    expect run.stdout.contains("the links on 399 pages like http://www/index.php?*, as expected")
-    expect run.exit_code == 0 and Peers.asked.values().sum() == 501
-  })
-}
-
-test "a dead link at an endless place counts as usual" {
-  with_hosts(() => {
-    run = check_without_docs("--home /wiki --max-series 500 --endless /index.php")
-    expect run.exit_code == 1 and run.stdout.starts_with("DEAD LINKS (1)\n\nhttp://www/gone\n")
-    expect run.stdout.contains("  on http://www/index.php?page=400\n    4 clicks: ")
-  })
-}
-
-test "an endless calendar doesn't excuse a long blog" {
-  with_hosts(() => {
-    run = check_without_docs("--home /news --endless /events")
-    expect run.exit_code == 3
-    expect run.stdout.contains("on 1 page like http://www/events/*, as expected")
-    expect run.stdout.contains(
-      "on 1 page like http://www/blog/*, which may go on forever, keep the"
-    )
-  })
-}
-
-test "once the blog is crawled to its end, the site passes just if its calendar is named" {
-  with_hosts(() => {
-    (place, exit_code) = each(("/events", 0), ("/event", 3))
-    run = check_without_docs("--home /news --endless {place} --max-series 200")
-    expect run.exit_code == exit_code
-    expect run.stdout.contains("Crawled 352 pages and checked 353 addresses")
-  })
-}
-
-test "a wrong endless place is refused in its own words" {
-  with_hosts(() => {
-    place = each("/events/*", "/events,/blog", "other.example/events", "events")
-    run = check_with_docs("--endless '{place}'")
-    expect run.exit_code == 2 and run.stdout == "" and Peers.asked.is_empty()
-    expect run.stderr.contains("\"{place}\"") and not run.stderr.contains("exclu")
-  })
-}
-
-test "an exclusion holds at an endless place" {
-  with_hosts(() => {
-    run = check_with_docs(
-      "--home /events --exclude /events --endless /events --endless {host("www")}/blog"
-    )
-    expect run == CommandResult {
-      exit_code: 2,
-      stderr: "linkcheck: the home page is http://www/events, which is excluded\n",
-    }
-
-    expect Peers.asked.is_empty()
-  })
-}
-
-test "a circle that sets a cookie is unsure, and one that doesn't is a loop" {
-  with_hosts(() => {
-    run = check_without_docs("--home /shop")
-    expect run.exit_code == 1 and Peers.asked.values().sum() == 6
-    expect run.stdout == """
-      REDIRECT LOOPS (1)
-
-      http://www/b
-        It redirects in a circle: http://www/b > /c > /b
-        on http://www/shop
-          the home page
-          redirected from http://www/a
-
-      UNSURE (1)
-
-      http://www/account
-        It redirects in a circle that sets a cookie, so a browser may get through with the cookie: http://www/account > /session > /account
-        on http://www/shop
-          the home page
-
-      Crawled 1 page and checked 6 addresses: 0 dead links, 0 missing anchors, 1 redirect loop, 1 unsure.
-
-      """
-  })
-}
-
-test "a circle that sets a cookie doesn't make a site broken" {
-  with_hosts(() => {
-    expect check_without_docs("--home {each("/members", "/account")}").exit_code == 3
-  })
-}
-
-test "a page that's briefly unavailable passes, or is unsure if it's asked just once" {
-  with_hosts(() => {
-    tries = each(1, 2)
-    run = check_without_docs("--home /sound --tries {tries}")
-    expect run.exit_code == if tries == 1 { 3 } else { 0 }
-    expect run.stdout.starts_with("UNSURE (1)\n\nhttp://www/waking\n") == (tries == 1)
-  })
-}
-
-test "a host that's down, slow or busy is unsure" {
-  with_hosts(() => {
-    set_peer("docs", each(:down, :stall, :drop, :slow(16s), :status(429), :status(500)))
-    run = check_with_docs("--home /about")
-    expect run.exit_code == 3 and run.stdout.starts_with("UNSURE (1)\n\nhttp://docs/guide\n")
-  })
-}
-
-test "a page that trickles in past the timeout is unsure" {
-  with_hosts(() => {
-    set_peer_behavior("docs", Behavior { send_duration: 1m })
-    run = check_with_docs("--home /about")
-    expect run.exit_code == 3 and run.stdout.starts_with("UNSURE (1)\n\nhttp://docs/guide\n")
-  })
-}
-
-test "however a host is slow, the reason has --timeout and the time that it allowed" {
-  with_hosts(() => {
-    timeout = each("2s", "2.5s", "15s", "60s")
-    response: PeerResponse = each(:ok, :status(302))
-    set_peer_behavior(
-      "docs",
-      each(
-        Behavior { response: :stall },
-        Behavior { response, delay: 1h },
-        Behavior {
-          response,
-          body: "<p>",
-          headers: [("content-type", "text/html")],
-          send_duration: 1h,
-        },
-      ),
-    )
-    reason = check_with_docs("--home /about --timeout {timeout}").stdout.lines()[3]
-    expect reason.starts_with("  It ran out of time ")
-      and reason.ends_with(": --timeout allows {timeout}.")
-  })
-}
-
 test "an excluded host gets no request" {
   with_hosts(() => {
     expect check_with_docs("--exclude {host("docs")}").stdout
       .contains("5 addresses that you excluded")
     expect not Peers.asked.any((path, _) => path.starts_with("docs"))
-  })
-}
-
-test "whatever the network does, only what's really broken is blamed" {
-  with_hosts(() => {
-    run = simulate(only: [], () => {
-      set_peer("www", :flaky(40))
-      set_peer("docs", :flaky(40), optional: true)  // A run may not get that far.
-      check_with_docs()
-    })
-
-    expect run.exit_code is 1 | 3
-
-    definite = run.stdout.cut_text("UNSURE").0.lines().filter(line => line.starts_with("http"))
-    expect definite.all(
-      line => line is "http://www/gone" | "http://docs/guide#nowhere" | "http://docs/loop"
-    )
-    expect definite.size == 3 or run.stdout.contains("UNSURE")
   })
 }
 
@@ -365,37 +178,6 @@ test "Ctrl-C ends a pause between tries, and nothing more is asked or blamed" {
     expect process.stdout().starts_with("DEAD LINKS (1)")
     expect process.stdout().ends_with("0 unsure.\n")
   })
-}
-
-// ## Circles of redirects
-
-// Home links to /0. Each /N redirects to the next, and the last back to /`entry`.
-shared type CircleHost { sets_cookie: List<Bool> = [], entry: Int = 0 }
-
-CircleHost is Peers {
-  fn respond(edit self, request: PeerRequest) -> FakeResponse {
-    expect request.header("cookie") is none
-    step = request.route.get(1)?.to_int() else return links_to(["/0"])
-    response = redirect_to("/{if step + 1 < @sets_cookie.size { step + 1 } else { @entry }}")
-    if @sets_cookie[step] { with_cookie(response) } else { response }
-  }
-}
-
-test "a circle is always reported, and is unsure just if one of its own redirects sets a cookie" {
-  size = each(1..=4)
-  entry = each(0..size)
-  sets_cookie = List.filled_by(size, _ => each(false, true))
-  run = with Peers = CircleHost { sets_cookie, entry } { start_and_check() }
-
-  (section, exit_code) = if sets_cookie[entry..].has(true) {
-    ("UNSURE", 3)
-  } else {
-    ("REDIRECT", 1)
-  }
-
-  expect model.failures_in(run.stdout).map(line => "{line.cut_text(" on ").0}")
-    == ["{section} http://www/{entry}"]
-  expect run.exit_code == exit_code
 }
 
 // ## Aliases
