@@ -1,12 +1,11 @@
 // These tests run the real main against fake hosts, on a simulated network and clock.
-import codec
 import server/scenarios {
   Behavior, CommandResult, FakeResponse, PeerRequest, Peers, peer_address, run_command, set_peer,
   set_peer_behavior, start_command, wait,
 }
 import ./end_to_end/fake_hosts {
-  aliases, check_listed, check_listed_with_aliases, html_page, links_to, path_of, place_of,
-  redirect_to, site_aliases,
+  check_listed, check_listed_with_aliases, html_page, links_to, passwords, path_of, redirect_to,
+  site_aliases,
 }
 import ./end_to_end/sample_site { SampleHosts, check_with_docs, check_without_docs }
 import ./model { Site }
@@ -177,278 +176,6 @@ test "Ctrl-C ends a pause between tries, and nothing more is asked or blamed" {
     expect Peers.asked.all((_, count) => count == 1)
     expect process.stdout().starts_with("DEAD LINKS (1)")
     expect process.stdout().ends_with("0 unsure.\n")
-  })
-}
-
-// ## Aliases
-
-test "a link to an alias is one more spelling of an address on its host" {
-  (run, asked) = check_listed_with_aliases([
-    (
-      "www/",
-      links_to([
-        "/a",
-        "https://www.example.com/a",
-        "http://EXAMPLE.com:80/gone",
-        "https://docs.example.com/guide#install",
-        "https://www.example.com:8443/a",
-      ]),
-    ),
-    ("www/a", links_to(["/gone"])),
-    ("docs/guide", links_to([])),
-  ])
-  expect run.exit_code == 1 and asked == ["docs/guide", "www/", "www/a", "www/gone"]
-  expect run.stdout == """
-    DEAD LINKS (1)
-
-    http://www/gone
-      The server answered 404.
-      on http://www/
-        the home page
-      on http://www/a
-        1 click: http://www/ > /a
-
-    MISSING ANCHORS (1)
-
-    http://docs/guide#install
-      The page loads, but has no such anchor.
-      on http://www/
-        the home page
-
-    NOT CHECKED
-
-    1 address at www.example.com:8443, which isn't a permitted host
-
-    Crawled 3 pages and checked 4 addresses: 1 dead link, 1 missing anchor, 0 redirect loops, 0 unsure.
-
-    """
-}
-
-test "a redirect to an alias is followed on its host, unless it leads straight back" {
-  (run, asked) = check_listed(
-    [
-      ("www/", links_to(["/old", "/self", "/x", "https://www.example.com/ADMIN/users"])),
-      ("www/old", redirect_to("https://www.example.com/new")),
-      ("www/new", links_to([])),
-      ("www/self", redirect_to("https://www.example.com/self")),
-      ("www/x", redirect_to("https://example.com/y")),
-      ("www/y", redirect_to("/x")),
-    ],
-    "{site_aliases} --exclude {each("/admin", "example.com/admin")}",
-  )
-  expect asked == ["www/", "www/new", "www/old", "www/self", "www/x", "www/y"]
-  expect run.exit_code == 1 and run.stdout == """
-    REDIRECT LOOPS (1)
-
-    http://www/x
-      It redirects in a circle: http://www/x > /y > /x
-      on http://www/
-        the home page
-
-    UNSURE (1)
-
-    http://www/self
-      It redirects to the same address on the live site, which wasn't checked.
-      on http://www/
-        the home page
-
-    NOT CHECKED
-
-    1 address that you excluded
-
-    Crawled 2 pages and checked 6 addresses: 0 dead links, 0 missing anchors, 1 redirect loop, 1 unsure.
-
-    """
-}
-
-test "a host that sends every visitor to the live site doesn't pass" {
-  (run, asked) = check_listed([("www/", redirect_to("https://example.com"))], site_aliases)
-  expect run.exit_code == 3 and run.stdout.contains("live site") and asked == ["www/"]
-}
-
-test "an exclusion holds whichever name it, a link or a redirect uses" {
-  (run, asked) = check_listed_with_aliases(
-    [
-      ("www/", links_to(["/admin/1", "//example.com/admin/2", "/to", "//docs.example.com/admin"])),
-      ("www/to", redirect_to("https://www.example.com/admin/3")),
-      ("docs/admin", links_to([])),
-    ],
-    "--exclude {each("example.com", "https://www.example.com")}/admin",
-  )
-  expect run.exit_code == 0 and run.stdout.contains("3 addresses that you excluded")
-  expect asked == ["docs/admin", "www/", "www/to"]
-}
-
-test "an endless place may be named by an alias, and is then on just that host" {
-  with_hosts(() => {
-    (alias, exit_code) = each(("example.com", 0), ("docs.example.com", 3))
-    expect check_with_docs("--home /agenda {aliases} --endless {alias}/calendar").exit_code
-      == exit_code
-  })
-}
-
-test "a home page that's excluded by an alias is refused" {
-  with_hosts(() => {
-    site = "--site staging.example.com:8443 --site-alias www.example.com"
-    expect refusal("{site} --home /admin/users --exclude www.example.com/admin")
-      .contains("excluded")
-  })
-}
-
-test "an alias that isn't a host, or can't stand for just one, is refused" {
-  with_hosts(() => {
-    alias = each(
-      "https://www.example.com",
-      "www.example.com/a",
-      "a.test,b.test",
-      "*.example.com",
-      "münchen.test",
-      "",
-      "MANUAL.example.com",
-      "staging.example.com:443",
-      "docs.example.com:80",
-    )
-    both = "--site staging.example.com --docs manual.example.com"
-    message = refusal(
-      "{both} --site-alias www.example.com --site-alias '{alias}' --docs-alias docs.example.com:80"
-    )
-    expect message.contains("\"{alias}\"")
-  })
-}
-
-test "--docs-alias and --docs-user need a docs host that isn't the site" {
-  with_hosts(() => {
-    docs = each("", "--docs A.test", "--docs a.test:443")
-    option = each("--docs-alias", "--docs-user")
-    expect refusal("{passwords} --site a.test {docs} {option} b.test").contains("{option} needs")
-  })
-}
-
-// ## Signing in
-
-fn basic(login: Str) -> Text { "Basic {codec.base64(login)}" }
-
-// `logins` has the one that each host wants, if any. `seen` has each request, with the login that
-// it carried.
-shared type GuardedHosts { logins: Map<Text, Text> = Map(), seen: List<(Text, Text?)> = [] }
-
-GuardedHosts is Peers {
-  fn respond(edit self, request: PeerRequest) -> FakeResponse {
-    place = place_of(request)
-    @seen.push((place, request.header("authorization")))
-    if @logins.get(request.peer) is some(wanted)
-        and request.header("authorization") != basic(wanted) {
-      return FakeResponse { status: 401, headers: [("www-authenticate", "Basic")] }
-    }
-
-    match place[..] {
-      "www/" => links_to(["/a", "/manual"])
-      "www/notes" => links_to(["https://{ann}@www.example.com:99999/"])
-      "www/manual" => redirect_to(peer_address("docs") + "/guide")
-      "www/a" | "docs/guide" => links_to([])
-      else => FakeResponse { status: 404 }
-    }
-  }
-}
-
-const ann = "ann:p:ss wörd"
-const bob = "bob:other"
-const passwords = "LINKCHECK_SITE_PASSWORD='p:ss wörd' LINKCHECK_DOCS_PASSWORD=other"
-
-// The site only lets ann in. Returns the run, and the requests in sorted order.
-fn check_guarded(
-  variables: Str,
-  options: Str,
-  docs_login: Str? = none,
-) -> (CommandResult, List<(Text, Text?)>) {
-  var guarded = GuardedHosts {}
-  guarded.logins["www"] = ann
-  if docs_login is some(wanted) { guarded.logins["docs"] = wanted }
-  run = with Peers = edit guarded { start_and_check("--docs DOCS {options}", variables) }
-  expect not "{run.stdout}{run.stderr}".contains("wörd")
-  (run, guarded.seen.sorted_by(request => request.0[..]))
-}
-
-fn signed_in_requests(docs_login: Text?) -> List<(Text, Text?)> {
-  [
-    ("docs/guide", docs_login),
-    ("www/", basic(ann)),
-    ("www/a", basic(ann)),
-    ("www/manual", basic(ann)),
-  ]
-}
-
-test "each request to the site carries its login, and the docs host gets none" {
-  (run, seen) = check_guarded(passwords, "--site-user ann")
-  expect run.exit_code == 0 and seen == signed_in_requests(none)
-}
-
-test "each host gets its own login, though only their ports differ" {
-  (run, seen) = check_guarded(passwords, "--site-user ann --docs-user bob", bob)
-  expect run.exit_code == 0 and seen == signed_in_requests(basic(bob))
-}
-
-test "a wrong password is tried once, and said to be refused" {
-  (run, seen) = check_guarded("LINKCHECK_SITE_PASSWORD=wörd", "--site-user ann")
-  expect run.exit_code == 3 and seen == [("www/", basic("ann:wörd"))]
-  expect run.stdout.contains("\n  The server answered 401. The login was refused.\n")
-}
-
-test "with no login, a 401 names the site's option" {
-  (run, seen) = check_guarded(passwords, "")
-  expect run.exit_code == 3 and seen == [("www/", none)]
-  expect run.stdout.contains("401. No login was given for this host: see --site-user.\n")
-}
-
-test "a 401 from the docs host names its own option" {
-  (run, seen) = check_guarded(passwords, "--site-user ann", bob)
-  expect run.exit_code == 3 and seen == signed_in_requests(none)
-  expect run.stdout.starts_with("""
-    UNSURE (1)
-
-    http://docs/guide
-      The server answered 401. No login was given for this host: see --docs-user.
-      on http://www/
-        the home page
-        redirected from http://www/manual
-
-    """)
-}
-
-test "a password that the site writes into a link isn't shown" {
-  run = check_guarded(passwords, "--site-user ann --home /notes").0
-  expect run.exit_code == 3 and run.stdout.contains(`"...@www.example.com:99999/"`)
-}
-
-test "a password is ignored without its option, even if it couldn't be sent" {
-  variables = "LINKCHECK_SITE_PASSWORD='p:ss wörd' LINKCHECK_DOCS_PASSWORD='{each("", "a\nb")}'"
-  expect check_guarded(variables, "--site-user ann").0.exit_code == 0
-}
-
-test "a password that's unset, empty or can't be sent is refused, and isn't shown" {
-  with_hosts(() => {
-    (option, variable) =
-      each(("--site-user", "LINKCHECK_SITE_PASSWORD"), ("--docs-user", "LINKCHECK_DOCS_PASSWORD"))
-    setting =
-      each("", "{variable}=", "{variable}='secret\n'", "{variable}=secret{"x".repeat(16_384)}")
-    message = refusal("{setting} --site staging.example.com --docs {host("docs")} {option} ann")
-    expect message.contains(variable) and not message.contains("secret")
-  })
-}
-
-test "a user name that can't be sent is refused, and isn't shown" {
-  with_hosts(() => {
-    option = each("--site-user", "--docs-user")
-    user = each("", "ann:secret", "ann\tsecret")
-    message = refusal("{passwords} --site {host("www")} --docs {host("docs")} {option} '{user}'")
-    expect message.contains(option) and not message.contains("secret")
-  })
-}
-
-test "--site-user is refused with --http, unless the site is on this machine" {
-  with_hosts(() => {
-    site = each("staging.example.com", "10.0.0.1:8000", "localhost.example.com")
-    expect refusal("{passwords} --site {site} --http --site-user ann").contains("--site-user")
   })
 }
 

@@ -26,9 +26,9 @@ pub fn path_of(request: PeerRequest) -> Text { "/" + request.route[1..].join("/"
 
 // Serves the responses that it's given, by host and path, and a 404 for any other. Those for one
 // place are given in turn, and the last from then on.
-pub shared type ListedHosts { responses: List<(Text, FakeResponse)> = [], asked: List<Text> = [] }
+shared type ListedHosts { responses: List<(Text, FakeResponse)> = [], asked: List<Text> = [] }
 
-pub ListedHosts is Peers {
+ListedHosts is Peers {
   fn respond(edit self, request: PeerRequest) -> FakeResponse {
     place = place_of(request)
     @asked.push(place)
@@ -58,3 +58,8 @@ pub fn check_listed_with_aliases(
 ) -> (CommandResult, List<Text>) {
   check_listed(responses, "--docs DOCS {aliases} {more}")
 }
+
+// Two logins, and the variables that give their passwords to the site and the docs host.
+pub const ann = "ann:p:ss wörd"
+pub const bob = "bob:other"
+pub const passwords = "LINKCHECK_SITE_PASSWORD='p:ss wörd' LINKCHECK_DOCS_PASSWORD=other"
