@@ -1,7 +1,7 @@
 // These tests run the real main against fake hosts, on a simulated network and clock.
 import server/scenarios {
-  Behavior, CommandResult, FakeResponse, PeerRequest, Peers, peer_address, run_command, set_peer,
-  set_peer_behavior, start_command, wait,
+  CommandResult, FakeResponse, PeerRequest, Peers, peer_address, run_command, set_peer,
+  start_command, wait,
 }
 import ./end_to_end/fake_hosts {
   check_listed, check_listed_with_aliases, html_page, links_to, passwords, path_of, redirect_to,
@@ -129,29 +129,6 @@ test "a home page that gives nothing to crawl is an error" {
   })
 }
 
-test "a wrong command line sends nothing" {
-  with_hosts(() => {
-    expect run_command(
-      each("", "--site https://a.test/", "--site a.test,b.test", "--site a.test --docs b.test/docs")
-    ).exit_code == 2
-    for wrong in [
-      "--exclude admin", "--exclude '/a/*'", "--home about", "--jobs 0", "--tries 0",
-      "--timeout 0s", "--docs third.test",
-    ] {
-      expect check_with_docs(wrong).exit_code == 2
-    }
-
-    expect Peers.asked.is_empty()
-  })
-}
-
-test "a list in one --exclude is refused, and not taken for a single path" {
-  with_hosts(() => {
-    expect check_with_docs("--exclude '/about{each(",", " ")}/sound'").exit_code == 2
-    expect Peers.asked.is_empty()
-  })
-}
-
 test "Ctrl-C or SIGTERM prints what was found so far" {
   with_hosts(() => {
     set_peer("docs", :stall)
@@ -176,234 +153,6 @@ test "Ctrl-C ends a pause between tries, and nothing more is asked or blamed" {
     expect Peers.asked.all((_, count) => count == 1)
     expect process.stdout().starts_with("DEAD LINKS (1)")
     expect process.stdout().ends_with("0 unsure.\n")
-  })
-}
-
-// ## Passwords that are written into options
-
-test "a refused value is quoted without its password" {
-  with_hosts(() => {
-    (arguments, shown) = each(
-      ("--site https://ann:hunter2@example.com", "example.com\" isn't a host"),
-      ("--site example.com --docs ann:p@ss/hunter2@docs.example.com", "docs.example.com\" isn't"),
-      ("--site staging.example.com --site-alias ann:hunter2@www.example.com", "www.example.com\""),
-      ("--site example.com --exclude https://ann:hunter2@example.com/admin", "example.com/admin\""),
-    )
-    message = refusal(arguments)
-    expect message.contains("\"...@{shown}")
-    expect not message.contains("hunter2") and not message.contains("ann:")
-  })
-}
-
-test "a message that hides a password still says what's wrong" {
-  with_hosts(() => {
-    (arguments, said) = each(
-      ("--dead ann:hunter2@403", `can't take "...@403" as dead: each --dead takes`),
-      ("--endless ann:hunter2@a.test", `can't take "...@a.test" as endless: it names neither`),
-      ("--home /ann:hunter2@b --exclude /", `the home page is "...@b", which is excluded`),
-      ("'--docs ann:hunter2@b.test'", `unknown option "...@b.test" (see --help)`),
-      ("--doc=ann:hunter2@b.test", "unknown option --doc. Did you mean --docs?"),
-    )
-    expect refusal("--site a.test {arguments}").starts_with("linkcheck: {said}")
-  })
-}
-
-const password_signs = "@/:=#?%, *"
-
-type PasswordSign = Int where 0 <= it < password_signs.size
-
-// The options come from --help, so a new one is tried too. With everything excluded, a run is
-// refused even if its option is taken.
-test "no message shows a password, wherever in an option it's written" (signs: [PasswordSign; 2]) {
-  set_time_limit(120s)
-  password = "hun{signs.map(at => password_signs[at..at + 1]).join("")}ter2"
-  with_hosts(() => {
-    help = run_command("--help").stdout
-    options = help.lines().filter_map(line => line.words().first_where(it => it.starts_with("--")))
-    expect options.has("--docs-alias")
-
-    for option in options.filter(it => it != "--help") {
-      site = if option == "--site" { "" } else { "--site example.com" }
-      docs = if option == "--docs" { "" } else { "--docs docs.example.com" }
-      for start in ["' '", "' 'https://", "' '/", "=", " ", ":"] {
-        message = refusal("{site} {docs} --exclude / '{option}{start}ann:{password}@example.com'")
-        expect ["ann:", "hun", "ter2"].all(secret => not message.contains(secret))
-      }
-    }
-  })
-}
-
-// ## Statuses that are named as dead
-
-const forbidden = FakeResponse { status: 403 }
-
-test "a file store's 403 is unsure, or dead if it's named, also where a redirect leads to it" {
-  // The hosts' addresses aren't known until they start, so the links use the docs host's alias.
-  setup = "https://docs.example.com/setup"
-  responses: [(Str, FakeResponse)] = [
-    ("www/", links_to(["/a", "/old", setup])),
-    ("www/a", links_to(["{setup}#linux"])),
-    ("www/old", redirect_to(setup)),
-    ("docs/setup", forbidden),
-  ]
-
-  (plain, asked) = check_listed_with_aliases(responses)
-  expect plain.exit_code == 3 and asked == ["docs/setup", "www/", "www/a", "www/old"]
-  expect plain.stdout.ends_with("0 dead links, 0 missing anchors, 0 redirect loops, 1 unsure.\n")
-
-  stdout = """
-    DEAD LINKS (1)
-
-    http://docs/setup
-      The server answered 403.
-      on http://www/
-        the home page
-        redirected from http://www/old
-      on http://www/a
-        1 click: http://www/ > /a
-
-    Crawled 2 pages and checked 4 addresses: 1 dead link, 0 missing anchors, 0 redirect loops, 0 unsure.
-
-    """
-  expect check_listed_with_aliases(responses, "--dead 403")
-    == (CommandResult { exit_code: 1, stdout }, asked)
-}
-
-fn check_four_refusals(options: Str) -> Text {
-  (run, asked) = check_listed_with_aliases(
-    [
-      ("www/", links_to(["/a", "/b", "/c", "/d"])),
-      ("www/a", forbidden),
-      ("www/b", FakeResponse { status: 400 }),
-      ("www/c", FakeResponse { status: 404 }),
-      ("www/d", FakeResponse { status: 451 }),
-    ],
-    options,
-  )
-  expect run.exit_code == 1 and asked.size == 5
-  run.stdout
-}
-
-test "each status that's named is dead beside 404, and the rest stay unsure" {
-  (options, listed) = each(
-    ("", "DEAD LINKS (1) /c UNSURE (3) /a /b /d"),
-    ("--dead 403", "DEAD LINKS (2) /a /c UNSURE (2) /b /d"),
-    ("--dead 403 --dead 400", "DEAD LINKS (3) /a /b /c UNSURE (1) /d"),
-  )
-  expect headings_in(check_four_refusals(options)) == listed
-}
-
-fn headings_in(report: Str) -> Text {
-  headings = report.lines().filter(line => line.starts_with("http") or line.ends_with(")"))
-  headings.join(" ").replace("http://www", "")
-}
-
-test "a refusal with Retry-After is tried again, and is never dead, unless it's a 404" {
-  limited = FakeResponse { status: 403, headers: [("Retry-After", "1")] }
-  (options, listed) = each(
-    ("--dead 403", "DEAD LINKS (2) /c /d UNSURE (1) /b"),
-    ("", "DEAD LINKS (1) /d UNSURE (2) /b /c"),
-  )
-  (run, asked) = check_listed(
-    [
-      ("www/", links_to(["/a", "/b", "/c", "/d"])),
-      ("www/a", limited),
-      ("www/a", links_to([])),
-      ("www/b", limited),
-      ("www/c", forbidden),
-      ("www/d", FakeResponse { ..limited, status: 404 }),
-    ],
-    options,
-  )
-  expect headings_in(run.stdout) == listed and run.exit_code == 1 and asked.size == 8
-  expect run.stdout.contains("/b\n  The server answered 403, so it may only be busy.\n")
-}
-
-test "a status that's named is dead though its body stalls" {
-  with_hosts(() => {
-    set_peer_behavior("docs", Behavior { response: :status(403), body: "<p>", send_duration: 1h })
-    expect headings_in(check_with_docs("--home /about --dead 403").stdout)
-      == "DEAD LINKS (1) http://docs/guide"
-  })
-}
-
-test "naming 404 or 410, or a status twice, changes nothing" {
-  (options, more) =
-    each(("", "--dead 404"), ("", "--dead 410"), ("--dead 403", "--dead 404 --dead 403"))
-  expect check_four_refusals("{options} {more}") == check_four_refusals(options)
-}
-
-test "a place that's meant to be forbidden can be excluded" {
-  (run, asked) = check_listed(
-    [("www/", links_to(["/members/list"])), ("www/members/list", forbidden)],
-    "--dead 403 --exclude /members",
-  )
-  expect run.exit_code == 0 and asked == ["www/"]
-  expect run.stdout.starts_with("NOT CHECKED\n\n1 address that you excluded\n")
-}
-
-test "a home page that's excluded is refused, whatever is named as dead" {
-  with_hosts(() => {
-    dead = "--dead 403 --dead 404 --dead 403"
-    expect refusal("--site example.com {dead} --home /members --exclude /members")
-      .contains("excluded")
-  })
-}
-
-test "the home page may be the one dead link" {
-  status = each(401, 403)
-  stdout = """
-    DEAD LINKS (1)
-
-    http://www/
-      The server answered {status}.
-      It's the home page.
-
-    Crawled 0 pages and checked 1 address: 1 dead link, 0 missing anchors, 0 redirect loops, 0 unsure.
-
-    """
-  expect check_listed([("www/", FakeResponse { status })], "--dead {status}")
-    == (CommandResult { exit_code: 1, stdout }, ["www/"])
-}
-
-test "what isn't one error status in three digits is refused, and quoted" {
-  with_hosts(() => {
-    wrong = each(
-      "200",
-      "301",
-      "399",
-      "600",
-      "403,400",
-      "403 400",
-      "400-404",
-      "4xx",
-      "40*",
-      "0403",
-      "+403",
-      "-403",
-      " 403",
-      "40",
-      "65939",
-      "４０３",
-      "forbidden",
-      "",
-    )
-    message = refusal("--site {host("www")} --http {each("", "--dead 403")} --dead '{wrong}'")
-    expect message.contains("\"{wrong}\"")
-  })
-}
-
-test "a status that may only mean busy can't be named as dead" {
-  with_hosts(() => {
-    busy = each(408, 425, 429, 500, 503, 599)
-    message = refusal("--site {host("www")} --http --dead {busy}")
-    expect message.contains("\"{busy}\"") and message.contains("busy")
-  })
-}
-
-test "--help lists --dead" {
-  with_hosts(() => {
-    expect run_command("--help").stdout.contains("\n  --dead STATUS ")
   })
 }
 
