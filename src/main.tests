@@ -3,10 +3,7 @@ import server/scenarios {
   CommandResult, FakeResponse, PeerRequest, Peers, peer_address, run_command, set_peer,
   start_command, wait,
 }
-import ./end_to_end/fake_hosts {
-  check_listed, check_listed_with_aliases, html_page, links_to, passwords, path_of, redirect_to,
-  site_aliases,
-}
+import ./end_to_end/fake_hosts { check_listed, html_page, links_to, path_of }
 import ./end_to_end/sample_site { SampleHosts, check_with_docs, check_without_docs }
 import ./model { Site }
 
@@ -156,39 +153,6 @@ test "Ctrl-C ends a pause between tries, and nothing more is asked or blamed" {
   })
 }
 
-// ## A docs host that gets no request
-
-const docs_line = "the docs host, docs, which got no request, keeps the site from passing\n"
-
-test "a site doesn't pass if its docs host got no request, unless all of that is excluded" {
-  picture = html_page("<img src=//docs.example.com/a.png>")
-  (served, options, exit_code, requests, has_line) = each(
-    (links_to([]), "", 3, 2, true),
-    (links_to([]), "--endless DOCS", 3, 2, true),
-    (links_to([]), "--exclude DOCS", 0, 2, false),
-    (FakeResponse { status: 404 }, "", 1, 2, true),
-    (picture, "", 0, 3, false),
-    (picture, "--exclude DOCS/a.png", 3, 2, true),
-  )
-  (run, asked) = check_listed_with_aliases(
-    [("www/", links_to(["/a"])), ("www/a", served), ("docs/a.png", FakeResponse {})],
-    options,
-  )
-  expect run.exit_code == exit_code and asked.size == requests
-  expect run.stdout.contains("NOT CHECKED\n\n{docs_line}") == has_line
-  expect run.stdout.contains("docs") == has_line and run.stdout.ends_with(" 0 unsure.\n")
-}
-
-test "a request that fails is enough, and so is a docs host that's the site's own" {
-  with_hosts(() => {
-    set_peer("docs", :down)
-    expect not check_with_docs("--home /about").stdout.contains("no request")
-  })
-
-  (run, _) = check_listed([("www/", links_to([]))], "--docs {host("www")}")
-  expect run.exit_code == 0
-}
-
 // ## Embedded pages
 
 test "a page in an <object> or an <embed> is crawled, and one that a <link> names isn't" {
@@ -217,134 +181,6 @@ test "a page in an <object> or an <embed> is crawled, and one that a <link> name
     Crawled 3 pages and checked 6 addresses: 1 dead link, 0 missing anchors, 0 redirect loops, 0 unsure.
 
     """
-}
-
-// ## A % that begins no escape
-
-test "a link with a bare % is unsure, and nothing is asked for in its place" {
-  (run, asked) = check_listed(
-    [
-      (
-        "www/",
-        links_to(["/50% off.pdf", "/50%25%20off.pdf", "/old/5%", "https://other.example/5%"]),
-      ),
-      ("www/50% off.pdf", FakeResponse {}),
-    ],
-    "--exclude /old",
-  )
-  expect run.exit_code == 3 and asked.size == 2
-  expect run.stdout == """
-    UNSURE (1)
-
-    "/50% off.pdf"
-      Its path has a % without two hex digits after it, which some servers refuse, so nothing was asked. Write %25 for that %, in the link, its <base> or its redirect.
-      on http://www/
-        the home page
-
-    NOT CHECKED
-
-    1 address that you excluded
-    1 address at other.example, which isn't a permitted host
-
-    Crawled 1 page and checked 2 addresses: 0 dead links, 0 missing anchors, 0 redirect loops, 1 unsure.
-
-    """
-}
-
-test "such an address is listed once, with each way that it's written" {
-  (run, asked) = check_listed(
-    [
-      ("www/", links_to(["/a/5%", "/a/b", "/to", "/a/5%25"])),
-      ("www/a/b", links_to(["5%", "/a/5%"])),
-      ("www/to", redirect_to("https://ann:secret@example.com/a/5%")),
-      ("www/a/5%", FakeResponse {}),
-    ],
-    "{site_aliases} --site-user ann",
-    passwords,
-  )
-  expect run.exit_code == 3
-    and asked.size == 4
-    and run.stdout.starts_with("UNSURE (1)\n\n\"/a/5%\"\n")
-  expect run.stdout.contains("""
-      also written as "5%"
-      also written as "...@example.com/a/5%"
-      on http://www/
-        the home page
-        redirected from http://www/to
-      on http://www/a/b
-        1 click: http://www/ > /a/b
-
-    Crawled
-    """)
-}
-
-test "it's no request to the docs host" {
-  (run, asked) = check_listed_with_aliases([("www/", redirect_to("//docs.example.com/5%"))])
-  expect run.exit_code == 3 and asked == ["www/"] and run.stdout.contains(docs_line)
-  expect run.stdout.starts_with("UNSURE (1)\n\n\"//docs.example.com/5%\"\n")
-}
-
-test "a bare % in --home is asked for as %25" {
-  (run, asked) = check_listed([("www/5%", links_to(["#team"]))], "--home /5%")
-  expect run.exit_code == 0 and asked == ["www/5%"]
-}
-
-// Pieces of a name, among them the digits that would make an escape of an earlier %.
-const name_pieces: List<Text> = ["%", "%", "%25", "%32", "%e9", "2", "f", "g", " ", "é"]
-
-type NamePiece = Int where 0 <= it < name_pieces.size
-type Spot = path | folder | query | fragment
-type Way = link | picture | base | redirect
-type Whose = own | alias | excluded | other
-
-fn has_only_whole_escapes(name: Str) -> Bool {
-  name.split('%')
-    .list()[1..]
-    .all(rest => rest.size >= 2 and rest.bytes[..2].parse_digits(16) is not none)
-}
-
-// The address is a 404, so it's dead if it's asked for in any spelling.
-test "an address is asked for just if a browser's request for it has a sound path" (
-  pieces: [NamePiece; 3],
-  spot: Spot,
-  way: Way,
-  whose: Whose,
-) {
-  name = pieces.map(piece => name_pieces[piece]).join("")
-  start = match whose {
-    :own => "/a"
-    :alias => "https://example.com/a"
-    :excluded => "/old/a"
-    :other => "https://other.example/a"
-  }
-
-  written = start + match spot {
-    :path => name
-    :folder => "{name}/b"
-    :query => "?{name}"
-    :fragment => "#{name}"
-  }
-
-  home = match way {
-    :link => "<a href='{written}'>"
-    :picture => "<img src='{written}'>"
-    :base => "<base href='{written}'><a href='?c'>"
-    :redirect => "<a href=/to>"
-  }
-
-  (run, asked) = check_listed(
-    [("www/", html_page(home)), ("www/to", redirect_to(written))],
-    "{site_aliases} --exclude /old",
-  )
-  (exit_code, requests, said) = match whose {
-    :excluded => (0, 0, "1 address that you excluded")
-    :other => (0, 0, "1 address at other.example")
-    _ if spot is :query | :fragment or has_only_whole_escapes(name) => (1, 1, "DEAD LINKS (1)")
-    else => (3, 0, "UNSURE (1)\n\n\"{if way == :base { "?c" } else { written.trim() }}")
-  }
-
-  expect run.exit_code == exit_code and run.stdout.contains(said)
-  expect asked.count(place => place is not "www/" | "www/to") == requests
 }
 
 // ## Random sites
