@@ -3,7 +3,7 @@ import server/scenarios { FakeResponse, PeerRequest, Peers }
 import ../main { start_and_check, with_hosts }
 import ./fake_hosts { links_to, redirect_to, with_cookie }
 import ./sample_site { SampleHosts, check_without_docs }
-import ../model
+import ./model
 
 with scenarios
 with Peers = SampleHosts {}
