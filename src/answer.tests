@@ -54,7 +54,7 @@ test "a status that's named as dead is taken as a 404 is, even if its body break
   expect judged(call, [403, 401, 400, 403]) == :gone(status)
 }
 
-test "if its headers were dropped, only a 404 or a 410 is dead" {
+test "a refusal whose headers were dropped is only dead if it's a 404 or a 410" {
   (status, expected) = each(
     (u16(403), Answer.unsure(:busy(403))),
     (401, :unsure(:unauthorized(:sent))),

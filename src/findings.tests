@@ -141,7 +141,10 @@ fn check_against_model(nodes: [Served]) {
 
 test "any small site agrees with the model" (nodes: [Served; 6]) { check_against_model(nodes) }
 
-test "so does one that's mostly pages" (pages: [[Href; 3]; 4], others: [Served; 2]) {
+test "a small site that's mostly pages agrees with the model" (
+  pages: [[Href; 3]; 4],
+  others: [Served; 2],
+) {
   check_against_model(pages.map(hrefs => Served.document(copy hrefs[..], false)) + others)
 }
 

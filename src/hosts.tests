@@ -22,7 +22,7 @@ test "a link to an alias stands for the same path, query and fragment on its hos
   expect staging(scheme).meant_by(link(origin + rest)) == link("{scheme.name}://{meant}{rest}")
 }
 
-test "any other link is left as it is" {
+test "a link that names no alias is left as it is" {
   other = link(
     each(
       "http://a.test/",

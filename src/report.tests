@@ -76,7 +76,7 @@ test "each kind of failure has its section" {
     """
 }
 
-test "each other failure has its section and its reason" {
+test "a doubt or an overlong chain of redirects has its section and its reason" {
   (served, section, reason) = each(
     (Answer.unsure(:unclear(403)), "UNSURE", "answered 403, which doesn't say"),
     (:unsure(:unauthorized(:held_back)), "UNSURE", "held back, because the address is plain http."),
@@ -188,7 +188,7 @@ test "a page can't put control characters or lines of its own in the report" {
   expect not text.contains("\u{1b}") and not text.contains("\nforged")
 }
 
-test "nor can a link with a bare %, in any of its spellings" {
+test "no spelling of a link with a bare % can put control characters or lines in the report" {
   text = report_of(crawl_of([
     ("/", html("<a href='/5%#\u{1b}\nforged'><a href='5%#\u{1b}\nforged'>")),
     ("/5%", :bare_percent),
@@ -198,7 +198,7 @@ test "nor can a link with a bare %, in any of its spellings" {
     and not text.contains("\nforged")
 }
 
-test "nor can a host's name, or the reason that a call failed" {
+test "a host's name or a call's failure can't put control characters or lines in the report" {
   text = report_of(crawl_of([
     ("/", linking("/a //é\u{9b}.test/")),
     ("/a", :unsure(:no_answer("\u{1b}[2J\nforged"))),

@@ -54,7 +54,7 @@ test "an excluded path is closed under every spelling" {
   expect barrier("http://www.test{path}", [exclusion]) == :excluded
 }
 
-test "an exclusion closes nothing else" {
+test "an exclusion closes nothing outside its path and its host" {
   path = each("/", "/admin", "/admin/users2", "/help/admin/users", "/?next=/admin/users")
   expect barrier("http://www.test{path}", ["/admin/users"]) is none
   expect barrier("http://docs.test:8000/admin", ["www.test/admin"]) is none
@@ -145,7 +145,7 @@ test "a place holds what's at or below it, however that's spelled" {
   expect holds(place, "http://www.test{path}")
 }
 
-test "a place holds nothing else" {
+test "a place holds nothing outside its path and its host" {
   expect not holds("/events", "http://www.test{each("/", "/events2", "/events.php", "/a/events")}")
   expect not holds(each("www.test", "www.test/events"), "http://docs.test:8000/events")
 }

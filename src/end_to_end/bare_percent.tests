@@ -34,7 +34,7 @@ test "a link with a bare % is unsure, and nothing is asked for in its place" {
     """
 }
 
-test "such an address is listed once, with each way that it's written" {
+test "an address with a bare % is listed once, with each way that it's written" {
   (run, asked) = check_listed(
     [
       ("www/", links_to(["/a/5%", "/a/b", "/to", "/a/5%25"])),

@@ -40,7 +40,7 @@ const whole_report = """
 
   """
 
-test "it crawls both hosts, and asks for each address once unless it's busy" {
+test "both hosts are crawled, and each address is asked for once unless it's busy" {
   with_hosts(() => {
     expect check_with_docs("--jobs {each(1, 8)}")
       == CommandResult { exit_code: 1, stdout: whole_report }
@@ -48,7 +48,7 @@ test "it crawls both hosts, and asks for each address once unless it's busy" {
   })
 }
 
-test "it makes as many requests at once as --jobs allows, and no more" {
+test "as many requests are made at once as --jobs allows, and no more" {
   with_hosts(() => {
     (option, jobs) = each(("--jobs 1", 1), ("--jobs 3", 3), ("", 8), ("--jobs 50", 20))
     expect check_without_docs("--home /gallery {option}").exit_code == 0

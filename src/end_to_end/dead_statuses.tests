@@ -12,7 +12,6 @@ with Peers = SampleHosts {}
 const forbidden = FakeResponse { status: 403 }
 
 test "a file store's 403 is unsure, or dead if it's named, also where a redirect leads to it" {
-  // The hosts' addresses aren't known until they start, so the links use the docs host's alias.
   setup = "https://docs.example.com/setup"
   responses: [(Str, FakeResponse)] = [
     ("www/", links_to(["/a", "/old", setup])),
@@ -58,7 +57,7 @@ fn check_four_refusals(options: Str) -> Text {
   run.stdout
 }
 
-test "each status that's named is dead beside 404, and the rest stay unsure" {
+test "each status that --dead names is dead beside 404, and the rest stay unsure" {
   (options, listed) = each(
     ("", "DEAD LINKS (1) /c UNSURE (3) /a /b /d"),
     ("--dead 403", "DEAD LINKS (2) /a /c UNSURE (2) /b /d"),
@@ -93,7 +92,7 @@ test "a refusal with Retry-After is tried again, and is never dead, unless it's 
   expect run.stdout.contains("/b\n  The server answered 403, so it may only be busy.\n")
 }
 
-test "a status that's named is dead though its body stalls" {
+test "a status that --dead names is dead though its body stalls" {
   with_hosts(() => {
     set_peer_behavior("docs", Behavior { response: :status(403), body: "<p>", send_duration: 1h })
     expect headings_in(check_with_docs("--home /about --dead 403").stdout)
@@ -101,7 +100,7 @@ test "a status that's named is dead though its body stalls" {
   })
 }
 
-test "naming 404 or 410, or a status twice, changes nothing" {
+test "naming 404 or 410 as dead, or a status twice, changes nothing" {
   (options, more) =
     each(("", "--dead 404"), ("", "--dead 410"), ("--dead 403", "--dead 404 --dead 403"))
   expect check_four_refusals("{options} {more}") == check_four_refusals(options)
@@ -140,7 +139,7 @@ test "the home page may be the one dead link" {
     == (CommandResult { exit_code: 1, stdout }, ["www/"])
 }
 
-test "what isn't one error status in three digits is refused, and quoted" {
+test "a --dead that isn't one error status in three digits is refused, and quoted" {
   with_hosts(() => {
     wrong = each(
       "200",

@@ -28,17 +28,19 @@ test "a site doesn't pass if its docs host got no request, unless all of that is
   expect run.stdout.contains("docs") == has_line and run.stdout.ends_with(" 0 unsure.\n")
 }
 
-test "a request that fails is enough, and so is a docs host that's the site's own" {
+test "a request to the docs host counts though it fails" {
   with_hosts(() => {
     set_peer("docs", :down)
     expect not check_with_docs("--home /about").stdout.contains("no request")
   })
+}
 
+test "a docs host that's the site's own needs no request" {
   (run, _) = check_listed([("www/", links_to([]))], "--docs {host("www")}")
   expect run.exit_code == 0
 }
 
-test "it's no request to the docs host" {
+test "an address with a bare % doesn't count as a request to the docs host" {
   (run, asked) = check_listed_with_aliases([("www/", redirect_to("//docs.example.com/5%"))])
   expect run.exit_code == 3 and asked == ["www/"] and run.stdout.contains(docs_line)
   expect run.stdout.starts_with("UNSURE (1)\n\n\"//docs.example.com/5%\"\n")

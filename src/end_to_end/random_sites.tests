@@ -60,7 +60,7 @@ test "the command agrees with a model on any small site" (seed: u64) {
   _ = check_random_site(Site(seed))
 }
 
-test "and on one where only its skipped pages can keep it from passing" (seed: u64) {
+test "the command agrees with a model on a site whose only flaw is its skipped pages" (seed: u64) {
   _ = check_random_site(Site(seed).mended())
 }
 
@@ -73,7 +73,7 @@ test "--dead lists the same links on the same pages, as dead or as unsure" (seed
   expect listed[0] == listed[1]
 }
 
-test "those sites reach both limits, and each kind of failure" {
+test "the random sites reach both limits, and each kind of failure" {
   reports = List.filled_by(120, seed => check_random_site(Site(u64(seed)))).join("")
   for sign in [
     "DEAD",
@@ -92,7 +92,7 @@ test "those sites reach both limits, and each kind of failure" {
   }
 }
 
-test "the mended sites have skipped pages of each sort, alone and together" {
+test "the mended random sites have skipped pages of each sort, alone and together" {
   reports = List.filled_by(100, seed => check_random_site(Site(u64(seed)).mended()))
   sorts =
     reports.map(text => (text.contains("as expected"), text.contains("keep the site from passing")))

@@ -56,7 +56,7 @@ test "an endless calendar doesn't excuse a long blog" {
   })
 }
 
-test "once the blog is crawled to its end, the site passes just if its calendar is named" {
+test "a site whose blog is crawled to its end passes just if its calendar is named as endless" {
   with_hosts(() => {
     (place, exit_code) = each(("/events", 0), ("/event", 3))
     run = check_without_docs("--home /news --endless {place} --max-series 200")
