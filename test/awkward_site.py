@@ -112,8 +112,14 @@ http.server.ThreadingHTTPServer.request_queue_size = 64
 server = http.server.ThreadingHTTPServer(("127.0.0.1", port), Site)
 threading.Thread(target=server.serve_forever, daemon=True).start()
 
-command = [os.environ["PROGRAM"], "--site", f"127.0.0.1:{port}", "--http", "--exclude", "/private", "--tries", "1"]
-run = subprocess.run(command + ["--max-series", "5", "--timeout", "60s"], capture_output=True, text=True, timeout=120)
+
+def check(*options):
+    asked.clear()
+    command = [os.environ["PROGRAM"], "--site", f"127.0.0.1:{port}", "--http", *options]
+    return subprocess.run(command, capture_output=True, text=True, timeout=120)
+
+
+run = check("--exclude", "/private", "--tries", "1", "--max-series", "5", "--timeout", "60s")
 report = run.stdout.replace(f"http://127.0.0.1:{port}", "")
 print(report, run.stderr)
 
@@ -130,14 +136,12 @@ assert run.returncode == 1 and run.stderr == ""
 assert len(asked) == len(set(asked)), asked
 assert [path for path in asked if "rivate" in path or path == "/elsewhere"] == ["/to-private"], asked
 
-# Retry-After counts even if the body that came with it broke off.
-asked.clear()
-run = subprocess.run(command[:4] + ["--home", "/broken-busy"], capture_output=True, timeout=120)
+# Retry-After counts even if the body that came with it broke off. It asks for an hour, so none of the
+# further tries is made.
+run = check("--home", "/broken-busy")
 assert run.returncode == 3 and asked == ["/broken-busy"], asked
 
 # A refusal with Retry-After isn't dead, whatever is wrong with the rest of it.
-asked.clear()
-options = ["--home", "/limits", "--dead", "403", "--tries", "2"]
-run = subprocess.run(command[:4] + options, capture_output=True, text=True, timeout=120)
+run = check("--home", "/limits", "--dead", "403", "--tries", "2")
 assert run.returncode == 3 and run.stdout.count("answered 403, so it may only be busy") == len(LIMITED), run.stdout
 assert sorted(asked) == sorted(["/limits", *LIMITED, *LIMITED]), asked
