@@ -1,14 +1,11 @@
 import ./hosts { Alias, Host }
+import ./sites { at }
 
 fn staging() -> HostNames {
   site = Host { name: "a.test" }
   var names = HostNames([site], :http)
   names.add(Alias { name: Host { name: "live.test" }, host: site })
   names
-}
-
-fn at(path: Str) -> Address {
-  address.parse("http://a.test" + path) else panic("it's an address")
 }
 
 fn judged(call: web.SendResult, dead: [DeadStatus] = []) -> Answer {

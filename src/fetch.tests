@@ -1,6 +1,7 @@
 import system { FakeEnv }
 import ./hosts { Host, HostNames }
 import ./scope { Place }
+import ./sites { at }
 
 const html_type: [(Str, Str)] = [("content-type", "Text/HTML; charset=utf-8")]
 
@@ -16,7 +17,7 @@ fn fetch(written: Str, tries: Tries, logins: [Login] = [], dead: [DeadStatus] = 
     max_page_bytes: 100,
   }
 
-  fetcher.fetch(address.parse(written) else panic("it's an address"))
+  fetcher.fetch(at(written))
 }
 
 // Returns the answer, how many requests it took, and how many seconds.

@@ -1,7 +1,8 @@
 import ./hosts { Alias, Host }
+import ./sites { at }
 
 fn page_of(source: Str, has_known_size: Bool = true) -> Page {
-  read(address.parse("http://a.test/b/") else panic("it's an address"), source, has_known_size)
+  read(at("http://a.test/b/"), source, has_known_size)
 }
 
 fn paths(source: Str, use: Use) -> List<Text> {
@@ -180,9 +181,7 @@ test "a diagram's links, an icon's file and a picture button are checked" {
 // Scripts often add the icons, so they mustn't be called missing anchors.
 expect page_of(`<svg><use href="#icon"/></svg>`).references.all(it => it.link.fragment is none)
 
-fn xhtml_of(source: Str) -> Page {
-  read(address.parse("http://a.test/") else panic("it's an address"), source, syntax: :xhtml)
-}
+fn xhtml_of(source: Str) -> Page { read(at("http://a.test/"), source, syntax: :xhtml) }
 
 test "a code sample in CDATA isn't markup" {
   expect xhtml_of(`<pre><![CDATA[<p><a href="/x"><script>]]></pre><p id="a"/>`)
@@ -225,7 +224,7 @@ test "under any base that's an address, no link depends on where the page is" {
   base = each("http://b.test/x/", "https://b.test", "ftp://b.test/", "file:///C:/", "localhost:80/")
   href = each("a", "/a", "../a", "?a", "#a", "", "//c.test/a", "http://c.test/a", "mailto:a@a.test")
   source = "<base href='{base}'><a href='{href}'>"
-  elsewhere = address.parse("https://z.test/y/z") else panic("it's an address")
+  elsewhere = at("https://z.test/y/z")
   expect page_of(source) == read(elsewhere, source)
   if href.starts_with("http") { expect paths(source, :clicked) == ["/a"] }
 }
@@ -239,7 +238,7 @@ test "a page reads the same whether it names an alias or the address that it sta
     "<a href='ORIGIN/b?c#d'><a href='/b?c#d'><img src='ORIGIN/e'>",
     "<base href='ORIGIN/b/?c'><a href=d><a href='#e'><a href='//docs.test/f'><a href='https:g'>",
   )
-  location = address.parse("http://a.test:8000/") else panic("it's an address")
+  location = at("http://a.test:8000/")
   expect read(
     location,
     source.replace("ORIGIN", each("https://live.test", "//LIVE.test:80")),

@@ -1,3 +1,5 @@
+import ./sites { at }
+
 const permitted = HostNames([Host { name: "www.test" }, Host { name: "docs.test", port: 8000 }])
 
 fn barrier(written: Str, excluding: [Str] = []) -> Barrier? {
@@ -6,7 +8,7 @@ fn barrier(written: Str, excluding: [Str] = []) -> Barrier? {
     exclusions: excluding.map(text => Place.parse(text, permitted)),
   }
 
-  scope.barrier(address.parse(written) else panic("the test's address is malformed"))
+  scope.barrier(at(written))
 }
 
 test "only the permitted hosts are open, by either scheme" {
@@ -64,7 +66,7 @@ test "an exclusion at one port leaves the host's other port open" {
   both = HostNames([Host { name: "a.test", port: 8000 }, Host { name: "a.test", port: 8001 }])
   scope = Scope { hosts: both, exclusions: [Place.parse("a.test:8000", both)] }
   port = each(8000, 8001)
-  target = address.parse("http://a.test:{port}/") else panic("it's an address")
+  target = at("http://a.test:{port}/")
   expect scope.barrier(target) == if port == 8000 { some(Barrier.excluded) } else { none }
 }
 
@@ -122,8 +124,8 @@ test "no mix of escapes and letter case gets past an exclusion" (
   tail: Text,
 ) {
   var path = "/"
-  for at, byte in "ad/min/".bytes {
-    path.add(match disguises[at] {
+  for position, byte in "ad/min/".bytes {
+    path.add(match disguises[position] {
       :plain => "{Char(byte)}"
       :upper_case => "{Char(byte)}".upper_ascii()
       :escaped => "%{byte.hex(2)}"
@@ -135,7 +137,7 @@ test "no mix of escapes and letter case gets past an exclusion" (
 }
 
 fn holds(place: Str, written: Str) -> Bool {
-  Place.parse(place, permitted).surely_holds(address.parse(written) else panic("it's an address"))
+  Place.parse(place, permitted).surely_holds(at(written))
 }
 
 test "a place holds what's at or below it, however that's spelled" {
@@ -161,7 +163,7 @@ test "an exclusion with no port, or a usual one, closes each host of that name" 
   both = HostNames([Host { name: "a.test" }, Host { name: "a.test", port: 8001 }])
   exclusion = Place.parse(each("a.test", "a.test:80", "a.test:443"), both)
   written = each("http://a.test/", "https://a.test/", "http://a.test:8001/")
-  target = address.parse(written) else panic("it's an address")
+  target = at(written)
   expect Scope { hosts: both, exclusions: [exclusion] }.barrier(target) == :excluded
 }
 

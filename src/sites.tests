@@ -4,6 +4,7 @@ import ./answer { Answer }
 import ./crawl { Crawl, Limits }
 import ./page
 
+// `written` is a whole address, or is relative to http://a.test/.
 pub fn link(written: Str) -> Link {
   home = address.parse("http://a.test/") else panic("it's an address")
   :web(found) = home.resolve(written) else panic("the test's link is malformed")
