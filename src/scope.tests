@@ -26,6 +26,11 @@ test "only the permitted hosts are open, by either scheme" {
   expect barrier(other) == :other_host
 }
 
+test "a docs host that matches the site is still open where the site isn't" {
+  hosts = HostNames([Host { name: "a.test", port: 443 }, Host { name: "a.test" }])
+  expect Scope { hosts, exclusions: [] }.barrier(at("http://a.test/")) is none
+}
+
 test "an excluded path is closed under every spelling" {
   exclusion = each(
     "/admin/users",

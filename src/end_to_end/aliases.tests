@@ -122,6 +122,14 @@ test "a home page that's excluded by an alias is refused" {
   })
 }
 
+test "a home page is excluded by its own host and port, though that name is the docs host's alias" {
+  with_hosts(() => {
+    hosts = "--site example.com:8443 --docs docs.example.com --docs-alias example.com"
+    expect refusal("{hosts} --home /admin --exclude example.com:8443/admin")
+      .contains("https://example.com:8443/admin")
+  })
+}
+
 test "an alias that isn't a host, or can't stand for just one, is refused" {
   with_hosts(() => {
     alias = each(

@@ -1,8 +1,11 @@
 // Paths with a % that begins no escape.
-import server/scenarios { FakeResponse }
+import server/scenarios { FakeResponse, Peers }
+import ../main { refusal, with_hosts }
 import ./fake_hosts { check_listed, html_page, links_to, passwords, redirect_to, site_aliases }
+import ./sample_site { SampleHosts }
 
 with scenarios
+with Peers = SampleHosts {}
 
 test "a link with a bare % is unsure, and nothing is asked for in its place" {
   (run, asked) = check_listed(
@@ -59,6 +62,37 @@ test "an address with a bare % is listed once, with each way that it's written" 
 
     Crawled
     """)
+}
+
+test "two addresses with a bare % are listed apart, though they're written alike" {
+  (run, asked) = check_listed([
+    ("www/", links_to(["/a/", "/b/"])),
+    ("www/a", links_to(["5%"])),
+    ("www/b", links_to(["5%"])),
+  ])
+  expect run.exit_code == 3 and asked.size == 3 and run.stdout.starts_with("UNSURE (2)\n")
+  expect run.stdout.lines().filter(line => line.contains(`"`) or line.starts_with("  on "))
+    == [`"5%"`, "  on http://www/a/", `"5%"`, "  on http://www/b/"]
+}
+
+test "a bare % is quoted as the crawled pages write it, and then as the redirects do" {
+  (run, _) = check_listed([
+    ("www/", html_page("<a href=/far><a href=/near><a href=/a><link href=/uncrawled>")),
+    ("www/far", redirect_to("/further")),
+    ("www/further", redirect_to("/5%#further")),
+    ("www/near", redirect_to("/5%#near")),
+    ("www/a", links_to(["/5%#a"])),
+    ("www/uncrawled", links_to(["/5%#uncrawled"])),
+  ])
+  expect run.stdout.lines().filter(line => line.contains(`"`))
+    == [`"/5%#a"`, `  also written as "/5%#near"`, `  also written as "/5%#further"`]
+}
+
+test "a --home with a bare % is excluded by its escape" {
+  with_hosts(() => {
+    expect refusal("--site example.com --home /5% --exclude /5%25")
+      .contains("https://example.com/5%25")
+  })
 }
 
 test "a bare % in --home is asked for as %25" {

@@ -23,6 +23,26 @@ test "a wrong command line sends nothing" {
   })
 }
 
+test "of several wrong options, the one that's read first is refused" {
+  mistakes: [(Str, Str)] = [
+    ("--site-alias a.test", `can't take "a.test" as an alias: it matches`),
+    ("--docs-alias b.test", "--docs-alias needs --docs"),
+    ("--exclude admin", `can't exclude "admin": it names neither`),
+    ("--site-user ann", "can't sign in with --site-user: "),
+    ("--docs-user bob", "--docs-user needs --docs"),
+    ("--dead 200", `can't take "200" as dead: `),
+    ("--endless events", `can't take "events" as endless: it names neither`),
+    ("--home about", "--home has to begin with /"),
+  ]
+
+  first = each(0..mistakes.size)
+  options = mistakes[first..].reversed().map(mistake => mistake.0).join(" ")
+  with_hosts(() => {
+    expect refusal("--site a.test --docs a.test:443 {options}")
+      .starts_with("linkcheck: {mistakes[first].1}")
+  })
+}
+
 test "a list in one --exclude is refused, and not taken for a single path" {
   with_hosts(() => {
     expect check_with_docs("--exclude '/about{each(",", " ")}/sound'").exit_code == 2

@@ -1,7 +1,7 @@
 // The main job: what's crawled, what's asked for, and the report that comes of it.
 import server/scenarios { CommandResult, FakeResponse, Peers, set_peer, start_command, wait }
 import ../main { host, with_hosts }
-import ./fake_hosts { check_listed, html_page, links_to }
+import ./fake_hosts { check_listed, html_page, links_to, redirect_to }
 import ./sample_site { SampleHosts, check_with_docs, check_without_docs }
 
 with scenarios
@@ -103,6 +103,58 @@ test "a page in an <object> or an <embed> is crawled, and one that a <link> name
         1 click: http://www/ > /e.html
 
     Crawled 3 pages and checked 6 addresses: 1 dead link, 0 missing anchors, 0 redirect loops, 0 unsure.
+
+    """
+}
+
+test "an <embed> is followed through a redirect, and an <object>'s anchor is checked" {
+  (run, asked) = check_listed([
+    ("www/", html_page(`<embed src="/old"><object data="/o.html#x"></object>`)),
+    ("www/old", redirect_to("/o.html")),
+    ("www/o.html", html_page("<a href=/gone>")),
+  ])
+  expect run.exit_code == 1 and asked.size == 4
+  expect run.stdout == """
+    DEAD LINKS (1)
+
+    http://www/gone
+      The server answered 404.
+      on http://www/o.html
+        1 click: http://www/ > /o.html
+
+    MISSING ANCHORS (1)
+
+    http://www/o.html#x
+      The page loads, but has no such anchor.
+      on http://www/
+        the home page
+
+    Crawled 2 pages and checked 4 addresses: 1 dead link, 1 missing anchor, 0 redirect loops, 0 unsure.
+
+    """
+}
+
+test "NOT CHECKED has a line for each kind of gap, in a fixed order" {
+  (run, asked) = check_listed(
+    [
+      ("www/", links_to(["/n/1", "/old/a", "https://other.example/"])),
+      ("www/n/1", links_to(["/n/2", "/a"])),
+      ("www/n/2", links_to(["/n/3"])),
+      ("www/a", links_to(["/b"])),
+    ],
+    "--docs DOCS --max-series 0 --exclude /old --max-addresses 4",
+  )
+  expect run.exit_code == 3 and asked.size == 4
+  expect run.stdout == """
+    NOT CHECKED
+
+    1 address and all beyond, because the crawl reached --max-addresses
+    the docs host, docs, which got no request, keeps the site from passing
+    the links on 1 page like http://www/n/*, which may go on forever, keep the site from passing (see --max-series and --endless)
+    1 address that you excluded
+    1 address at other.example, which isn't a permitted host
+
+    Crawled 3 pages and checked 4 addresses: 0 dead links, 0 missing anchors, 0 redirect loops, 0 unsure.
 
     """
 }

@@ -92,6 +92,22 @@ test "a refusal with Retry-After is tried again, and is never dead, unless it's 
   expect run.stdout.contains("/b\n  The server answered 403, so it may only be busy.\n")
 }
 
+test "a 401 or a 403 with Retry-After is unsure for its own reason, though --dead names it" {
+  (run, asked) = check_listed(
+    [
+      ("www/", links_to(["/a", "/b"])),
+      ("www/a", FakeResponse { status: 403, headers: [("Retry-After", "3600")] }),
+      ("www/b", FakeResponse { status: 401, headers: [("Retry-After", "1")] }),
+    ],
+    "--dead 403 --dead 401",
+  )
+  expect run.exit_code == 3 and asked.size == 3 and headings_in(run.stdout) == "UNSURE (2) /a /b"
+  expect run.stdout.contains("/a\n  The server answered 403, so it may only be busy.\n")
+  expect run.stdout.contains(
+    "/b\n  The server answered 401. No login was given for this host: see --site-user.\n"
+  )
+}
+
 test "a status that --dead names is dead though its body stalls" {
   with_hosts(() => {
     set_peer_behavior("docs", Behavior { response: :status(403), body: "<p>", send_duration: 1h })

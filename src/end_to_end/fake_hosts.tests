@@ -19,7 +19,7 @@ pub fn html_page(body: Str) -> FakeResponse {
   FakeResponse { headers: [("content-type", "text/html")], body }
 }
 
-// The host's name and the path, as in www/about.
+// The host's name and the path, as in www/about. A fake host isn't told of a closing slash.
 pub fn place_of(request: PeerRequest) -> Text { request.peer + path_of(request) }
 
 pub fn path_of(request: PeerRequest) -> Text { "/" + request.route[1..].join("/") }
