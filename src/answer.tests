@@ -3,7 +3,7 @@ import ./sites { at }
 
 fn staging() -> HostNames {
   site = Host { name: "a.test" }
-  var names = HostNames([site], :http)
+  var names = HostNames(site, scheme: :http)
   names.add(Alias { name: Host { name: "live.test" }, host: site })
   names
 }

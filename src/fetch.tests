@@ -6,7 +6,7 @@ import ./sites { at }
 const html_type: [(Str, Str)] = [("content-type", "Text/HTML; charset=utf-8")]
 
 fn fetch(written: Str, tries: Tries, logins: [Login] = [], dead: [DeadStatus] = []) -> Answer {
-  hosts = HostNames([Host { name: "a.test" }])
+  hosts = HostNames(Host { name: "a.test" })
   fetcher = Fetcher {
     scope: Scope { hosts, exclusions: [Place.parse("/admin", hosts)] },
     origins: ["http://a.test", "https://a.test"],

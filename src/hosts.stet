@@ -6,16 +6,18 @@ pub data Host { name: Text, port: u16? = none }
 // `name` is never asked. It stands for `host`.
 pub data Alias { name: Host, host: Host }
 
-// The site is the first of `permitted`. `scheme` is the one that an alias's host is asked by.
+// `docs` is permitted even if it matches the site, since it may have a port that the site lacks.
+// `scheme` is the one that an alias's host is asked by.
 pub type HostNames {
-  pub readonly permitted: List<Host>,
+  pub readonly site: Host,
+  pub readonly docs: Host?,
   pub readonly aliases: List<Alias> = [],
   pub readonly scheme: Scheme,
 }
   // An alias stands for one permitted host, and none of its addresses is on any of them.
   claim every alias in @aliases {
-    @permitted.has(alias.host)
-      and (every host in @permitted { not host.overlaps(alias.name) })
+    @permitted().has(alias.host)
+      and (every host in @permitted() { not host.overlaps(alias.name) })
       and every other in @aliases {
         other.host == alias.host or not other.name.overlaps(alias.name)
       }
@@ -54,18 +56,28 @@ fn Host.is_short_for(self, other: Host) -> Bool {
 
 fn Host.has_usual_port(self) -> Bool { (@port else 80) is 80 | 443 }
 
-pub fn HostNames.new(permitted: [Host] = [], scheme: Scheme = :https) -> HostNames {
-  HostNames { permitted: copy permitted, scheme }
+pub fn HostNames.new(site: Host, docs: Host? = none, scheme: Scheme = :https) -> HostNames {
+  HostNames { site, docs, scheme }
 }
 
-pub fn HostNames.is_on_site(self, target: Address) -> Bool {
-  @permitted.first() is some(site) and site.serves(target)
+pub fn HostNames.permitted(self) -> List<Host> {
+  if @docs is some(docs) { [@site, docs] } else { [@site] }
+}
+
+pub fn HostNames.permits(self, target: Address) -> Bool {
+  @site.serves(target) or (@docs is some(docs) and docs.serves(target))
+}
+
+// The docs host, unless there's none or it matches the site.
+pub fn HostNames.separate_docs(self) -> Host? {
+  docs = try @docs
+  if docs.overlaps(@site) { none } else { docs }
 }
 
 pub fn HostNames.add(edit self, take alias: Alias) {
-  proved require @permitted.has(alias.host)
+  proved require @permitted().has(alias.host)
 
-  if @permitted.any(host => host.overlaps(alias.name)) { fail BadAlias.is_permitted }
+  if @permitted().any(host => host.overlaps(alias.name)) { fail BadAlias.is_permitted }
   if @aliases.any(other => other.host != alias.host and other.name.overlaps(alias.name)) {
     fail BadAlias.stands_for_both
   }
@@ -109,7 +121,7 @@ pub fn HostNames.named_by(self, written: Host) -> List<Host> {
 
   // Any other name without a port is each permitted host that has it, at any port.
   claim if every alias in @aliases { not alias.name.overlaps(written) } {
-    every host in @permitted {
+    every host in @permitted() {
       if host.name == written.name and (written.port is none or written.port == host.port) {
         result.has(host)
       }
@@ -121,7 +133,7 @@ pub fn HostNames.named_by(self, written: Host) -> List<Host> {
     if alias.name.overlaps(written) { result.has(alias.host) }
   }
 
-  claim every host in result { @permitted.has(host) and @has_name(host, written.name) }
+  claim every host in result { @permitted().has(host) and @has_name(host, written.name) }
 
   if @aliases.any(alias => alias.name.overlaps(written)) {
     @hosts_known_as(name => name.overlaps(written))
@@ -131,9 +143,8 @@ pub fn HostNames.named_by(self, written: Host) -> List<Host> {
 }
 
 fn HostNames.hosts_known_as(self, fits: fn(Host) -> Bool) -> List<Host> {
-  @permitted.filter(
-    host => fits(host) or @aliases.any(alias => alias.host == host and fits(alias.name))
-  )
+  @permitted()
+    .filter(host => fits(host) or @aliases.any(alias => alias.host == host and fits(alias.name)))
 }
 
 spec fn HostNames.has_name(self, host: Host, name: Str) -> Bool {

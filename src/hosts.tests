@@ -4,7 +4,7 @@ fn host(written: Str) -> Host { Host.parse(written) else panic("it's a host") }
 
 // The two hosts differ only in their port.
 fn staging(scheme: Scheme = :https) -> HostNames {
-  var names = HostNames([host("a.test"), host("a.test:8001")], scheme)
+  var names = HostNames(host("a.test"), host("a.test:8001"), scheme)
   names.add(Alias { name: host("www.live"), host: host("a.test") })
   names.add(Alias { name: host("www.live:81"), host: host("a.test:8001") })
   names
@@ -73,14 +73,14 @@ test "a place that names an alias is on just that host" {
 }
 
 test "an alias wins over a permitted host's name at another port" {
-  var names = HostNames([host("a.test:8000"), host("docs.test")])
+  var names = HostNames(host("a.test:8000"), host("docs.test"))
   names.add(Alias { name: host("a.test"), host: host("docs.test") })
   expect names.named_by(host("a.test")) == [host("docs.test")]
   expect names.named_by(host("a.test:8000")) == [host("a.test:8000")]
 }
 
 test "a place may leave out an alias's port, as it may a host's" {
-  var names = HostNames([host("a.test:8000"), host("docs.test")])
+  var names = HostNames(host("a.test:8000"), host("docs.test"))
   names.add(Alias { name: host("a.test:9000"), host: host("docs.test") })
-  expect names.named_by(host("a.test")) == names.permitted
+  expect names.named_by(host("a.test")) == names.permitted()
 }

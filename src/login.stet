@@ -87,7 +87,7 @@ pub fn sign_in_at(logins: [Login], names: HostNames, target: Address) -> SignIn 
 
   if credential_for(logins, target) is not none { return :sent }
   if logins.any(given => given.host.serves(target)) { return :held_back }
-  if names.is_on_site(target) { :none_for_site } else { :none_for_docs }
+  if names.site.serves(target) { :none_for_site } else { :none_for_docs }
 }
 
 pub spec fn is_private_way_to(target: Address) -> Bool {

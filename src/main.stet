@@ -138,17 +138,14 @@ spec fn was_fetched(asked: Address, found: Answer) -> Bool {
 }
 
 fn fetcher_for(options: Options) -> Fetcher {
-  var permitted: List<Host> = [host_of(options.site)], origins = origins_of(options.site)
-  if options.docs is some(docs) {
-    permitted.push(host_of(docs))
-    origins.append(origins_of(docs))
-  }
+  site = host_of(options.site)
+  var hosts = HostNames(site, options.docs.map(docs => host_of(docs)), scheme_for(options))
+  var origins = origins_of(options.site)
+  if options.docs is some(docs) { origins.append(origins_of(docs)) }
 
-  var hosts = HostNames(permitted, scheme_for(options))
-  for written in options.site_alias { add_alias(edit hosts, written, hosts.permitted[0]) }
+  for written in options.site_alias { add_alias(edit hosts, written, site) }
   for written in options.docs_alias {
-    _ = own_docs_host(options, "--docs-alias")
-    add_alias(edit hosts, written, hosts.permitted[1])
+    add_alias(edit hosts, written, separate_docs(hosts, "--docs-alias"))
   }
 
   exclusions = options.exclude.map(written => Place.parse(written, hosts) catch e {
@@ -160,7 +157,7 @@ fn fetcher_for(options: Options) -> Fetcher {
   Fetcher {
     scope: Scope { hosts, exclusions },
     origins,
-    logins: logins_for(options),
+    logins: logins_for(options, hosts),
     dead: options.dead.map(written => dead_status(written)),
     timeout: options.timeout,
     tries: options.tries,
@@ -168,7 +165,7 @@ fn fetcher_for(options: Options) -> Fetcher {
 }
 
 fn add_alias(edit hosts: HostNames, written: cli.Setting, host: Host) {
-  proved require hosts.permitted.has(host)
+  proved require hosts.permitted().has(host)
 
   name = host_of(written)
   hosts.add(Alias { name, host }) catch e {
@@ -178,10 +175,10 @@ fn add_alias(edit hosts: HostNames, written: cli.Setting, host: Host) {
   }
 }
 
-fn logins_for(options: Options) -> List<Login> {
+fn logins_for(options: Options, hosts: HostNames) -> List<Login> {
   var logins = List<Login>()
   if options.site_user is some(user) {
-    site = host_of(options.site)
+    site = hosts.site
     if options.http and not login.is_loopback(site.name) {
       fail CannotStart {
         message: "--site-user can't be used with --http, since by plain http a login only goes to localhost or a loopback address",
@@ -194,8 +191,8 @@ fn logins_for(options: Options) -> List<Login> {
   }
 
   if options.docs_user is some(user) {
-    docs = own_docs_host(options, "--docs-user")
-    host = host_of(docs)
+    host = separate_docs(hosts, "--docs-user")
+    docs = options.docs else panic("there's a docs host")
     logins.push(Login(host, docs.setting(), user, "LINKCHECK_DOCS_PASSWORD") catch e {
       fail CannotStart { message: "can't sign in with --docs-user: {e.reason}" }
     })
@@ -205,12 +202,9 @@ fn logins_for(options: Options) -> List<Login> {
 }
 
 // `option` is one that's only for the docs host, which has to be told apart from the site.
-fn own_docs_host(options: Options, option: Str) -> cli.Setting {
-  if options.docs is some(docs) and not host_of(docs).overlaps(host_of(options.site)) {
-    return docs
-  }
-
-  fail CannotStart { message: "{option} needs --docs to name a host other than the site's" }
+fn separate_docs(hosts: HostNames, option: Str) -> Host {
+  hosts.separate_docs()
+    else fail CannotStart { message: "{option} needs --docs to name a host other than the site's" }
 }
 
 fn dead_status(written: Str) -> DeadStatus {

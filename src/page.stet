@@ -39,9 +39,9 @@ const digits_and_dots = ascii_set("0123456789.")
 pub fn read(
   location: Address,
   source: Str,
-  has_known_size: Bool = true,
-  syntax: Syntax = :html,
-  names: HostNames = HostNames(),
+  has_known_size: Bool,
+  syntax: Syntax,
+  names: HostNames,
 ) -> Page {
   // A page is whole just if its size was known, or it ends with </html>.
   claim result.is_whole == (has_known_size or read_markup(source, syntax).is_at_end_tag)

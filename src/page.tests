@@ -1,8 +1,12 @@
 import ./hosts { Alias, Host }
-import ./sites { at }
+import ./sites { at, no_aliases }
 
 fn page_of(source: Str, has_known_size: Bool = true) -> Page {
-  read(at("http://a.test/b/"), source, has_known_size)
+  read(at("http://a.test/b/"), source, has_known_size, :html, no_aliases)
+}
+
+fn page_at(location: Str, source: Str, names: HostNames = no_aliases) -> Page {
+  read(at(location), source, true, :html, names)
 }
 
 fn paths(source: Str, use: Use) -> List<Text> {
@@ -181,7 +185,7 @@ test "a diagram's links, an icon's file and a picture button are checked" {
 // Scripts often add the icons, so they mustn't be called missing anchors.
 expect page_of(`<svg><use href="#icon"/></svg>`).references.all(it => it.link.fragment is none)
 
-fn xhtml_of(source: Str) -> Page { read(at("http://a.test/"), source, syntax: :xhtml) }
+fn xhtml_of(source: Str) -> Page { read(at("http://a.test/"), source, true, :xhtml, no_aliases) }
 
 test "a code sample in CDATA isn't markup" {
   expect xhtml_of(`<pre><![CDATA[<p><a href="/x"><script>]]></pre><p id="a"/>`)
@@ -224,24 +228,21 @@ test "under any base that's an address, no link depends on where the page is" {
   base = each("http://b.test/x/", "https://b.test", "ftp://b.test/", "file:///C:/", "localhost:80/")
   href = each("a", "/a", "../a", "?a", "#a", "", "//c.test/a", "http://c.test/a", "mailto:a@a.test")
   source = "<base href='{base}'><a href='{href}'>"
-  elsewhere = at("https://z.test/y/z")
-  expect page_of(source) == read(elsewhere, source)
+  expect page_of(source) == page_at("https://z.test/y/z", source)
   if href.starts_with("http") { expect paths(source, :clicked) == ["/a"] }
 }
 
 test "a page reads the same whether it names an alias or the address that it stands for" {
   site = Host { name: "a.test", port: 8000 }
-  var names = HostNames([site], :http)
+  var names = HostNames(site, scheme: :http)
   names.add(Alias { name: Host { name: "live.test" }, host: site })
 
   source = each(
     "<a href='ORIGIN/b?c#d'><a href='/b?c#d'><img src='ORIGIN/e'>",
     "<base href='ORIGIN/b/?c'><a href=d><a href='#e'><a href='//docs.test/f'><a href='https:g'>",
   )
-  location = at("http://a.test:8000/")
-  expect read(
-    location,
-    source.replace("ORIGIN", each("https://live.test", "//LIVE.test:80")),
-    names: names,
-  ) == read(location, source.replace("ORIGIN", "http://a.test:8000"))
+  home = "http://a.test:8000/"
+  alias = each("https://live.test", "//LIVE.test:80")
+  expect page_at(home, source.replace("ORIGIN", alias), names)
+    == page_at(home, source.replace("ORIGIN", "http://a.test:8000"))
 }

@@ -5,7 +5,7 @@ import ./page
 import ./sites { crawl_of, crawl_with, html, linking, moved }
 
 fn places(written: [Str]) -> List<Place> {
-  written.map(path => Place.parse(path, HostNames([Host { name: "a.test" }])) catch _ {
+  written.map(path => Place.parse(path, HostNames(Host { name: "a.test" })) catch _ {
     panic("it's a path")
   })
 }

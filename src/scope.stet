@@ -31,7 +31,7 @@ pub fn Place.parse(written: Str, known: HostNames) -> Place {
   names = path_names(path else "")
   if names.has("..") or not is_plain(path else "") { fail BadPlace.not_plain }
   if lowered.starts_with("/") and not lowered.starts_with("//") {
-    return Place { hosts: known.permitted, names }
+    return Place { hosts: known.permitted(), names }
   }
 
   named = known.named_by(Host.parse(authority) else fail BadPlace.unknown_host)
@@ -54,7 +54,7 @@ pub fn Scope.barrier(self, target: Address) -> Barrier? {
   // An address is open just when it's on a permitted host, and no exclusion covers it.
   claim (result is none) == @allows(target)
 
-  if not @hosts.permitted.any(host => host.serves(target)) { return :other_host }
+  if not @hosts.permits(target) { return :other_host }
   if @exclusions.any(exclusion => exclusion.covers(target)) { return :excluded }
   none
 }
@@ -63,21 +63,21 @@ pub fn Scope.barrier(self, target: Address) -> Barrier? {
 pub fn Scope.required_docs(self) -> Host? {
   // A docs host of its own is only let off if each of its addresses is on a host that's excluded
   // whole.
-  claim if @hosts.permitted.size == 2 and not @hosts.permitted[1].overlaps(@hosts.permitted[0]) {
-    result == @hosts.permitted[1] or every target: Address {
-      if @hosts.permitted[1].serves(target) {
+  claim if @hosts.docs is some(given) and not given.overlaps(@hosts.site) {
+    result == given or every target: Address {
+      if given.serves(target) {
         any place in @exclusions { place.names.is_empty() and is_on(place.hosts, target) }
       }
     }
   }
 
-  docs = try @hosts.permitted.get(1)
+  docs = try @hosts.separate_docs()
   is_excluded = @exclusions.any(place => place.names.is_empty() and place.hosts.has(docs))
-  if is_excluded or docs.overlaps(@hosts.permitted[0]) { none } else { docs }
+  if is_excluded { none } else { docs }
 }
 
 pub spec fn Scope.allows(self, target: Address) -> Bool {
-  is_on(@hosts.permitted, target)
+  is_on(@hosts.permitted(), target)
     and every exclusion in @exclusions { not exclusion.covers(target) }
 }
 

@@ -1,6 +1,6 @@
 import ./sites { at }
 
-const permitted = HostNames([Host { name: "www.test" }, Host { name: "docs.test", port: 8000 }])
+const permitted = HostNames(Host { name: "www.test" }, Host { name: "docs.test", port: 8000 })
 
 fn barrier(written: Str, excluding: [Str] = []) -> Barrier? {
   scope = Scope {
@@ -27,7 +27,7 @@ test "only the permitted hosts are open, by either scheme" {
 }
 
 test "a docs host that matches the site is still open where the site isn't" {
-  hosts = HostNames([Host { name: "a.test", port: 443 }, Host { name: "a.test" }])
+  hosts = HostNames(Host { name: "a.test", port: 443 }, Host { name: "a.test" })
   expect Scope { hosts, exclusions: [] }.barrier(at("http://a.test/")) is none
 }
 
@@ -68,7 +68,7 @@ test "an exclusion closes nothing outside its path and its host" {
 }
 
 test "an exclusion at one port leaves the host's other port open" {
-  both = HostNames([Host { name: "a.test", port: 8000 }, Host { name: "a.test", port: 8001 }])
+  both = HostNames(Host { name: "a.test", port: 8000 }, Host { name: "a.test", port: 8001 })
   scope = Scope { hosts: both, exclusions: [Place.parse("a.test:8000", both)] }
   port = each(8000, 8001)
   target = at("http://a.test:{port}/")
@@ -165,7 +165,7 @@ test "a path that hides a .. is only sure to be on its host" {
 }
 
 test "an exclusion with no port, or a usual one, closes each host of that name" {
-  both = HostNames([Host { name: "a.test" }, Host { name: "a.test", port: 8001 }])
+  both = HostNames(Host { name: "a.test" }, Host { name: "a.test", port: 8001 })
   exclusion = Place.parse(each("a.test", "a.test:80", "a.test:443"), both)
   written = each("http://a.test/", "https://a.test/", "http://a.test:8001/")
   target = at(written)
@@ -181,7 +181,7 @@ test "the docs host needs a request, unless it matches the site or all of it is 
     ("www.test:443", "/admin", false),
   )
   host = Host.parse(docs) else panic("it's a host")
-  both = HostNames([Host { name: "www.test" }, host])
+  both = HostNames(Host { name: "www.test" }, host)
   expect Scope { hosts: both, exclusions: [Place.parse(exclusion, both)] }.required_docs()
     == if is_required { some(host) } else { none }
 }

@@ -2,7 +2,10 @@
 import ./address { Address, Link }
 import ./answer { Answer }
 import ./crawl { Crawl, Limits }
+import ./hosts { Host, HostNames }
 import ./page
+
+pub const no_aliases = HostNames(Host { name: "a.test" })
 
 // `written` is a whole address, or is relative to http://a.test/.
 pub fn link(written: Str) -> Link {
@@ -13,7 +16,10 @@ pub fn link(written: Str) -> Link {
 
 pub fn at(written: Str) -> Address { link(written).address }
 pub fn moved(to: Str, sets_cookie: Bool = false) -> Answer { :moved(link(to), sets_cookie) }
-pub fn html(source: Str, location: Str = "/") -> Answer { :page(page.read(at(location), source)) }
+
+pub fn html(source: Str, location: Str = "/") -> Answer {
+  :page(page.read(at(location), source, true, :html, no_aliases))
+}
 
 // A page with a link for each of the words.
 pub fn linking(hrefs: Str, location: Str = "/") -> Answer {
