@@ -10,8 +10,14 @@ part proofs/crawl
 
 pub type Positive = Int where 1 <= it
 
+pub const default_max_series = 100
+pub const default_max_addresses = 100_000
+
 // `max_series` is how many pages may continue one series. `max_addresses` ends any other trap.
-pub data Limits { max_series: Size = 100, max_addresses: Positive = 100_000 }
+pub data Limits {
+  max_series: Size = default_max_series,
+  max_addresses: Positive = default_max_addresses,
+}
 
 // A page whose links are checked. `from` is the position of the visit that first linked to it.
 pub data Visit { address: Address, from: Size?, look: Look }

@@ -9,49 +9,15 @@ import tasks
 import web
 import ./address { Address, Link, Scheme }
 import ./answer { Answer, DeadStatus }
-import ./crawl { Crawl, Limits, Positive }
-import ./fetch { Fetcher, Tries }
+import ./crawl { Crawl, Limits }
+import ./fetch { Fetcher }
 import ./findings
 import ./hosts { Alias, Host, HostNames }
 import ./login { Login, quote_without_login }
+import ./options { Options, report_error }
 import ./redirects
 import ./report
 import ./scope { Place, Scope }
-
-// Crawls a site and its documentation host, and reports the links that don't work.
-data Options {
-  site: cli.Setting,  // the site's host, such as example.com or localhost:8000
-  docs: cli.Setting?,  // the documentation's host, which is crawled too
-  site_alias: List<cli.Setting>,  // a name that the site will have once it's live
-  docs_alias: List<cli.Setting>,  // a name that the documentation's host will have
-  site_user: Text?,  // sign in to the site, with the password in LINKCHECK_SITE_PASSWORD
-  docs_user: Text?,  // sign in to the docs host, with the password in LINKCHECK_DOCS_PASSWORD
-  home: Text = "/",  // the path to start at
-  http: Bool,  // start by http, and not https
-  exclude: List<Text>,  // never request this /PATH, HOST or HOST/PATH, or what's below it
-  dead: List<Text>,  // take this 4xx status, such as 403, to mean that a page is gone, as 404 does
-  timeout: Timeout = 15s,  // how long one request may take
-  tries: Tries = 3,  // how often to ask before a link is unsure
-  jobs: Positive = 8,  // how many requests to make at once
-  max_series: Size = 100,  // how many pages to follow in a calendar or the like
-  endless: List<Text>,  // let the site pass though a series is cut off at or below this place
-  max_addresses: Positive = 100_000,  // how many addresses to ask for in all
-}
-
-Options is cli.Cli {
-  site as "--site HOST",
-  docs as "--docs HOST",
-  site_alias as "--site-alias HOST",
-  docs_alias as "--docs-alias HOST",
-  site_user as "--site-user NAME",
-  docs_user as "--docs-user NAME",
-  home as "--home PATH",
-  exclude as "--exclude PLACE",
-  dead as "--dead STATUS",
-  endless as "--endless PLACE"
-}
-
-type Timeout = Duration where it > 0s, "has to be more than 0s"
 
 // No request is made but through the function that checks the scope.
 claim never uses network except [Fetcher.fetch]
@@ -63,7 +29,7 @@ claim before Fetcher.fetch(_, _) inside Crawl.ask_batch { true }
 type CannotStart { message: Text }
 
 fn main() -> u8 {
-  options = cli.read<Options>("linkcheck", reject_repeats: true) catch e { return refuse(e) }
+  options = cli.read<Options>("linkcheck", reject_repeats: true) catch e { return report_error(e) }
 
   // A signal stops the requests, and what was found by then is still reported.
   (exit_code, received) = sockets.until_signal([:int, :term], 1m, () => {
@@ -74,21 +40,6 @@ fn main() -> u8 {
 
   if received is some(signal) { Signals.exit_with_signal(signal) }
   exit_code
-}
-
-// cli leaves out an option's value, but only knows it by a space or an = after the name. So it
-// would show all of an argument such as "--docs ann:PASSWORD@HOST".
-fn refuse(e: cli.Error) -> u8 {
-  if e.reason == :unknown_option and e.position is some(position) {
-    written = "{Env.args()[position]}"
-    is_plain_name = written.cut('=').0.bytes.all(byte => byte == '-' or byte.is_letter())
-    if written.has('@') and not is_plain_name {
-      shown = system.unquoted_line(quote_without_login(written))
-      return io.report(2, "linkcheck: unknown option {shown} (see --help)")
-    }
-  }
-
-  cli.report(e)
 }
 
 fn check_and_report(options: Options) -> u8 {
