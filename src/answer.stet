@@ -11,15 +11,18 @@ import ./scope { Barrier }
 pub type Answer =
   | page(Page)
   | file
-  | moved(Link, sets_cookie: Bool)
+  | moved(Redirect)
   | gone(status: u16)
   | unsure(Doubt)
   | barred(Barrier)
   | bare_percent
 
+// `written` is the Location header that `to` was read from.
+pub data Redirect { to: Link, written: Text, sets_cookie: Bool = false }
+
 pub table Answer.took_request(self) -> Bool {
-  :page(_) or :file or :moved(_, _) or :gone(_) or :unsure(_) => true
-  :barred(_) or :bare_percent                                 => false
+  :page(_) or :file or :moved(_) or :gone(_) or :unsure(_) => true
+  :barred(_) or :bare_percent                              => false
 }
 
 // Why an answer doesn't settle whether an address works.
@@ -89,14 +92,14 @@ pub fn of_failed_call(
   }
 
   // Only a redirect can be part of a loop.
-  claim if result is :moved(_, _) { sent_status(call) is some(301..=303 | 307 | 308) }
+  claim if result is :moved(_) { sent_status(call) is some(301..=303 | 307 | 308) }
 
   // A redirect to an alias is taken for one to its host.
-  claim if result is :moved(next, _) { not names.is_alias(next.address) }
+  claim if result is :moved(redirect) { not names.is_alias(redirect.to.address) }
 
   // A redirect sets a cookie just if it has that header, whatever is in it.
-  claim if result is :moved(_, sets_cookie) {
-    call is :response(response) and sets_cookie == response.headers.has("set-cookie")
+  claim if result is :moved(redirect) {
+    call is :response(response) and redirect.sets_cookie == response.headers.has("set-cookie")
   }
 
   // A failure never passes for a working address.
@@ -171,5 +174,5 @@ fn of_redirect(asked: Address, response: web.Response, names: HostNames) -> Answ
   is_respelled = spelling.ends_with("?") or address.normalize_escapes(spelling) != spelling
   if link.address == asked and is_respelled { return :unsure(:bad_redirect) }
 
-  :moved(link, response.headers.has("set-cookie"))
+  :moved(Redirect { to: link, written: location, sets_cookie: response.headers.has("set-cookie") })
 }

@@ -1,5 +1,5 @@
 import ./hosts { Alias, Host }
-import ./sites { at }
+import ./sites { at, link, moved }
 
 fn staging() -> HostNames {
   site = Host { name: "a.test" }
@@ -72,15 +72,14 @@ test "an error status may be named as dead, unless it means busy" {
 
 test "a redirect is resolved against the address that was asked for" {
   expect redirected(each(301, 302, 303, 307, 308), "c#d")
-    == :moved(Link { address: at("/a/c"), fragment: "d" }, false)
-  expect redirected(302, "/a/~b") == :moved(Link { address: at("/a/~b") }, false)
-  expect redirected(302, "/a/~b#c") == :moved(Link { address: at("/a/~b"), fragment: "c" }, false)
+    == :moved(Redirect { to: link("/a/c#d"), written: "c#d" })
+  expect redirected(302, "/a/~b") == moved("/a/~b")
+  expect redirected(302, "/a/~b#c") == moved("/a/~b#c")
 }
 
 test "a redirect that isn't UTF-8 leads to the bytes that it names" {
   headers = web.Headers { head: concat(["location: /caf", [0xE9], "?a=b\r\n"]) }
-  expect judged(:response(web.Response { status: 301, headers }))
-    == :moved(Link { address: at("/caf%E9?a=b") }, false)
+  expect judged(:response(web.Response { status: 301, headers })) == moved("/caf%E9?a=b")
 }
 
 expect judged(web.reply(301)) == :unsure(:bad_redirect)
@@ -94,7 +93,7 @@ test "a redirect that names no address, or two, is unsure" {
     == :unsure(:bad_redirect)
 }
 
-expect judged(web.reply(302, "", [("location", "/a"), ("Location", "/a")])) is :moved(_, _)
+expect judged(web.reply(302, "", [("location", "/a"), ("Location", "/a")])) is :moved(_)
 
 test "any Set-Cookie header counts, and no other" {
   (line, sets_cookie) = each(
@@ -103,12 +102,11 @@ test "any Set-Cookie header counts, and no other" {
     (copy "x-set-cookie: a=1".bytes, false),
   )
   headers = web.Headers { head: concat(["location: /c\r\n", line, "\r\n"]) }
-  expect judged(:response(web.Response { status: 302, headers }))
-    == :moved(Link { address: at("/c") }, sets_cookie)
+  expect judged(:response(web.Response { status: 302, headers })) == moved("/c", sets_cookie)
 }
 
 expect redirected(301, "https://live.test/c?d#e")
-  == :moved(Link { address: at("/c?d"), fragment: "e" }, false)
+  == :moved(Redirect { to: link("/c?d#e"), written: "https://live.test/c?d#e" })
 
 test "a redirect back to its own address by an alias goes to the live site" {
   to = each("https://live.test/a/~b", "//LIVE.test/a/%7Eb", "http://live.test/a/~b?#c")
@@ -116,4 +114,4 @@ test "a redirect back to its own address by an alias goes to the live site" {
   expect found == :unsure(:goes_to_live_site) and not may_pass(:goes_to_live_site)
 }
 
-expect redirected(302, each("https://live.test/a/~b?c", "https://live.test/a/~b/")) is :moved(_, _)
+expect redirected(302, each("https://live.test/a/~b?c", "https://live.test/a/~b/")) is :moved(_)

@@ -42,7 +42,7 @@ pub fn Fetcher.fetch(self, target: Address) -> Answer {
 
   // No request goes to an alias, and no redirect is left naming one.
   claim before web.send_listed(_, _, _, _, _) { not @scope.hosts.is_alias(target) }
-  claim if result is :moved(next, _) { not @scope.hosts.is_alias(next.address) }
+  claim if result is :moved(redirect) { not @scope.hosts.is_alias(redirect.to.address) }
 
   // Each request carries the login for this address, and no other.
   claim before web.send_listed(_, _, _, auth, _) {
@@ -71,7 +71,7 @@ pub fn Fetcher.fetch(self, target: Address) -> Answer {
     :gone(status) => any Fetcher.download(_, asked) failed call {
       asked == target and answer.sent_status(call) == status
     }
-    :moved(_, _) => any Fetcher.download(_, asked) failed call {
+    :moved(_) => any Fetcher.download(_, asked) failed call {
       asked == target and answer.sent_status(call) is some(301..=303 | 307 | 308)
     }
     :unsure(_) | :barred(_) | :bare_percent => true

@@ -175,7 +175,7 @@ test "every status is judged by what it says of the page" {
     202 | 408 | 425 | 429 | 500..=599 => found == :unsure(:busy(status))
     206 => found == :unsure(:partial_page)
     200..=299 => found is :page(_)
-    301..=303 | 307 | 308 => found is :moved(_, _)
+    301..=303 | 307 | 308 => found is :moved(_)
     401 => found == :unsure(:unauthorized(:none_for_site))
     404 | 410 => found == :gone(status)
     else => found == :unsure(:unclear(status))

@@ -90,7 +90,7 @@ fn spellings_in(crawl: Crawl) -> Map<Address, Set<Text>> {
   }
 
   for _, found in crawl.answers {
-    if found is :moved(next, _) { add_spelling(edit spellings, next) }
+    if found is :moved(redirect) { add_spelling(edit spellings, redirect.to) }
   }
 
   spellings

@@ -19,7 +19,7 @@ pub spec fn position(answers: Answers, start: Address, redirects: Int) -> Addres
   if redirects <= 0 { return start }
 
   before = position(answers, start, redirects - 1)
-  if answers.get(before) is some(:moved(next, _)) { next.address } else { before }
+  if answers.get(before) is some(:moved(redirect)) { redirect.to.address } else { before }
 }
 
 // Where a browser stops, or gives up.
@@ -37,8 +37,8 @@ pub spec fn fragment_after(answers: Answers, start: Link, redirects: Int) -> Tex
   if redirects <= 0 { return start.fragment }
 
   before = position(answers, start.address, redirects - 1)
-  if answers.get(before) is some(:moved(next, _)) and next.fragment is not none {
-    return next.fragment
+  if answers.get(before) is some(:moved(redirect)) and redirect.to.fragment is not none {
+    return redirect.to.fragment
   }
 
   fragment_after(answers, start, redirects - 1)
@@ -59,8 +59,8 @@ pub fn follow(answers: Answers, start: Link) -> Ending {
     :arrives(link) =>
       link.address == end and link.fragment == fragment_after(answers, start, max_redirects)
     :unasked(next) => next == end
-    :loops(cycle) => cycle.has(end) and answers.get(end) is some(:moved(_, _))
-    :too_long => answers.get(end) is some(:moved(_, _))
+    :loops(cycle) => cycle.has(end) and answers.get(end) is some(:moved(_))
+    :too_long => answers.get(end) is some(:moved(_))
   }
 
   // Each address in a loop redirects to the next, and the last to the first.
@@ -80,13 +80,13 @@ pub fn follow(answers: Answers, start: Link) -> Ending {
   }
 
   claim if result is :arrives(link) {
-    answers.get(link.address) is some(last) and last is not :moved(_, _)
+    answers.get(link.address) is some(last) and last is not :moved(_)
   }
 
   claim if result is :unasked(next) { not answers.has(next) }
 
   // A link that isn't redirected ends where it points.
-  claim if answers.get(start.address) is some(first) and first is not :moved(_, _) {
+  claim if answers.get(start.address) is some(first) and first is not :moved(_) {
     result == :arrives(start)
   }
 
@@ -107,10 +107,10 @@ pub fn follow(answers: Answers, start: Link) -> Ending {
     proof stays_at_end(answers, start, passed.size, max_redirects)
 
     found = answers.get(link.address) else return :unasked(link.address)
-    :moved(next, _) = found else return :arrives(link)
+    :moved(redirect) = found else return :arrives(link)
 
     passed.push(link.address)
-    if passed.find(next.address) is some(first) {
+    if passed.find(redirect.to.address) is some(first) {
       proof stays_in_loop(answers, start.address, passed[first..], passed.size - 1, max_redirects)
       return :loops(copy passed[first..])
     }
@@ -118,11 +118,11 @@ pub fn follow(answers: Answers, start: Link) -> Ending {
     if passed.size > max_redirects { return :too_long }
 
     // A fragment is kept through a redirect, unless that has one of its own, even an empty one.
-    fragment = next.fragment else link.fragment
-    link = Link { address: next.address, fragment }
+    fragment = redirect.to.fragment else link.fragment
+    link = Link { address: redirect.to.address, fragment }
   }
 }
 
 spec fn moves_to(answers: Answers, from: Address, to: Address) -> Bool {
-  answers.get(from) is some(:moved(next, _)) and next.address == to
+  answers.get(from) is some(:moved(redirect)) and redirect.to.address == to
 }

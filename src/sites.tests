@@ -1,6 +1,6 @@
 // Helpers that describe a site by the answers that it gives.
 import ./address { Address, Link }
-import ./answer { Answer }
+import ./answer { Answer, Redirect }
 import ./crawl { Crawl, Limits }
 import ./hosts { Host, HostNames }
 import ./page
@@ -15,7 +15,10 @@ pub fn link(written: Str) -> Link {
 }
 
 pub fn at(written: Str) -> Address { link(written).address }
-pub fn moved(to: Str, sets_cookie: Bool = false) -> Answer { :moved(link(to), sets_cookie) }
+
+pub fn moved(to: Str, sets_cookie: Bool = false) -> Answer {
+  :moved(Redirect { to: link(to), written: to, sets_cookie })
+}
 
 pub fn html(source: Str, location: Str = "/") -> Answer {
   :page(page.read(at(location), source, true, :html, no_aliases))

@@ -1,6 +1,6 @@
 // Says whether one link works.
 import ./address { Address, Link }
-import ./answer { Answer, Doubt }
+import ./answer { Answer, Doubt, Redirect }
 import ./page
 import ./redirects { Answers }
 import ./scope { Barrier }
@@ -44,7 +44,7 @@ pub fn of_link(answers: Answers, link: Link) -> Verdict {
     some(:gone(status)) => result == :failed(:dead(landing, status))
     some(:unsure(doubt)) => result == :failed(:unsure(landing, doubt))
     some(:bare_percent) => result == :failed(:bare_percent(landing))
-    some(:moved(_, _)) =>
+    some(:moved(_)) =>
       result is :failed(:redirect_loop(_) | :cookie_circle(_) | :too_many_redirects(_))
     some(:file) => result == :works
     some(:page(found)) => found.is_whole or result == :failed(:maybe_cut_short(landing))
@@ -53,7 +53,9 @@ pub fn of_link(answers: Answers, link: Link) -> Verdict {
   // A circle is always a failure, and is only called a loop if none of its own redirects sets a
   // cookie.
   claim if redirects.follow(answers, link) is :loops(cycle) {
-    if any step in cycle { answers.get(step) is some(:moved(_, true)) } {
+    if any step in cycle {
+      answers.get(step) is some(:moved(Redirect { sets_cookie: true, .. }))
+    } {
       result is :failed(:cookie_circle(_))
     } else {
       result is :failed(:redirect_loop(_))
@@ -89,13 +91,14 @@ fn of_answer(end: Link, last: Answer) -> Verdict {
     :unsure(doubt) => :failed(:unsure(end.address, doubt))
     :bare_percent => :failed(:bare_percent(end.address))
     :barred(barrier) => :barred(end.address, barrier)
-    :moved(_, _) => panic("a link doesn't end at a redirect")
+    :moved(_) => panic("a link doesn't end at a redirect")
   }
 }
 
 // No cookie is ever sent, so there's no telling whether one would end the circle.
 fn of_circle(answers: Answers, cycle: [Address]) -> Failure {
-  sets_cookie = cycle.any(step => answers.get(step) is some(:moved(_, true)))
+  sets_cookie =
+    cycle.any(step => answers.get(step) is some(:moved(redirect)) and redirect.sets_cookie)
   if sets_cookie { :cookie_circle(from_least(cycle)) } else { :redirect_loop(from_least(cycle)) }
 }
 

@@ -3,7 +3,7 @@ part of redirects
 
 proof fn stays_at_end(answers: Answers, start: Link, sooner: Int, later: Int) {
   require 0 <= sooner <= later
-  claim if answers.get(position(answers, start.address, sooner)) is not some(:moved(_, _)) {
+  claim if answers.get(position(answers, start.address, sooner)) is not some(:moved(_)) {
     position(answers, start.address, later) == position(answers, start.address, sooner)
       and fragment_after(answers, start, later) == fragment_after(answers, start, sooner)
   }
@@ -18,7 +18,7 @@ proof fn stays_in_loop(
 ) {
   require 0 <= sooner <= later, passed.has(position(answers, start, sooner))
   require every step in passed {
-    answers.get(step) is some(:moved(next, _)) and passed.has(next.address)
+    answers.get(step) is some(:moved(redirect)) and passed.has(redirect.to.address)
   }
 
   claim passed.has(position(answers, start, later))
