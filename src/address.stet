@@ -21,9 +21,8 @@ pub type Address {
   pub readonly query: Text,
 }
 
-// The fragment is what follows the `#`, as it was written. It's none if there's no `#`. `written`
-// is the whole link, and is only kept if the address has a bare %.
-pub data Link { address: Address, fragment: Text? = none, written: Text? = none }
+// The fragment is what follows the `#`, as it was written. It's none if there's no `#`.
+pub data Link { address: Address, fragment: Text? = none }
 
 // What an href can name. mailto: and data: are examples of another scheme.
 pub type Target = web(Link) | other_scheme | malformed
@@ -85,7 +84,7 @@ pub fn read_target(written: Str, base: read Address?) -> Target {
 
   address = locate(base, scheme else return :malformed, rest.replace("\\", "/"), query)
     else return :malformed
-  :web(Link { address, fragment, written: if address.has_bare_percent() { written } else { none } })
+  :web(Link { address, fragment })
 }
 
 fn cut_scheme(location: Str) -> (Str?, Str) {

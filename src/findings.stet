@@ -12,16 +12,18 @@ part proofs/findings
 // uses.
 pub type Referrers = Map<Size, Set<Address>>
 
-// A failure has no referrers only if it's the home page's. The sets have what wasn't checked.
-// `missed_docs` is the docs host, if it had to get a request and got none. `spellings` has the ways
-// that each address with a bare % is written.
+// Where one failure was found. It has no referrers only if it's the home page's. If its destination
+// couldn't be asked for, `spellings` has each way that the site writes it.
+pub data Finding { referrers: Referrers = Map(), spellings: Set<Text> = Set() }
+
+// The sets have what wasn't checked. `missed_docs` is the docs host, if it had to get a request and
+// got none.
 pub data Findings {
-  failures: Map<Failure, Referrers> = Map(),
+  failures: Map<Failure, Finding> = Map(),
   on_other_hosts: Set<Address> = Set(),
   excluded: Set<Address> = Set(),
   unasked: Set<Address> = Set(),
   missed_docs: Host? = none,
-  spellings: Map<Address, Set<Text>> = Map(),
 }
 
 // `docs` is the docs host, if it has to get a request.
@@ -68,12 +70,13 @@ pub fn gather(crawl: Crawl, docs: Host? = none) -> Findings {
     docs == host and not got_request(crawl.answers, host)
   }
 
-  var findings = Findings { spellings: spellings_in(crawl) }
+  var findings = Findings {}
   findings.note(verdict.of_link(crawl.answers, Link { address: crawl.home }))
   for next in 0..crawl.visits.size {
     findings.add_page(crawl.answers, crawl.page_at(crawl.visits[next].address), next)
   }
 
+  findings.add_redirect_spellings(crawl.answers)
   if docs is some(host) and not may_have_asked(crawl, findings.unasked, host) {
     findings.missed_docs = host
   }
@@ -81,23 +84,8 @@ pub fn gather(crawl: Crawl, docs: Host? = none) -> Findings {
   findings
 }
 
-fn spellings_in(crawl: Crawl) -> Map<Address, Set<Text>> {
-  var spellings = Map<Address, Set<Text>>()
-  for visit in crawl.visits {
-    for reference in crawl.page_at(visit.address).references {
-      add_spelling(edit spellings, reference.link)
-    }
-  }
-
-  for _, found in crawl.answers {
-    if found is :moved(redirect) { add_spelling(edit spellings, redirect.to) }
-  }
-
-  spellings
-}
-
-fn add_spelling(edit spellings: Map<Address, Set<Text>>, link: Link) {
-  if link.written is some(written) { spellings.get_or_insert(link.address, Set()).add(written) }
+pub fn Findings.of(self, failure: Failure) -> read Finding {
+  @failures.get(failure) else panic("it's one of `failures`")
 }
 
 // A request that was interrupted has no answer, and can't be told from one that was never made.
@@ -137,6 +125,11 @@ fn Findings.add_page(edit self, answers: Answers, found: Page, visit: Size) {
     invariant if (old self).is_fair(answers) { @is_fair(answers) }
 
     @add_referrer(:malformed(written), visit, none)
+    @add_spelling(:malformed(written), written)
+  }
+
+  for spelling in found.bare_percents {
+    @add_spelling(:bare_percent(spelling.address), spelling.written)
   }
 }
 
@@ -156,7 +149,7 @@ fn Findings.note(edit self, judged: Verdict) {
     :barred(target, :other_host) => _ = @on_other_hosts.add(target)
     :barred(target, :excluded) => _ = @excluded.add(target)
     :unasked(target) => _ = @unasked.add(target)
-    :failed(failure) => _ = @failures.get_or_insert(failure, Map())
+    :failed(failure) => _ = @failures.get_or_insert(failure, Finding {})
   }
 }
 
@@ -174,6 +167,26 @@ fn Findings.add_referrer(edit self, failure: Failure, visit: Size, used: read Ad
     }
   }
 
-  edit addresses = @failures.get_or_insert(failure, Map()).get_or_insert(visit, Set())
+  edit addresses =
+    @failures.get_or_insert(failure, Finding {}).referrers.get_or_insert(visit, Set())
   if used is some(start) { addresses.add(start) }
+}
+
+// These come after the pages' spellings, so that a failure is headed by a link if there is one.
+fn Findings.add_redirect_spellings(edit self, answers: Answers) {
+  claim differ_only_in_spellings(old self, self), keeps(old self, self)
+  claim if (old self).is_fair(answers) { @is_fair(answers) }
+
+  for _, found in answers {
+    if found is :moved(redirect) and redirect.to.address.has_bare_percent() {
+      @add_spelling(:bare_percent(redirect.to.address), redirect.written)
+    }
+  }
+}
+
+// Does nothing unless the failure was found. A bare % isn't one if it's excluded, for instance.
+fn Findings.add_spelling(edit self, failure: Failure, written: Str) {
+  claim differ_only_in_spellings(old self, self)
+
+  if edit @failures.get(failure) is some(finding) { finding.spellings.add(written) }
 }

@@ -9,14 +9,14 @@ test "a destination is listed once, with each of its referrers once" {
     ("/old", moved("/gone")),
   ]))
   expect findings.failures.keys() == [:dead(at("/gone"), 404), :malformed("http://")]
-  expect findings.failures.values().map(referrers => referrers.keys()) == [[0, 1], [0, 1]]
-  expect findings.failures.values()[0].values().map(used => used.keys())
+  expect findings.failures.values().map(finding => finding.referrers.keys()) == [[0, 1], [0, 1]]
+  expect findings.failures.values()[0].referrers.values().map(used => used.keys())
     == [[at("/gone")], [at("/old"), at("/gone")]]
 }
 
 test "a home page that fails is a finding" {
   findings = gather(crawl_of([]))
-  expect findings.failures.get(:dead(at("/"), 404))?.size == 0
+  expect findings.failures.get(:dead(at("/"), 404))?.referrers.size == 0
 }
 
 // ## A plain model of a small site, whose addresses are /0 to /5, and whose home is /0
@@ -122,7 +122,7 @@ fn check_against_model(nodes: [Served]) {
     }
   }
 
-  for failure, referrers in gather(crawled).failures {
+  for failure, finding in gather(crawled).failures {
     name = match failure {
       :dead(target, _) => "dead {node_of(target)}"
       :missing_anchor(target, _) => "anchor {node_of(target)}"
@@ -131,7 +131,7 @@ fn check_against_model(nodes: [Served]) {
       else => panic("the model has no such failure")
     }
 
-    for visit, _ in referrers {
+    for visit, _ in finding.referrers {
       expect found.add((name, node_of(crawled.visits[visit].address)))
     }
   }
@@ -158,5 +158,5 @@ test "an index may have as many links to one failure as a crawl has addresses" {
 
   var findings = Findings {}
   findings.add_page(answers, index, 0)
-  expect findings.failures.get(:dead(at("/login"), 404))?.get(0)?.size == 99_000
+  expect findings.failures.get(:dead(at("/login"), 404))?.referrers.get(0)?.size == 99_000
 }

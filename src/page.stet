@@ -12,11 +12,17 @@ pub type Syntax = html | xhtml
 
 pub data Reference { link: Link, use: Use }
 
-// `malformed` has the links that aren't addresses, as they were written. Neither list has repeats.
+// One way that a page writes an address.
+pub data Spelling { address: Address, written: Text }
+
+// `references` and `malformed` have no repeats. The report quotes the links that can't be asked
+// for, so those are kept as they were written: in `malformed` if they aren't addresses, and in
+// `bare_percents` if they're references whose path has a bare %.
 // `is_whole` is false if the page's end may have been lost on the way.
 pub data Page {
   references: List<Frozen<Reference>> = [],
   malformed: List<Text> = [],
+  bare_percents: List<Spelling> = [],
   anchors: Set<Text> = Set(),
   is_whole: Bool = true,
 }
@@ -56,12 +62,19 @@ pub fn read(
     :other_scheme => none
   }
 
-  var references = Set<Reference>(), malformed = Set<Text>()
+  var references = Set<Reference>(), malformed = Set<Text>(), bare_percents = List<Spelling>()
   for (written, use) in markup.links {
     invariant every reference in references { not names.is_alias(reference.link.address) }
 
     match address.read_target(written, base) {
-      :web(link) => _ = references.add(Reference { link: names.meant_by(link), use })
+      :web(named) => {
+        link = names.meant_by(named)
+        if link.address.has_bare_percent() {
+          bare_percents.push(Spelling { address: link.address, written })
+        }
+
+        references.add(Reference { link, use })
+      }
       :malformed => _ = malformed.add(written)
       :other_scheme => {}
     }
@@ -70,6 +83,7 @@ pub fn read(
   Page {
     references: references.map(reference => Frozen.of(reference)),
     malformed: malformed.keys(),
+    bare_percents,
     anchors: markup.anchors,
     is_whole: has_known_size or markup.is_at_end_tag,
   }

@@ -4,7 +4,7 @@ import ./address { Address }
 import ./answer { Doubt, Stage }
 import ./crawl { Crawl }
 import ./fetch
-import ./findings { Findings, Referrers }
+import ./findings { Finding, Findings }
 import ./login { SignIn }
 import ./redirects
 import ./scope { Place }
@@ -75,8 +75,8 @@ pub fn write(
   // Each failure is written, with its own referrers.
   claim every failure, _ in found.failures { is_written(failure) }
 
-  claim before write_failure(_, _, failure, referrers, _, _) {
-    found.failures.get(failure) is some(own) and identical(own, referrers)
+  claim before write_failure(_, failure, finding, _, _) {
+    found.failures.get(failure) is some(own) and identical(own, finding)
   }
 
   var totals = List<Text>()
@@ -89,13 +89,12 @@ pub fn write(
     totals.push(failures.size.with_noun(section.one, section.many))
     if not failures.is_empty() { print("{section.title} ({failures.size})\n") }
 
-    in_order = failures.sorted_by(failure => heading(found, failure, is_signed_in))
+    in_order = failures.sorted_by(failure => heading(failure, found.of(failure), is_signed_in))
 
     for at, failure in in_order {
       invariant every earlier in in_order[..at] { is_written(earlier) }
 
-      referrers = found.failures.get(failure) else panic("it's a key")
-      write_failure(crawled, found, failure, referrers, is_signed_in, print)
+      write_failure(crawled, failure, found.of(failure), is_signed_in, print)
     }
   }
 
@@ -107,29 +106,27 @@ pub fn write(
 }
 
 spec fn is_written(failure: Failure) -> Bool {
-  any write_failure(_, _, written, _, _, _) returned _ { written == failure }
+  any write_failure(_, written, _, _, _) returned _ { written == failure }
 }
 
 fn write_failure(
   crawled: Crawl,
-  found: Findings,
   failure: Failure,
-  referrers: Referrers,
+  finding: Finding,
   is_signed_in: Bool,
   print: fn(Str),
 ) {
-  // An anchor's name and a malformed link are the site's own text, which mustn't drive a terminal.
-  print(printf.replace_control_chars(heading(found, failure, is_signed_in)))
+  // An anchor's name and a link's spelling are the site's own text, which mustn't drive a terminal.
+  print(printf.replace_control_chars(heading(failure, finding, is_signed_in)))
   print("  {printf.replace_control_chars(explanation(failure))}")
-  if failure is :bare_percent(target) {
-    for written in spellings_of(found, target)[1..] {
-      print("  also written as {printf.replace_control_chars(quote_link(written, is_signed_in))}")
-    }
+  for at in 1..finding.spellings.size {
+    quoted = quote_link(finding.spellings.key_at(at), is_signed_in)
+    print("  also written as {printf.replace_control_chars(quoted)}")
   }
 
-  if referrers.is_empty() { print("  It's the home page.") }
+  if finding.referrers.is_empty() { print("  It's the home page.") }
 
-  for visit, used in referrers {
+  for visit, used in finding.referrers {
     path = crawled.click_path(visit).map(step => crawled.visits[step].address)
     print("  on {crawled.visits[visit].address.text()}")
     print("    {path_line(path)}")
@@ -154,18 +151,14 @@ fn destination(failure: Failure) -> Address? {
   }
 }
 
-fn heading(found: Findings, failure: Failure, is_signed_in: Bool) -> Text {
-  location = destination(failure)?.text() else ""
-  match failure {
-    :missing_anchor(_, name) => "{location}#{name}"
-    :bare_percent(target) => quote_link(spellings_of(found, target)[0], is_signed_in)
-    :malformed(written) => quote_link(written, is_signed_in)
-    else => location
+// A destination that couldn't be asked for is quoted as the site first writes it.
+fn heading(failure: Failure, finding: Finding, is_signed_in: Bool) -> Text {
+  if not finding.spellings.is_empty() {
+    return quote_link(finding.spellings.key_at(0), is_signed_in)
   }
-}
 
-fn spellings_of(found: Findings, target: Address) -> List<Text> {
-  (found.spellings.get(target) else panic("a link or a redirect named it")).keys()
+  location = destination(failure)?.text() else ""
+  if failure is :missing_anchor(_, name) { "{location}#{name}" } else { location }
 }
 
 // A site may write its own login into a link.

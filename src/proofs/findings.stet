@@ -2,7 +2,7 @@
 part of findings
 
 spec fn Findings.lists(self, failure: Failure, visit: Size) -> Bool {
-  @failures.get(failure) is some(referrers) and referrers.has(visit)
+  @failures.get(failure) is some(finding) and finding.referrers.has(visit)
 }
 
 spec fn Findings.has(self, judged: Verdict) -> Bool {
@@ -64,4 +64,11 @@ spec fn keeps(before: Findings, after: Findings) -> Bool {
         if before.lists(failure, visit) { after.lists(failure, visit) }
       }
     }
+}
+
+spec fn differ_only_in_spellings(before: Findings, after: Findings) -> Bool {
+  identical(after, Findings { ..before, failures: after.failures }) and every failure: Failure {
+    after.failures.has(failure) == before.failures.has(failure)
+      and every visit: Size { after.lists(failure, visit) == before.lists(failure, visit) }
+  }
 }
