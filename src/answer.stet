@@ -42,9 +42,12 @@ pub type Doubt =
 // How far a request had come. Reading is of the body, once the status is known.
 pub type Stage = connecting | waiting | reading(status: u16)
 
+// Whether an answer has a Retry-After header. It's unknown if the HTTP client dropped the headers.
+type RetryAfter = absent | present | unknown
+
 // A status that the user may say means gone. A busy answer is never more than unsure, so it isn't
 // one.
-pub type DeadStatus = u16 where 400 <= it <= 499 and not is_busy(it)
+pub type DeadStatus = u16 where 400 <= it <= 499 and not is_always_busy(it)
 
 // Whether asking again might go better.
 pub table may_pass(doubt: Doubt) -> Bool {
@@ -107,11 +110,9 @@ pub fn of_failed_call(
 
   match call {
     :response(response) if is_redirect(response.status) => of_redirect(asked, response, names)
-    :response(response) =>
-      of_status(response.status, response.headers.has("retry-after"), sign_in, dead)
-    // The client has dropped the headers, and Retry-After may have been among them.
+    :response(response) => of_status(response.status, retry_after_in(response), sign_in, dead)
     :truncated(status, _) | :too_large(status, _) if status >= 400 =>
-      of_status(status, true, sign_in, dead)
+      of_status(status, :unknown, sign_in, dead)
     :not_sent(:timed_out) => :unsure(:out_of_time(:connecting, allowed))
     :timed_out => :unsure(:out_of_time(:waiting, allowed))
     :truncated(status, :timed_out | :stalled | :out_of_time) =>
@@ -143,15 +144,23 @@ spec fn may_say_to_retry(call: web.SendResult) -> Bool {
 
 fn is_redirect(status: u16) -> Bool { status is 301 | 302 | 303 | 307 | 308 }
 
-fn is_busy(status: u16) -> Bool { status is 202 | 408 | 425 | 429 | 500..=599 }
+fn retry_after_in(response: web.Response) -> RetryAfter {
+  if response.headers.has("retry-after") { :present } else { :absent }
+}
 
-fn of_status(status: u16, says_to_retry: Bool, sign_in: SignIn, dead: [DeadStatus]) -> Answer {
+fn is_always_busy(status: u16) -> Bool { status is 202 | 408 | 425 | 429 | 500..=599 }
+
+fn may_be_busy(status: u16, retry_after: RetryAfter) -> Bool {
+  is_always_busy(status) or (status is 400..=499 and retry_after is :present | :unknown)
+}
+
+fn of_status(status: u16, retry_after: RetryAfter, sign_in: SignIn, dead: [DeadStatus]) -> Answer {
   if status is 404 | 410 { return :gone(status) }
 
-  may_be_busy = is_busy(status) or (says_to_retry and status is 400..=499)
-  if not may_be_busy and dead.any(named => named == status) { return :gone(status) }
+  is_busy = may_be_busy(status, retry_after)
+  if not is_busy and dead.any(named => named == status) { return :gone(status) }
   if status == 401 { return :unsure(:unauthorized(sign_in)) }
-  :unsure(if may_be_busy { :busy(status) } else { :unclear(status) })
+  :unsure(if is_busy { :busy(status) } else { :unclear(status) })
 }
 
 fn of_redirect(asked: Address, response: web.Response, names: HostNames) -> Answer {

@@ -22,7 +22,7 @@ test "each page gets its shortest click path, and a redirect costs no click" {
   expect crawl.stop is none
 }
 
-test "an embedded address is checked, but is only visited once it's clicked" {
+test "an address that a page loads is checked, but is only visited once it's clicked" {
   crawl = crawl_of([
     ("/", html("<link rel=next href=/b><img src=/c><a href=/a>")),
     ("/a", linking("/b")),

@@ -13,7 +13,7 @@ pub type Tries = Int where 1 <= it <= 10
 
 // `origins` are the permitted hosts as the HTTP client takes them, so it checks them too.
 // `timeout` limits each try. A page has to fit in memory, and a server can send one that never
-// ends. `dead` has the statuses that count as a 404 does.
+// ends. `dead` has the statuses that count as a 404 does, unless they come with Retry-After.
 pub data Fetcher {
   scope: Scope,
   origins: List<Url>,

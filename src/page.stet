@@ -3,9 +3,10 @@ import html
 import ./address { Address, Link }
 import ./hosts { HostNames }
 
-// A visitor goes to a link that's clicked, or is shown its page, as in a frame or an <object>. The
-// page only loads one that's embedded, such as a picture.
-pub type Use = clicked | embedded
+// - `clicked`: a visitor gets to the page that it names, by following it or by being shown it in a
+//   frame, an <object> or an <embed>.
+// - `loaded`: the browser only fetches it, as it does a picture, a script or a <link>.
+pub type Use = clicked | loaded
 
 // In XHTML, any tag may close itself, as <script/> does. In HTML, that would leave the script open.
 pub type Syntax = html | xhtml
@@ -182,17 +183,17 @@ fn Markup.add_tag(edit self, tag: html.Tag) {
         | ("a", "xlink:href")
         | ("iframe" | "frame" | "embed", "src")
         | ("object", "data") => @add_link(value, :clicked)
-      ("link", "href") if not is_connection_hint(tag) => @add_link(value, :embedded)
+      ("link", "href") if not is_connection_hint(tag) => @add_link(value, :loaded)
       ("img" | "image" | "script" | "source" | "video" | "audio" | "track", "src")
         | ("image" | "feimage" | "script", "href" | "xlink:href")
         | ("body" | "table" | "thead" | "tbody" | "tfoot" | "tr" | "td" | "th", "background")
-        | ("video", "poster") => @add_link(value, :embedded)
-      ("input", "src") if has_value(tag, "type", "image") => @add_link(value, :embedded)
+        | ("video", "poster") => @add_link(value, :loaded)
+      ("input", "src") if has_value(tag, "type", "image") => @add_link(value, :loaded)
       // The page's own icons are often added by a script.
       ("use", "href" | "xlink:href") if not value.trim().starts_with("#") =>
-        @add_link(value, :embedded)
+        @add_link(value, :loaded)
       ("img" | "source", "srcset") | ("link", "imagesrcset") => for written in srcset_links(value) {
-        @add_link(written, :embedded)
+        @add_link(written, :loaded)
       }
       ("meta", "content") if has_value(tag, "http-equiv", "refresh") => {
         if refresh_link(value) is some(written) { @add_link(written, :clicked) }

@@ -28,22 +28,22 @@ test "each attribute that names an address is followed, if a browser would follo
     ("frame src", :clicked),
     ("embed src", :clicked),
     ("object data", :clicked),
-    ("link href", :embedded),
-    ("link imagesrcset", :embedded),
-    ("img src", :embedded),
-    ("img srcset", :embedded),
-    ("image src", :embedded),
-    ("input type=IMAGE src", :embedded),
-    ("script src", :embedded),
-    ("source src", :embedded),
-    ("source srcset", :embedded),
-    ("video src", :embedded),
-    ("video poster", :embedded),
-    ("audio src", :embedded),
-    ("track src", :embedded),
-    ("{each("body", "table", "thead", "tbody", "tfoot", "tr", "td", "th")} background", :embedded),
+    ("link href", :loaded),
+    ("link imagesrcset", :loaded),
+    ("img src", :loaded),
+    ("img srcset", :loaded),
+    ("image src", :loaded),
+    ("input type=IMAGE src", :loaded),
+    ("script src", :loaded),
+    ("source src", :loaded),
+    ("source srcset", :loaded),
+    ("video src", :loaded),
+    ("video poster", :loaded),
+    ("audio src", :loaded),
+    ("track src", :loaded),
+    ("{each("body", "table", "thead", "tbody", "tfoot", "tr", "td", "th")} background", :loaded),
     ("svg><a {each("href", "xlink:href")}", :clicked),
-    ("svg><{each("image", "feImage", "use", "script")} {each("href", "xlink:href")}", :embedded),
+    ("svg><{each("image", "feImage", "use", "script")} {each("href", "xlink:href")}", :loaded),
     ("{each("blockquote", "del", "ins", "q")} cite", none),
     ("{each("button", "input")} formaction", none),
     ("form action", none),
@@ -56,11 +56,11 @@ test "each attribute that names an address is followed, if a browser would follo
   expect found == if use is none { [] } else { [("/x", use)] }
 }
 
-test "pictures, scripts and styles are embedded" {
+test "pictures, scripts and styles are loaded, and aren't clicks" {
   source = `<link rel=stylesheet href=/a><script src=/b></script><video poster=/c src=/d></video>`
-  expect paths(source, :embedded) == ["/a", "/b", "/c", "/d"]
+  expect paths(source, :loaded) == ["/a", "/b", "/c", "/d"]
   expect paths(source, :clicked) == []
-  expect paths(`<img srcset=" /a 1x,/w_1,h_2/b 2x , /c, /d">`, :embedded)
+  expect paths(`<img srcset=" /a 1x,/w_1,h_2/b 2x , /c, /d">`, :loaded)
     == ["/a", "/w_1,h_2/b", "/c", "/d"]
 }
 
@@ -179,7 +179,7 @@ test "any attribute value can be read" (value: Text) {
 
 test "a diagram's links, an icon's file and a picture button are checked" {
   source = `<svg><a xlink:href=/a></a><use href="/b#icon"/></svg><input type=image src=/c>`
-  expect paths(source, :clicked) == ["/a"] and paths(source, :embedded) == ["/b", "/c"]
+  expect paths(source, :clicked) == ["/a"] and paths(source, :loaded) == ["/b", "/c"]
 }
 
 // Scripts often add the icons, so they mustn't be called missing anchors.

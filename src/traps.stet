@@ -49,9 +49,9 @@ fn pattern(location: Address) -> Text {
 
 // The digits of an escape don't count, or all names in Greek or Chinese would be alike.
 fn has_digit(part: Str) -> Bool {
-  (part.bytes.percent_decode() else panic("an address has only whole escapes")).any(
-    byte => byte.is_digit()
-  )
+  decoded =
+    part.bytes.percent_decode() else panic("a path with a bare % is never fetched as a page")
+  decoded.any(byte => byte.is_digit())
 }
 
 // Whether the page is in a deeper folder than its parent, and links on down by the same step.
