@@ -84,10 +84,8 @@ pub spec fn Scope.allows(self, target: Address) -> Bool {
 // Servers differ in whether they drop a ;parameter before or after they decode a path, so either
 // reading is enough.
 fn Place.covers(self, target: Address) -> Bool {
-  // Excluding a host leaves none of its paths open.
-  claim if is_on(@hosts, target) and @names.is_empty() { result }
-
-  // Nothing at or below an excluded path is left open, on any host that the exclusion is for.
+  // Nothing at or below an excluded path is left open, on any host that the exclusion is for. With
+  // no names, that's the whole host.
   claim if is_on(@hosts, target) and is_at_or_below(path_names(target.path), @names) { result }
 
   if not @hosts.any(host => host.serves(target)) { return false }

@@ -20,23 +20,8 @@ pub type Failure =
 pub type Verdict = works | failed(Failure) | barred(Address, Barrier) | unasked(Address)
 
 pub fn of_link(answers: Answers, link: Link) -> Verdict {
-  // Whatever the redirects, nothing is blamed that its own answer doesn't show.
-  claim if result is :failed(:dead(target, status)) {
-    answers.get(target) is some(:gone(sent)) and sent == status
-  }
-
-  claim if result is :failed(:missing_anchor(target, name)) {
-    answers.get(target) is some(:page(found)) and found.is_whole and not found.anchors.has(name)
-  }
-
-  // A link is judged by the answer that its redirects come to.
-  claim if redirects.follow(answers, link) is :arrives(end)
-      and answers.get(end.address) is some(last) {
-    (result is :failed(:dead(_, _))) == (last is :gone(_))
-      and (result is :failed(:unsure(_, _))) == (last is :unsure(_))
-  }
-
-  // Every kind of answer gets its verdict, which names the address where a browser would end.
+  // A link is judged by the answer that its redirects come to. Each kind of answer has its verdict,
+  // which names the address where a browser would end.
   spec landing = redirects.landing(answers, link.address)
   claim match answers.get(landing) {
     none => result == :unasked(landing)
@@ -70,6 +55,16 @@ pub fn of_link(answers: Answers, link: Link) -> Verdict {
     needs_none =
       name == "" or name.equals_no_case_ascii("top") or fragment.get(0) is some('/' | '!')
     result == if is_there or needs_none { :works } else { :failed(:missing_anchor(landing, name)) }
+  }
+
+  // The claims above are the rule. These two say that, whatever the redirects, it blames nothing
+  // that its own answer doesn't show.
+  claim if result is :failed(:dead(target, status)) {
+    answers.get(target) is some(:gone(sent)) and sent == status
+  }
+
+  claim if result is :failed(:missing_anchor(target, name)) {
+    answers.get(target) is some(:page(found)) and found.is_whole and not found.anchors.has(name)
   }
 
   match redirects.follow(answers, link) {
