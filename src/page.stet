@@ -23,7 +23,7 @@ pub data Spelling { address: Address, written: Text }
 pub data Page {
   references: List<Frozen<Reference>> = [],
   malformed: List<Text> = [],
-  bare_percents: List<Spelling> = [],
+  bare_percents: List<Frozen<Spelling>> = [],
   anchors: Set<Text> = Set(),
   is_whole: Bool = true,
 }
@@ -84,24 +84,33 @@ pub fn read(
   Page {
     references: references.map(reference => Frozen.of(reference)),
     malformed: malformed.keys(),
-    bare_percents,
+    bare_percents: bare_percents.map(spelling => Frozen.of(spelling)),
     anchors: markup.anchors,
     is_whole: has_known_size or markup.is_at_end_tag,
   }
 }
 
 // Most of a page's links are the menus that every page has, so a crawl keeps one copy of each.
-pub type SharedReferences { known: Map<Reference, Frozen<Reference>> = Map() }
-  claim every reference, kept in @known { kept.value == reference }
+pub type SharedReferences { references: Pool<Reference>, spellings: Pool<Spelling> }
 
-pub fn SharedReferences.new() -> SharedReferences { SharedReferences {} }
+pub fn SharedReferences.new() -> SharedReferences {
+  SharedReferences { references: Pool {}, spellings: Pool {} }
+}
 
 pub fn Page.share_references(edit self, edit shared: SharedReferences) {
   claim identical(self, old self)
 
-  for edit reference in @references {
-    own = copy reference
-    reference = copy shared.known.get_or_insert(own.value, copy own)
+  shared.references.share(edit @references)
+  shared.spellings.share(edit @bare_percents)
+}
+
+type Pool<T: Key + Copy + Owned> { known: Map<T, Frozen<T>> = Map() }
+  claim every value, kept in @known { kept.value == value }
+
+fn Pool.share(edit self, edit items: List<Frozen<T>>) {
+  for edit item in items {
+    own = copy item
+    item = copy @known.get_or_insert(own.value, copy own)
   }
 }
 
