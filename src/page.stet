@@ -18,8 +18,8 @@ pub data Spelling { address: Address, written: Text }
 
 // `references` and `malformed` have no repeats. The report quotes the links that can't be asked
 // for, so those are kept as they were written: in `malformed` if they aren't addresses, and in
-// `bare_percents` if they're references whose path has a bare %.
-// `is_whole` is false if the page's end may have been lost on the way.
+// `bare_percents` if they're references whose path has a bare %. `is_whole` is false if the page's
+// end may have been lost on the way.
 pub data Page {
   references: List<Frozen<Reference>> = [],
   malformed: List<Text> = [],
