@@ -53,6 +53,7 @@ These are the ones that neither SPEC.md nor README.md gives.
 - A login needs a user name that isn't empty and has no colon, and a password of 1 to 16,384 bytes of UTF-8.
   Neither may have a control character. The loopback addresses are 127.x.x.x and `[::1]`, and `--site-user` is
   refused with `--http` unless the site is one of those or `localhost`.
+- An `@` in a `--home` that's accepted is part of a path, such as `/@ann`, so the report hides nothing before it.
 
 ### Answers and retries
 - A timeout, a failed connection, a page that breaks off, a 202 and a busy answer are tried again after 2 s, then

@@ -189,7 +189,7 @@ missing exactly when it isn't among those that were found, apart from `#`, `#top
 as a circle, and is unsure exactly when one of its own redirects was recorded as setting a cookie. That a redirect's
 `Set-Cookie` header is found and recorded, and that no cookie is sent, are only tested.
 
-**A site only passes if the crawl was complete.** It's proved that a site passes exactly when no link is broken,
+**Doubt keeps a site from passing.** It's proved that a site passes exactly when no link is broken,
 unsure or left waiting, no page was skipped in a series outside the endless places, and the docs host wasn't missed.
 - It's proved that an endless place only holds what's on its host, and at or below its path.
 - It's proved that a docs host that doesn't match the site needs a request unless each of its addresses is excluded,
